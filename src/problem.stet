@@ -1,0 +1,71 @@
+// A network and the demands on it, and the checks that they pass on the way in.
+
+// Nodes are numbered from 0. A link's number is its position in `links`.
+pub data Network { node_count: Size, links: List<Link> }
+
+// A two-way link can be used in either direction, and the two share its capacity.
+pub data Link { from: Int, to: Int, capacity: Int, is_two_way: Bool = false }
+
+// The amount is in the same unit as the capacities.
+pub data Demand { from: Int, to: Int, amount: Int }
+
+// Each case holds the position of the link or the demand that's at fault.
+pub type InputError =
+  | link_node_unknown(Size)
+  | negative_capacity(Size)
+  | demand_node_unknown(Size)
+  | negative_amount(Size)
+  | nothing_to_carry
+
+pub InputError is Shown {
+  fn text(self) -> Text {
+    match self {
+      :link_node_unknown(link) => "link {link} names a node that isn't in the network"
+      :negative_capacity(link) => "link {link} has a negative capacity"
+      :demand_node_unknown(demand) => "demand {demand} names a node that isn't in the network"
+      :negative_amount(demand) => "demand {demand} has a negative amount"
+      :nothing_to_carry => "no demand needs the network, so there's no largest share"
+    }
+  }
+}
+
+pub fn Network.has_node(self, node: Int) -> Bool { 0 <= node < @node_count }
+
+// Whether traffic on this link can go from the one node to the other.
+pub fn Link.leads(self, from: Int, to: Int) -> Bool {
+  (@from == from and @to == to) or (@is_two_way and @from == to and @to == from)
+}
+
+pub fn Demand.needs_links(self) -> Bool { @amount > 0 and @from != @to }
+
+pub spec fn is_well_formed(network: Network, demands: [Demand]) -> Bool {
+  (every link in network.links {
+    network.has_node(link.from) and network.has_node(link.to) and link.capacity >= 0
+  })
+    and (every demand in demands {
+      network.has_node(demand.from) and network.has_node(demand.to) and demand.amount >= 0
+    })
+    and (any demand in demands { demand.needs_links() })
+}
+
+pub fn check_input(network: Network, demands: [Demand]) fails InputError {
+  claim succeeds == is_well_formed(network, demands)
+
+  for at, link in network.links {
+    if not network.has_node(link.from) or not network.has_node(link.to) {
+      fail :link_node_unknown(at)
+    }
+
+    if link.capacity < 0 { fail :negative_capacity(at) }
+  }
+
+  for at, demand in demands {
+    if not network.has_node(demand.from) or not network.has_node(demand.to) {
+      fail :demand_node_unknown(at)
+    }
+
+    if demand.amount < 0 { fail :negative_amount(at) }
+  }
+
+  if not demands.any(demand => demand.needs_links()) { fail :nothing_to_carry }
+}
