@@ -24,6 +24,21 @@ pub spec fn Fraction.is_at_most(self, other: Fraction) -> Bool {
   @numerator.value() * other.denominator.value() <= other.numerator.value() * @denominator.value()
 }
 
+// Claims only have whole numbers. So to add fractions up, they count each in units of `1 / scale`,
+// for a scale at which all of them are whole.
+pub spec fn Fraction.is_whole_at(self, scale: Int) -> Bool { @is_ratio(@units(scale), scale) }
+
+pub spec fn Fraction.units(self, scale: Int) -> Int {
+  @numerator.value() * scale / @denominator.value()
+}
+
+pub proof fn units_of_ratio(fraction: Fraction, units: Int, scale: Int) {
+  require fraction.is_ratio(units, scale)
+  claim fraction.is_whole_at(scale) and fraction.units(scale) == units
+
+  big.division_is_unique(fraction.numerator.value() * scale, fraction.denominator.value(), units, 0)
+}
+
 pub fn Fraction.new(numerator: Int, denominator: Int = 1) -> Fraction {
   require numerator >= 0, denominator > 0
   claim result.is_ratio(numerator, denominator)

@@ -1,0 +1,57 @@
+// What it means for routes to carry a share of the demands. The claims use these terms both for the
+// plan that's returned and for any rival to it. Amounts are counted in units of `1 / scale`.
+
+import ./fraction { Fraction }
+import ./problem { Demand, Network }
+
+// `links[i]` is the number of the link that takes the route from `nodes[i]` to `nodes[i + 1]`.
+pub data Route { nodes: List<Size>, links: List<Size>, amount: Fraction }
+
+pub spec fn is_path(network: Network, demand: Demand, nodes: [Size], links: [Size]) -> Bool {
+  nodes.size == links.size + 1
+    and nodes[0] == demand.from
+    and nodes[links.size] == demand.to
+    and every i in 0..links.size {
+      links[i] < network.links.size and network.links[links[i]].leads(nodes[i], nodes[i + 1])
+    }
+}
+
+// The routes all lead from the demand's source to its destination, and add up to its share.
+pub spec fn serves(
+  network: Network,
+  demand: Demand,
+  routes: [Route],
+  share_units: Int,
+  scale: Int,
+) -> Bool {
+  (every route in routes {
+    is_path(network, demand, route.nodes, route.links) and route.amount.is_whole_at(scale)
+  }) and routes.sum(route => route.amount.units(scale)) == share_units * demand.amount
+}
+
+// What one demand's routes put on a link.
+pub spec fn load(routes: [Route], link: Int, scale: Int) -> Int {
+  routes.sum(route => route.amount.units(scale) * route.links.count(used => used == link))
+}
+
+pub spec fn total_load(routes: [List<Route>], link: Int, scale: Int) -> Int {
+  routes.sum(of_demand => load(of_demand, link, scale))
+}
+
+// Every demand gets this share, by the routes at its position, and no link is overloaded.
+pub spec fn is_feasible(
+  network: Network,
+  demands: [Demand],
+  routes: [List<Route>],
+  share: Fraction,
+  scale: Int,
+) -> Bool {
+  share.is_whole_at(scale)
+    and routes.size == demands.size
+    and (every j in 0..demands.size {
+      serves(network, demands[j], routes[j], share.units(scale), scale)
+    })
+    and (every e in 0..network.links.size {
+      total_load(routes, e, scale) <= network.links[e].capacity * scale
+    })
+}
