@@ -17,3 +17,38 @@ pub fn two_way(node_count: Size, links: [(Int, Int, Int)]) -> Network {
 pub fn demands_of(demands: [(Int, Int, Int)]) -> List<Demand> {
   demands.map(((from, to, amount)) => Demand { from, to, amount })
 }
+
+// Generated tests take these. With so few nodes, links and demands often overlap.
+pub const small_node_count = 5
+
+pub type SmallNode = Int where 0 <= it < small_node_count
+
+pub data SmallLink { from: SmallNode, to: SmallNode, capacity: u8, is_two_way: Bool }
+
+pub fn small_network(links: [SmallLink]) -> Network {
+  Network {
+    node_count: small_node_count,
+    links: links.map(link => {
+      Link { from: link.from, to: link.to, capacity: link.capacity, is_two_way: link.is_two_way }
+    }),
+  }
+}
+
+// The cost of the cheapest path to each node, if it has one, by Bellman and Ford's method.
+pub fn plain_costs(network: Network, prices: [Int], from: Int) -> List<Int?> {
+  var costs = List<Int?>.filled(network.node_count, none)
+  costs[from] = 0
+  for _ in 0..network.node_count {
+    for at, link in network.links {
+      extend_path(edit costs, link.from, link.to, prices[at])
+      if link.is_two_way { extend_path(edit costs, link.to, link.from, prices[at]) }
+    }
+  }
+
+  costs
+}
+
+fn extend_path(edit costs: [Int?], from: Int, to: Int, price: Int) {
+  cost = (costs[from] else return) + price
+  costs[to] = min(cost, costs[to] else cost)
+}
