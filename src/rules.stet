@@ -55,3 +55,10 @@ pub spec fn is_feasible(
       total_load(routes, e, scale) <= network.links[e].capacity * scale
     })
 }
+
+// No routes at all carry a larger share than this.
+pub spec fn is_upper_bound(network: Network, demands: [Demand], bound: Fraction) -> Bool {
+  every routes: List<List<Route>>, share: Fraction, scale: Int {
+    if is_feasible(network, demands, routes, share, scale) { share.is_at_most(bound) }
+  }
+}

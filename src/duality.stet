@@ -1,0 +1,357 @@
+// Why any prices at all bound the best share. This module has only proofs.
+//
+// Charge each route its amount times the price of its path. Counted link by link, the total is at
+// most the network's *worth*, the sum of each capacity times its price. Counted demand by demand,
+// it's at least the share times the *bill*, the sum of each amount times its cheapest path's price.
+// So no share is more than the worth divided by the bill.
+
+import ./fraction { Fraction }
+import ./problem { Demand, Link, Network }
+import ./rules { Route, is_feasible, is_path, is_upper_bound, load, serves, total_load }
+
+spec fn price_of(prices: [i128], link: Int) -> Int { prices.get(link) else 0 }
+
+spec fn path_price(prices: [i128], links: [Size]) -> Int {
+  links.sum(link => price_of(prices, link))
+}
+
+// Every path for the demand costs at least `distance`.
+pub spec fn costs_at_least(
+  network: Network,
+  prices: [i128],
+  demand: Demand,
+  distance: Int,
+) -> Bool {
+  every nodes: List<Size>, links: List<Size> {
+    if is_path(network, demand, nodes, links) { path_price(prices, links) >= distance }
+  }
+}
+
+spec fn height_of(heights: [i128], node: Int) -> Int { heights.get(node) else 0 }
+
+// The price is at least the height that the link gains, in each direction that it can be used.
+pub spec fn covers_climb(price: Int, link: Link, heights: [i128]) -> Bool {
+  climb = height_of(heights, link.to) - height_of(heights, link.from)
+  price >= climb and (not link.is_two_way or price >= -climb)
+}
+
+pub spec fn covers_climbs(network: Network, prices: [i128], heights: [i128]) -> Bool {
+  prices.size == network.links.size
+    and every e in 0..prices.size { covers_climb(prices[e], network.links[e], heights) }
+}
+
+pub spec fn worth_of(links: [Link], prices: [i128]) -> Int {
+  range_list(0, links.size).sum(e => (links.get(e)?.capacity else 0) * price_of(prices, e))
+}
+
+pub spec fn bill_of(demands: [Demand], distances: [i128]) -> Int {
+  range_list(0, demands.size).sum(j => (demands.get(j)?.amount else 0) * (distances.get(j) else 0))
+}
+
+pub proof fn paths_pay_for_their_climb(
+  network: Network,
+  prices: [i128],
+  heights: [i128],
+  demand: Demand,
+) {
+  require covers_climbs(network, prices, heights)
+  claim costs_at_least(
+    network,
+    prices,
+    demand,
+    height_of(heights, demand.to) - height_of(heights, demand.from),
+  )
+
+  prove every nodes: List<Size>, links: List<Size> {
+    if is_path(network, demand, nodes, links) {
+      path_price(prices, links) >= height_of(heights, demand.to) - height_of(heights, demand.from)
+    }
+  } by {
+    prefix_pays_for_its_climb(network, prices, heights, demand, nodes, links, links.size)
+  }
+}
+
+proof fn prefix_pays_for_its_climb(
+  network: Network,
+  prices: [i128],
+  heights: [i128],
+  demand: Demand,
+  nodes: [Size],
+  links: [Size],
+  steps: Int,
+) {
+  require covers_climbs(network, prices, heights), 0 <= steps <= links.size
+  claim if is_path(network, demand, nodes, links) {
+    path_price(prices, links[..steps])
+      >= height_of(heights, nodes[steps]) - height_of(heights, nodes[0])
+  }
+
+  if steps > 0 {
+    prefix_pays_for_its_climb(network, prices, heights, demand, nodes, links, steps - 1)
+  }
+}
+
+pub proof fn raising_prices_keeps_distances(
+  network: Network,
+  before: [i128],
+  after: [i128],
+  demand: Demand,
+  distance: Int,
+) {
+  require before.size == after.size, every e in 0..before.size { before[e] <= after[e] }
+  require costs_at_least(network, before, demand, distance)
+  claim costs_at_least(network, after, demand, distance)
+
+  prove every links: List<Size> { path_price(before, links) <= path_price(after, links) } by {
+    sum_le(links, link => price_of(before, link), link => price_of(after, link))
+  }
+}
+
+pub proof fn free_prices_cost_nothing(network: Network, prices: [i128], demand: Demand) {
+  require every price in prices { price >= 0 }
+  claim costs_at_least(network, prices, demand, 0)
+}
+
+// What the routes are charged.
+spec fn charge(prices: [i128], routes: [Route], scale: Int) -> Int {
+  routes.sum(route => route.amount.units(scale) * path_price(prices, route.links))
+}
+
+proof fn path_price_by_link(prices: [i128], links: [Size]) {
+  claim path_price(prices, links)
+    == range_list(0, prices.size).sum(e => price_of(prices, e) * links.count(used => used == e))
+
+  if links.last() is some(last) {
+    rest = links[..links.size - 1]
+    path_price_by_link(prices, rest)
+    all = range_list(0, prices.size)
+    if last < prices.size {
+      sum_differs_at(
+        all,
+        last,
+        e => price_of(prices, e) * links.count(used => used == e),
+        e => price_of(prices, e) * rest.count(used => used == e),
+      )
+    } else {
+      sum_same(
+        all,
+        e => price_of(prices, e) * links.count(used => used == e),
+        e => price_of(prices, e) * rest.count(used => used == e),
+      )
+    }
+  }
+}
+
+proof fn charge_by_link(prices: [i128], routes: [Route], scale: Int) {
+  claim charge(prices, routes, scale)
+    == range_list(0, prices.size).sum(e => price_of(prices, e) * load(routes, e, scale))
+
+  all = range_list(0, prices.size)
+  prove every route in routes {
+    route.amount.units(scale) * path_price(prices, route.links)
+      == all.sum(e => toll(prices, route, e, scale))
+  } by {
+    path_price_by_link(prices, route.links)
+    sum_scaled(
+      all,
+      route.amount.units(scale),
+      e => price_of(prices, e) * route.links.count(used => used == e),
+      e => toll(prices, route, e, scale),
+    )
+  }
+
+  prove every e in all {
+    price_of(prices, e) * load(routes, e, scale)
+      == routes.sum(route => toll(prices, route, e, scale))
+  } by {
+    sum_scaled(
+      routes,
+      price_of(prices, e),
+      route => route.amount.units(scale) * route.links.count(used => used == e),
+      route => toll(prices, route, e, scale),
+    )
+  }
+
+  sum_by_rows_or_columns(
+    routes,
+    all,
+    (route, e) => toll(prices, route, e, scale),
+    route => route.amount.units(scale) * path_price(prices, route.links),
+    e => price_of(prices, e) * load(routes, e, scale),
+  )
+}
+
+// What one route is charged for one link.
+spec fn toll(prices: [i128], route: Route, link: Int, scale: Int) -> Int {
+  route.amount.units(scale) * price_of(prices, link) * route.links.count(used => used == link)
+}
+
+proof fn charges_are_within_worth(
+  network: Network,
+  prices: [i128],
+  routes: [List<Route>],
+  scale: Int,
+) {
+  require prices.size == network.links.size, every price in prices { price >= 0 }
+  require every e in 0..prices.size {
+    total_load(routes, e, scale) <= network.links[e].capacity * scale
+  }
+
+  claim routes.sum(of_demand => charge(prices, of_demand, scale))
+    <= scale * worth_of(network.links, prices)
+
+  all = range_list(0, prices.size)
+  prove every of_demand in routes {
+    charge(prices, of_demand, scale)
+      == all.sum(e => price_of(prices, e) * load(of_demand, e, scale))
+  } by {
+    charge_by_link(prices, of_demand, scale)
+  }
+
+  prove every e in all {
+    price_of(prices, e) * total_load(routes, e, scale)
+      == routes.sum(of_demand => price_of(prices, e) * load(of_demand, e, scale))
+  } by {
+    sum_scaled(
+      routes,
+      price_of(prices, e),
+      of_demand => load(of_demand, e, scale),
+      of_demand => price_of(prices, e) * load(of_demand, e, scale),
+    )
+  }
+
+  sum_by_rows_or_columns(
+    routes,
+    all,
+    (of_demand, e) => price_of(prices, e) * load(of_demand, e, scale),
+    of_demand => charge(prices, of_demand, scale),
+    e => price_of(prices, e) * total_load(routes, e, scale),
+  )
+
+  sum_le(
+    all,
+    e => price_of(prices, e) * total_load(routes, e, scale),
+    e => scale * ((network.links.get(e)?.capacity else 0) * price_of(prices, e)),
+  )
+
+  sum_scaled(
+    all,
+    scale,
+    e => (network.links.get(e)?.capacity else 0) * price_of(prices, e),
+    e => scale * ((network.links.get(e)?.capacity else 0) * price_of(prices, e)),
+  )
+}
+
+proof fn charge_covers_distance(
+  network: Network,
+  prices: [i128],
+  demand: Demand,
+  distance: Int,
+  routes: [Route],
+  share_units: Int,
+  scale: Int,
+) {
+  require costs_at_least(network, prices, demand, distance)
+  require serves(network, demand, routes, share_units, scale)
+  claim charge(prices, routes, scale) >= share_units * (demand.amount * distance)
+
+  prove every route in routes {
+    route.amount.units(scale) >= 0 and path_price(prices, route.links) >= distance
+  }
+
+  sum_le(
+    routes,
+    route => distance * route.amount.units(scale),
+    route => route.amount.units(scale) * path_price(prices, route.links),
+  )
+
+  sum_scaled(
+    routes,
+    distance,
+    route => route.amount.units(scale),
+    route => distance * route.amount.units(scale),
+  )
+}
+
+pub spec fn are_distances(
+  network: Network,
+  prices: [i128],
+  demands: [Demand],
+  distances: [i128],
+) -> Bool {
+  distances.size == demands.size
+    and every j in 0..demands.size { costs_at_least(network, prices, demands[j], distances[j]) }
+}
+
+proof fn charges_cover_bill(
+  network: Network,
+  prices: [i128],
+  demands: [Demand],
+  distances: [i128],
+  routes: [List<Route>],
+  share: Fraction,
+  scale: Int,
+  done: Int,
+) {
+  require are_distances(network, prices, demands, distances), 0 <= done <= demands.size
+  require is_feasible(network, demands, routes, share, scale)
+  claim routes[..done].sum(of_demand => charge(prices, of_demand, scale))
+    >= share.units(scale)
+      * range_list(0, done).sum(j => (demands.get(j)?.amount else 0) * (distances.get(j) else 0))
+
+  if done > 0 {
+    last = done - 1
+    charges_cover_bill(network, prices, demands, distances, routes, share, scale, last)
+    charge_covers_distance(
+      network,
+      prices,
+      demands[last],
+      distances[last],
+      routes[last],
+      share.units(scale),
+      scale,
+    )
+  }
+}
+
+proof fn ratios_keep_order(
+  share: Fraction,
+  units: Int,
+  scale: Int,
+  bound: Fraction,
+  worth: Int,
+  bill: Int,
+) {
+  require share.is_ratio(units, scale), bound.is_ratio(worth, bill), units * bill <= scale * worth
+  claim share.is_at_most(bound)
+}
+
+pub proof fn prices_bound_the_share(
+  network: Network,
+  prices: [i128],
+  demands: [Demand],
+  distances: [i128],
+  bound: Fraction,
+) {
+  require prices.size == network.links.size, every price in prices { price >= 0 }
+  require are_distances(network, prices, demands, distances)
+  require bound.is_ratio(worth_of(network.links, prices), bill_of(demands, distances))
+  claim is_upper_bound(network, demands, bound)
+
+  prove every routes: List<List<Route>>, share: Fraction, scale: Int {
+    if is_feasible(network, demands, routes, share, scale) { share.is_at_most(bound) }
+  } by {
+    if is_feasible(network, demands, routes, share, scale) {
+      charges_are_within_worth(network, prices, routes, scale)
+      charges_cover_bill(network, prices, demands, distances, routes, share, scale, demands.size)
+      ratios_keep_order(
+        share,
+        share.units(scale),
+        scale,
+        bound,
+        worth_of(network.links, prices),
+        bill_of(demands, distances),
+      )
+    }
+  }
+}
