@@ -14,6 +14,7 @@ pub type Tree<Cost: Number> {
   // For each node in `order`, what its path costs and the arc that ends that path.
   pub readonly costs: List<Cost>,
   pub readonly last_arcs: List<Size>,
+  pub readonly has_every_sink: Bool = false,
   visits: List<Visit>,
   is_wanted: List<Bool>,
   queue: Heap<Entry<Cost>>,
@@ -60,6 +61,7 @@ pub fn Tree.grow(edit self, layout: Layout, source: Source, prices: [Cost]) {
     }
   }
 
+  @has_every_sink = wanted == 0
   for sink in source.sinks { @is_wanted[sink.node] = false }
 }
 

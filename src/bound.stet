@@ -1,0 +1,98 @@
+// Turns rough link prices into exact ones, and the upper bound that they give.
+//
+// The cheapest paths from a source give each node a *height*. Each link is then priced at the most
+// that it climbs for any source, so every path costs at least the height that it gains. That holds
+// for any heights, so poor prices give a loose bound, but they can't give a wrong one.
+
+import big { Nat }
+import ./duality { are_distances, bill_of, costs_at_least, covers_climb, covers_climbs, worth_of }
+import ./fraction { Fraction, nat }
+import ./layout { Layout }
+import ./problem { Demand, Link, Network }
+import ./rules { is_upper_bound }
+import ./tree { Tree }
+
+// The prices are scaled so that sending every demand along its cheapest path costs 1. The bound is
+// then the sum of each capacity times its price.
+pub data Bound { value: Fraction, prices: List<Fraction> }
+
+// Under the proposed prices, some demand has to have no free path. Their sum has to fit an i128.
+pub fn bound_from(network: Network, demands: [Demand], layout: Layout, proposed: [i128]) -> Bound {
+  claim is_upper_bound(network, demands, result.value)
+  claim result.prices.size == network.links.size
+
+  var prices = List<i128>.filled(network.links.size, 0)
+  var distances = List<i128>.filled(demands.size, 0)
+  var tree = Tree<i128>.new(network.node_count)
+  prove every demand in demands { costs_at_least(network, prices, demand, 0) } by {
+    duality.free_prices_cost_nothing(network, prices, demand)
+  }
+
+  for source in layout.sources {
+    invariant prices.size == network.links.size and every price in prices { price >= 0 }
+    invariant are_distances(network, prices, demands, distances)
+
+    tree.grow(layout, source, proposed)
+    heights = heights_in(tree)
+    spec before = prices
+    raise_to_climbs(edit prices, network.links, heights)
+    prove every j in 0..demands.size {
+      costs_at_least(network, prices, demands[j], distances[j])
+    } by {
+      duality.raising_prices_keeps_distances(network, before, prices, demands[j], distances[j])
+    }
+
+    for sink in source.sinks {
+      invariant are_distances(network, prices, demands, distances)
+
+      demand = demands[sink.demand]
+      proof duality.paths_pay_for_their_climb(network, prices, heights, demand)
+      distances[sink.demand] = heights[demand.to] - heights[demand.from]
+    }
+  }
+
+  bill = bill_for(demands, distances)
+  value = Fraction.from_nats(worth_at(network.links, prices), bill)
+  proof duality.prices_bound_the_share(network, prices, demands, distances, value)
+  Bound { value, prices: prices.map(price => Fraction.from_nats(nat(price), bill)) }
+}
+
+// A node that the tree didn't get to is as high as its furthest sink. If it missed a sink too, then
+// no path leads to any such node, so no link pays for making them higher.
+fn heights_in(tree: Tree<i128>) -> List<i128> {
+  furthest = tree.costs[tree.order[tree.order.size - 1]]
+  beyond = if tree.has_every_sink { furthest } else { furthest + 1 }
+  List.filled_by(tree.costs.size, node => if tree.reaches(node) {
+    tree.costs[node]
+  } else {
+    beyond
+  })
+}
+
+fn raise_to_climbs(edit prices: [i128], links: [Link], heights: [i128]) {
+  require prices.size == links.size
+  claim every e in 0..prices.size {
+    prices[e] >= (old prices)[e] and covers_climb(prices[e], links[e], heights)
+  }
+
+  for at, link in links {
+    climb = heights[link.to] - heights[link.from]
+    prices[at] = max(prices[at], if link.is_two_way { max(climb, -climb) } else { climb })
+  }
+}
+
+fn worth_at(links: [Link], prices: [i128]) -> Nat {
+  claim result.value() == worth_of(links, prices)
+
+  var worth = Nat.zero()
+  for at, link in links { worth = worth.add(nat(link.capacity).mul(nat(prices[at]))) }
+  worth
+}
+
+fn bill_for(demands: [Demand], distances: [i128]) -> Nat {
+  claim result.value() == bill_of(demands, distances)
+
+  var bill = Nat.zero()
+  for at, demand in demands { bill = bill.add(nat(demand.amount).mul(nat(distances[at]))) }
+  bill
+}
