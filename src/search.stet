@@ -1,0 +1,190 @@
+// The Garg-Könemann method, in floats. Each round sends a share of every demand along its cheapest
+// paths, and raises the price of each link by how much of it was used. The answer is an average of
+// the rounds' flows, and another of their prices.
+//
+// Nothing here is trusted: routing.stet and bound.stet make the exact answer from what it proposes.
+
+import big
+import random
+import ./layout { Layout }
+import ./problem { Network }
+import ./tree { Tree }
+
+pub type Search {
+  pub readonly rounds: Int = 0,
+  // These are sums over the rounds, weighted by `round_weight`. For each source, `flows` has what
+  // it sent along each arc, and `carried` is the share of every demand that those add up to.
+  pub readonly flows: List<Map<Size, F64>>,
+  pub readonly carried: F64 = 0.0,
+  loads: List<F64>,
+  price_sums: List<F64>,
+  // The lowest bound so far, and the prices that gave it.
+  pub readonly bound: F64 = F64.infinity(),
+  best_prices: List<F64> = [],
+  prices: List<F64>,
+  capacities: List<F64>,
+  // A round sends this share. It's one that's known to fit, or the round could take very long.
+  pace: F64,
+  // Filling a link once multiplies its price by e^step.
+  step: F64 = 1.0,
+  // An error of this size doesn't matter beside the tolerance.
+  pub readonly negligible: F64,
+  next_review: Int = 1,
+  rng: random.Rng,
+  tree: Tree<F64>,
+  inflows: List<F64>,
+}
+
+// Every demand has to have a path of links whose capacities aren't 0. The tolerance is below 1.
+pub fn Search.new(network: Network, layout: Layout, tolerance: F64) -> Search {
+  capacities = network.links.map(link => F64(link.capacity))
+  var tree = Tree<F64>.new(layout.node_count)
+
+  // Priced at 1 / capacity, a path costs the sum of how full it makes its links. So flows that cost
+  // 1 in all overload none.
+  pace = 1.0 / cheapest_bill(edit tree, layout, capacities.map(capacity => 1.0 / capacity))
+
+  Search {
+    flows: layout.sources.map(_ => Map<Size, F64>()),
+    loads: List.filled(capacities.size, 0.0),
+    price_sums: List.filled(capacities.size, 0.0),
+    // The textbook starts at 1 / capacity, which can leave a small, idle link the dearest of all.
+    prices: List.filled(capacities.size, 1.0),
+    capacities,
+    pace,
+    negligible: tolerance / 16.0,
+    rng: random.new(1),
+    tree,
+    inflows: List.filled(layout.node_count, 0.0),
+  }
+}
+
+pub fn Search.run_round(edit self, layout: Layout) {
+  @rounds += 1
+
+  // In a fixed order, the last source's links would always look too dear when a round ends.
+  var turns = List<Size>.filled_by(layout.sources.size, at => at)
+  @rng.shuffle(edit turns)
+  for source in turns {
+    var left = @pace
+    while left > 0.0 { left -= @send(layout, source, left) }
+  }
+
+  @carried += @round_weight() * @pace
+  @pace = max(@pace, @share())
+  @record_prices()
+
+  // A review takes about as long as a round, so they get further apart.
+  if @rounds == @next_review {
+    @next_review += 1 + @rounds / 8
+    @review(layout)
+  }
+}
+
+// Later rounds have better prices, so they count for much more.
+fn Search.round_weight(self) -> F64 { F64(@rounds).powi(4) }
+
+// The share that the flows so far carry, once they're scaled to fit.
+pub fn Search.share(self) -> F64 {
+  var congestion = 0.0
+  for link, load in @loads {
+    if load > 0.0 { congestion = max(congestion, load / @capacities[link]) }
+  }
+
+  @carried / congestion
+}
+
+// Sends up to the share `wanted` of a source's demands along their cheapest paths, and returns the
+// share that it sent. It stops when it has filled some link once, since the prices are then stale.
+fn Search.send(edit self, layout: Layout, source: Size, wanted: F64) -> F64 {
+  @tree.grow(layout, layout.sources[source], @prices)
+  for node in @tree.order { @inflows[node] = 0.0 }
+  for sink in layout.sources[source].sinks { @inflows[sink.node] += sink.amount }
+
+  var share = wanted
+  for node in reverse @tree.order[1..] {
+    if @inflows[node] == 0.0 { continue }
+    arc = layout.arcs[@tree.last_arcs[node]]
+    @inflows[arc.from] += @inflows[node]
+    share = min(share, @capacities[arc.link] / @inflows[node])
+  }
+
+  weight = @round_weight()
+  for node in @tree.order[1..] {
+    if @inflows[node] == 0.0 { continue }
+    arc = @tree.last_arcs[node]
+    link = layout.arcs[arc].link
+    amount = share * @inflows[node]
+    if @capacities[link] == 0.0 {
+      // Sending nothing fills this link, so its price rises until no path wants it.
+      @prices[link] *= @step.exp()
+    } else if amount > 0.0 {
+      @prices[link] *= (@step * amount / @capacities[link]).exp()
+      @loads[link] += weight * amount
+      @flows[source].get_or_insert(arc, 0.0) += weight * amount
+    }
+  }
+
+  share
+}
+
+// Scales the prices so that the network is worth 1, and adds them to the average. None may sink so
+// low that it couldn't recover once its link is needed.
+fn Search.record_prices(edit self) {
+  worth = dot(@capacities, @prices)
+  lowest = @negligible / @capacities.sum()
+  weight = @round_weight()
+  for link in 0..@prices.size {
+    @prices[link] = max(@prices[link] / worth, lowest)
+    @price_sums[link] += weight * @prices[link]
+  }
+}
+
+// Works out the bound that the average prices give, and adjusts the step.
+//
+// The gap between the share and the bound has two factors. One is capacity that has a price and
+// stands idle, which shows that prices move too slowly. The other is flow that isn't on a cheapest
+// path, which shows that they jump too far. No fixed schedule suits both a near tie between
+// bottlenecks, which needs long steps, and a mesh, which needs short ones.
+fn Search.review(edit self, layout: Layout) {
+  worth = dot(@capacities, @price_sums)
+  bill = cheapest_bill(edit @tree, layout, @price_sums)
+  if worth / bill < @bound {
+    @bound = worth / bill
+    @best_prices = @price_sums
+  }
+
+  paid = dot(@loads, @price_sums) / @carried
+  idle = max(worth / (paid * @share()) - 1.0, F64.epsilon())
+  detour = max(paid / bill - 1.0, F64.epsilon())
+
+  // These constants did best on grids, random networks and near ties, but none is critical.
+  change = (0.5 * idle / detour).pow(0.25).clamp(0.7, 1.3)
+  @step = max(min(@step * change, 1.0), @negligible)
+}
+
+// The best prices as whole numbers, in a unit so small that rounding adds a billionth to the bound.
+pub fn Search.whole_prices(self) -> List<i128> {
+  scale = 1e9 * @capacities.sum() / dot(@capacities, @best_prices)
+  @best_prices.map(price => {
+    whole = big.Integer.from_float((price * scale).ceil()) else panic("prices are finite")
+    whole.to_i128() else panic("a price is at most a few times the network's worth")
+  })
+}
+
+// What it costs to send every demand along its cheapest path.
+fn cheapest_bill(edit tree: Tree<F64>, layout: Layout, prices: [F64]) -> F64 {
+  var bill = 0.0
+  for source in layout.sources {
+    tree.grow(layout, source, prices)
+    for sink in source.sinks { bill += sink.amount * tree.costs[sink.node] }
+  }
+
+  bill
+}
+
+fn dot(amounts: [F64], prices: [F64]) -> F64 {
+  var total = 0.0
+  for link, price in prices { total += amounts[link] * price }
+  total
+}

@@ -1,0 +1,41 @@
+import ./samples { demands_of, one_way, two_way }
+
+// Fails unless the search closes in on `best` to within 1%, in no more than `max_rounds`.
+fn settle(network: Network, demands: [(Int, Int, Int)], best: F64, max_rounds: Int) -> Search {
+  layout = Layout(network, demands_of(demands))
+  var search = Search(network, layout, 0.01)
+  loop {
+    search.run_round(layout)
+    expect search.rounds <= max_rounds
+    expect search.share() <= best * 1.000001 and best <= search.bound * 1.000001
+    if search.bound <= search.share() * 1.01 { return search }
+  }
+}
+
+test "a demand spreads over unequal paths" {
+  _ = settle(one_way(3, [(0, 2, 10), (0, 1, 30), (1, 2, 90)]), [(0, 2, 80)], 0.5, 500)
+}
+
+test "demands share a ring" {
+  ring = two_way(4, [(0, 1, 10), (1, 2, 10), (2, 3, 10), (3, 0, 10)])
+  _ = settle(ring, [(0, 2, 8), (1, 3, 8)], 1.25, 500)
+}
+
+test "a link with no capacity carries nothing, and is priced like the path that it would replace" {
+  search = settle(one_way(3, [(0, 2, 0), (0, 1, 5), (1, 2, 50)]), [(0, 2, 5)], 1.0, 500)
+  expect search.loads[0] == 0.0
+  prices = search.whole_prices()
+  expect F64(prices[0]) >= 0.99 * F64(prices[1] + prices[2])
+}
+
+test "a small bottleneck is found among large links that are nearly as full" {
+  var links: List<(Int, Int, Int)> = [(0, 1, 1_000)]
+  var demands: List<(Int, Int, Int)> = [(0, 1, 1)]
+  for node in 1..50 {
+    links.push((node, node + 1, (1_015 + node) * 1_000_000_000))
+    demands.push((node, node + 1, 1_000_000_000))
+  }
+
+  prices = settle(one_way(51, links), demands, 1_000.0, 2_500).whole_prices()
+  expect prices.find_max_by(price => price) == 0
+}
