@@ -69,6 +69,21 @@ pub fn fill(network: Network, demands: [Demand], proposals: [List<Proposal>]) ->
   Routing { share, routes, loads, scale }
 }
 
+// Carries nothing.
+pub fn empty_routing(network: Network, demands: [Demand]) -> Routing {
+  proved require every link in network.links { link.capacity >= 0 }
+  claim result.is_right(network, demands)
+
+  zero = Fraction(0)
+  proof units_of_ratio(zero, 0, 1)
+  Routing {
+    share: zero,
+    routes: List.filled(demands.size, List<Route>()),
+    loads: List.filled(network.links.size, zero),
+    scale: nat(1),
+  }
+}
+
 spec fn is_split(network: Network, demand: Demand, portions: [Portion]) -> Bool {
   (every portion in portions { is_path(network, demand, portion.nodes, portion.links) })
     and portions.sum(portion => portion.size.value()) == parts_per_demand * demand.amount

@@ -1,0 +1,67 @@
+import ./src/samples { demands_of, one_way, two_way }
+
+fn brackets(plan: Plan, best: Fraction) -> Bool {
+  plan.share.compare(best) <= 0 and best.compare(plan.bound) <= 0
+}
+
+test "demands that meet on one link each get a third" {
+  plan = solve(one_way(3, [(0, 1, 100), (1, 2, 10)]), demands_of([(0, 2, 20), (1, 2, 10)]))
+  expect plan.share == Fraction(1, 3) and plan.is_within(0.01)
+  expect plan.routes == [
+    [Route { nodes: [0, 1, 2], links: [0, 1], amount: Fraction(20, 3) }],
+    [Route { nodes: [1, 2], links: [1], amount: Fraction(10, 3) }],
+  ]
+  expect plan.loads == [Fraction(20, 3), Fraction(10)]
+  expect plan.links_by_price()[0] == 1 and plan.cut_off.is_empty()
+}
+
+test "the share is above 1 when there's room to spare" {
+  expect solve(one_way(2, [(0, 1, 9)]), demands_of([(0, 1, 6)])).share == Fraction(3, 2)
+}
+
+test "both directions share a two-way link" {
+  expect solve(two_way(2, [(0, 1, 9)]), demands_of([(0, 1, 6), (1, 0, 12)])).share == Fraction(1, 2)
+}
+
+// Every cut of this network has room for the whole of the demands that cross it.
+test "Okamura and Seymour's network carries only three quarters" {
+  network = two_way(5, [(0, 2, 1), (0, 3, 1), (0, 4, 1), (1, 2, 1), (1, 3, 1), (1, 4, 1)])
+  demands = demands_of([(0, 1, 1), (2, 3, 1), (3, 4, 1), (4, 2, 1)])
+  tolerance: Tolerance = each(100.0, 0.1, 0.001)
+  plan = solve(network, demands, Options { tolerance })
+  expect brackets(plan, Fraction(3, 4)) and plan.is_within(tolerance)
+}
+
+test "a demand for nothing has no routes, and one that stays put uses no links" {
+  plan = solve(one_way(3, [(0, 1, 5)]), demands_of([(0, 2, 0), (2, 2, 8), (0, 1, 10), (1, 1, 0)]))
+  expect plan.routes[0].is_empty() and plan.routes[3].is_empty()
+  expect plan.routes[1] == [Route { nodes: [2], links: [], amount: Fraction(4) }]
+}
+
+test "a demand that's cut off brings the share and the bound to 0" {
+  network = one_way(4, [(0, 1, 5), (1, 2, 0), (1, 3, 0)])
+  plan = solve(network, demands_of([(0, 1, 1), (0, 2, 1)]))
+  expect plan.share.is_zero() and plan.bound.is_zero() and plan.routes == [[], []]
+  expect plan.cut_off == [1] and plan.links_by_price() == [1]
+}
+
+test "a network with no links carries nothing" {
+  plan = solve(one_way(2, []), demands_of([(0, 1, 1)]))
+  expect plan.bound.is_zero() and plan.cut_off == [0]
+}
+
+test "a limit on rounds gives a looser answer that's still true" {
+  network = one_way(3, [(0, 2, 10), (0, 1, 30), (1, 2, 90)])
+  plan = solve(network, demands_of([(0, 2, 80)]), Options { max_rounds: 1 })
+  expect plan.rounds == 1 and not plan.is_within(0.01) and brackets(plan, Fraction(1, 2))
+}
+
+test "bad input is refused" {
+  expect solve(one_way(2, [(0, 2, 1)]), demands_of([(0, 1, 1)])) fails :link_node_unknown(0)
+  expect solve(one_way(2, [(0, 1, 1)]), []) fails :nothing_to_carry
+}
+
+test "a small link that stands idle isn't priced above the bottleneck" {
+  network = one_way(4, [(0, 1, 1_000_000_000), (2, 3, 1), (1, 2, 1), (3, 0, 0)])
+  expect solve(network, demands_of([(0, 1, 7)])).links_by_price() == [0]
+}
