@@ -81,7 +81,7 @@ pub fn solve(network: Network, demands: [Demand], options: Options = Options {})
   loop {
     search.run_round(layout)
     is_last = search.rounds == options.max_rounds
-    if is_last or search.bound <= search.share() * (1.0 + aim) {
+    if is_last or search.bound <= search.share * (1.0 + aim) {
       routing = fill(network, demands, proposals_of(search, layout, demands))
       bound = bound_from(network, demands, layout, search.whole_prices())
       plan = plan_of(routing, bound, search.rounds)
@@ -127,15 +127,10 @@ fn proposals_of(search: Search, layout: Layout, demands: [Demand]) -> List<List<
     }
   }
 
+  flows = search.best_flows
   for at, source in layout.sources {
-    propose_paths(
-      edit proposals,
-      layout,
-      source,
-      search.flows[at],
-      search.carried,
-      search.negligible,
-    )
+    flow = flows.by_source[at]
+    propose_paths(edit proposals, layout, source, flow, flows.carried, search.negligible)
   }
 
   proposals

@@ -10,17 +10,20 @@ import ./layout { Layout }
 import ./problem { Network }
 import ./tree { Tree }
 
+// What each source sent along each arc, and the share of every demand that this adds up to.
+pub data Flows { by_source: List<Map<Size, F64>>, carried: F64 = 0.0 }
+
 pub type Search {
   pub readonly rounds: Int = 0,
-  // These are sums over the rounds, weighted by `round_weight`. For each source, `flows` has what
-  // it sent along each arc, and `carried` is the share of every demand that those add up to.
-  pub readonly flows: List<Map<Size, F64>>,
-  pub readonly carried: F64 = 0.0,
-  loads: List<F64>,
-  price_sums: List<F64>,
-  // The lowest bound so far, and the prices that gave it.
+  // The averages get better and worse by turns, so the best of each is kept.
+  pub readonly share: F64 = 0.0,
+  pub readonly best_flows: Flows,
   pub readonly bound: F64 = F64.infinity(),
   best_prices: List<F64> = [],
+  // These are sums over the rounds, weighted by `round_weight`.
+  flows: Flows,
+  loads: List<F64>,
+  price_sums: List<F64>,
   prices: List<F64>,
   capacities: List<F64>,
   // A round sends this share. It's one that's known to fit, or the round could take very long.
@@ -44,8 +47,10 @@ pub fn Search.new(network: Network, layout: Layout, tolerance: F64) -> Search {
   // 1 in all overload none.
   pace = 1.0 / cheapest_bill(edit tree, layout, capacities.map(capacity => 1.0 / capacity))
 
+  flows = Flows { by_source: layout.sources.map(_ => Map<Size, F64>()) }
   Search {
-    flows: layout.sources.map(_ => Map<Size, F64>()),
+    best_flows: flows,
+    flows,
     loads: List.filled(capacities.size, 0.0),
     price_sums: List.filled(capacities.size, 0.0),
     // The textbook starts at 1 / capacity, which can leave a small, idle link the dearest of all.
@@ -70,8 +75,14 @@ pub fn Search.run_round(edit self, layout: Layout) {
     while left > 0.0 { left -= @send(layout, source, left) }
   }
 
-  @carried += @round_weight() * @pace
-  @pace = max(@pace, @share())
+  @flows.carried += @round_weight() * @pace
+  share = @current_share()
+  if share > @share {
+    @share = share
+    @best_flows = @flows
+    @pace = max(@pace, share)
+  }
+
   @record_prices()
 
   // A review takes about as long as a round, so they get further apart.
@@ -85,13 +96,13 @@ pub fn Search.run_round(edit self, layout: Layout) {
 fn Search.round_weight(self) -> F64 { F64(@rounds).powi(4) }
 
 // The share that the flows so far carry, once they're scaled to fit.
-pub fn Search.share(self) -> F64 {
+fn Search.current_share(self) -> F64 {
   var congestion = 0.0
   for link, load in @loads {
     if load > 0.0 { congestion = max(congestion, load / @capacities[link]) }
   }
 
-  @carried / congestion
+  @flows.carried / congestion
 }
 
 // Sends up to the share `wanted` of a source's demands along their cheapest paths, and returns the
@@ -121,7 +132,7 @@ fn Search.send(edit self, layout: Layout, source: Size, wanted: F64) -> F64 {
     } else if amount > 0.0 {
       @prices[link] *= (@step * amount / @capacities[link]).exp()
       @loads[link] += weight * amount
-      @flows[source].get_or_insert(arc, 0.0) += weight * amount
+      @flows.by_source[source].get_or_insert(arc, 0.0) += weight * amount
     }
   }
 
@@ -154,8 +165,8 @@ fn Search.review(edit self, layout: Layout) {
     @best_prices = @price_sums
   }
 
-  paid = dot(@loads, @price_sums) / @carried
-  idle = max(worth / (paid * @share()) - 1.0, F64.epsilon())
+  paid = dot(@loads, @price_sums) / @flows.carried
+  idle = max(worth / (paid * @current_share()) - 1.0, F64.epsilon())
   detour = max(paid / bill - 1.0, F64.epsilon())
 
   // These constants did best on grids, random networks and near ties, but none is critical.

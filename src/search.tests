@@ -7,8 +7,8 @@ fn settle(network: Network, demands: [(Int, Int, Int)], best: F64, max_rounds: I
   loop {
     search.run_round(layout)
     expect search.rounds <= max_rounds
-    expect search.share() <= best * 1.000001 and best <= search.bound * 1.000001
-    if search.bound <= search.share() * 1.01 { return search }
+    expect search.share <= best * 1.000001 and best <= search.bound * 1.000001
+    if search.bound <= search.share * 1.01 { return search }
   }
 }
 
@@ -38,4 +38,15 @@ test "a small bottleneck is found among large links that are nearly as full" {
 
   prices = settle(one_way(51, links), demands, 1_000.0, 2_500).whole_prices()
   expect prices.find_max_by(price => price) == 0
+}
+
+test "another round never makes the share or the bound worse" {
+  network = one_way(3, [(0, 2, 10), (0, 1, 30), (1, 2, 90), (0, 1, 7)])
+  layout = Layout(network, demands_of([(0, 2, 80), (1, 2, 33)]))
+  var search = Search(network, layout, 0.01)
+  for _ in 0..200 {
+    (share, bound) = (search.share, search.bound)
+    search.run_round(layout)
+    expect search.share >= share and search.bound <= bound
+  }
 }
