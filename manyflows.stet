@@ -9,12 +9,11 @@ pub module
 
 import big { Nat }
 import ./src/bound { Bound, bound_from }
-import ./src/decompose { propose_paths }
 import ./src/fraction
 import ./src/layout { Layout }
 import ./src/outage { cut_off_demands, outage_prices }
 import ./src/problem { check_input, is_well_formed }
-import ./src/routing { Proposal, Routing, empty_routing, fill }
+import ./src/routing { Routing, empty_routing, fill }
 import ./src/rules { is_feasible, is_upper_bound, total_load }
 import ./src/search { Search }
 
@@ -82,7 +81,7 @@ pub fn solve(network: Network, demands: [Demand], options: Options = Options {})
     search.run_round(layout)
     is_last = search.rounds == options.max_rounds
     if is_last or search.bound <= search.share * (1.0 + aim) {
-      routing = fill(network, demands, proposals_of(search, layout, demands))
+      routing = fill(network, demands, search.proposals(layout, demands))
       bound = bound_from(network, demands, layout, search.whole_prices())
       plan = plan_of(routing, bound, search.rounds)
       if is_last or plan.is_within(options.tolerance) { return plan }
@@ -117,23 +116,6 @@ pub fn Plan.links_by_price(self) -> List<Size> {
   links.retain(link => not @prices[link].is_zero())
   links.sort_with((a, b) => @prices[a].compare(@prices[b]) > 0)
   links
-}
-
-fn proposals_of(search: Search, layout: Layout, demands: [Demand]) -> List<List<Proposal>> {
-  var proposals = demands.map(_ => List<Proposal>())
-  for at, demand in demands {
-    if demand.from == demand.to {
-      proposals[at].push(Proposal { nodes: [demand.from], links: [], weight: 1.0 })
-    }
-  }
-
-  flows = search.best_flows
-  for at, source in layout.sources {
-    flow = flows.by_source[at]
-    propose_paths(edit proposals, layout, source, flow, flows.carried, search.negligible)
-  }
-
-  proposals
 }
 
 fn plan_of(take routing: Routing, take bound: Bound, rounds: Int) -> Plan {

@@ -6,23 +6,26 @@
 
 import big
 import random
+import ./decompose { propose_paths }
+import ./headroom { Headroom }
 import ./layout { Layout }
-import ./problem { Network }
+import ./problem { Demand, Network }
+import ./routing { Proposal }
 import ./tree { Tree }
 
-// What each source sent along each arc, and the share of every demand that this adds up to.
-pub data Flows { by_source: List<Map<Size, F64>>, carried: F64 = 0.0 }
+// What each source sent along each arc, the total on each link, and the share of every demand that
+// this adds up to.
+data Flows { by_source: List<Map<Size, F64>>, loads: List<F64>, carried: F64 = 0.0 }
 
 pub type Search {
   pub readonly rounds: Int = 0,
   // The averages get better and worse by turns, so the best of each is kept.
   pub readonly share: F64 = 0.0,
-  pub readonly best_flows: Flows,
+  best_flows: Flows,
   pub readonly bound: F64 = F64.infinity(),
   best_prices: List<F64> = [],
   // These are sums over the rounds, weighted by `round_weight`.
   flows: Flows,
-  loads: List<F64>,
   price_sums: List<F64>,
   prices: List<F64>,
   capacities: List<F64>,
@@ -31,7 +34,7 @@ pub type Search {
   // Filling a link once multiplies its price by e^step.
   step: F64 = 1.0,
   // An error of this size doesn't matter beside the tolerance.
-  pub readonly negligible: F64,
+  negligible: F64,
   next_review: Int = 1,
   rng: random.Rng,
   tree: Tree<F64>,
@@ -47,11 +50,14 @@ pub fn Search.new(network: Network, layout: Layout, tolerance: F64) -> Search {
   // 1 in all overload none.
   pace = 1.0 / cheapest_bill(edit tree, layout, capacities.map(capacity => 1.0 / capacity))
 
-  flows = Flows { by_source: layout.sources.map(_ => Map<Size, F64>()) }
+  flows = Flows {
+    by_source: layout.sources.map(_ => Map<Size, F64>()),
+    loads: List.filled(capacities.size, 0.0),
+  }
+
   Search {
     best_flows: flows,
     flows,
-    loads: List.filled(capacities.size, 0.0),
     price_sums: List.filled(capacities.size, 0.0),
     // The textbook starts at 1 / capacity, which can leave a small, idle link the dearest of all.
     prices: List.filled(capacities.size, 1.0),
@@ -98,7 +104,7 @@ fn Search.round_weight(self) -> F64 { F64(@rounds).powi(4) }
 // The share that the flows so far carry, once they're scaled to fit.
 fn Search.current_share(self) -> F64 {
   var congestion = 0.0
-  for link, load in @loads {
+  for link, load in @flows.loads {
     if load > 0.0 { congestion = max(congestion, load / @capacities[link]) }
   }
 
@@ -131,7 +137,7 @@ fn Search.send(edit self, layout: Layout, source: Size, wanted: F64) -> F64 {
       @prices[link] *= @step.exp()
     } else if amount > 0.0 {
       @prices[link] *= (@step * amount / @capacities[link]).exp()
-      @loads[link] += weight * amount
+      @flows.loads[link] += weight * amount
       @flows.by_source[source].get_or_insert(arc, 0.0) += weight * amount
     }
   }
@@ -165,13 +171,37 @@ fn Search.review(edit self, layout: Layout) {
     @best_prices = @price_sums
   }
 
-  paid = dot(@loads, @price_sums) / @flows.carried
+  paid = dot(@flows.loads, @price_sums) / @flows.carried
   idle = max(worth / (paid * @current_share()) - 1.0, F64.epsilon())
   detour = max(paid / bill - 1.0, F64.epsilon())
 
   // These constants did best on grids, random networks and near ties, but none is critical.
   change = (0.5 * idle / detour).pow(0.25).clamp(0.7, 1.3)
   @step = max(min(@step * change, 1.0), @negligible)
+}
+
+// Paths for each demand, which carry nearly all of the best share.
+pub fn Search.proposals(self, layout: Layout, demands: [Demand]) -> List<List<Proposal>> {
+  var proposals = demands.map(_ => List<Proposal>())
+  for at, demand in demands {
+    if demand.from == demand.to {
+      proposals[at].push(Proposal { nodes: [demand.from], links: [], weight: 1.0 })
+    }
+  }
+
+  Flows { by_source, loads, carried } = @best_flows
+  var headroom = Headroom {
+    by_link: List.filled_by(loads.size, link => @capacities[link] * carried / @share - loads[link]),
+  }
+
+  for at, source in layout.sources {
+    propose_paths(edit proposals, layout, source, by_source[at], carried, @negligible)
+    for sink in source.sinks {
+      proposals[sink.demand] = headroom.merge(replace(edit proposals[sink.demand], []))
+    }
+  }
+
+  proposals
 }
 
 // The best prices as whole numbers, in a unit so small that rounding adds a billionth to the bound.

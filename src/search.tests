@@ -23,7 +23,7 @@ test "demands share a ring" {
 
 test "a link with no capacity carries nothing, and is priced like the path that it would replace" {
   search = settle(one_way(3, [(0, 2, 0), (0, 1, 5), (1, 2, 50)]), [(0, 2, 5)], 1.0, 500)
-  expect search.loads[0] == 0.0
+  expect search.flows.loads[0] == 0.0
   prices = search.whole_prices()
   expect F64(prices[0]) >= 0.99 * F64(prices[1] + prices[2])
 }
