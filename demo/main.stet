@@ -1,0 +1,83 @@
+// Plans a small backbone that can't carry its traffic, and enlarges links until it can.
+
+import manyflows { Demand, Fraction, Link, Network, Plan, solve }
+
+table City  | title: Str {
+  london    | "London"
+  paris     | "Paris"
+  amsterdam | "Amsterdam"
+  frankfurt | "Frankfurt"
+  milan     | "Milan"
+  vienna    | "Vienna"
+}
+
+const upgrade_gbps = 100
+
+fn fiber(from: City, to: City, gbps: Int) -> Link {
+  Link { from: Int(from), to: Int(to), capacity: gbps, is_two_way: true }
+}
+
+fn traffic(from: City, to: City, gbps: Int) -> Demand {
+  Demand { from: Int(from), to: Int(to), amount: gbps }
+}
+
+fn main() {
+  var network = Network {
+    node_count: City.all.size,
+    links: [
+      fiber(:london, :paris, 200),
+      fiber(:london, :amsterdam, 400),
+      fiber(:paris, :frankfurt, 100),
+      fiber(:amsterdam, :frankfurt, 200),
+      fiber(:paris, :milan, 100),
+      fiber(:frankfurt, :milan, 200),
+      fiber(:frankfurt, :vienna, 100),
+      fiber(:milan, :vienna, 40),
+    ],
+  }
+
+  demands = [
+    traffic(:london, :frankfurt, 250),
+    traffic(:london, :milan, 120),
+    traffic(:amsterdam, :vienna, 110),
+    traffic(:paris, :vienna, 100),
+  ]
+
+  var plan = solve(network, demands)
+  print_plan(network, plan)
+
+  Console.print("\nUpgrades")
+  while plan.share.compare(Fraction(1)) < 0 {
+    dearest = plan.links_by_price()[0]
+    network.links[dearest].capacity += upgrade_gbps
+    plan = solve(network, demands)
+    name = link_name(network.links[dearest])
+    Console.print("  Another {upgrade_gbps} Gb/s on {name} carries {percent(plan.share)}.")
+  }
+}
+
+fn print_plan(network: Network, plan: Plan) {
+  Console.print("Every demand gets {percent(plan.share)}. No plan can beat {percent(plan.bound)}.")
+
+  Console.print("\nRoutes")
+  for routes in plan.routes {
+    for route in routes {
+      stops = route.nodes.map(node => City.all[node].title).join(" > ")
+      Console.print("  {gbps_text(route.amount)} Gb/s  {stops}")
+    }
+  }
+
+  Console.print("\nThe dearest links")
+  for at in plan.links_by_price().first_items(3) {
+    link = network.links[at]
+    use = "{gbps_text(plan.loads[at])} of {link.capacity} Gb/s".pad_end(20)
+    gain = percent(plan.prices[at].mul(Fraction(10)))
+    Console.print("  {link_name(link).pad_end(20)}{use}10 Gb/s more raises the bound by {gain}")
+  }
+}
+
+fn link_name(link: Link) -> Text { "{City.all[link.from].title}-{City.all[link.to].title}" }
+
+fn percent(share: Fraction) -> Text { "{(100.0 * share.to_float()).to_fixed(1)}%" }
+
+fn gbps_text(amount: Fraction) -> Text { amount.to_float().to_fixed(2).pad_start(6) }
