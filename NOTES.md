@@ -13,3 +13,14 @@
 4. No plan, however it was found, carries a larger share than the bound.
 5. The bound is as close to the share as I asked for, unless I limited the work.
 6. The highest prices are on the links that hold the share back.
+
+## Other rules
+- The same input always gives the same plan.
+- A demand for 0 has no routes, and is never cut off. A demand from a node to itself gets its share
+  on one route with no links, and doesn't limit the share.
+- Parallel links, links from a node to itself and repeated demands are all accepted.
+- A link of capacity 0 carries nothing, but can have a price, so it can stand for one that isn't
+  built yet. If a demand is cut off, only such links have prices.
+- A tolerance has six decimal places and is above 0. `max_rounds` is at least 1.
+- Links with equal prices are listed in their own order.
+- An `InputError` names the first link at fault, or if there's none, the first demand.
