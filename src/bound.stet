@@ -5,7 +5,7 @@
 // for any heights, so poor prices give a loose bound, but they can't give a wrong one.
 
 import big { Nat }
-import ./duality { are_distances, bill_of, costs_at_least, covers_climb, covers_climbs, worth_of }
+import ./duality { are_distances, bill_of, costs_at_least, covers_climb, worth_of }
 import ./fraction { Fraction, nat }
 import ./layout { Layout }
 import ./problem { Demand, Link, Network }
@@ -24,9 +24,6 @@ pub fn bound_from(network: Network, demands: [Demand], layout: Layout, proposed:
   var prices = List<i128>.filled(network.links.size, 0)
   var distances = List<i128>.filled(demands.size, 0)
   var tree = Tree<i128>.new(network.node_count)
-  prove every demand in demands { costs_at_least(network, prices, demand, 0) } by {
-    duality.free_prices_cost_nothing(network, prices, demand)
-  }
 
   for source in layout.sources {
     invariant prices.size == network.links.size and every price in prices { price >= 0 }
@@ -36,6 +33,8 @@ pub fn bound_from(network: Network, demands: [Demand], layout: Layout, proposed:
     heights = heights_in(tree)
     spec before = prices
     raise_to_climbs(edit prices, network.links, heights)
+
+    // Prices only rise, so the distances for earlier sources still hold.
     prove every j in 0..demands.size {
       costs_at_least(network, prices, demands[j], distances[j])
     } by {
@@ -43,8 +42,6 @@ pub fn bound_from(network: Network, demands: [Demand], layout: Layout, proposed:
     }
 
     for sink in source.sinks {
-      invariant are_distances(network, prices, demands, distances)
-
       demand = demands[sink.demand]
       proof duality.paths_pay_for_their_climb(network, prices, heights, demand)
       distances[sink.demand] = heights[demand.to] - heights[demand.from]

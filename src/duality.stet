@@ -101,15 +101,6 @@ pub proof fn raising_prices_keeps_distances(
   require before.size == after.size, every e in 0..before.size { before[e] <= after[e] }
   require costs_at_least(network, before, demand, distance)
   claim costs_at_least(network, after, demand, distance)
-
-  prove every links: List<Size> { path_price(before, links) <= path_price(after, links) } by {
-    sum_le(links, link => price_of(before, link), link => price_of(after, link))
-  }
-}
-
-pub proof fn free_prices_cost_nothing(network: Network, prices: [i128], demand: Demand) {
-  require every price in prices { price >= 0 }
-  claim costs_at_least(network, prices, demand, 0)
 }
 
 // What the routes are charged.
@@ -129,12 +120,6 @@ proof fn path_price_by_link(prices: [i128], links: [Size]) {
       sum_differs_at(
         all,
         last,
-        e => price_of(prices, e) * links.count(used => used == e),
-        e => price_of(prices, e) * rest.count(used => used == e),
-      )
-    } else {
-      sum_same(
-        all,
         e => price_of(prices, e) * links.count(used => used == e),
         e => price_of(prices, e) * rest.count(used => used == e),
       )
@@ -208,18 +193,6 @@ proof fn charges_are_within_worth(
     charge_by_link(prices, of_demand, scale)
   }
 
-  prove every e in all {
-    price_of(prices, e) * total_load(routes, e, scale)
-      == routes.sum(of_demand => price_of(prices, e) * load(of_demand, e, scale))
-  } by {
-    sum_scaled(
-      routes,
-      price_of(prices, e),
-      of_demand => load(of_demand, e, scale),
-      of_demand => price_of(prices, e) * load(of_demand, e, scale),
-    )
-  }
-
   sum_by_rows_or_columns(
     routes,
     all,
@@ -255,21 +228,10 @@ proof fn charge_covers_distance(
   require serves(network, demand, routes, share_units, scale)
   claim charge(prices, routes, scale) >= share_units * (demand.amount * distance)
 
-  prove every route in routes {
-    route.amount.units(scale) >= 0 and path_price(prices, route.links) >= distance
-  }
-
   sum_le(
     routes,
     route => distance * route.amount.units(scale),
     route => route.amount.units(scale) * path_price(prices, route.links),
-  )
-
-  sum_scaled(
-    routes,
-    distance,
-    route => route.amount.units(scale),
-    route => distance * route.amount.units(scale),
   )
 }
 

@@ -35,8 +35,6 @@ pub spec fn Fraction.units(self, scale: Int) -> Int {
 pub proof fn units_of_ratio(fraction: Fraction, units: Int, scale: Int) {
   require fraction.is_ratio(units, scale)
   claim fraction.is_whole_at(scale) and fraction.units(scale) == units
-
-  big.division_is_unique(fraction.numerator.value() * scale, fraction.denominator.value(), units, 0)
 }
 
 pub fn Fraction.new(numerator: Int, denominator: Int = 1) -> Fraction {

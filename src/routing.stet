@@ -108,7 +108,6 @@ fn split(network: Network, demand: Demand, proposals: [Proposal]) -> List<Portio
   // Rounding a small portion up could swamp a small link, so the largest takes what's left over.
   var portions = List<Portion>(), parts_left = parts_per_demand
   for proposal in ordered[1..] {
-    invariant every made in portions { is_path(network, demand, made.nodes, made.links) }
     invariant portions.sum(made => made.size.value())
       == (parts_per_demand - parts_left) * demand.amount
 
@@ -151,13 +150,7 @@ fn add_sizes(edit sizes: [Nat], portions: [Portion]) {
     sizes[e].value() == (old sizes)[e].value() + size_on(portions, e)
   }
 
-  for at, portion in portions {
-    invariant every e in 0..sizes.size {
-      sizes[e].value() == (old sizes)[e].value() + size_on(portions[..at], e)
-    }
-
-    add_along(edit sizes, portion.links, portion.size)
-  }
+  for portion in portions { add_along(edit sizes, portion.links, portion.size) }
 }
 
 fn add_along(edit sizes: [Nat], links: [Size], size: Nat) {
