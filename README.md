@@ -64,7 +64,7 @@ Routes are chosen for the share, and needn't be the shortest that would carry it
 
 ## Speed
 A round takes about one cheapest-path search for each source. A tolerance of 1% usually takes from a
-hundred to a few thousand rounds, and one that's ten times finer takes at least ten times as many.
+hundred to a few thousand rounds, and one that's ten times finer takes ten or more times as many.
 On one core, at 1%:
 
 | Network | Links | Demands | Time | Memory |

@@ -29,7 +29,7 @@ pub InputError is Shown {
   }
 }
 
-pub fn Network.has_node(self, node: Int) -> Bool { 0 <= node < @node_count }
+fn Network.has_node(self, node: Int) -> Bool { 0 <= node < @node_count }
 
 // Whether traffic on this link can go from the one node to the other.
 pub fn Link.leads(self, from: Int, to: Int) -> Bool {
@@ -39,13 +39,14 @@ pub fn Link.leads(self, from: Int, to: Int) -> Bool {
 pub fn Demand.needs_links(self) -> Bool { @amount > 0 and @from != @to }
 
 pub spec fn is_well_formed(network: Network, demands: [Demand]) -> Bool {
+  nodes = network.node_count
   (every link in network.links {
-    network.has_node(link.from) and network.has_node(link.to) and link.capacity >= 0
+    0 <= link.from < nodes and 0 <= link.to < nodes and link.capacity >= 0
   })
     and (every demand in demands {
-      network.has_node(demand.from) and network.has_node(demand.to) and demand.amount >= 0
+      0 <= demand.from < nodes and 0 <= demand.to < nodes and demand.amount >= 0
     })
-    and (any demand in demands { demand.needs_links() })
+    and (any demand in demands { demand.amount != 0 and demand.from != demand.to })
 }
 
 pub fn check_input(network: Network, demands: [Demand]) fails InputError {

@@ -2,17 +2,21 @@
 // plan that's returned and for any rival to it. Amounts are counted in units of `1 / scale`.
 
 import ./fraction { Fraction }
-import ./problem { Demand, Network }
+import ./problem { Demand, Link, Network }
 
 // `links[i]` is the number of the link that takes the route from `nodes[i]` to `nodes[i + 1]`.
 pub data Route { nodes: List<Size>, links: List<Size>, amount: Fraction }
+
+spec fn joins(link: Link, from: Int, to: Int) -> Bool {
+  (from, to) == (link.from, link.to) or (link.is_two_way and (to, from) == (link.from, link.to))
+}
 
 pub spec fn is_path(network: Network, demand: Demand, nodes: [Size], links: [Size]) -> Bool {
   nodes.size == links.size + 1
     and nodes[0] == demand.from
     and nodes[links.size] == demand.to
     and every i in 0..links.size {
-      links[i] < network.links.size and network.links[links[i]].leads(nodes[i], nodes[i + 1])
+      links[i] < network.links.size and joins(network.links[links[i]], nodes[i], nodes[i + 1])
     }
 }
 
