@@ -112,10 +112,52 @@ pub fn Plan.is_within(self, tolerance: Tolerance) -> Bool {
 
 // Returns the links that have a price, the dearest first. The first few are those worth enlarging.
 pub fn Plan.links_by_price(self) -> List<Size> {
+  claim every link in result { link < @prices.size }
+  claim every link in 0..@prices.size { result.has(link) == (@prices[link].numerator.value() > 0) }
+
+  // Comparing two fractions multiplies them, which only fails if memory runs out.
+  spec can_compare = every a in @prices {
+    every b in @prices { a.compare(b) returns _ }
+  }
+
+  claim if can_compare {
+    every i in 0..result.size {
+      every j in i + 1..result.size { is_listed_before(@prices, result[i], result[j]) }
+    }
+  }
+
   var links = List<Size>.filled_by(@prices.size, link => link)
   links.retain(link => not @prices[link].is_zero())
+  prove every a in links {
+    every b in links {
+      every c in links {
+        if @prices[a].is_at_most(@prices[b]) and @prices[b].is_at_most(@prices[c]) {
+          @prices[a].is_at_most(@prices[c])
+        }
+      }
+    }
+  } by {
+    fraction.order_is_transitive(@prices[a], @prices[b], @prices[c])
+  }
+
+  prove if can_compare {
+    is_strict_weak_order(links, (a, b) => @prices[a].compare(@prices[b]) > 0)
+  }
+
+  prove every i in 0..links.size {
+    every j in i + 1..links.size { links[i] < links[j] }
+  }
+
   links.sort_with((a, b) => @prices[a].compare(@prices[b]) > 0)
   links
+}
+
+// The first link is dearer, or it has the same price and the lower number.
+spec fn is_listed_before(prices: [Fraction], first: Size, second: Size) -> Bool {
+  first < prices.size
+    and second < prices.size
+    and prices[second].is_at_most(prices[first])
+    and (first < second or not prices[first].is_at_most(prices[second]))
 }
 
 fn plan_of(take routing: Routing, take bound: Bound, rounds: Int) -> Plan {

@@ -65,3 +65,11 @@ test "a small link that stands idle isn't priced above the bottleneck" {
   network = one_way(4, [(0, 1, 1_000_000_000), (2, 3, 1), (1, 2, 1), (3, 0, 0)])
   expect solve(network, demands_of([(0, 1, 7)])).links_by_price() == [0]
 }
+
+test "links are listed dearest first, with ties in their own order and free links left out" {
+  var plan = solve(one_way(2, [(0, 1, 1)]), demands_of([(0, 1, 1)]))
+  plan.prices = [(1, 3), (0, 1), (2, 7), (5, 2), (1, 3), (2, 5), (1, 3)].map(
+    ((numerator, denominator)) => Fraction(numerator, denominator)
+  )
+  expect plan.links_by_price() == [3, 5, 0, 4, 6, 2]
+}
