@@ -60,6 +60,7 @@ pub fn solve(network: Network, demands: [Demand], options: Options = Options {})
     fails InputError {
   claim succeeds == is_well_formed(network, demands)
   claim if succeeds { result.is_sound(network, demands) }
+  claim if succeeds { result.share.is_at_most(result.bound) }
   claim if succeeds {
     result.is_within(options.tolerance) or result.rounds == options.max_rounds
   }

@@ -5,6 +5,7 @@
 // it's at least the share times the *bill*, the sum of each amount times its cheapest path's price.
 // So no share is more than the worth divided by the bill.
 
+import big { Nat }
 import ./fraction { Fraction }
 import ./problem { Demand, Link, Network }
 import ./rules { Route, is_feasible, is_path, is_upper_bound, load, serves, total_load }
@@ -300,9 +301,10 @@ pub proof fn prices_bound_the_share(
   require bound.is_ratio(worth_of(network.links, prices), bill_of(demands, distances))
   claim is_upper_bound(network, demands, bound)
 
-  prove every routes: List<List<Route>>, share: Fraction, scale: Int {
-    if is_feasible(network, demands, routes, share, scale) { share.is_at_most(bound) }
+  prove every routes: List<List<Route>>, share: Fraction, denominator: Nat {
+    if is_feasible(network, demands, routes, share, denominator.value()) { share.is_at_most(bound) }
   } by {
+    scale = denominator.value()
     if is_feasible(network, demands, routes, share, scale) {
       charges_are_within_worth(network, prices, routes, scale)
       charges_cover_bill(network, prices, demands, distances, routes, share, scale, demands.size)

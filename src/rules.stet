@@ -1,6 +1,7 @@
 // What it means for routes to carry a share of the demands. The claims use these terms both for the
 // plan that's returned and for any rival to it. Amounts are counted in units of `1 / scale`.
 
+import big { Nat }
 import ./fraction { Fraction }
 import ./problem { Demand, Link, Network }
 
@@ -60,9 +61,10 @@ pub spec fn is_feasible(
     })
 }
 
-// No routes at all carry a larger share than this.
+// No routes at all carry a larger share than this. An `every` over Int would stop at 64 bits, and
+// leave out routes with a larger common denominator, as most of this package's own plans have.
 pub spec fn is_upper_bound(network: Network, demands: [Demand], bound: Fraction) -> Bool {
-  every routes: List<List<Route>>, share: Fraction, scale: Int {
-    if is_feasible(network, demands, routes, share, scale) { share.is_at_most(bound) }
+  every routes: List<List<Route>>, share: Fraction, scale: Nat {
+    if is_feasible(network, demands, routes, share, scale.value()) { share.is_at_most(bound) }
   }
 }
