@@ -14,7 +14,7 @@ import ./src/layout { Layout }
 import ./src/outage { cut_off_demands, outage_prices }
 import ./src/problem { check_input, is_well_formed }
 import ./src/routing { Routing, empty_routing, fill }
-import ./src/rules { is_feasible, is_upper_bound, total_load }
+import ./src/rules { is_feasible, is_upper_bound, prices_give_bound, total_load }
 import ./src/search { Search }
 
 pub type Network = problem.Network
@@ -52,6 +52,8 @@ pub data Plan {
   cut_off: List<Size>,
   // The share, the routes' amounts and the loads are all whole numbers when multiplied by this.
   common_denominator: Nat,
+  // The bound and the prices are all whole numbers when multiplied by this.
+  price_denominator: Nat,
   rounds: Int,
 }
 
@@ -90,14 +92,15 @@ pub fn solve(network: Network, demands: [Demand], options: Options = Options {})
   }
 }
 
-// The routes give every demand the share and fit the links, the loads are theirs, and no other
-// routes could beat the bound.
+// The routes give every demand the share and fit the links, the loads are theirs, no other routes
+// could beat the bound, and the bound comes from the prices.
 pub spec fn Plan.is_sound(self, network: Network, demands: [Demand]) -> Bool {
   scale = @common_denominator.value()
   is_feasible(network, demands, @routes, @share, scale)
     and @loads.size == network.links.size
     and (every e in 0..@loads.size { @loads[e].is_ratio(total_load(@routes, e, scale), scale) })
     and is_upper_bound(network, demands, @bound)
+    and prices_give_bound(network, demands, @prices, @price_denominator.value(), @bound)
 }
 
 // Whether the bound is at most `1 + tolerance` times the share.
@@ -170,6 +173,7 @@ fn plan_of(take routing: Routing, take bound: Bound, rounds: Int) -> Plan {
     prices: bound.prices,
     cut_off: [],
     common_denominator: routing.scale,
+    price_denominator: bound.scale,
     rounds,
   }
 }

@@ -9,17 +9,21 @@ import ./duality { are_distances, bill_of, costs_at_least, covers_climb, worth_o
 import ./fraction { Fraction, nat }
 import ./layout { Layout }
 import ./problem { Demand, Link, Network }
-import ./rules { is_upper_bound }
+import ./rules { is_upper_bound, prices_give_bound }
 import ./tree { Tree }
 
 // The prices are scaled so that sending every demand along its cheapest path costs 1. The bound is
-// then the sum of each capacity times its price.
-pub data Bound { value: Fraction, prices: List<Fraction> }
+// then the sum of each capacity times its price. `scale` is a common denominator.
+pub data Bound { value: Fraction, prices: List<Fraction>, scale: Nat }
+
+pub spec fn Bound.is_right(self, network: Network, demands: [Demand]) -> Bool {
+  is_upper_bound(network, demands, @value)
+    and prices_give_bound(network, demands, @prices, @scale.value(), @value)
+}
 
 // Under the proposed prices, some demand has to have no free path. Their sum has to fit an i128.
 pub fn bound_from(network: Network, demands: [Demand], layout: Layout, proposed: [i128]) -> Bound {
-  claim is_upper_bound(network, demands, result.value)
-  claim result.prices.size == network.links.size
+  claim result.is_right(network, demands)
 
   var prices = List<i128>.filled(network.links.size, 0)
   var distances = List<i128>.filled(demands.size, 0)
@@ -50,8 +54,10 @@ pub fn bound_from(network: Network, demands: [Demand], layout: Layout, proposed:
 
   bill = bill_for(demands, distances)
   value = Fraction.from_nats(worth_at(network.links, prices), bill)
-  proof duality.prices_bound_the_share(network, prices, demands, distances, value)
-  Bound { value, prices: prices.map(price => Fraction.from_nats(nat(price), bill)) }
+  scaled = prices.map(price => Fraction.from_nats(nat(price), bill))
+  proof duality.scaled_prices_give_bound(network, prices, demands, distances, scaled, value)
+  proof duality.prices_bound_the_share(network, demands, scaled, bill.value(), value)
+  Bound { value, prices: scaled, scale: bill }
 }
 
 // A node that the tree didn't get to is as high as its furthest sink. If it missed a sink too, then

@@ -8,7 +8,10 @@
 import big { Nat }
 import ./fraction { Fraction }
 import ./problem { Demand, Link, Network }
-import ./rules { Route, is_feasible, is_path, is_upper_bound, load, serves, total_load }
+import ./rules {
+  Route, carries, cost, is_feasible, is_path, is_upper_bound, load, price_units, prices_give_bound,
+  serves, total_load, worth,
+}
 
 spec fn price_of(prices: [i128], link: Int) -> Int { prices.get(link) else 0 }
 
@@ -172,19 +175,9 @@ spec fn toll(prices: [i128], route: Route, link: Int, scale: Int) -> Int {
   route.amount.units(scale) * price_of(prices, link) * route.links.count(used => used == link)
 }
 
-proof fn charges_are_within_worth(
-  network: Network,
-  prices: [i128],
-  routes: [List<Route>],
-  scale: Int,
-) {
-  require prices.size == network.links.size, every price in prices { price >= 0 }
-  require every e in 0..prices.size {
-    total_load(routes, e, scale) <= network.links[e].capacity * scale
-  }
-
+proof fn charges_by_link(prices: [i128], routes: [List<Route>], scale: Int) {
   claim routes.sum(of_demand => charge(prices, of_demand, scale))
-    <= scale * worth_of(network.links, prices)
+    == range_list(0, prices.size).sum(e => price_of(prices, e) * total_load(routes, e, scale))
 
   all = range_list(0, prices.size)
   prove every of_demand in routes {
@@ -200,19 +193,6 @@ proof fn charges_are_within_worth(
     (of_demand, e) => price_of(prices, e) * load(of_demand, e, scale),
     of_demand => charge(prices, of_demand, scale),
     e => price_of(prices, e) * total_load(routes, e, scale),
-  )
-
-  sum_le(
-    all,
-    e => price_of(prices, e) * total_load(routes, e, scale),
-    e => scale * ((network.links.get(e)?.capacity else 0) * price_of(prices, e)),
-  )
-
-  sum_scaled(
-    all,
-    scale,
-    e => (network.links.get(e)?.capacity else 0) * price_of(prices, e),
-    e => scale * ((network.links.get(e)?.capacity else 0) * price_of(prices, e)),
   )
 }
 
@@ -257,7 +237,7 @@ proof fn charges_cover_bill(
   done: Int,
 ) {
   require are_distances(network, prices, demands, distances), 0 <= done <= demands.size
-  require is_feasible(network, demands, routes, share, scale)
+  require carries(network, demands, routes, share, scale)
   claim routes[..done].sum(of_demand => charge(prices, of_demand, scale))
     >= share.units(scale)
       * range_list(0, done).sum(j => (demands.get(j)?.amount else 0) * (distances.get(j) else 0))
@@ -277,45 +257,109 @@ proof fn charges_cover_bill(
   }
 }
 
+// Divided by the bill, whole prices become fractions that give the bound.
+pub proof fn scaled_prices_give_bound(
+  network: Network,
+  prices: [i128],
+  demands: [Demand],
+  distances: [i128],
+  scaled: [Fraction],
+  bound: Fraction,
+) {
+  require prices.size == network.links.size, scaled.size == prices.size
+  require are_distances(network, prices, demands, distances)
+  require every e in 0..prices.size { scaled[e].is_ratio(prices[e], bill_of(demands, distances)) }
+  require bound.is_ratio(worth_of(network.links, prices), bill_of(demands, distances))
+  claim prices_give_bound(network, demands, scaled, bill_of(demands, distances), bound)
+
+  bill = bill_of(demands, distances)
+  prove every e in 0..prices.size {
+    scaled[e].is_whole_at(bill) and price_units(scaled, e, bill) == price_of(prices, e)
+  } by {
+    fraction.units_of_ratio(scaled[e], prices[e], bill)
+  }
+
+  prove worth(network, scaled, bill) == worth_of(network.links, prices)
+  prove every routes: List<List<Route>>, share: Fraction, denominator: Nat {
+    if carries(network, demands, routes, share, denominator.value()) {
+      share.units(denominator.value()) * bill <= cost(routes, denominator.value(), scaled, bill)
+    }
+  } by {
+    scale = denominator.value()
+    charges_by_link(prices, routes, scale)
+    charges_cover_bill(network, prices, demands, distances, routes, share, scale, demands.size)
+    sum_same(
+      range_list(0, prices.size),
+      e => price_of(prices, e) * total_load(routes, e, scale),
+      e => price_units(scaled, e, bill) * total_load(routes, e, scale),
+    )
+  }
+}
+
+proof fn cost_is_within_worth(
+  network: Network,
+  prices: [Fraction],
+  price_scale: Int,
+  routes: [List<Route>],
+  scale: Int,
+) {
+  require prices.size == network.links.size, price_scale > 0
+  require every e in 0..prices.size {
+    total_load(routes, e, scale) <= network.links[e].capacity * scale
+  }
+
+  claim cost(routes, scale, prices, price_scale) <= scale * worth(network, prices, price_scale)
+
+  all = range_list(0, prices.size)
+  prove every e in all { price_units(prices, e, price_scale) >= 0 }
+  sum_le(
+    all,
+    e => price_units(prices, e, price_scale) * total_load(routes, e, scale),
+    e => scale * ((network.links.get(e)?.capacity else 0) * price_units(prices, e, price_scale)),
+  )
+
+  sum_scaled(
+    all,
+    scale,
+    e => (network.links.get(e)?.capacity else 0) * price_units(prices, e, price_scale),
+    e => scale * ((network.links.get(e)?.capacity else 0) * price_units(prices, e, price_scale)),
+  )
+}
+
 proof fn ratios_keep_order(
   share: Fraction,
   units: Int,
   scale: Int,
   bound: Fraction,
-  worth: Int,
+  value: Int,
   bill: Int,
 ) {
-  require share.is_ratio(units, scale), bound.is_ratio(worth, bill), units * bill <= scale * worth
+  require share.is_ratio(units, scale), bound.is_ratio(value, bill), units * bill <= scale * value
   claim share.is_at_most(bound)
 }
 
 pub proof fn prices_bound_the_share(
   network: Network,
-  prices: [i128],
   demands: [Demand],
-  distances: [i128],
+  prices: [Fraction],
+  price_scale: Int,
   bound: Fraction,
 ) {
-  require prices.size == network.links.size, every price in prices { price >= 0 }
-  require are_distances(network, prices, demands, distances)
-  require bound.is_ratio(worth_of(network.links, prices), bill_of(demands, distances))
+  require prices_give_bound(network, demands, prices, price_scale, bound)
   claim is_upper_bound(network, demands, bound)
 
   prove every routes: List<List<Route>>, share: Fraction, denominator: Nat {
     if is_feasible(network, demands, routes, share, denominator.value()) { share.is_at_most(bound) }
   } by {
     scale = denominator.value()
-    if is_feasible(network, demands, routes, share, scale) {
-      charges_are_within_worth(network, prices, routes, scale)
-      charges_cover_bill(network, prices, demands, distances, routes, share, scale, demands.size)
-      ratios_keep_order(
-        share,
-        share.units(scale),
-        scale,
-        bound,
-        worth_of(network.links, prices),
-        bill_of(demands, distances),
-      )
-    }
+    cost_is_within_worth(network, prices, price_scale, routes, scale)
+    ratios_keep_order(
+      share,
+      share.units(scale),
+      scale,
+      bound,
+      worth(network, prices, price_scale),
+      price_scale,
+    )
   }
 }

@@ -43,7 +43,20 @@ pub spec fn total_load(routes: [List<Route>], link: Int, scale: Int) -> Int {
   routes.sum(of_demand => load(of_demand, link, scale))
 }
 
-// Every demand gets this share, by the routes at its position, and no link is overloaded.
+// Every demand gets this share, by the routes at its position, whatever the links can hold.
+pub spec fn carries(
+  network: Network,
+  demands: [Demand],
+  routes: [List<Route>],
+  share: Fraction,
+  scale: Int,
+) -> Bool {
+  share.is_whole_at(scale) and routes.size == demands.size and every j in 0..demands.size {
+    serves(network, demands[j], routes[j], share.units(scale), scale)
+  }
+}
+
+// Every demand gets this share, and no link is overloaded.
 pub spec fn is_feasible(
   network: Network,
   demands: [Demand],
@@ -51,14 +64,9 @@ pub spec fn is_feasible(
   share: Fraction,
   scale: Int,
 ) -> Bool {
-  share.is_whole_at(scale)
-    and routes.size == demands.size
-    and (every j in 0..demands.size {
-      serves(network, demands[j], routes[j], share.units(scale), scale)
-    })
-    and (every e in 0..network.links.size {
-      total_load(routes, e, scale) <= network.links[e].capacity * scale
-    })
+  carries(network, demands, routes, share, scale) and every e in 0..network.links.size {
+    total_load(routes, e, scale) <= network.links[e].capacity * scale
+  }
 }
 
 // No routes at all carry a larger share than this. An `every` over Int would stop at 64 bits, and
@@ -67,4 +75,40 @@ pub spec fn is_upper_bound(network: Network, demands: [Demand], bound: Fraction)
   every routes: List<List<Route>>, share: Fraction, scale: Nat {
     if is_feasible(network, demands, routes, share, scale.value()) { share.is_at_most(bound) }
   }
+}
+
+// Prices have a scale of their own. This is a link's price in units of `1 / price_scale`.
+pub spec fn price_units(prices: [Fraction], link: Int, price_scale: Int) -> Int {
+  if 0 <= link < prices.size { prices[link].units(price_scale) } else { 0 }
+}
+
+// The sum of each link's capacity times its price.
+pub spec fn worth(network: Network, prices: [Fraction], price_scale: Int) -> Int {
+  range_list(0, prices.size)
+    .sum(e => (network.links.get(e)?.capacity else 0) * price_units(prices, e, price_scale))
+}
+
+// The sum of each link's load times its price.
+pub spec fn cost(routes: [List<Route>], scale: Int, prices: [Fraction], price_scale: Int) -> Int {
+  range_list(0, prices.size)
+    .sum(e => price_units(prices, e, price_scale) * total_load(routes, e, scale))
+}
+
+// The bound is the network's worth at these prices, and the prices are the reason for it: any
+// routes that carry a share cost at least that share.
+pub spec fn prices_give_bound(
+  network: Network,
+  demands: [Demand],
+  prices: [Fraction],
+  price_scale: Int,
+  bound: Fraction,
+) -> Bool {
+  prices.size == network.links.size
+    and (every price in prices { price.is_whole_at(price_scale) })
+    and bound.is_ratio(worth(network, prices, price_scale), price_scale)
+    and every routes: List<List<Route>>, share: Fraction, scale: Nat {
+      if carries(network, demands, routes, share, scale.value()) {
+        share.units(scale.value()) * price_scale <= cost(routes, scale.value(), prices, price_scale)
+      }
+    }
 }
