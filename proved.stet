@@ -1,0 +1,100 @@
+// What a plan's prices tell a planner. These follow for every plan that `solve` returns.
+
+import big { Nat }
+import ./manyflows { Demand, Fraction, Network, Plan, Route }
+import ./src/duality
+import ./src/fraction
+import ./src/rules {
+  carries, cost, is_feasible, is_upper_bound, price_units, serves, total_load, worth,
+}
+
+// However the capacities are changed, no share can exceed the sum of each new capacity times its
+// old price. So enlarging a link gains at most its price for each unit, beyond the old bound, and
+// enlarging only links that have no price never gets past that bound.
+pub proof fn prices_limit_any_upgrade(
+  network: Network,
+  demands: [Demand],
+  plan: Plan,
+  changed: Network,
+  limit: Fraction,
+) {
+  require plan.is_sound(network, demands), has_same_links(network, changed)
+  require limit.is_ratio(
+    worth(changed, plan.prices, plan.price_denominator.value()),
+    plan.price_denominator.value(),
+  )
+  claim is_upper_bound(changed, demands, limit)
+
+  prove every routes: List<List<Route>>, share: Fraction, scale: Nat {
+    if carries(changed, demands, routes, share, scale.value()) {
+      carries(network, demands, routes, share, scale.value())
+    }
+  }
+
+  duality.prices_bound_the_share(
+    changed,
+    demands,
+    plan.prices,
+    plan.price_denominator.value(),
+    limit,
+  )
+}
+
+// Only the capacities may differ.
+pub spec fn has_same_links(a: Network, b: Network) -> Bool {
+  a.links.size == b.links.size and every e in 0..a.links.size {
+    a.links[e].from == b.links[e].from
+      and a.links[e].to == b.links[e].to
+      and a.links[e].is_two_way == b.links[e].is_two_way
+  }
+}
+
+// Take any routes that fit, such as the plan's own. The capacity that they leave idle, at the
+// plan's prices, adds up to no more than the bound minus their share. So no link has both a high
+// price and much room, and routes that reach the bound fill every link that has a price.
+pub proof fn idle_capacity_is_cheap(
+  network: Network,
+  demands: [Demand],
+  plan: Plan,
+  routes: List<List<Route>>,
+  share: Fraction,
+  denominator: Nat,
+) {
+  spec scale = denominator.value()
+  spec price_scale = plan.price_denominator.value()
+
+  require plan.is_sound(network, demands)
+  require is_feasible(network, demands, routes, share, denominator.value())
+
+  claim range_list(0, network.links.size).sum(e => {
+    price_units(plan.prices, e, price_scale) * idle(network, routes, e, scale)
+  }) <= plan.bound.units(price_scale) * scale - share.units(scale) * price_scale
+
+  fraction.units_of_ratio(plan.bound, worth(network, plan.prices, price_scale), price_scale)
+  idle_is_worth_minus_cost(network, routes, scale, plan.prices, price_scale, network.links.size)
+}
+
+pub spec fn idle(network: Network, routes: [List<Route>], link: Int, scale: Int) -> Int {
+  (network.links.get(link)?.capacity else 0) * scale - total_load(routes, link, scale)
+}
+
+proof fn idle_is_worth_minus_cost(
+  network: Network,
+  routes: [List<Route>],
+  scale: Int,
+  prices: [Fraction],
+  price_scale: Int,
+  done: Int,
+) {
+  require done >= 0
+
+  spec links = range_list(0, done)
+  claim links.sum(e => price_units(prices, e, price_scale) * idle(network, routes, e, scale))
+    == scale * links.sum(
+      e => (network.links.get(e)?.capacity else 0) * price_units(prices, e, price_scale)
+    ) - links.sum(e => price_units(prices, e, price_scale) * total_load(routes, e, scale))
+
+  if done > 0 {
+    idle_is_worth_minus_cost(network, routes, scale, prices, price_scale, done - 1)
+  }
+}
