@@ -14,7 +14,7 @@ import ./src/layout { Layout }
 import ./src/outage { cut_off_demands, outage_prices }
 import ./src/problem { check_input, is_well_formed }
 import ./src/routing { Routing, empty_routing, fill }
-import ./src/rules { is_feasible, is_upper_bound, prices_give_bound, total_load }
+import ./src/rules { are_cut_off, is_feasible, is_upper_bound, prices_give_bound, total_load }
 import ./src/search { Search }
 
 pub type Network = problem.Network
@@ -63,13 +63,18 @@ pub fn solve(network: Network, demands: [Demand], options: Options = Options {})
   claim succeeds == is_well_formed(network, demands)
   claim if succeeds { result.is_sound(network, demands) }
   claim if succeeds { result.share.is_at_most(result.bound) }
+  claim if succeeds { are_cut_off(network, demands, result.cut_off) }
+  claim if succeeds and not result.cut_off.is_empty() {
+    result.share.numerator.value() == 0 and result.bound.numerator.value() == 0
+  }
+
   claim if succeeds {
     result.is_within(options.tolerance) or result.rounds == options.max_rounds
   }
 
   check_input(network, demands)
   layout = Layout(network, demands)
-  cut_off = cut_off_demands(network, layout)
+  cut_off = cut_off_demands(network, demands)
   if not cut_off.is_empty() {
     bound = bound_from(network, demands, layout, outage_prices(network, layout, cut_off))
     plan = Plan { ..plan_of(empty_routing(network, demands), bound, 0), cut_off }

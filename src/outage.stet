@@ -2,22 +2,63 @@
 // its capacity is 0.
 
 import ./layout { Layout }
-import ./problem { Network }
+import ./problem { Demand, Network, is_well_formed }
+import ./reach { Exits, reached_from }
+import ./rules { are_cut_off, can_reach }
 import ./tree { Tree }
 
 // Returns the positions of the demands that have no path of open links, in order.
-pub fn cut_off_demands(network: Network, layout: Layout) -> List<Size> {
-  closed_counts = network.links.map(link => Int(link.capacity == 0))
-  var tree = Tree<Int>.new(layout.node_count), cut_off = List<Size>()
-  for source in layout.sources {
-    tree.grow(layout, source, closed_counts)
-    for sink in source.sinks {
-      if not tree.reaches(sink.node) or tree.costs[sink.node] > 0 { cut_off.push(sink.demand) }
+pub fn cut_off_demands(network: Network, demands: [Demand]) -> List<Size> {
+  proved require is_well_formed(network, demands)
+  claim are_cut_off(network, demands, result)
+
+  has_path = find_paths(network, demands)
+  var cut_off = List<Size>()
+  for at, demand in demands {
+    invariant every j in cut_off { j < at }
+    invariant every i in 1..cut_off.size { cut_off[i - 1] < cut_off[i] }
+    invariant every j in 0..at {
+      cut_off.has(j) == (demands[j].amount > 0 and not has_path[j])
     }
+
+    if demand.amount > 0 and not has_path[at] { cut_off.push(at) }
   }
 
-  cut_off.sort()
   cut_off
+}
+
+// Returns whether each demand has a path of open links.
+fn find_paths(network: Network, demands: [Demand]) -> List<Bool> {
+  proved require is_well_formed(network, demands)
+  claim result.size == demands.size
+  claim every j in 0..demands.size {
+    result[j] == can_reach(network, demands[j].from, demands[j].to)
+  }
+
+  // In this order, one search serves all of a source's demands.
+  var order = List<Size>.filled_by(demands.size, at => at)
+  prove every j in 0..demands.size { order[j] == j and order.has(j) }
+  order.sort_by_int(at => demands[at].from)
+  prove every j in 0..demands.size { order.has(j) }
+
+  exits = Exits(network)
+  var has_path = List.filled(demands.size, false), source = -1, reached = List<Bool>()
+  for done, at in order {
+    invariant has_path.size == demands.size
+    invariant every n in 0..reached.size { reached[n] == can_reach(network, source, n) }
+    invariant every j in order[..done] {
+      j < demands.size and has_path[j] == can_reach(network, demands[j].from, demands[j].to)
+    }
+
+    if demands[at].from != source {
+      source = demands[at].from
+      reached = reached_from(network, exits, source)
+    }
+
+    has_path[at] = reached[demands[at].to]
+  }
+
+  has_path
 }
 
 // Prices closed links until no demand that's cut off has a free path. Only a link that's on some

@@ -72,7 +72,7 @@ pub fn fill(network: Network, demands: [Demand], proposals: [List<Proposal>]) ->
 // Carries nothing.
 pub fn empty_routing(network: Network, demands: [Demand]) -> Routing {
   proved require every link in network.links { link.capacity >= 0 }
-  claim result.is_right(network, demands)
+  claim result.is_right(network, demands) and result.share.numerator.value() == 0
 
   zero = Fraction(0)
   proof units_of_ratio(zero, 0, 1)

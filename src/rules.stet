@@ -8,16 +8,44 @@ import ./problem { Demand, Link, Network }
 // `links[i]` is the number of the link that takes the route from `nodes[i]` to `nodes[i + 1]`.
 pub data Route { nodes: List<Size>, links: List<Size>, amount: Fraction }
 
-spec fn joins(link: Link, from: Int, to: Int) -> Bool {
+pub spec fn joins(link: Link, from: Int, to: Int) -> Bool {
   (from, to) == (link.from, link.to) or (link.is_two_way and (to, from) == (link.from, link.to))
 }
 
-pub spec fn is_path(network: Network, demand: Demand, nodes: [Size], links: [Size]) -> Bool {
+pub spec fn connects(network: Network, from: Int, to: Int, nodes: [Size], links: [Size]) -> Bool {
   nodes.size == links.size + 1
-    and nodes[0] == demand.from
-    and nodes[links.size] == demand.to
+    and nodes[0] == from
+    and nodes[links.size] == to
     and every i in 0..links.size {
       links[i] < network.links.size and joins(network.links[links[i]], nodes[i], nodes[i + 1])
+    }
+}
+
+pub spec fn is_path(network: Network, demand: Demand, nodes: [Size], links: [Size]) -> Bool {
+  connects(network, demand.from, demand.to, nodes, links)
+}
+
+// A path of any length.
+pub spec data Walk { nodes: List<Size>, links: List<Size> }
+
+pub spec fn is_open_walk(network: Network, from: Int, to: Int, walk: Walk) -> Bool {
+  connects(network, from, to, walk.nodes, walk.links)
+    and every i in 0..walk.links.size { network.links[walk.links[i]].capacity > 0 }
+}
+
+// Some path between the two nodes has capacity on every link.
+pub spec fn can_reach(network: Network, from: Int, to: Int) -> Bool {
+  any walk: Walk { is_open_walk(network, from, to, walk) }
+}
+
+// These are the positions, in order, of all the demands that ask for something and have no way to
+// get it.
+pub spec fn are_cut_off(network: Network, demands: [Demand], positions: [Size]) -> Bool {
+  (every j in positions { j < demands.size })
+    and (every i in 1..positions.size { positions[i - 1] < positions[i] })
+    and every j in 0..demands.size {
+      positions.has(j)
+        == (demands[j].amount > 0 and not can_reach(network, demands[j].from, demands[j].to))
     }
 }
 
