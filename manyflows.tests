@@ -73,3 +73,9 @@ test "links are listed dearest first, with ties in their own order and free link
   )
   expect plan.links_by_price() == [3, 5, 0, 4, 6, 2]
 }
+
+test "a small link that's a third empty isn't priced above the bottleneck" {
+  network = one_way(2, [(0, 1, 400_000), (1, 0, 1_000)])
+  demands = [(0, 1, 400_000), (1, 0, 1_000), (0, 1, 100_000), (0, 1, 100_000), (0, 1, 1_000)]
+  expect solve(network, demands_of(demands)).links_by_price()[0] == 0
+}

@@ -50,3 +50,10 @@ test "another round never makes the share or the bound worse" {
     expect search.share >= share and search.bound <= bound
   }
 }
+
+test "a small link with room to spare is cheaper than a large bottleneck" {
+  network = one_way(2, [(0, 1, 400_000), (1, 0, 1_000)])
+  demands = [(0, 1, 400_000), (1, 0, 1_000), (0, 1, 100_000), (0, 1, 100_000), (0, 1, 1_000)]
+  prices = settle(network, demands, 400.0 / 601.0, 500).whole_prices()
+  expect prices[0] > prices[1]
+}
