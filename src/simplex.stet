@@ -1,0 +1,146 @@
+// The simplex method, in exact whole numbers, for a packing problem. Each *column* uses some amount
+// of every resource, and the aim is the largest total of columns that fits the capacities. The
+// caller supplies the columns one at a time, by looking for one that's cheap at the current prices.
+
+import big { Integer }
+
+// A value, and then an entry for each resource.
+data Row { value: Integer, entries: List<Integer> }
+
+// How much of a column is in the mix. Columns are numbered in the order that they were taken.
+pub data Part { column: Size, amount: F64 }
+
+// The rows count in units of `1 / scale`, which keeps their numbers whole.
+pub type Simplex {
+  // The total so far, and each resource's price.
+  objective: Row,
+  // The amount of each column in the mix or spare resource, and the inverse of the basis.
+  rows: List<Row>,
+  // For each row, its column, or none if it stands for a spare resource.
+  columns: List<Size?>,
+  column_count: Size = 0,
+  pub readonly scale: Integer,
+  // How many entries have been worked out, as a measure of time.
+  pub readonly work: Int = 0,
+}
+
+// If several sets of prices are best, it ends at the one that's lowest for the first resource, then
+// for the second, and so on.
+pub fn Simplex.new(capacities: [Int]) -> Simplex {
+  zeros = List.filled(capacities.size, Integer.from_int(0))
+  var rows = List<Row>()
+  for at, capacity in capacities {
+    rows.push(Row { value: Integer.from_int(capacity), entries: zeros })
+    rows[at].entries[at] = Integer.from_int(1)
+  }
+
+  Simplex {
+    objective: Row { value: Integer.from_int(0), entries: zeros },
+    rows,
+    columns: List<Size?>.filled(capacities.size, none),
+    scale: Integer.from_int(1),
+  }
+}
+
+pub fn Simplex.total(self) -> F64 { @to_float(@objective.value) }
+
+// Each resource's price, times `scale`. They're the best if none is negative, and no column at all
+// costs less than 1.
+pub fn Simplex.prices(self) -> [Integer] { @objective.entries }
+
+pub fn Simplex.mix(self) -> List<Part> {
+  var mix = List<Part>()
+  for at, row in @rows {
+    if @columns[at] is some(column) and not row.value.is_zero() {
+      mix.push(Part { column, amount: @to_float(row.value) })
+    }
+  }
+
+  mix
+}
+
+// If some price is negative, leaves more of that resource spare, and returns true.
+pub fn Simplex.mend_price(edit self) -> Bool {
+  var resource = @prices().find_where(price => price.negative) else return false
+  for at, price in @prices() {
+    if price.compare(@prices()[resource]) < 0 { resource = at }
+  }
+
+  @pivot(none, @prices()[resource], @rows.map(row => row.entries[resource]))
+  true
+}
+
+// Takes a column and returns true, if it costs less than 1. It has to use some resource.
+pub fn Simplex.offer(edit self, column: [Integer]) -> Bool {
+  excess = @objective.times(column).sub(@scale)
+  if not excess.negative { return false }
+  @pivot(@column_count, excess, @rows.map(row => row.times(column)))
+  @column_count += 1
+  true
+}
+
+// Brings in a column, which uses up each row's value at its rate, until one of them runs out.
+fn Simplex.pivot(edit self, column: Size?, excess: Integer, rates: [Integer]) {
+  var leaving = rates.find_where(rate => rate.sign() > 0) else panic("a column uses some resource")
+  for at in leaving + 1..rates.size {
+    if rates[at].sign() > 0
+        and runs_out_first(@rows[at], rates[at], @rows[leaving], rates[leaving]) {
+      leaving = at
+    }
+  }
+
+  step = Step { row: @rows[leaving], new_scale: rates[leaving], old_scale: @scale }
+  @work += step.apply(edit @objective, excess)
+  for at, rate in rates {
+    if at != leaving { @work += step.apply(edit @rows[at], rate) }
+  }
+
+  @columns[leaving] = column
+  @scale = step.new_scale
+}
+
+fn Simplex.to_float(self, value: Integer) -> F64 {
+  value.divide_to_float(@scale) else panic("an amount is at most the sum of the capacities")
+}
+
+// The entries break a tie, as if each capacity had a speck added that dwarfs the next one's speck.
+// That keeps the method from going in circles, and makes it prefer low prices in that order.
+fn runs_out_first(row: Row, rate: Integer, other: Row, other_rate: Integer) -> Bool {
+  var order = row.value.mul(other_rate).compare(other.value.mul(rate))
+  for at, entry in row.entries {
+    if order != 0 { break }
+    order = entry.mul(other_rate).compare(other.entries[at].mul(rate))
+  }
+
+  order < 0
+}
+
+fn Row.times(self, column: [Integer]) -> Integer {
+  var total = Integer.from_int(0)
+  for at, entry in @entries {
+    if not entry.is_zero() { total = total.add(entry.mul(column[at])) }
+  }
+
+  total
+}
+
+// One step of Bareiss's elimination, whose divisions leave no remainder.
+data Step { row: Row, new_scale: Integer, old_scale: Integer }
+
+// Subtracts a multiple of the step's row, and returns how many entries that took. Most are 0.
+fn Step.apply(self, edit row: Row, rate: Integer) -> Int {
+  row.value = @combine(row.value, @row.value, rate)
+  var work = 1
+  for at, other in @row.entries {
+    if row.entries[at].is_zero() and (other.is_zero() or rate.is_zero()) { continue }
+    row.entries[at] = @combine(row.entries[at], other, rate)
+    work += 1
+  }
+
+  work
+}
+
+fn Step.combine(self, entry: Integer, other: Integer, rate: Integer) -> Integer {
+  difference = entry.mul(@new_scale).sub(other.mul(rate))
+  (difference.div_rem_truncated(@old_scale) else panic("the scale isn't 0")).quotient
+}
