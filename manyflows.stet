@@ -13,6 +13,7 @@ import ./src/fraction
 import ./src/layout { Layout }
 import ./src/outage { cut_off_demands, outage_prices }
 import ./src/problem { check_input, is_well_formed }
+import ./src/refine { refined_prices }
 import ./src/routing { Routing, empty_routing, fill }
 import ./src/rules { are_cut_off, is_feasible, is_upper_bound, prices_give_bound, total_load }
 import ./src/search { Search }
@@ -90,8 +91,7 @@ pub fn solve(network: Network, demands: [Demand], options: Options = Options {})
     is_last = search.rounds == options.max_rounds
     if is_last or search.bound <= search.share * (1.0 + aim) {
       routing = fill(network, demands, search.proposals(layout, demands))
-      bound = bound_from(network, demands, layout, search.whole_prices())
-      plan = plan_of(routing, bound, search.rounds)
+      plan = plan_of(routing, best_bound(network, demands, layout, search), search.rounds)
       if is_last or plan.is_within(options.tolerance) { return plan }
     }
   }
@@ -167,6 +167,18 @@ spec fn is_listed_before(prices: [Fraction], first: Size, second: Size) -> Bool 
     and second < prices.size
     and prices[second].is_at_most(prices[first])
     and (first < second or not prices[first].is_at_most(prices[second]))
+}
+
+// The bound from the refined prices, or from the search's own if that's lower.
+fn best_bound(network: Network, demands: [Demand], layout: Layout, search: Search) -> Bound {
+  claim result.is_right(network, demands)
+
+  prices = search.whole_prices()
+  rough = bound_from(network, demands, layout, prices)
+  better =
+    refined_prices(network, demands, layout, prices, search.bound, search.rounds) else return rough
+  refined = bound_from(network, demands, layout, better)
+  if refined.value.compare(rough.value) <= 0 { refined } else { rough }
 }
 
 fn plan_of(take routing: Routing, take bound: Bound, rounds: Int) -> Plan {

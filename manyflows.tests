@@ -30,6 +30,7 @@ test "Okamura and Seymour's network carries only three quarters" {
   tolerance: Tolerance = each(100.0, 0.1, 0.001)
   plan = solve(network, demands, Options { tolerance })
   expect brackets(plan, Fraction(3, 4)) and plan.is_within(tolerance)
+  expect plan.bound == Fraction(3, 4)
 }
 
 test "a demand for nothing has no routes, and one that stays put uses no links" {
@@ -74,8 +75,20 @@ test "links are listed dearest first, with ties in their own order and free link
   expect plan.links_by_price() == [3, 5, 0, 4, 6, 2]
 }
 
-test "a small link that's a third empty isn't priced above the bottleneck" {
+test "a small link that's a third empty has no price" {
   network = one_way(2, [(0, 1, 400_000), (1, 0, 1_000)])
   demands = [(0, 1, 400_000), (1, 0, 1_000), (0, 1, 100_000), (0, 1, 100_000), (0, 1, 1_000)]
-  expect solve(network, demands_of(demands)).links_by_price()[0] == 0
+  expect solve(network, demands_of(demands)).links_by_price() == [0]
+}
+
+test "a link whose capacity makes no difference has no price" {
+  network = one_way(4, [(0, 1, 400), (1, 2, 400), (2, 3, 400), (1, 3, each(1, 1_000))])
+  plan = solve(network, demands_of([(0, 3, 40)]))
+  expect plan.prices == [Fraction(1, 40), Fraction(0), Fraction(0), Fraction(0)]
+  expect plan.bound == Fraction(10)
+}
+
+test "a link that isn't built yet is priced only if it would help" {
+  network = one_way(4, [(0, 3, 0), (3, 1, 9), (0, 1, 50), (1, 2, 5), (1, 2, 0)])
+  expect solve(network, demands_of([(0, 2, 5)])).links_by_price() == [3, 4]
 }

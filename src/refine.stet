@@ -1,0 +1,170 @@
+// Turns the search's rough prices into the best ones, so that only true bottlenecks have a price.
+//
+// The search can't tell a cut of 400 from one of 401, and prices both. A tiny link that bypasses
+// several others then costs as much as all of them, and can come first though it holds nothing
+// back. So this solves for the prices exactly. Each column of the simplex method sends every demand
+// along its cheapest path at some prices, and its resources are the links.
+//
+// Nothing here is trusted either: bound.stet works out what the prices are good for.
+
+import big { Integer, Nat }
+import ./layout { Layout }
+import ./problem { Demand, Network }
+import ./simplex { Simplex }
+import ./tree { Tree }
+
+// A network with up to this many links is solved whole. A larger one is solved for its dearest
+// links, as if the others had no limit, and then for more of them while the budget lasts.
+const small_network = 32
+const link_counts = [8, 32, 128]
+
+// Work is counted in links that a cheapest-path search looks at. A large network gets a quarter of
+// what the search took, and a few milliseconds more. A small one gets all that it should ever need.
+const least_budget = 300_000
+const small_network_budget = 2_000_000_000
+const work_per_entry = 10
+
+// Columns that are also cheap at the rough prices get to the end in far fewer steps. So those
+// prices are first added in, with each of these weights. Only the last can show that it's the end.
+const guide_weights = [8, 1, 0]
+
+// This leaves room in an i128 for the sum of any path's prices.
+const price_bits = 100
+
+type Refiner {
+  network: read Network,
+  demands: [Demand],
+  layout: read Layout,
+  rough: [i128],
+  // What it costs to send every demand along its cheapest path, at the rough prices.
+  rough_bill: Integer = Integer.from_int(0),
+  // The rough prices give this bound, so there's no use in going past it.
+  ceiling: F64,
+  budget: Int,
+  tree: Tree<i128>,
+}
+
+// Returns the best prices that it can find, or none if it finds none as good as the rough ones,
+// which took `rounds` rounds and give `bound`. No demand may be cut off.
+pub fn refined_prices(
+  network: Network,
+  demands: [Demand],
+  layout: Layout,
+  rough: [i128],
+  bound: F64,
+  rounds: Int,
+) -> List<i128>? {
+  is_small = network.links.size <= small_network
+  var refiner = Refiner {
+    network,
+    demands,
+    layout,
+    rough,
+    ceiling: bound * (1.0 + 1e-6),
+    budget: if is_small {
+      small_network_budget
+    } else {
+      least_budget + rounds * round_work(layout) / 4
+    },
+    tree: Tree<i128>.new(layout.node_count),
+  }
+
+  for link, load in refiner.cheapest_loads(rough) {
+    refiner.rough_bill =
+      refiner.rough_bill.add(Integer.from_i128(load).mul(Integer.from_i128(rough[link])))
+  }
+
+  var dearest_first = List<Size>.filled_by(rough.size, link => link)
+  dearest_first.sort_by(link => -rough[link])
+
+  var best: List<i128>? = none
+  for count in link_counts {
+    if is_small and count < rough.size { continue }
+    if refiner.best_prices(dearest_first.first_items(count)) is some(prices) { best = prices }
+    if count >= rough.size or refiner.budget <= 0 { break }
+  }
+
+  best
+}
+
+// Returns the best prices that leave all the other links free.
+fn Refiner.best_prices(edit self, dearest_first: [Size]) -> List<i128>? {
+  // A price on a closed link costs the bound nothing, so it has to be kept low before any other.
+  links = dearest_first.reversed().sorted_by(link => @network.links[link].capacity > 0)
+  simplex = try @solve(links)
+  to_whole(@by_link(links, simplex.prices()))
+}
+
+// Runs the simplex method to its end, unless it passes the ceiling or the budget.
+fn Refiner.solve(edit self, links: [Size]) -> Simplex? {
+  var simplex = Simplex(links.map(link => @network.links[link].capacity)), misses = 0
+  while @budget > 0 and simplex.total() <= @ceiling {
+    work_before = simplex.work
+    if not simplex.mend_price() {
+      loads = @cheapest_loads(@guided_prices(links, simplex, guide_weights[misses]))
+      @budget -= round_work(@layout)
+      if links.all(link => loads[link] == 0) { return none }
+      is_taken = simplex.offer(links.map(link => Integer.from_i128(loads[link])))
+      misses = if is_taken { 0 } else { misses + 1 }
+      if misses == guide_weights.size { return simplex }
+    }
+
+    @budget -= links.size + work_per_entry * (simplex.work - work_before)
+  }
+
+  none
+}
+
+// The simplex's prices plus `weight` times the rough ones, with both scaled to a bill of about 1.
+fn Refiner.guided_prices(self, links: [Size], simplex: Simplex, weight: Int) -> List<i128> {
+  var prices = @by_link(links, simplex.prices())
+  if weight == 0 { return to_whole(prices) }
+  factor = simplex.scale.mul_int(weight)
+  for link, rough in @rough {
+    prices[link] = prices[link].mul(@rough_bill).add(Integer.from_i128(rough).mul(factor))
+  }
+
+  shortened(prices)
+}
+
+// What each link carries if every demand is sent along its cheapest path.
+fn Refiner.cheapest_loads(edit self, prices: [i128]) -> List<i128> {
+  var loads = List<i128>.filled(prices.size, 0), inflows = List<i128>.filled(@layout.node_count, 0)
+  for source in @layout.sources {
+    @tree.grow(@layout, source, prices)
+    for node in @tree.order { inflows[node] = 0 }
+    for sink in source.sinks { inflows[sink.node] += @demands[sink.demand].amount }
+    for node in reverse @tree.order[1..] {
+      arc = @layout.arcs[@tree.last_arcs[node]]
+      inflows[arc.from] += inflows[node]
+      loads[arc.link] += inflows[node]
+    }
+  }
+
+  loads
+}
+
+// Spreads the prices of some links over a list that has all of them.
+fn Refiner.by_link(self, links: [Size], prices: [Integer]) -> List<Integer> {
+  var all = List.filled(@network.links.size, Integer.from_int(0))
+  for at, link in links { all[link] = prices[at] }
+  all
+}
+
+fn round_work(layout: Layout) -> Int { layout.sources.size * layout.arcs.size }
+
+// Whole numbers in the same ratios. In lowest terms the best prices are small, so they stay exact.
+fn to_whole(prices: [Integer]) -> List<i128> {
+  var common = Nat.zero()
+  for price in prices { common = common.gcd(price.magnitude) }
+  if common.is_zero() { return shortened(prices) }
+  divisor = common.to_integer()
+  shortened(prices.map(price => (price.div_rem_floor(divisor) else panic("it isn't 0")).quotient))
+}
+
+fn shortened(prices: [Integer]) -> List<i128> {
+  bits = prices.map(price => price.magnitude.bit_length()).max() else 0
+  prices.map(
+    price => price.shr(max(bits - price_bits, 0)).to_i128() else panic("it's short enough")
+  )
+}

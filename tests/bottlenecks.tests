@@ -1,0 +1,132 @@
+// Only the links that hold the share back have prices. These tests find those links without the
+// package, in networks where they nearly tie with others.
+
+import graph
+import manyflows { Demand, Fraction, Link, Network, Options, solve }
+
+const node_count = 6
+
+type Node = Int where 0 <= it < node_count
+type Hundreds = Int where 0 <= it <= 2
+type Extra = Int where 0 <= it <= 2
+type Magnitude = Int where 0 <= it <= 54
+
+// Its capacity is 0, 400 or 800, and up to 2 more, so many cuts are within the tolerance of the
+// best.
+data DrawnLink { from: Node, to: Node, size: Hundreds, extra: Extra, is_two_way: Bool }
+
+type DrawnLinks = List<DrawnLink> where it.size <= 20
+
+// The chain of links from the first node to the last keeps that demand from being cut off.
+fn near_ties(drawn: [DrawnLink], chain: [Extra]) -> Network {
+  var links = drawn.map(link => {
+    Link {
+      from: link.from,
+      to: link.to,
+      capacity: 400 * link.size + link.extra,
+      is_two_way: link.is_two_way,
+    }
+  })
+
+  for from, extra in chain {
+    links.push(Link { from, to: from + 1, capacity: 400 + extra })
+  }
+
+  Network { node_count, links }
+}
+
+// The maximum flow from the first node to the last, once a link's capacity has been changed.
+fn max_flow(network: Network, changed: Size, change: Int) -> Int {
+  var arcs = List<(Int, Int)>(), capacities = List<u32>()
+  for at, link in network.links {
+    capacity = u32(if at == changed { link.capacity + change } else { link.capacity })
+    arcs.extend([(link.from, link.to), (link.to, link.from)])
+    capacities.extend([capacity, if link.is_two_way { capacity } else { 0 }])
+  }
+
+  reference = graph.Network.from_edges(node_count, arcs) else panic("the nodes exist")
+  reference.max_flow(0, node_count - 1, capacities).total
+}
+
+test "one demand's prices are on a minimum cut" (drawn: DrawnLinks, chain: [Extra; 5]) {
+  network = near_ties(drawn, chain)
+  best = max_flow(network, 0, 0)
+  options = each(Options {}, Options { tolerance: 0.5 }, Options { max_rounds: 1 })
+  plan = solve(network, [Demand { from: 0, to: node_count - 1, amount: 40 }], options)
+  expect plan.bound == Fraction(best, 40)
+  for link in plan.links_by_price() {
+    if network.links[link].capacity > 0 { expect max_flow(network, link, -1) < best }
+  }
+}
+
+// A demand's amount is shifted left by its magnitude.
+data DrawnDemand { from: Node, to: Node, size: u8, magnitude: Magnitude }
+
+test "on a one-way ring, only the fullest links have prices" (
+  drawn: List<DrawnDemand>,
+  spares: [Extra; 6],
+) {
+  var demands = [Demand { from: 0, to: 3, amount: 7 }] + drawn.first_items(2).map(demand => {
+    Demand { from: demand.from, to: demand.to, amount: Int(demand.size) << demand.magnitude }
+  })
+
+  // Each demand has one path. A link has room for those that cross it, and up to 2 more.
+  var needs = List.filled(node_count, 0)
+  for demand in demands {
+    for step in 0..(demand.to - demand.from).floor_mod(node_count) {
+      needs[(demand.from + step) % node_count] += demand.amount
+    }
+  }
+
+  links = List.filled_by(node_count, from => {
+    Link { from, to: (from + 1) % node_count, capacity: needs[from] + spares[from] }
+  })
+
+  plan = solve(Network { node_count, links }, demands)
+  for at, link in links {
+    if needs[at] > 0 {
+      expect plan.bound.compare(Fraction(link.capacity, needs[at])) <= 0
+    }
+  }
+
+  expect not plan.links_by_price().is_empty()
+  for at in plan.links_by_price() {
+    expect needs[at] > 0 and Fraction(links[at].capacity, needs[at]) == plan.bound
+  }
+}
+
+test "a tiny link that bypasses a long chain has no price, wherever the bottleneck is listed" {
+  length = each(2, 20, 60, 120)
+  capacity = each(400, 1 << 62)
+  var links = List.filled_by(length, at => Link { from: at + 1, to: at + 2, capacity })
+  links.push(Link { from: 1, to: length + 1, capacity: 1 })
+  bottleneck = each(0, length / 2, length + 1)
+  links.insert(bottleneck, Link { from: 0, to: 1, capacity })
+
+  network = Network { node_count: length + 2, links }
+  plan = solve(network, [Demand { from: 0, to: length + 1, amount: 40 }])
+  expect plan.links_by_price() == [bottleneck] and plan.bound == Fraction(capacity, 40)
+}
+
+test "a tiny bypass has no price when a large mesh is behind it" {
+  var links: List<Link> = [
+    Link { from: 100, to: 101, capacity: 400 },
+    Link { from: 101, to: 102, capacity: 400 },
+    Link { from: 102, to: 0, capacity: 400 },
+    Link { from: 101, to: 0, capacity: 1 },
+  ]
+
+  for node in 0..100 {
+    if node % 10 < 9 {
+      links.push(Link { from: node, to: node + 1, capacity: 300 + node })
+    }
+
+    if node < 90 {
+      links.push(Link { from: node, to: node + 10, capacity: 400 - node })
+    }
+  }
+
+  demands = List.filled_by(100, to => Demand { from: 100, to, amount: 1 })
+  plan = solve(Network { node_count: 103, links }, demands)
+  expect plan.links_by_price() == [0] and plan.bound == Fraction(4)
+}
