@@ -92,3 +92,15 @@ test "a link that isn't built yet is priced only if it would help" {
   network = one_way(4, [(0, 3, 0), (3, 1, 9), (0, 1, 50), (1, 2, 5), (1, 2, 0)])
   expect solve(network, demands_of([(0, 2, 5)])).links_by_price() == [3, 4]
 }
+
+test "a link that's in both of two tied cuts comes before those that are in one" {
+  network = one_way(3, [(0, 1, 10), (1, 2, 10), (0, 2, 10)])
+  plan = solve(network, demands_of([(0, 2, 5)]))
+  expect plan.links_by_price()[0] == 2 and plan.prices[2] == Fraction(1, 5)
+  expect plan.prices[0].add(plan.prices[1]) == Fraction(1, 5)
+}
+
+test "a link that would only help along with another isn't first" {
+  network = one_way(3, [(0, 1, 10), (1, 2, 10), (0, 1, 0), (1, 2, 0), (0, 2, 0)])
+  expect solve(network, demands_of([(0, 2, 5)])).links_by_price()[0] == 4
+}

@@ -88,11 +88,27 @@ pub fn refined_prices(
 }
 
 // Returns the best prices that leave all the other links free.
+//
+// Where cuts tie, only a link that's in all of them is worth enlarging by itself. So this goes on
+// to find the best prices that most avoid the dearest links, and adds them in, until the link that
+// comes first has stood up to that.
 fn Refiner.best_prices(edit self, dearest_first: [Size]) -> List<i128>? {
-  // A price on a closed link costs the bound nothing, so it has to be kept low before any other.
-  links = dearest_first.reversed().sorted_by(link => @network.links[link].capacity > 0)
-  simplex = try @solve(links)
-  to_whole(@by_link(links, simplex.prices()))
+  var links = dearest_first.reversed()
+  first = try @solve(links)
+  var sums = @by_link(links, first.prices()), scale = first.scale, challenged = Set<Size>()
+  for _ in dearest_first {
+    links.sort()
+    links.sort_with((a, b) => sums[a].compare(sums[b]) > 0)
+    if not first.may_have_ties() or not challenged.add(links[0]) { break }
+    other = @solve(links) else break
+    for link, price in @by_link(links, other.prices()) {
+      sums[link] = sums[link].mul(other.scale).add(price.mul(scale))
+    }
+
+    scale = scale.mul(other.scale)
+  }
+
+  to_whole(sums)
 }
 
 // Runs the simplex method to its end, unless it passes the ceiling or the budget.

@@ -48,6 +48,9 @@ pub fn Simplex.total(self) -> F64 { @to_float(@objective.value) }
 // costs less than 1.
 pub fn Simplex.prices(self) -> [Integer] { @objective.entries }
 
+// If this is false at the end, no other prices are as good.
+pub fn Simplex.may_have_ties(self) -> Bool { @rows.any(row => row.value.is_zero()) }
+
 pub fn Simplex.mix(self) -> List<Part> {
   var mix = List<Part>()
   for at, row in @rows {

@@ -59,6 +59,22 @@ test "one demand's prices are on a minimum cut" (drawn: DrawnLinks, chain: [Extr
   }
 }
 
+test "if enlarging any one link helps, enlarging the dearest does" (
+  drawn: DrawnLinks,
+  chain: [Extra; 5],
+  has_exact_ties: Bool,
+) {
+  var network = near_ties(drawn, chain)
+  if has_exact_ties {
+    for edit link in network.links { link.capacity /= 400 }
+  }
+
+  best = max_flow(network, 0, 0)
+  helps = List.filled_by(network.links.size, link => max_flow(network, link, 1) > best)
+  plan = solve(network, [Demand { from: 0, to: node_count - 1, amount: 40 }])
+  expect helps[plan.links_by_price()[0]] == helps.has(true)
+}
+
 // A demand's amount is shifted left by its magnitude.
 data DrawnDemand { from: Node, to: Node, size: u8, magnitude: Magnitude }
 
