@@ -13,8 +13,8 @@ import ./src/fraction
 import ./src/layout { Layout }
 import ./src/outage { cut_off_demands, outage_prices }
 import ./src/problem { check_input, is_well_formed }
-import ./src/refine { refined_prices }
-import ./src/routing { Routing, empty_routing, fill }
+import ./src/refine { best_paths, refined_prices }
+import ./src/routing { Proposal, Routing, empty_routing, fill }
 import ./src/rules { are_cut_off, is_feasible, is_upper_bound, prices_give_bound, total_load }
 import ./src/search { Search }
 
@@ -30,6 +30,10 @@ pub type Tolerance = Decimal(6) where it > 0
 pub type RoundLimit = Int where it >= 1
 
 const tolerance_scale = 1_000_000
+
+// The search's last digits come slowly. After this many rounds, and again after each four times as
+// many, it's worth trying to solve for the paths exactly.
+const first_shortcut = 4_096
 
 pub data Options {
   // The bound may be this much above the share. With 0.01, it's at most 1.01 times the share.
@@ -85,15 +89,23 @@ pub fn solve(network: Network, demands: [Demand], options: Options = Options {})
 
   // The search aims a little closer than it's asked to, since the exact plan leaves out slivers.
   aim = 0.9 * min(F64(options.tolerance), 0.5)
-  var search = Search(network, layout, aim)
+  var search = Search(network, layout, aim), next_shortcut = first_shortcut
   loop {
     search.run_round(layout)
-    is_last = search.rounds == options.max_rounds
-    if is_last or search.bound <= search.share * (1.0 + aim) {
-      routing = fill(network, demands, search.proposals(layout, demands))
-      plan = plan_of(routing, best_bound(network, demands, layout, search), search.rounds)
-      if is_last or plan.is_within(options.tolerance) { return plan }
+    var proposals: List<List<Proposal>>? = none
+    if search.rounds == next_shortcut {
+      next_shortcut *= 4
+      proposals = best_paths(network, demands, layout, search)
     }
+
+    is_last = search.rounds == options.max_rounds
+    if proposals is none and (is_last or search.bound <= search.share * (1.0 + aim)) {
+      proposals = search.proposals(layout, demands)
+    }
+
+    routing = fill(network, demands, proposals else continue)
+    plan = plan_of(routing, best_bound(network, demands, layout, search), search.rounds)
+    if is_last or plan.is_within(options.tolerance) { return plan }
   }
 }
 
@@ -173,11 +185,9 @@ spec fn is_listed_before(prices: [Fraction], first: Size, second: Size) -> Bool 
 fn best_bound(network: Network, demands: [Demand], layout: Layout, search: Search) -> Bound {
   claim result.is_right(network, demands)
 
-  prices = search.whole_prices()
-  rough = bound_from(network, demands, layout, prices)
-  better =
-    refined_prices(network, demands, layout, prices, search.bound, search.rounds) else return rough
-  refined = bound_from(network, demands, layout, better)
+  rough = bound_from(network, demands, layout, search.whole_prices())
+  prices = refined_prices(network, demands, layout, search) else return rough
+  refined = bound_from(network, demands, layout, prices)
   if refined.value.compare(rough.value) <= 0 { refined } else { rough }
 }
 

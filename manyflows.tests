@@ -27,7 +27,7 @@ test "both directions share a two-way link" {
 test "Okamura and Seymour's network carries only three quarters" {
   network = two_way(5, [(0, 2, 1), (0, 3, 1), (0, 4, 1), (1, 2, 1), (1, 3, 1), (1, 4, 1)])
   demands = demands_of([(0, 1, 1), (2, 3, 1), (3, 4, 1), (4, 2, 1)])
-  tolerance: Tolerance = each(100.0, 0.1, 0.001)
+  tolerance: Tolerance = each(100.0, 0.1, 0.001, 0.000001)
   plan = solve(network, demands, Options { tolerance })
   expect brackets(plan, Fraction(3, 4)) and plan.is_within(tolerance)
   expect plan.bound == Fraction(3, 4)

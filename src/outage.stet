@@ -84,12 +84,7 @@ pub fn outage_prices(network: Network, layout: Layout, cut_off: [Size]) -> List<
 }
 
 fn first_closed_link(network: Network, layout: Layout, tree: Tree<i128>, sink: Size) -> Size {
-  var first: Size? = none, node = sink
-  while node != tree.order[0] {
-    arc = layout.arcs[tree.last_arcs[node]]
-    if network.links[arc.link].capacity == 0 { first = arc.link }
-    node = arc.from
-  }
-
-  first else panic("every path of a demand that's cut off has a closed link")
+  links = tree.path_to(layout, sink).map(arc => arc.link)
+  links.first_where(link => network.links[link].capacity == 0)
+    else panic("every path of a demand that's cut off has a closed link")
 }

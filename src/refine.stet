@@ -5,18 +5,24 @@
 // back. So this solves for the prices exactly. Each column of the simplex method sends every demand
 // along its cheapest path at some prices, and its resources are the links.
 //
-// Nothing here is trusted either: bound.stet works out what the prices are good for.
+// The same method gives the best paths, which finishes a fine tolerance that the search is slow at.
+//
+// Nothing here is trusted either: routing.stet and bound.stet make the answer from what it
+// proposes.
 
 import big { Integer, Nat }
 import ./layout { Layout }
 import ./problem { Demand, Network }
+import ./routing { Proposal, linkless_proposals }
+import ./search { Search }
 import ./simplex { Simplex }
 import ./tree { Tree }
 
 // A network with up to this many links is solved whole. A larger one is solved for its dearest
 // links, as if the others had no limit, and then for more of them while the budget lasts.
 const small_network = 32
-const link_counts = [8, 32, 128]
+const most_links = 128
+const link_counts = [8, small_network, most_links]
 
 // Work is counted in links that a cheapest-path search looks at. A large network gets a quarter of
 // what the search took, and a few milliseconds more. A small one gets all that it should ever need.
@@ -35,56 +41,83 @@ type Refiner {
   network: read Network,
   demands: [Demand],
   layout: read Layout,
-  rough: [i128],
+  rough: List<i128>,
   // What it costs to send every demand along its cheapest path, at the rough prices.
   rough_bill: Integer = Integer.from_int(0),
   // The rough prices give this bound, so there's no use in going past it.
   ceiling: F64,
   budget: Int,
   tree: Tree<i128>,
+  // If it's kept, the prices that each of the simplex's columns came from.
+  column_prices: List<List<i128>>? = none,
 }
 
-// Returns the best prices that it can find, or none if it finds none as good as the rough ones,
-// which took `rounds` rounds and give `bound`. No demand may be cut off.
+// Returns the best prices that it can find, or none if it finds none as good as the search's.
 pub fn refined_prices(
   network: Network,
   demands: [Demand],
   layout: Layout,
-  rough: [i128],
-  bound: F64,
-  rounds: Int,
+  search: Search,
 ) -> List<i128>? {
-  is_small = network.links.size <= small_network
+  var refiner = Refiner(network, demands, layout, search)
+  var dearest_first = List<Size>.filled_by(network.links.size, link => link)
+  dearest_first.sort_by(link => -refiner.rough[link])
+
+  var best: List<i128>? = none
+  for count in link_counts {
+    if count < network.links.size <= small_network { continue }
+    if refiner.best_prices(dearest_first.first_items(count)) is some(prices) { best = prices }
+    if count >= network.links.size or refiner.budget <= 0 { break }
+  }
+
+  best
+}
+
+// Returns paths for each demand that carry the best share, or none if that's too much work.
+pub fn best_paths(
+  network: Network,
+  demands: [Demand],
+  layout: Layout,
+  search: Search,
+) -> List<List<Proposal>>? {
+  if network.links.size > most_links { return none }
+  var refiner = Refiner(network, demands, layout, search)
+  refiner.column_prices = List<List<i128>>()
+  simplex = try refiner.solve(List<Size>.filled_by(network.links.size, link => link))
+  column_prices = refiner.column_prices.take() else panic("they were kept")
+
+  var proposals = linkless_proposals(demands)
+  for part in simplex.mix() {
+    refiner.add_cheapest_paths(edit proposals, column_prices[part.column], part.amount)
+  }
+
+  proposals
+}
+
+fn Refiner.new(network: Network, demands: [Demand], layout: Layout, search: Search) -> Refiner {
+  budget = if network.links.size <= small_network {
+    small_network_budget
+  } else {
+    least_budget + search.rounds * round_work(layout) / 4
+  }
+
+  rough = search.whole_prices()
   var refiner = Refiner {
     network,
     demands,
     layout,
     rough,
-    ceiling: bound * (1.0 + 1e-6),
-    budget: if is_small {
-      small_network_budget
-    } else {
-      least_budget + rounds * round_work(layout) / 4
-    },
+    ceiling: search.bound * (1.0 + 1e-6),
+    budget,
     tree: Tree<i128>.new(layout.node_count),
   }
 
   for link, load in refiner.cheapest_loads(rough) {
-    refiner.rough_bill =
-      refiner.rough_bill.add(Integer.from_i128(load).mul(Integer.from_i128(rough[link])))
+    cost = Integer.from_i128(load).mul(Integer.from_i128(rough[link]))
+    refiner.rough_bill = refiner.rough_bill.add(cost)
   }
 
-  var dearest_first = List<Size>.filled_by(rough.size, link => link)
-  dearest_first.sort_by(link => -rough[link])
-
-  var best: List<i128>? = none
-  for count in link_counts {
-    if is_small and count < rough.size { continue }
-    if refiner.best_prices(dearest_first.first_items(count)) is some(prices) { best = prices }
-    if count >= rough.size or refiner.budget <= 0 { break }
-  }
-
-  best
+  refiner
 }
 
 // Returns the best prices that leave all the other links free.
@@ -117,10 +150,12 @@ fn Refiner.solve(edit self, links: [Size]) -> Simplex? {
   while @budget > 0 and simplex.total() <= @ceiling {
     work_before = simplex.work
     if not simplex.mend_price() {
-      loads = @cheapest_loads(@guided_prices(links, simplex, guide_weights[misses]))
+      prices = @guided_prices(links, simplex, guide_weights[misses])
+      loads = @cheapest_loads(prices)
       @budget -= round_work(@layout)
       if links.all(link => loads[link] == 0) { return none }
       is_taken = simplex.offer(links.map(link => Integer.from_i128(loads[link])))
+      if is_taken and edit @column_prices is some(kept) { kept.push(prices) }
       misses = if is_taken { 0 } else { misses + 1 }
       if misses == guide_weights.size { return simplex }
     }
@@ -158,6 +193,28 @@ fn Refiner.cheapest_loads(edit self, prices: [i128]) -> List<i128> {
   }
 
   loads
+}
+
+// Adds `weight` to each demand's cheapest path.
+fn Refiner.add_cheapest_paths(
+  edit self,
+  edit proposals: [List<Proposal>],
+  prices: [i128],
+  weight: F64,
+) {
+  for source in @layout.sources {
+    @tree.grow(@layout, source, prices)
+    for sink in source.sinks {
+      arcs = @tree.path_to(@layout, sink.node)
+      links = arcs.map(arc => arc.link)
+      edit paths = proposals[sink.demand]
+      if paths.find_where(path => path.links == links) is some(at) {
+        paths[at].weight += weight
+      } else {
+        paths.push(Proposal { nodes: [source.node] + arcs.map(arc => arc.to), links, weight })
+      }
+    }
+  }
 }
 
 // Spreads the prices of some links over a list that has all of them.

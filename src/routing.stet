@@ -29,6 +29,18 @@ pub spec fn Routing.is_right(self, network: Network, demands: [Demand]) -> Bool 
     }
 }
 
+// A list for each demand, which is empty unless the demand stays at one node.
+pub fn linkless_proposals(demands: [Demand]) -> List<List<Proposal>> {
+  var proposals = demands.map(_ => List<Proposal>())
+  for at, demand in demands {
+    if demand.from == demand.to {
+      proposals[at].push(Proposal { nodes: [demand.from], links: [], weight: 1.0 })
+    }
+  }
+
+  proposals
+}
+
 // `proposals[j]` has the paths for `demands[j]`, and at least one if its amount isn't 0.
 pub fn fill(network: Network, demands: [Demand], proposals: [List<Proposal>]) -> Routing {
   claim result.is_right(network, demands)

@@ -10,7 +10,7 @@ import ./decompose { propose_paths }
 import ./headroom { Headroom }
 import ./layout { Layout }
 import ./problem { Demand, Network }
-import ./routing { Proposal }
+import ./routing { Proposal, linkless_proposals }
 import ./tree { Tree }
 
 // What each source sent along each arc, the total on each link, and the share of every demand that
@@ -182,13 +182,7 @@ fn Search.review(edit self, layout: Layout) {
 
 // Paths for each demand, which carry nearly all of the best share.
 pub fn Search.proposals(self, layout: Layout, demands: [Demand]) -> List<List<Proposal>> {
-  var proposals = demands.map(_ => List<Proposal>())
-  for at, demand in demands {
-    if demand.from == demand.to {
-      proposals[at].push(Proposal { nodes: [demand.from], links: [], weight: 1.0 })
-    }
-  }
-
+  var proposals = linkless_proposals(demands)
   Flows { by_source, loads, carried } = @best_flows
   var headroom = Headroom {
     by_link: List.filled_by(loads.size, link => @capacities[link] * carried / @share - loads[link]),

@@ -1,7 +1,7 @@
 // The cheapest paths from a source to its sinks, by Dijkstra's algorithm. The search uses it with
 // floats, and the bound with whole numbers.
 
-import ./layout { Layout, Source }
+import ./layout { Arc, Layout, Source }
 
 type Visit = unseen | queued | settled
 
@@ -63,6 +63,19 @@ pub fn Tree.grow(edit self, layout: Layout, source: Source, prices: [Cost]) {
 
   @has_every_sink = wanted == 0
   for sink in source.sinks { @is_wanted[sink.node] = false }
+}
+
+// Returns the arcs from the source to a node that the tree reaches.
+pub fn Tree.path_to(self, layout: Layout, to: Size) -> List<Arc> {
+  var arcs = List<Arc>(), node = to
+  for _ in @order {
+    if node == @order[0] { return arcs.reversed() }
+    arc = layout.arcs[@last_arcs[node]]
+    arcs.push(arc)
+    node = arc.from
+  }
+
+  panic("a path visits no node twice")
 }
 
 fn Tree.clear(edit self) {

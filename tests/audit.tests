@@ -11,6 +11,8 @@ type Magnitude = Int where 0 <= it <= 54
 // The size is shifted left by the magnitude, in the tests that use it.
 data Pair { from: Node, to: Node, size: u8, magnitude: Magnitude, is_two_way: Bool }
 
+type FewPairs = List<Pair> where it.size <= 12
+
 fn network_of(pairs: [Pair], is_shifted: Bool) -> Network {
   links = pairs.map(pair => {
     Link {
@@ -127,6 +129,19 @@ test "a connected network's plan passes the audit" (links: List<Pair>, demands: 
 
 test "sizes may differ by any factor" (links: List<Pair>, demands: List<Pair>, ring: Magnitude) {
   audit(with_ring(network_of(links, true), 1 << ring), demands_of(demands, true))
+}
+
+// By itself, the search takes about a million rounds for these, and some never get there.
+test "the finest tolerance is soon reached" (links: FewPairs, wanted: FewPairs, is_shifted: Bool) {
+  network = with_ring(network_of(links, is_shifted), 20)
+  demands = demands_of(wanted, is_shifted)
+  plan = solve(network, demands, Options { tolerance: 0.000001, max_rounds: 5_000 })
+  expect plan.bound.compare(plan.share.mul(Fraction(1_000_001, 1_000_000))) <= 0
+  audit_routes(network, demands, plan)
+  audit_prices(network, demands, plan)
+
+  // So the best share is known to six places, and an ordinary plan's prices have to give it.
+  expect solve(network, demands).bound.compare(plan.share.mul(Fraction(1_000_001, 1_000_000))) <= 0
 }
 
 test "a plan that's cut short is still true" (links: List<Pair>, wanted: List<Pair>, rounds: Node) {
