@@ -35,6 +35,9 @@ const tolerance_scale = 1_000_000
 // many, it's worth trying to solve for the paths exactly.
 const first_shortcut = 4_096
 
+// Without `max_rounds`, `solve` fails if this many rounds don't reach the tolerance.
+pub const give_up_rounds = 10_000_000
+
 pub data Options {
   // The bound may be this much above the share. With 0.01, it's at most 1.01 times the share.
   tolerance: Tolerance = 0.01,
@@ -65,14 +68,18 @@ pub data Plan {
 // Routes the same share of every demand, as near to the largest possible as the options ask.
 pub fn solve(network: Network, demands: [Demand], options: Options = Options {}) -> Plan
     fails InputError {
-  claim succeeds == is_well_formed(network, demands)
-  claim if succeeds { result.is_sound(network, demands) }
-  claim if succeeds { result.share.is_at_most(result.bound) }
-  claim if succeeds { are_cut_off(network, demands, result.cut_off) }
-  claim if succeeds and not result.cut_off.is_empty() {
-    result.share.numerator.value() == 0 and result.bound.numerator.value() == 0
+  claim terminates
+  claim if succeeds {
+    is_well_formed(network, demands) and result.is_sound(network, demands)
   }
 
+  // It only refuses a good network if it gives up, which it never does when there's a `max_rounds`.
+  claim if fails and is_well_formed(network, demands) {
+    fails :tolerance_out_of_reach and options.max_rounds is none
+  }
+
+  claim if succeeds { result.share.is_at_most(result.bound) }
+  claim if succeeds { result.names_cut_off(network, demands) }
   claim if succeeds {
     result.is_within(options.tolerance) or result.rounds == options.max_rounds
   }
@@ -80,33 +87,64 @@ pub fn solve(network: Network, demands: [Demand], options: Options = Options {})
   check_input(network, demands)
   layout = Layout(network, demands)
   cut_off = cut_off_demands(network, demands)
-  if not cut_off.is_empty() {
-    bound = bound_from(network, demands, layout, outage_prices(network, layout, cut_off))
-    plan = Plan { ..plan_of(empty_routing(network, demands), bound, 0), cut_off }
-    if not plan.is_within(options.tolerance) { panic("an outage's bound is 0") }
-    return plan
+  if cut_off.is_empty() {
+    return search_for_plan(network, demands, layout, options, give_up_rounds)
+  }
+
+  bound = bound_from(network, demands, layout, outage_prices(network, layout, cut_off))
+  plan = Plan { ..plan_of(empty_routing(network, demands), bound, 0), cut_off }
+  if not plan.is_within(options.tolerance) { panic("an outage's bound is 0") }
+  plan
+}
+
+// Gives up after `patience` rounds, unless the options have their own limit.
+fn search_for_plan(
+  network: Network,
+  demands: [Demand],
+  layout: Layout,
+  options: Options,
+  patience: RoundLimit,
+) -> Plan fails InputError {
+  claim if fails { fails :tolerance_out_of_reach and options.max_rounds is none }
+  claim if succeeds {
+    result.is_sound(network, demands) and result.cut_off.is_empty()
+  }
+
+  claim if succeeds {
+    result.is_within(options.tolerance) or result.rounds == options.max_rounds
   }
 
   // The search aims a little closer than it's asked to, since the exact plan leaves out slivers.
   aim = 0.9 * min(F64(options.tolerance), 0.5)
   var search = Search(network, layout, aim), next_shortcut = first_shortcut
-  loop {
+  for done in 0..(options.max_rounds else patience) {
+    invariant done != options.max_rounds
+
+    round = done + 1
     search.run_round(layout)
     var proposals: List<List<Proposal>>? = none
-    if search.rounds == next_shortcut {
+    if round == next_shortcut {
       next_shortcut *= 4
       proposals = best_paths(network, demands, layout, search)
     }
 
-    is_last = search.rounds == options.max_rounds
+    is_last = round == options.max_rounds
     if proposals is none and (is_last or search.bound <= search.share * (1.0 + aim)) {
       proposals = search.proposals(layout, demands)
     }
 
     routing = fill(network, demands, proposals else continue)
-    plan = plan_of(routing, best_bound(network, demands, layout, search), search.rounds)
+    plan = plan_of(routing, best_bound(network, demands, layout, search), round)
     if is_last or plan.is_within(options.tolerance) { return plan }
   }
+
+  fail :tolerance_out_of_reach
+}
+
+// `cut_off` has just the demands with no path, and if there are any, nothing can be carried.
+pub spec fn Plan.names_cut_off(self, network: Network, demands: [Demand]) -> Bool {
+  are_cut_off(network, demands, @cut_off)
+    and (@cut_off.is_empty() or (@share.numerator.value() == 0 and @bound.numerator.value() == 0))
 }
 
 // The routes give every demand the share and fit the links, the loads are theirs, no other routes

@@ -104,3 +104,20 @@ test "a link that would only help along with another isn't first" {
   network = one_way(3, [(0, 1, 10), (1, 2, 10), (0, 1, 0), (1, 2, 0), (0, 2, 0)])
   expect solve(network, demands_of([(0, 2, 5)])).links_by_price()[0] == 4
 }
+
+test "a search that runs out of patience fails, unless it was given its own limit" {
+  network = one_way(3, [(0, 2, 10), (0, 1, 30), (1, 2, 90)])
+  demands = demands_of([(0, 2, 80)])
+  layout = Layout(network, demands)
+  expect search_for_plan(
+    network,
+    demands,
+    layout,
+    Options { tolerance: 0.000001 },
+    3,
+  ) fails :tolerance_out_of_reach
+  limited = Options { tolerance: 0.000001, max_rounds: 7 }
+  expect search_for_plan(network, demands, layout, limited, 3).rounds == 7
+  unlimited = Options { max_rounds: Int.max_value() }
+  expect search_for_plan(network, demands, layout, unlimited, 3).is_within(0.01)
+}

@@ -35,7 +35,11 @@ pub fn propose_paths(
   for sink in source.sinks.sorted_by(sink => sink.amount) {
     needed = carried * sink.amount
     var left = needed
-    while left > needed * negligible and remainder.walk_back(sink.node) is some(steps) {
+
+    // Each path but the last uses up the flow on some arc.
+    for _ in 0..=flow.size {
+      if left <= needed * negligible { break }
+      steps = remainder.walk_back(sink.node) else break
       proposal = remainder.take_path(steps, left)
       left -= proposal.weight
       proposals[sink.demand].push(proposal)
@@ -45,12 +49,15 @@ pub fn propose_paths(
 
 // Finds a way back from `sink` to the source that visits no node twice, trying wide inflows first.
 fn Remainder.walk_back(self, sink: Size) -> List<Step>? {
-  var steps = List<Step>(), seen = Set<Size>(), node = sink
+  var steps = List<Step>(), seen = Set.of([sink]), node = sink
   while node != @source {
-    _ = seen.add(node)
+    // A step leads to a new node, of which there are only so many, or else it's a step back.
+    decreases (Int.max_value() - seen.size, steps.size)
+
     if @widest_inflow(node, seen) is some(inflow) {
       steps.push(Step { node, inflow })
       node = @inflows[node][inflow].from
+      _ = seen.add(node)
     } else {
       node = (try steps.pop()).node
     }
@@ -60,6 +67,8 @@ fn Remainder.walk_back(self, sink: Size) -> List<Step>? {
 }
 
 fn Remainder.widest_inflow(self, node: Size, seen: Set<Size>) -> Size? {
+  claim if result is some(at) { not seen.has(@inflows[node][at].from) }
+
   var widest: Size? = none, width = 0.0
   for at, inflow in try @inflows.get(node) {
     if inflow.amount > width and not seen.has(inflow.from) { (widest, width) = (at, inflow.amount) }

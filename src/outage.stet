@@ -67,9 +67,9 @@ pub fn outage_prices(network: Network, layout: Layout, cut_off: [Size]) -> List<
   is_cut_off = Set.of(cut_off)
   var prices = List<i128>.filled(network.links.size, 0), tree = Tree<i128>.new(layout.node_count)
   for source in layout.sources {
-    var has_free_path = true
-    while has_free_path {
-      has_free_path = false
+    // Each pass but the last prices at least one more link.
+    for _ in 0..=network.links.size {
+      var has_free_path = false
       tree.grow(layout, source, prices)
       for sink in source.sinks {
         if is_cut_off.has(sink.demand) and tree.reaches(sink.node) and tree.costs[sink.node] == 0 {
@@ -77,6 +77,8 @@ pub fn outage_prices(network: Network, layout: Layout, cut_off: [Size]) -> List<
           has_free_path = true
         }
       }
+
+      if not has_free_path { break }
     }
   }
 

@@ -9,13 +9,14 @@ pub data Link { from: Int, to: Int, capacity: Int, is_two_way: Bool = false }
 // The amount is in the same unit as the capacities.
 pub data Demand { from: Int, to: Int, amount: Int }
 
-// Each case holds the position of the link or the demand that's at fault.
+// A case that has a number holds the position of the link or the demand that's at fault.
 pub type InputError =
   | link_node_unknown(Size)
   | negative_capacity(Size)
   | demand_node_unknown(Size)
   | negative_amount(Size)
   | nothing_to_carry
+  | tolerance_out_of_reach
 
 pub InputError is Shown {
   fn text(self) -> Text {
@@ -25,6 +26,7 @@ pub InputError is Shown {
       :demand_node_unknown(demand) => "demand {demand} names a node that isn't in the network"
       :negative_amount(demand) => "demand {demand} has a negative amount"
       :nothing_to_carry => "no demand needs the network, so there's no largest share"
+      :tolerance_out_of_reach => "the search gave up, so loosen the tolerance or set max_rounds"
     }
   }
 }
@@ -51,6 +53,7 @@ pub spec fn is_well_formed(network: Network, demands: [Demand]) -> Bool {
 
 pub fn check_input(network: Network, demands: [Demand]) fails InputError {
   claim succeeds == is_well_formed(network, demands)
+  claim never fails :tolerance_out_of_reach
 
   for at, link in network.links {
     if not network.has_node(link.from) or not network.has_node(link.to) {

@@ -148,6 +148,8 @@ fn Refiner.best_prices(edit self, dearest_first: [Size]) -> List<i128>? {
 fn Refiner.solve(edit self, links: [Size]) -> Simplex? {
   var simplex = Simplex(links.map(link => @network.links[link].capacity)), misses = 0
   while @budget > 0 and simplex.total() <= @ceiling {
+    decreases @budget
+
     work_before = simplex.work
     if not simplex.mend_price() {
       prices = @guided_prices(links, simplex, guide_weights[misses])
@@ -160,7 +162,7 @@ fn Refiner.solve(edit self, links: [Size]) -> Simplex? {
       if misses == guide_weights.size { return simplex }
     }
 
-    @budget -= links.size + work_per_entry * (simplex.work - work_before)
+    @budget -= max(links.size + work_per_entry * (simplex.work - work_before), 1)
   }
 
   none

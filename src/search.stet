@@ -76,10 +76,7 @@ pub fn Search.run_round(edit self, layout: Layout) {
   // In a fixed order, the last source's links would always look too dear when a round ends.
   var turns = List<Size>.filled_by(layout.sources.size, at => at)
   @rng.shuffle(edit turns)
-  for source in turns {
-    var left = @pace
-    while left > 0.0 { left -= @send(layout, source, left) }
-  }
+  for source in turns { @send_all(layout, source) }
 
   @flows.carried += @round_weight() * @pace
   share = @current_share()
@@ -109,6 +106,19 @@ fn Search.current_share(self) -> F64 {
   }
 
   @flows.carried / congestion
+}
+
+// Sends a round's share of a source's demands.
+fn Search.send_all(edit self, layout: Layout, source: Size) {
+  // Each send but the last multiplies some price by e^step, and all the floats span under e^1500.
+  most_sends = (F64(@prices.size) * 1500.0 / @step).to_int_clamped(1, Int.max_value())
+  var left = @pace
+  for _ in 0..most_sends {
+    left -= @send(layout, source, left)
+    if left <= 0.0 { return }
+  }
+
+  panic("prices stay finite")
 }
 
 // Sends up to the share `wanted` of a source's demands along their cheapest paths, and returns the

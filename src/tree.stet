@@ -45,15 +45,21 @@ pub fn Tree.grow(edit self, layout: Layout, source: Source, prices: [Cost]) {
   @costs[source.node] = 0
   @queue.push(Entry { cost: 0, node: source.node }, is_cheaper)
   while wanted > 0 and @queue.pop(is_cheaper) is some(entry) {
+    decreases (@visits.count(visit => visit is not :settled), @queue.size)
+
     if @reaches(entry.node) { continue }
     @visits[entry.node] = :settled
     @order.push(entry.node)
     if @is_wanted[entry.node] { wanted -= 1 }
 
+    spec unsettled = @visits.count(visit => visit is not :settled)
     for at in layout.first_arc[entry.node]..layout.first_arc[entry.node + 1] {
+      invariant @visits.count(visit => visit is not :settled) == unsettled
+
       arc = layout.arcs[at]
+      if @reaches(arc.to) { continue }
       cost = entry.cost + prices[arc.link]
-      if @visits[arc.to] is not :unseen and cost >= @costs[arc.to] { continue }
+      if @visits[arc.to] is :queued and cost >= @costs[arc.to] { continue }
       @visits[arc.to] = :queued
       @costs[arc.to] = cost
       @last_arcs[arc.to] = at
