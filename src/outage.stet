@@ -1,7 +1,7 @@
 // Demands that the network can't carry any of, and the prices that show it. A link is *closed* if
 // its capacity is 0.
 
-import ./layout { Layout }
+import ./layout { Arc, Layout }
 import ./problem { Demand, Network, is_well_formed }
 import ./reach { Exits, reached_from }
 import ./rules { are_cut_off, can_reach }
@@ -64,16 +64,21 @@ fn find_paths(network: Network, demands: [Demand]) -> List<Bool> {
 // Prices closed links until no demand that's cut off has a free path. Only a link that's on some
 // such path gets a price, since opening any other wouldn't help.
 pub fn outage_prices(network: Network, layout: Layout, cut_off: [Size]) -> List<i128> {
+  proved require every link in network.links { 0 <= link.to < network.node_count }
+
   is_cut_off = Set.of(cut_off)
+  exits = Exits(network)
   var prices = List<i128>.filled(network.links.size, 0), tree = Tree<i128>.new(layout.node_count)
   for source in layout.sources {
+    reached = reached_from(network, exits, source.node)
+
     // Each pass but the last prices at least one more link.
     for _ in 0..=network.links.size {
       var has_free_path = false
       tree.grow(layout, source, prices)
       for sink in source.sinks {
         if is_cut_off.has(sink.demand) and tree.reaches(sink.node) and tree.costs[sink.node] == 0 {
-          prices[first_closed_link(network, layout, tree, sink.node)] = 1
+          prices[last_way_out(tree.path_to(layout, sink.node), reached)] = 1
           has_free_path = true
         }
       }
@@ -85,8 +90,7 @@ pub fn outage_prices(network: Network, layout: Layout, cut_off: [Size]) -> List<
   prices
 }
 
-fn first_closed_link(network: Network, layout: Layout, tree: Tree<i128>, sink: Size) -> Size {
-  links = tree.path_to(layout, sink).map(arc => arc.link)
-  links.first_where(link => network.links[link].capacity == 0)
-    else panic("every path of a demand that's cut off has a closed link")
+// The link by which a path leaves the reached nodes for good. Open links get around any before it.
+fn last_way_out(path: [Arc], reached: [Bool]) -> Size {
+  (path.last_where(arc => reached[arc.from]) else panic("a path starts at its source")).link
 }

@@ -75,6 +75,25 @@ test "if enlarging any one link helps, enlarging the dearest does" (
   expect helps[plan.links_by_price()[0]] == helps.has(true)
 }
 
+test "an outage's prices are on a cut that has no link to spare" (drawn: DrawnLinks) {
+  // Only the largest links stay open, and the last node's are all closed.
+  var network = near_ties(drawn, [0; 5])
+  for edit link in network.links {
+    if link.capacity < 800 or max(link.from, link.to) == node_count - 1 { link.capacity = 0 }
+  }
+
+  plan = solve(network, [Demand { from: 0, to: node_count - 1, amount: 40 }])
+  expect plan.cut_off == [0]
+
+  // With every other link built, nothing gets through until one that has a price is built too.
+  for at, price in plan.prices {
+    if price.is_zero() { network.links[at].capacity = 1 }
+  }
+
+  expect max_flow(network, 0, 0) == 0
+  for link in plan.links_by_price() { expect max_flow(network, link, 1) > 0 }
+}
+
 // A demand's amount is shifted left by its magnitude.
 data DrawnDemand { from: Node, to: Node, size: u8, magnitude: Magnitude }
 
