@@ -12,7 +12,7 @@ import ./src/bound { Bound, bound_from }
 import ./src/fraction
 import ./src/layout { Layout }
 import ./src/outage { cut_off_demands, outage_prices }
-import ./src/problem { check_input, is_well_formed }
+import ./src/problem { check_input, is_first_fault, is_well_formed }
 import ./src/refine { best_paths, refined_prices }
 import ./src/routing { Proposal, Routing, empty_routing, fill }
 import ./src/rules { are_cut_off, is_feasible, is_upper_bound, prices_give_bound, total_load }
@@ -71,6 +71,10 @@ pub fn solve(network: Network, demands: [Demand], options: Options = Options {})
   claim terminates
   claim if succeeds {
     is_well_formed(network, demands) and result.is_sound(network, demands)
+  }
+
+  claim if not is_well_formed(network, demands) {
+    fails error and is_first_fault(network, demands, error)
   }
 
   // It only refuses a good network if it gives up, which it never does when there's a `max_rounds`.

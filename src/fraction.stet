@@ -79,17 +79,36 @@ pub fn Fraction.compare(self, other: Fraction) -> Int {
 }
 
 pub fn Fraction.add(self, other: Fraction) -> Fraction {
+  claim result.is_ratio(
+    @numerator.value() * other.denominator.value() + other.numerator.value() * @denominator.value(),
+    @denominator.value() * other.denominator.value(),
+  )
+
   numerator = @numerator.mul(other.denominator).add(other.numerator.mul(@denominator))
   Fraction.from_nats(numerator, @denominator.mul(other.denominator))
 }
 
 // Returns this minus `other`, or none if `other` is larger.
 pub fn Fraction.checked_sub(self, other: Fraction) -> Fraction? {
+  claim (result is not none) == other.is_at_most(self)
+  claim if result is some(difference) {
+    difference.is_ratio(
+      @numerator.value() * other.denominator.value()
+        - other.numerator.value() * @denominator.value(),
+      @denominator.value() * other.denominator.value(),
+    )
+  }
+
   numerator = try @numerator.mul(other.denominator).checked_sub(other.numerator.mul(@denominator))
   Fraction.from_nats(numerator, @denominator.mul(other.denominator))
 }
 
 pub fn Fraction.mul(self, other: Fraction) -> Fraction {
+  claim result.is_ratio(
+    @numerator.value() * other.numerator.value(),
+    @denominator.value() * other.denominator.value(),
+  )
+
   Fraction.from_nats(@numerator.mul(other.numerator), @denominator.mul(other.denominator))
 }
 

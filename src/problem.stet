@@ -42,18 +42,40 @@ pub fn Demand.needs_links(self) -> Bool { @amount > 0 and @from != @to }
 
 pub spec fn is_well_formed(network: Network, demands: [Demand]) -> Bool {
   nodes = network.node_count
-  (every link in network.links {
-    0 <= link.from < nodes and 0 <= link.to < nodes and link.capacity >= 0
-  })
-    and (every demand in demands {
-      0 <= demand.from < nodes and 0 <= demand.to < nodes and demand.amount >= 0
-    })
+  (every link in network.links { is_good_link(link, nodes) })
+    and (every demand in demands { is_good_demand(demand, nodes) })
     and (any demand in demands { demand.amount != 0 and demand.from != demand.to })
+}
+
+spec fn is_good_link(link: Link, nodes: Int) -> Bool {
+  0 <= link.from < nodes and 0 <= link.to < nodes and link.capacity >= 0
+}
+
+spec fn is_good_demand(demand: Demand, nodes: Int) -> Bool {
+  0 <= demand.from < nodes and 0 <= demand.to < nodes and demand.amount >= 0
+}
+
+// The error is true of the first link at fault, or if there's none, the first demand.
+pub spec fn is_first_fault(network: Network, demands: [Demand], error: InputError) -> Bool {
+  nodes = network.node_count
+  link = network.links.find_where(each_link => not is_good_link(each_link, nodes))
+  demand = demands.find_where(each_demand => not is_good_demand(each_demand, nodes))
+  match error {
+    :link_node_unknown(at) =>
+      link == at and not (0 <= network.links[at].from < nodes and 0 <= network.links[at].to < nodes)
+    :negative_capacity(at) => link == at and network.links[at].capacity < 0
+    :demand_node_unknown(at) => link is none
+      and demand == at
+      and not (0 <= demands[at].from < nodes and 0 <= demands[at].to < nodes)
+    :negative_amount(at) => link is none and demand == at and demands[at].amount < 0
+    :nothing_to_carry => link is none and demand is none
+    :tolerance_out_of_reach => false
+  }
 }
 
 pub fn check_input(network: Network, demands: [Demand]) fails InputError {
   claim succeeds == is_well_formed(network, demands)
-  claim never fails :tolerance_out_of_reach
+  claim if fails error { is_first_fault(network, demands, error) }
 
   for at, link in network.links {
     if not network.has_node(link.from) or not network.has_node(link.to) {
