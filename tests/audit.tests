@@ -2,6 +2,7 @@
 
 import graph
 import manyflows { Demand, Fraction, Link, Network, Options, Plan, solve }
+import random
 
 const node_count = 6
 
@@ -64,6 +65,9 @@ fn audit_routes(network: Network, demands: [Demand], plan: Plan) {
     }
 
     expect total == plan.share.mul(Fraction(demand.amount))
+    for later in 1..plan.routes[at].size {
+      expect plan.routes[at][later].amount.compare(plan.routes[at][later - 1].amount) <= 0
+    }
   }
 
   expect loads == plan.loads
@@ -131,6 +135,31 @@ test "sizes may differ by any factor" (links: List<Pair>, demands: List<Pair>, r
   audit(with_ring(network_of(links, true), 1 << ring), demands_of(demands, true))
 }
 
+test "sizes may be the largest that there are" (links: FewPairs, wanted: FewPairs) {
+  var network = with_ring(network_of(links, false), each(1, Int.max_value()))
+  for edit link in network.links {
+    if link.capacity > 100 { link.capacity = Int.max_value() - link.capacity % 3 }
+  }
+
+  var demands = demands_of(wanted, false)
+  for edit demand in demands {
+    if demand.amount > 100 { demand.amount = Int.max_value() }
+  }
+
+  audit(network, demands)
+}
+
+// The prices of a network with many links are refined for some of them, or not at all.
+test "a network with many links passes the audit" (seed: u64, demands: FewPairs) {
+  var rng = random.new(seed), network = with_ring(network_of([], false), 20)
+  for _ in 0..each(30, 150) {
+    (from, to) = (rng.below(node_count), rng.below(node_count))
+    network.links.push(Link { from, to, capacity: rng.below(5), is_two_way: rng.below(2) == 0 })
+  }
+
+  audit(network, demands_of(demands, false))
+}
+
 // By itself, the search takes about a million rounds for these, and some never get there.
 test "the finest tolerance is soon reached" (links: FewPairs, wanted: FewPairs, is_shifted: Bool) {
   network = with_ring(network_of(links, is_shifted), 20)
@@ -148,7 +177,7 @@ test "a plan that's cut short is still true" (links: List<Pair>, wanted: List<Pa
   network = with_ring(network_of(links, true), 20)
   demands = demands_of(wanted, true)
   plan = solve(network, demands, Options { max_rounds: rounds + 1 })
-  expect plan.rounds <= rounds + 1
+  expect plan.rounds <= rounds + 1 and not plan.share.is_zero()
   audit_routes(network, demands, plan)
   audit_prices(network, demands, plan)
 }
