@@ -19,7 +19,8 @@ import ./simplex { Simplex }
 import ./tree { Tree }
 
 // A network with up to this many links is solved whole. A larger one is solved for its dearest
-// links, as if the others had no limit, and then for more of them while the budget lasts.
+// links, as if the others had no limit, and then for more of them while the budget lasts and any
+// that's left out could be a bottleneck.
 const small_network = 32
 const most_links = 128
 const link_counts = [8, small_network, most_links]
@@ -68,6 +69,7 @@ pub fn refined_prices(
     if count < network.links.size <= small_network { continue }
     if refiner.best_prices(dearest_first.first_items(count)) is some(prices) { best = prices }
     if count >= network.links.size or refiner.budget <= 0 { break }
+    if best is some(prices) and not refiner.could_rival(dearest_first[count], prices) { break }
   }
 
   best
@@ -118,6 +120,15 @@ fn Refiner.new(network: Network, demands: [Demand], layout: Layout, search: Sear
   }
 
   refiner
+}
+
+// Whether the search found this link nearly as dear as some link that has one of these prices.
+fn Refiner.could_rival(self, link: Size, prices: [i128]) -> Bool {
+  for other, price in prices {
+    if price > 0 and @rough[link] >= @rough[other] / 4 { return true }
+  }
+
+  false
 }
 
 // Returns the best prices that leave all the other links free.

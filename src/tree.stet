@@ -57,9 +57,11 @@ pub fn Tree.grow(edit self, layout: Layout, source: Source, prices: [Cost]) {
       invariant @visits.count(visit => visit is not :settled) == unsettled
 
       arc = layout.arcs[at]
-      if @reaches(arc.to) { continue }
       cost = entry.cost + prices[arc.link]
-      if @visits[arc.to] is :queued and cost >= @costs[arc.to] { continue }
+      if @visits[arc.to] is not :unseen and cost >= @costs[arc.to] { continue }
+
+      // This only holds if a price is negative or not a number. It's much slower as the first test.
+      if @reaches(arc.to) { continue }
       @visits[arc.to] = :queued
       @costs[arc.to] = cost
       @last_arcs[arc.to] = at
