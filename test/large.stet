@@ -33,5 +33,12 @@ fn main() -> u8 {
 
   is_right =
     plan.share.compare(best) <= 0 and best.compare(plan.bound) <= 0 and plan.is_within(0.01)
-  if is_right and route_count <= 5 * demands.size { 0 } else { 1 }
+
+  // The bottlenecks are the downward links between the top five rows and the bottom five.
+  dearest = plan.links_by_price().first_items(side).map(at => links[at])
+  has_right_prices = dearest.size == side and dearest.all(link => {
+    link.to == link.from + side and 4 <= link.from / side < side - 5
+  })
+
+  if is_right and has_right_prices and route_count <= 5 * demands.size { 0 } else { 1 }
 }
