@@ -32,6 +32,7 @@ test "two columns share two resources, and a spare one is free" {
 
 test "of two resources that run out together, the later gets the price" {
   expect float_prices(pack([6, 6], [[2, 2]]).0) == [0.0, 0.5]
+  expect float_prices(pack([9, 9, 6, 6], [[1, 1, 2, 2]]).0) == [0.0, 0.0, 0.0, 0.5]
 }
 
 test "capacities that no float can tell apart are still ordered" {
