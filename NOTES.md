@@ -1,6 +1,11 @@
 # Notes
 
 ## Open questions
+- How exactly must rule 6 hold on a large network? Telling a bottleneck from a near tie takes an
+  exact solution, which costs far more than the search there. Above 32 links that work is limited,
+  to keep the speed, so a link that's within the tolerance of being a bottleneck can still be first.
+- SPEC.md doesn't say what happens if the search can't reach the tolerance. After ten million rounds
+  `solve` fails, since returning a looser plan would break rule 5.
 - SPEC.md speaks of a "fraction" of the demands, and doesn't say whether it stops at 1. It doesn't
   here: a share of 3/2 tells a planner that every demand could grow by half.
 - SPEC.md doesn't say whether a link runs one way or both. A link is one-way unless it's marked
@@ -13,6 +18,8 @@
 4. No plan, however it was found, carries a larger share than the bound.
 5. The bound is as close to the share as I asked for, unless I limited the work.
 6. The highest prices are on the links that hold the share back.
+7. The bound is the sum of each link's capacity times its price.
+8. `solve` always ends.
 
 ## Other rules
 - The same input always gives the same plan.
@@ -20,7 +27,7 @@
   on one route with no links, and doesn't limit the share.
 - Parallel links, links from a node to itself and repeated demands are all accepted.
 - A link of capacity 0 carries nothing, but can have a price, so it can stand for one that isn't
-  built yet. If a demand is cut off, only such links have prices.
+  built yet. If a demand is cut off, only such links have prices, and not one that the demand can
+  get around.
 - A tolerance has six decimal places and is above 0. `max_rounds` is at least 1.
-- Links with equal prices are listed in their own order.
 - An `InputError` names the first link at fault, or if there's none, the first demand.

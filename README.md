@@ -25,7 +25,7 @@ fn main() {
 }
 ```
 ```text
-1/3 fits, and the best is at most 0.335
+1/3 fits, and the best is at most 0.333
 20/3 along [0, 1, 2]
 10/3 along [1, 2]
 enlarge link 1
@@ -46,7 +46,7 @@ for an unknown node, a negative number, or demands of which none needs the netwo
 | `routes[demand]` | The demand's routes, largest first, each with its `nodes`, `links` and `amount`. |
 | `loads[link]` | The total on the link. |
 | `prices[link]` | What one more unit of capacity would add to the bound. |
-| `links_by_price()` | The links that have a price, dearest first. |
+| `links_by_price()` | The links that have a price, dearest first, with ties in their own order. |
 | `cut_off` | The demands that have no path. If there are any, the share and the bound are 0. |
 | `is_within(tolerance)` | Whether the bound is at most `1 + tolerance` times the share. |
 
@@ -55,39 +55,73 @@ A `Fraction` prints as `20/3`, and has `to_float`, `compare`, `add`, `checked_su
 
 `solve` goes on until the bound is within 1% of the share. To change that, pass a third argument
 such as `Options { tolerance: 0.001 }`. To limit the time, set its `max_rounds`. The plan may then be
-further from its bound, but all else below still holds.
+further from its bound, but all else below still holds. Without `max_rounds`, `solve` fails with
+`:tolerance_out_of_reach` if ten million rounds aren't enough.
+
+Routes are chosen for the share, and needn't be the shortest that would carry it.
+
+## Prices
+After the search, the simplex method solves for the prices exactly. On a network of up to 32 links,
+the bound is then the best share itself, and a link has a price only if it holds the share back:
+taking any capacity from it would lower the best share. Where bottlenecks tie, a link that's in all
+of them is preferred, and some of the others may have no price.
+
+On a larger network it solves for up to 128 of the dearest links, with a limit on the work. That
+usually finds a bottleneck of a few links. It doesn't find one that's spread over a large grid, and
+the plan then has the search's own prices. Those are approximate: a small one may only reflect the
+tolerance, and **a link that only comes within the tolerance of being a bottleneck can be first,**
+above all if it's tiny and bypasses several others.
 
 A price is a ceiling on the gain, since another link may become the bottleneck, so solve again to see
-what an upgrade really gives. Prices are approximate: a small one may only reflect the tolerance,
-and a link that's tiny beside its neighbors can share their price while the plan leaves it idle.
-Routes are chosen for the share, and needn't be the shortest that would carry it.
+what an upgrade really gives.
 
 ## Speed
 A round takes about one cheapest-path search for each source. A tolerance of 1% usually takes from a
 hundred to a few thousand rounds, and one that's ten times finer takes ten or more times as many.
-On one core, at 1%:
+From round 4,096, a network of up to 128 links also tries the simplex method for its routes. With up
+to 32 links, that finishes any tolerance. Above 128, one as fine as 0.000001 can take hours, and
+then fail, so set `max_rounds`. On one core, at 1%:
 
 | Network | Links | Demands | Time | Memory |
 |-|-:|-:|-:|-:|
-| 100 nodes, random | 300 | 9,900 | 0.3 s | 13 MB |
-| 1,024 nodes, a grid | 1,984 | 10,000 | 20 s | 250 MB |
-| 1,000 nodes, random | 3,000 | 10,000 | 40 s | 33 MB |
-| 1,000 nodes, random | 3,000 | 100,000 | 22 s | 150 MB |
+| 100 nodes, random | 300 | 9,900 | 0.6 s | 13 MB |
+| 1,024 nodes, a grid | 1,984 | 10,000 | 45 s | 290 MB |
+| 1,000 nodes, random | 3,000 | 10,000 | 21 s | 22 MB |
+| 1,000 nodes, random | 3,000 | 100,000 | 23 s | 130 MB |
 
 ## What's proved
-The search runs in floats, and nothing is proved about it. Exact code then makes the plan from what
-it proposes. For every plan that `solve` returns:
+Nothing is proved about what the search and the simplex method propose. Other code makes the plan
+from that. For every plan that `solve` returns:
 - The total on a link never exceeds its capacity, and `loads` has those totals.
 - Each demand's routes add up to exactly `share` times its amount.
 - No routes whatever, with any fractions as their amounts, carry a share above `bound`. So the true
   best share lies between `share` and `bound`.
+- `bound` is the sum of each link's capacity times its price. If you change the capacities, the same
+  sum still limits the share. So enlarging links that have no price never gets past `bound`.
+- The capacity that the plan leaves idle, at its prices, adds up to at most `bound` minus `share`.
+  So a dear link can't have much room. That says little of a tiny link, and it doesn't prove that
+  the dearest link is a bottleneck.
+- `cut_off` lists, in order, exactly the demands above 0 that have no path with capacity on every
+  link. If there are any, the share is 0.
+- `links_by_price()` has each link that has a price, once, in the order given above.
 
-It's also proved that `solve` fails for the bad input listed above, and for no other.
+It's also proved that:
+- `solve` always ends. That rests on the limit on rounds, and doesn't say that it ends soon, or with
+  a plan.
+- It refuses all the bad input listed above, and names the first fault. Its only other failure is
+  `:tolerance_out_of_reach`, and never with `max_rounds` set.
+- A `Fraction`'s `add`, `checked_sub`, `mul` and `compare` are exact.
 
-**Checked on every call:** each route follows real links from its demand's source to its destination,
-and the bound is within the tolerance unless `max_rounds` was reached.
+**Checked on every call:** each route follows real links from its demand's source to its destination;
+the bound is within the tolerance unless `max_rounds` was reached; and the bound is 0 if a demand is
+cut off.
 
-**Only tested:** that `solve` finishes and doesn't panic; that `prices` give the bound, and are highest
-on the bottlenecks; `cut_off`; that no route visits a node twice; and a `Fraction`'s arithmetic and
-printing. The tests audit plans for generated networks, with sizes from 0 to 2^62, and compare them
-with maximum flows and with networks whose best share is known.
+**Only tested:**
+- That `solve` reaches the tolerance, and doesn't give up or panic.
+- That only true bottlenecks have prices, and that the bound is the best share, as under Prices. The
+  method rounds its prices to 100 bits on the way. The tests compare them with minimum cuts and with
+  rings, in networks full of ties and near ties, and with a few larger ones whose bottleneck is known.
+- That no route visits a node twice, and that the largest is first.
+- That a `Fraction` is in lowest terms, and its printing and `to_float`.
+
+The tests also audit plans for generated networks, with sizes from 0 to 2^63 - 1.

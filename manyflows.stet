@@ -65,7 +65,8 @@ pub data Plan {
   rounds: Int,
 }
 
-// Routes the same share of every demand, as near to the largest possible as the options ask.
+// Routes the same share of every demand, as near to the largest possible as the options ask. It
+// fails on bad input, or if `give_up_rounds` rounds don't get that near.
 pub fn solve(network: Network, demands: [Demand], options: Options = Options {}) -> Plan
     fails InputError {
   claim terminates
