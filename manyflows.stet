@@ -192,17 +192,6 @@ pub fn Plan.links_by_price(self) -> List<Size> {
 
   var links = List<Size>.filled_by(@prices.size, link => link)
   links.retain(link => not @prices[link].is_zero())
-  prove every a in links {
-    every b in links {
-      every c in links {
-        if @prices[a].is_at_most(@prices[b]) and @prices[b].is_at_most(@prices[c]) {
-          @prices[a].is_at_most(@prices[c])
-        }
-      }
-    }
-  } by {
-    fraction.order_is_transitive(@prices[a], @prices[b], @prices[c])
-  }
 
   prove if can_compare {
     is_strict_weak_order(links, (a, b) => @prices[a].compare(@prices[b]) > 0)

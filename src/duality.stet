@@ -311,7 +311,6 @@ proof fn cost_is_within_worth(
   claim cost(routes, scale, prices, price_scale) <= scale * worth(network, prices, price_scale)
 
   all = range_list(0, prices.size)
-  prove every e in all { price_units(prices, e, price_scale) >= 0 }
   sum_le(
     all,
     e => price_units(prices, e, price_scale) * total_load(routes, e, scale),

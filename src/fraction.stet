@@ -37,10 +37,6 @@ pub proof fn units_of_ratio(fraction: Fraction, units: Int, scale: Int) {
   claim fraction.is_whole_at(scale) and fraction.units(scale) == units
 }
 
-pub proof fn order_is_transitive(a: Fraction, b: Fraction, c: Fraction) {
-  claim if a.is_at_most(b) and b.is_at_most(c) { a.is_at_most(c) }
-}
-
 pub fn Fraction.new(numerator: Int, denominator: Int = 1) -> Fraction {
   require numerator >= 0, denominator > 0
   claim result.is_ratio(numerator, denominator)

@@ -15,12 +15,6 @@ pub fn cut_off_demands(network: Network, demands: [Demand]) -> List<Size> {
   has_path = find_paths(network, demands)
   var cut_off = List<Size>()
   for at, demand in demands {
-    invariant every j in cut_off { j < at }
-    invariant every i in 1..cut_off.size { cut_off[i - 1] < cut_off[i] }
-    invariant every j in 0..at {
-      cut_off.has(j) == (demands[j].amount > 0 and not has_path[j])
-    }
-
     if demand.amount > 0 and not has_path[at] { cut_off.push(at) }
   }
 
@@ -37,14 +31,11 @@ fn find_paths(network: Network, demands: [Demand]) -> List<Bool> {
 
   // In this order, one search serves all of a source's demands.
   var order = List<Size>.filled_by(demands.size, at => at)
-  prove every j in 0..demands.size { order[j] == j and order.has(j) }
   order.sort_by_int(at => demands[at].from)
-  prove every j in 0..demands.size { order.has(j) }
 
   exits = Exits(network)
   var has_path = List.filled(demands.size, false), source = -1, reached = List<Bool>()
   for done, at in order {
-    invariant has_path.size == demands.size
     invariant every n in 0..reached.size { reached[n] == can_reach(network, source, n) }
     invariant every j in order[..done] {
       j < demands.size and has_path[j] == can_reach(network, demands[j].from, demands[j].to)

@@ -25,9 +25,6 @@ pub fn Exits.new(network: Network) -> Exits {
 
   var by_node = List.filled(network.node_count, List<Size>())
   for at, link in network.links {
-    invariant by_node.size == network.node_count
-    invariant every e in 0..at { is_listed(by_node, network.links[e], e) }
-
     by_node[link.from].push(at)
     if link.is_two_way { by_node[link.to].push(at) }
   }
@@ -46,7 +43,6 @@ pub fn reached_from(network: Network, exits: Exits, source: Size) -> List<Bool> 
   proof reaches_itself(network, source)
   while pending.pop() is some(node) {
     decreases reached.count(is_reached => not is_reached) + pending.size
-    invariant reached.size == network.node_count and source < reached.size and reached[source]
     invariant every n in pending { n < reached.size and reached[n] }
     invariant every n in 0..reached.size {
       if reached[n] { can_reach(network, source, n) }
@@ -83,7 +79,6 @@ fn explore(
   claim has_grown(network, source, old reached, old pending, reached, pending)
 
   for at, number in exits.by_node[node] {
-    invariant has_grown(network, source, old reached, old pending, reached, pending)
     invariant every i in 0..at { is_followed(network, reached, node, exits.by_node[node][i]) }
 
     link = network.links[number]
@@ -185,6 +180,5 @@ proof fn prefix_stays_in(
 
   if steps > 0 {
     prefix_stays_in(network, reached, source, to, walk, steps - 1)
-    prove is_followed(network, reached, walk.nodes[steps - 1], walk.links[steps - 1])
   }
 }
