@@ -65,3 +65,35 @@ test "a tiny bypass of links that are nine tenths empty isn't listed before a fu
   demand = Demand { from: 0, to: 2, amount: 10 }
   expect not is_side_dearest(full_mesh(12), Network { node_count: 3, links }, demand, Options {})
 }
+
+const side_nodes = 6
+
+type Node = Int where 0 <= it < side_nodes
+type Magnitude = Int where 0 <= it <= 4
+
+// Its capacity is `magnitude` to the fourth power, so it may be closed, tiny or large.
+data DrawnLink { from: Node, to: Node, magnitude: Magnitude, is_two_way: Bool }
+
+type DrawnLinks = List<DrawnLink> where it.size <= 12
+
+test "no link of a network that's at most half full is listed before a wide bottleneck" (
+  drawn: DrawnLinks,
+  amount: u8,
+  is_mesh: Bool,
+  is_loose: Bool,
+) {
+  // This chain alone has room for twice the demand, whatever else is drawn.
+  demand = Demand { from: 0, to: side_nodes - 1, amount: Int(amount) + 1 }
+  var links = List.filled_by(side_nodes - 1, from => {
+    Link { from, to: from + 1, capacity: 2 * demand.amount }
+  })
+
+  for link in drawn {
+    capacity = Int(link.magnitude).pow(4)
+    links.push(Link { from: link.from, to: link.to, capacity, is_two_way: link.is_two_way })
+  }
+
+  wide = if is_mesh { full_mesh(12) } else { trunk() }
+  options = Options { tolerance: if is_loose { 0.5 } else { 0.05 } }
+  expect not is_side_dearest(wide, Network { node_count: side_nodes, links }, demand, options)
+}
