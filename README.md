@@ -69,8 +69,10 @@ of them is preferred, and some of the others may have no price.
 On a larger network it solves for up to 128 of the dearest links, with a limit on the work. That
 usually finds a bottleneck of a few links. It doesn't find one that's spread over a large grid, and
 the plan then has the search's own prices. Those are approximate: a small one may only reflect the
-tolerance, and **a link that only comes within the tolerance of being a bottleneck can be first,**
-above all if it's tiny and bypasses several others.
+tolerance, and **a link that's only close to being a bottleneck can be first,** above all if it's
+tiny and bypasses several others. The more it bypasses, the less close it has to be. The search takes
+at least 33 rounds, so that links with plenty of room become cheap. With a lower `max_rounds`, don't
+rely on the order of a large network's prices.
 
 A price is a ceiling on the gain, since another link may become the bottleneck, so solve again to see
 what an upgrade really gives.
@@ -121,6 +123,7 @@ cut off.
 - That only true bottlenecks have prices, and that the bound is the best share, as under Prices. The
   method rounds its prices to 100 bits on the way. The tests compare them with minimum cuts and with
   rings, in networks full of ties and near ties, and with a few larger ones whose bottleneck is known.
+- That in a large network, a part that's at most half full isn't listed before the bottleneck.
 - That no route visits a node twice, and that the largest is first.
 - That a `Fraction` is in lowest terms, and its printing and `to_float`.
 

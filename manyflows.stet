@@ -134,7 +134,7 @@ fn search_for_plan(
     }
 
     is_last = round == options.max_rounds
-    if proposals is none and (is_last or search.bound <= search.share * (1.0 + aim)) {
+    if proposals is none and (is_last or search.has_reached(aim)) {
       proposals = search.proposals(layout, demands)
     }
 

@@ -13,13 +13,20 @@ import ./problem { Demand, Network }
 import ./routing { Proposal, linkless_proposals }
 import ./tree { Tree }
 
+// All prices start equal, and a link with room only falls behind as the bottlenecks' prices rise.
+// A close bound doesn't show that it has, since a tiny link's price hardly counts there. So the
+// search first warms up, with its longest step, for at least this many rounds.
+const warm_up_rounds = 32
+
 // What each source sent along each arc, the total on each link, and the share of every demand that
 // this adds up to.
 data Flows { by_source: List<Map<Size, F64>>, loads: List<F64>, carried: F64 = 0.0 }
 
 pub type Search {
   pub readonly rounds: Int = 0,
-  // The averages get better and worse by turns, so the best of each is kept.
+  is_warm: Bool = false,
+  // The averages get better and worse by turns, so the best of each is kept. Prices from the
+  // warm-up are only kept until the next review.
   pub readonly share: F64 = 0.0,
   best_flows: Flows,
   pub readonly bound: F64 = F64.infinity(),
@@ -93,6 +100,11 @@ pub fn Search.run_round(edit self, layout: Layout) {
     @next_review += 1 + @rounds / 8
     @review(layout)
   }
+}
+
+// Whether the prices are ready, and their bound is at most `1 + tolerance` times the share.
+pub fn Search.has_reached(self, tolerance: F64) -> Bool {
+  @is_warm and @bound <= @share * (1.0 + tolerance)
 }
 
 // Later rounds have better prices, so they count for much more.
@@ -176,10 +188,13 @@ fn Search.record_prices(edit self) {
 fn Search.review(edit self, layout: Layout) {
   worth = dot(@capacities, @price_sums)
   bill = cheapest_bill(edit @tree, layout, @price_sums)
-  if worth / bill < @bound {
+  if not @is_warm or worth / bill < @bound {
     @bound = worth / bill
     @best_prices = @price_sums
   }
+
+  @is_warm = @rounds >= warm_up_rounds
+  if not @is_warm { return }
 
   paid = dot(@flows.loads, @price_sums) / @flows.carried
   idle = max(worth / (paid * @current_share()) - 1.0, F64.epsilon())

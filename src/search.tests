@@ -8,7 +8,7 @@ fn settle(network: Network, demands: [(Int, Int, Int)], best: F64, max_rounds: I
     search.run_round(layout)
     expect search.rounds <= max_rounds
     expect search.share <= best * 1.000001 and best <= search.bound * 1.000001
-    if search.bound <= search.share * 1.01 { return search }
+    if search.has_reached(0.01) { return search }
   }
 }
 
@@ -40,14 +40,15 @@ test "a small bottleneck is found among large links that are nearly as full" {
   expect prices.find_max_by(price => price) == 0
 }
 
-test "another round never makes the share or the bound worse" {
+test "another round never makes the share worse, or the bound once the search is warm" {
   network = one_way(3, [(0, 2, 10), (0, 1, 30), (1, 2, 90), (0, 1, 7)])
   layout = Layout(network, demands_of([(0, 2, 80), (1, 2, 33)]))
   var search = Search(network, layout, 0.01)
   for _ in 0..200 {
-    (share, bound) = (search.share, search.bound)
+    (share, bound, was_warm) = (search.share, search.bound, search.is_warm)
     search.run_round(layout)
-    expect search.share >= share and search.bound <= bound
+    expect search.share >= share
+    if was_warm { expect search.bound <= bound }
   }
 }
 
