@@ -128,3 +128,14 @@ test "in an outage, a closed link that an open path gets around has no price" {
   expect solve(network, demands_of([(0, 5, 1)])).links_by_price() == [5]
   expect solve(network_reversed, demands_of([(0, 5, 1)])).links_by_price() == [0]
 }
+
+test "in an outage, a link that would end it comes before one that would only help with another" {
+  network = one_way(3, [(0, 1, 0), (1, 2, 0), (0, 2, 0)])
+  expect solve(network, demands_of([(0, 2, 5)])).links_by_price() == [2, 0]
+}
+
+test "in an outage, a link that would serve both demands comes before those that would serve one" {
+  var network = one_way(2, [(0, 1, 0), (1, 0, 0), (0, 1, 0)])
+  network.links[2].is_two_way = true
+  expect solve(network, demands_of([(0, 1, 1), (1, 0, 2)])).links_by_price() == [2, 0, 1]
+}
