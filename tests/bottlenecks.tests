@@ -94,6 +94,31 @@ test "an outage's prices are on a cut that has no link to spare" (drawn: DrawnLi
   for link in plan.links_by_price() { expect max_flow(network, link, 1) > 0 }
 }
 
+test "if building any one link ends an outage, building the dearest does" (
+  drawn: DrawnLinks,
+  ends: [(Node, Node); 2],
+  others: Extra,
+) {
+  // Only the largest links stay open.
+  var network = near_ties(drawn, [0; 5])
+  for edit link in network.links {
+    if link.capacity < 800 { link.capacity = 0 }
+  }
+
+  demands = [Demand { from: 0, to: node_count - 1, amount: 40 }]
+    + ends[..others].map(((from, to)) => Demand { from, to, amount: 7 })
+  plan = solve(network, demands, Options { max_rounds: 1 })
+  if plan.cut_off.is_empty() { return }
+
+  ends_it = List.filled_by(network.links.size, at => {
+    var built = copy network
+    built.links[at].capacity += 1
+    solve(built, demands, Options { max_rounds: 1 }).cut_off.is_empty()
+  })
+
+  if ends_it.has(true) { expect ends_it[plan.links_by_price()[0]] }
+}
+
 // A demand's amount is shifted left by its magnitude.
 data DrawnDemand { from: Node, to: Node, size: u8, magnitude: Magnitude }
 
