@@ -28,6 +28,7 @@
 - Parallel links, links from a node to itself and repeated demands are all accepted.
 - A link of capacity 0 carries nothing, but can have a price, so it can stand for one that isn't
   built yet. If a demand is cut off, only such links have prices, and not one that the demand can
-  get around.
+  get around. They all have the same price, except that if building one link would end the outage,
+  such a link is first, with twice the price if it needs that.
 - A tolerance has six decimal places and is above 0. `max_rounds` is at least 1.
 - An `InputError` names the first link at fault, or if there's none, the first demand.

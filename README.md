@@ -123,6 +123,7 @@ cut off.
 - That only true bottlenecks have prices, and that the bound is the best share, as under Prices. The
   method rounds its prices to 100 bits on the way. The tests compare them with minimum cuts and with
   rings, in networks full of ties and near ties, and with a few larger ones whose bottleneck is known.
+- That if building one link would end an outage, such a link is listed first.
 - That in a large network, a part that's at most half full isn't listed before the bottleneck.
 - That no route visits a node twice, and that the largest is first.
 - That a `Fraction` is in lowest terms, and its printing and `to_float`.

@@ -11,7 +11,7 @@ import big { Nat }
 import ./src/bound { Bound, bound_from }
 import ./src/fraction
 import ./src/layout { Layout }
-import ./src/outage { cut_off_demands, outage_prices }
+import ./src/outage { cut_off_demands, outage_bound }
 import ./src/problem { check_input, is_first_fault, is_well_formed }
 import ./src/refine { best_paths, refined_prices }
 import ./src/routing { Proposal, Routing, empty_routing, fill }
@@ -96,7 +96,7 @@ pub fn solve(network: Network, demands: [Demand], options: Options = Options {})
     return search_for_plan(network, demands, layout, options, give_up_rounds)
   }
 
-  bound = bound_from(network, demands, layout, outage_prices(network, layout, cut_off))
+  bound = outage_bound(network, demands, layout, cut_off)
   plan = Plan { ..plan_of(empty_routing(network, demands), bound, 0), cut_off }
   if not plan.is_within(options.tolerance) { panic("an outage's bound is 0") }
   plan

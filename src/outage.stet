@@ -1,8 +1,9 @@
 // Demands that the network can't carry any of, and the prices that show it. A link is *closed* if
 // its capacity is 0.
 
+import ./bound { Bound, bound_from }
 import ./layout { Arc, Layout }
-import ./problem { Demand, Network, is_well_formed }
+import ./problem { Demand, Link, Network, is_well_formed }
 import ./reach { Exits, reached_from }
 import ./rules { are_cut_off, can_reach }
 import ./tree { Tree }
@@ -52,9 +53,51 @@ fn find_paths(network: Network, demands: [Demand]) -> List<Bool> {
   has_path
 }
 
+// The bound of 0, with one price for all the closed links that are in the way. If one of them would
+// end the outage by itself, and the tie wouldn't list it first, it gets twice that price.
+pub fn outage_bound(network: Network, demands: [Demand], layout: Layout, cut_off: [Size]) -> Bound {
+  proved require is_well_formed(network, demands)
+  claim result.is_right(network, demands)
+
+  prices = outage_prices(network, layout, cut_off)
+  priced = List<Size>.filled_by(prices.size, link => link).filter(link => prices[link] > 0)
+  cure = find_cure(network, demands, priced)
+  bound_from(network, demands, layout, prices, if cure == priced.first() { none } else { cure })
+}
+
+// Returns the first of these closed links that would give every demand a path if it were opened.
+fn find_cure(network: Network, demands: [Demand], take suspects: List<Size>) -> Size? {
+  proved require is_well_formed(network, demands)
+
+  backward = Network {
+    node_count: network.node_count,
+    links: network.links.map(link => Link { ..link, from: link.to, to: link.from }),
+  }
+
+  while not suspects.is_empty() {
+    decreases suspects.size
+
+    suspect = suspects.remove(0)
+    var opened = copy network
+    opened.links[suspect].capacity = 1
+    demand = demands[cut_off_demands(opened, demands).first() else return suspect]
+
+    // This demand is still cut off. It rules out all the links that wouldn't give it a path.
+    before = reached_from(network, Exits(network), demand.from)
+    after = reached_from(backward, Exits(backward), demand.to)
+    suspects.retain(at => {
+      link = network.links[at]
+      (before[link.from] and after[link.to])
+        or (link.is_two_way and before[link.to] and after[link.from])
+    })
+  }
+
+  none
+}
+
 // Prices closed links until no demand that's cut off has a free path. Only a link that's on some
 // such path gets a price, since opening any other wouldn't help.
-pub fn outage_prices(network: Network, layout: Layout, cut_off: [Size]) -> List<i128> {
+fn outage_prices(network: Network, layout: Layout, cut_off: [Size]) -> List<i128> {
   proved require every link in network.links { 0 <= link.to < network.node_count }
 
   is_cut_off = Set.of(cut_off)
