@@ -2,7 +2,7 @@
 // package, in networks where they nearly tie with others.
 
 import graph
-import manyflows { Demand, Fraction, Link, Network, Options, solve }
+import manyflows { Demand, Fraction, Link, Network, Options, Plan, solve }
 
 const node_count = 6
 
@@ -153,6 +153,25 @@ test "on a one-way ring, only the fullest links have prices" (
   for at in plan.links_by_price() {
     expect needs[at] > 0 and Fraction(links[at].capacity, needs[at]) == plan.bound
   }
+}
+
+// Four demands just fit, and several cuts tie, so the best share is exactly 1.
+fn plan_with_tied_cuts(amounts: [Int; 4]) -> Plan {
+  [a, b, c, d] = amounts
+  open = [(0, 4, a + b), (4, 3, a), (4, 2, b), (1, 5, c), (0, 2, d), (2, 3, d), (3, 4, d)]
+  closed = [(0, 1, 0), (5, 3, 0), (5, 4, 0), (1, 2, 0), (1, 5, 0), (4, 5, 0)]
+  var links = (open[..] + closed[..]).map(((from, to, capacity)) => Link { from, to, capacity })
+  links[0].is_two_way = true
+  links[6].is_two_way = true
+
+  wanted = [(0, 3, a), (0, 2, b), (1, 5, c), (0, 4, d)]
+  demands = wanted.map(((from, to, amount)) => Demand { from, to, amount })
+  solve(Network { node_count, links }, demands)
+}
+
+test "the bound is exact where cuts tie and the amounts are huge" {
+  amounts = [220413509422841869, 450243787067361473, 439846231529601360, 171721032745879056]
+  expect plan_with_tied_cuts(amounts).bound == Fraction(1)
 }
 
 test "a tiny link that bypasses a long chain has no price, wherever the bottleneck is listed" {
