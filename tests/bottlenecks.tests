@@ -3,6 +3,7 @@
 
 import graph
 import manyflows { Demand, Fraction, Link, Network, Options, Plan, solve }
+import random
 
 const node_count = 6
 
@@ -171,6 +172,13 @@ fn plan_with_tied_cuts(amounts: [Int; 4]) -> Plan {
 
 test "the bound is exact where cuts tie and the amounts are huge" {
   amounts = [220413509422841869, 450243787067361473, 439846231529601360, 171721032745879056]
+  expect plan_with_tied_cuts(amounts).bound == Fraction(1)
+}
+
+test "the bound is exact where cuts tie, whatever the amounts" (seed: u64) {
+  var rng = random.new(seed), amounts = [0; 4]
+  limit = 1 << each(2, 31, 62)
+  for edit amount in amounts { amount = 1 + rng.below(limit - 1) }
   expect plan_with_tied_cuts(amounts).bound == Fraction(1)
 }
 
