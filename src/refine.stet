@@ -35,7 +35,7 @@ const work_per_entry = 10
 // prices are first added in, with each of these weights. Only the last can show that it's the end.
 const guide_weights = [8, 1, 0]
 
-// This leaves room in an i128 for the sum of any path's prices.
+// This leaves room in an i128 to add up `most_links` sets of prices, and then any path's.
 const price_bits = 100
 
 type Refiner {
@@ -139,20 +139,15 @@ fn Refiner.could_rival(self, link: Size, prices: [i128]) -> Bool {
 fn Refiner.best_prices(edit self, dearest_first: [Size]) -> List<i128>? {
   var links = dearest_first.reversed()
   first = try @solve(links)
-  var sums = @by_link(links, first.prices()), scale = first.scale, challenged = Set<Size>()
+  var sums = @whole_prices(links, first), challenged = Set<Size>()
   for _ in dearest_first {
-    links.sort()
-    links.sort_with((a, b) => sums[a].compare(sums[b]) > 0)
+    links.sort_by(link => (-sums[link], link))
     if not first.may_have_ties() or not challenged.add(links[0]) { break }
-    other = @solve(links) else break
-    for link, price in @by_link(links, other.prices()) {
-      sums[link] = sums[link].mul(other.scale).add(price.mul(scale))
-    }
-
-    scale = scale.mul(other.scale)
+    other = @whole_prices(links, @solve(links) else break)
+    for link, price in other { sums[link] += price }
   }
 
-  to_whole(sums)
+  sums
 }
 
 // Runs the simplex method to its end, unless it passes the ceiling or the budget.
@@ -181,8 +176,8 @@ fn Refiner.solve(edit self, links: [Size]) -> Simplex? {
 
 // The simplex's prices plus `weight` times the rough ones, with both scaled to a bill of about 1.
 fn Refiner.guided_prices(self, links: [Size], simplex: Simplex, weight: Int) -> List<i128> {
+  if weight == 0 { return @whole_prices(links, simplex) }
   var prices = @by_link(links, simplex.prices())
-  if weight == 0 { return to_whole(prices) }
   factor = simplex.scale.mul_int(weight)
   for link, rough in @rough {
     prices[link] = prices[link].mul(@rough_bill).add(Integer.from_i128(rough).mul(factor))
@@ -228,6 +223,11 @@ fn Refiner.add_cheapest_paths(
       }
     }
   }
+}
+
+// The simplex's prices in lowest terms, for all the links.
+fn Refiner.whole_prices(self, links: [Size], simplex: Simplex) -> List<i128> {
+  to_whole(@by_link(links, simplex.prices()))
 }
 
 // Spreads the prices of some links over a list that has all of them.
