@@ -22,18 +22,18 @@ pub spec fn Bound.is_right(self, network: Network, demands: [Demand]) -> Bool {
 }
 
 // Under the proposed prices, some demand has to have no free path. Their sum has to fit an i128.
-// No link costs more than was proposed, except that a `favorite` costs twice as much.
+// A price is lowered if that makes no path cheaper, except for that of the link `kept`.
 pub fn bound_from(
   network: Network,
   demands: [Demand],
   layout: Layout,
   proposed: [i128],
-  favorite: Size? = none,
+  kept: Size? = none,
 ) -> Bound {
   claim result.is_right(network, demands)
 
   var prices = List<i128>.filled(network.links.size, 0)
-  if favorite is some(link) { prices[link] = max(prices[link], 2 * proposed[link]) }
+  if kept is some(link) { prices[link] = max(prices[link], proposed[link]) }
   var distances = List<i128>.filled(demands.size, 0)
   var tree = Tree<i128>.new(network.node_count)
 

@@ -59,10 +59,11 @@ pub fn outage_bound(network: Network, demands: [Demand], layout: Layout, cut_off
   proved require is_well_formed(network, demands)
   claim result.is_right(network, demands)
 
-  prices = outage_prices(network, layout, cut_off)
+  var prices = outage_prices(network, layout, cut_off)
   priced = List<Size>.filled_by(prices.size, link => link).filter(link => prices[link] > 0)
   cure = find_cure(network, demands, priced)
-  bound_from(network, demands, layout, prices, if cure == priced.first() { none } else { cure })
+  if cure is some(link) and link != priced[0] { prices[link] *= 2 }
+  bound_from(network, demands, layout, prices, kept: cure)
 }
 
 // Returns the first of these closed links that would give every demand a path if it were opened.

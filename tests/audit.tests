@@ -127,6 +127,16 @@ test "any network's plan passes the audit" (links: List<Pair>, demands: List<Pai
   audit(network_of(links, false), demands_of(demands, false))
 }
 
+test "an outage's plan passes the audit when one link's price is doubled" {
+  links: List<Link> = [
+    Link { from: 0, to: 3, capacity: 0 },
+    Link { from: 0, to: 3, capacity: 0, is_two_way: true },
+  ]
+
+  demands = [Demand { from: 0, to: 3, amount: 7 }, Demand { from: 3, to: 0, amount: 1 }]
+  audit(Network { node_count, links }, demands)
+}
+
 test "a connected network's plan passes the audit" (links: List<Pair>, demands: List<Pair>) {
   audit(with_ring(network_of(links, false), 20), demands_of(demands, false))
 }
