@@ -139,3 +139,12 @@ test "in an outage, a link that would serve both demands comes before those that
   network.links[2].is_two_way = true
   expect solve(network, demands_of([(0, 1, 1), (1, 0, 2)])).links_by_price() == [2, 0, 1]
 }
+
+test "with two demands, a link that's in every tied bottleneck comes first" {
+  var network = one_way(5, [(2, 1, 2), (1, 0, 2), (0, 3, 2), (3, 2, 2), (2, 4, 2), (3, 4, 2)])
+  network.links[0].is_two_way = true
+  network.links[5].is_two_way = true
+
+  // Links 0, 1 and 2 are in a row, so enlarging just one of them gains nothing.
+  expect solve(network, demands_of([(2, 3, 2), (3, 4, 2)])).links_by_price()[0] is 4 | 5
+}
