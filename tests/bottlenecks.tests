@@ -76,6 +76,29 @@ test "if enlarging any one link helps, enlarging the dearest does" (
   expect helps[plan.links_by_price()[0]] == helps.has(true)
 }
 
+test "where two demands compete for a detour, enlarging the dearest link helps" (
+  seed: u64,
+  length: Node,
+  size: u8,
+) {
+  // One demand has a row of three or more links to itself, and shares a detour with the other.
+  amount = 100 * (Int(size) + 1)
+  row = [0] + List.filled_by(length + 2, at => at + 3) + [1]
+  var links =
+    List.filled_by(row.size - 1, at => Link { from: row[at], to: row[at + 1], capacity: amount })
+  links.push(Link { from: 1, to: 0, capacity: amount })
+  links.push(Link { from: 0, to: 2, capacity: amount })
+  links.push(Link { from: 1, to: 2, capacity: amount, is_two_way: true })
+  var rng = random.new(seed)
+  rng.shuffle(edit links)
+
+  var network = Network { node_count: row.size + 1, links }
+  demands = [Demand { from: 0, to: 1, amount }, Demand { from: 1, to: 2, amount }]
+  before = solve(network, demands)
+  network.links[before.links_by_price()[0]].capacity += amount / 2
+  expect solve(network, demands).share.compare(before.bound) > 0
+}
+
 test "an outage's prices are on a cut that has no link to spare" (drawn: DrawnLinks) {
   // Only the largest links stay open, and the last node's are all closed.
   var network = near_ties(drawn, [0; 5])
