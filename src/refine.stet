@@ -135,16 +135,21 @@ fn Refiner.could_rival(self, link: Size, prices: [i128]) -> Bool {
 //
 // Where cuts tie, only a link that's in all of them is worth enlarging by itself. So this goes on
 // to find the best prices that most avoid the dearest links, and adds them in, until the link that
-// comes first has stood up to that.
+// comes first has stood up to that, or it's been tried and no link could.
 fn Refiner.best_prices(edit self, dearest_first: [Size]) -> List<i128>? {
   var links = dearest_first.reversed()
   first = try @solve(links)
   var sums = @whole_prices(links, first), challenged = Set<Size>()
+  if not first.may_have_ties() { return sums }
+
+  var always_priced = links.filter(link => sums[link] > 0)
   for _ in dearest_first {
     links.sort_by(link => (-sums[link], link))
-    if not first.may_have_ties() or not challenged.add(links[0]) { break }
+    was_challenged = not challenged.add(links[0])
+    if was_challenged and (always_priced.has(links[0]) or always_priced.is_empty()) { break }
     other = @whole_prices(links, @solve(links) else break)
     for link, price in other { sums[link] += price }
+    always_priced.retain(link => other[link] > 0)
   }
 
   sums
