@@ -79,11 +79,15 @@ A price is a ceiling on the gain, since another link may become the bottleneck, 
 what an upgrade really gives.
 
 ## Speed
-A round takes about one cheapest-path search for each source. A tolerance of 1% usually takes from a
-hundred to a few thousand rounds, and one that's ten times finer takes ten or more times as many.
-From round 4,096, a network of up to 128 links also tries the simplex method for its routes. With up
-to 32 links, that finishes any tolerance. Above 128, one as fine as 0.000001 can take hours, and
-then fail, so set `max_rounds`. On one core, at 1%:
+A round takes about one cheapest-path search for each source, and another each time that a source's
+traffic fills a link. So one demand that needs 4,000 parallel links takes 10 s. Memory grows with
+`node_count`, even for nodes that have no links, so number your nodes without gaps.
+
+A tolerance of 1% usually takes from a hundred to a few thousand rounds, and one that's ten times
+finer takes ten or more times as many, and now and then over 100,000. From round 4,096, a network of
+up to 128 links also tries the simplex method for its routes. With up to 32 links, that finishes any
+tolerance. Above 32, one as fine as 0.000001 can take hours, and then fail, so set `max_rounds`. On
+one core, at 1%:
 
 | Network | Links | Demands | Time | Memory |
 |-|-:|-:|-:|-:|
@@ -121,6 +125,7 @@ cut off.
 
 **Only tested:**
 - That `solve` reaches the tolerance, and doesn't give up or panic.
+- That it takes no more than `max_rounds`, and that a plan that's cut short has a share above 0.
 - That only true bottlenecks have prices, and that the bound is the best share, as under Prices. The
   method rounds its prices to 100 bits on the way. The tests compare them with minimum cuts and with
   rings, in networks full of ties and near ties, and with a few larger ones whose bottleneck is known.
