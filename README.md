@@ -65,7 +65,7 @@ After the search, the simplex method solves for the prices exactly. On a network
 the bound is then the best share itself, and a link has a price only if it holds the share back:
 taking any capacity from it would lower the best share. Where bottlenecks tie, a link that's in all
 of them is preferred, and some of the others may have no price. With several demands that link isn't
-always first, since one that only helps along with another can be as dear.
+always first, since one that only helps along with another can be as dear or dearer.
 
 On a larger network it solves for up to 128 of the dearest links, with a limit on the work. That
 usually finds a bottleneck of a few links. It doesn't find one that's spread over a large grid, and
