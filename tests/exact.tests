@@ -1,0 +1,48 @@
+// Networks of more than 32 links whose prices have to be exact.
+
+import manyflows { Demand, Fraction, Link, Network, Plan, solve }
+
+const across: List<Demand> = [Demand { from: 0, to: 3, amount: 16_000 }]
+
+// It goes around the last two of three equal hops, so only the first hop holds the share back.
+const bypass = Link { from: 1, to: 3, capacity: 1 }
+
+// Each hop is 30 parallel links.
+fn bundles() -> Network {
+  hops = List.filled_by(90, at => Link { from: at / 30, to: at / 30 + 1, capacity: 400 })
+  Network { node_count: 4, links: [bypass] + hops }
+}
+
+// The links that are listed are just these, in order, and they all have this price.
+fn expect_prices(plan: Plan, links: List<Size>, price: Fraction) {
+  expect plan.links_by_price() == links
+  for link in links { expect plan.prices[link] == price }
+}
+
+test "of sites joined by bundles, only the bundle that holds the share back has prices" {
+  plan = solve(bundles(), across)
+  expect_prices(plan, List<Size>.filled_by(30, at => at + 1), Fraction(1, 16_000))
+  expect plan.bound == Fraction(3, 4)
+}
+
+test "two-way links are parallel whichever end is written first" {
+  var network = bundles()
+  for at, edit link in network.links {
+    link.is_two_way = true
+    if at % 2 == 0 { (link.from, link.to) = (link.to, link.from) }
+  }
+
+  plan = solve(network, across)
+  expect_prices(plan, List<Size>.filled_by(30, at => at + 1), Fraction(1, 16_000))
+  expect plan.bound == Fraction(3, 4)
+}
+
+test "links that run the other way, or both ways, aren't parallel to one-way links" {
+  links = List.filled(40, Link { from: 0, to: 1, capacity: 10 })
+    + List.filled(40, Link { from: 1, to: 0, capacity: 10 })
+    + [Link { from: 0, to: 1, capacity: 100, is_two_way: true }]
+  demands = [Demand { from: 0, to: 1, amount: 800 }, Demand { from: 1, to: 0, amount: 100 }]
+  plan = solve(Network { node_count: 2, links }, demands)
+  expect_prices(plan, List<Size>.filled_by(40, at => at) + [80], Fraction(1, 800))
+  expect plan.bound == Fraction(5, 8)
+}
