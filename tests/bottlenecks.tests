@@ -76,6 +76,52 @@ test "if enlarging any one link helps, enlarging the dearest does" (
   expect helps[plan.links_by_price()[0]] == helps.has(true)
 }
 
+type Width = Int where 2 <= it <= 30
+
+// One of the parallel links that a link was split into.
+data Strand { of: Size, link: Link }
+
+// Splits each large link into `width` parallel ones of unequal capacities, and shuffles them all.
+fn strands_of(network: Network, width: Width, seed: u64) -> List<Strand> {
+  var rng = random.new(seed), strands = List<Strand>()
+  for of, link in network.links {
+    var left = link.capacity
+    for _ in 1..if link.capacity < 400 { 1 } else { width } {
+      capacity = rng.below(link.capacity / width + 1)
+      is_swapped = link.is_two_way and rng.below(2) == 0
+      (from, to) = if is_swapped { (link.to, link.from) } else { (link.from, link.to) }
+      strands.push(Strand { of, link: Link { ..link, from, to, capacity } })
+      left -= capacity
+    }
+
+    strands.push(Strand { of, link: Link { ..link, capacity: left } })
+  }
+
+  rng.shuffle(edit strands)
+  strands
+}
+
+test "however many parallel links there are, one demand's prices are on a minimum cut" (
+  drawn: DrawnLinks,
+  chain: [Extra; 5],
+  width: Width,
+  seed: u64,
+) {
+  whole = near_ties(drawn, chain)
+  strands = strands_of(whole, width, seed)
+  network = Network { node_count, links: strands.map(strand => strand.link) }
+  options = each(Options { tolerance: 0.1 }, Options { max_rounds: 1 })
+  plan = solve(network, [Demand { from: 0, to: node_count - 1, amount: 40 }], options)
+
+  best = max_flow(whole, 0, 0)
+  expect plan.bound == Fraction(best, 40)
+  helps = List.filled_by(whole.links.size, link => max_flow(whole, link, 1) > best)
+  expect helps[strands[plan.links_by_price()[0]].of] == helps.has(true)
+  for link in plan.links_by_price() {
+    if network.links[link].capacity > 0 { expect max_flow(whole, strands[link].of, -1) < best }
+  }
+}
+
 test "where two demands compete for a detour, enlarging the dearest link helps" (
   seed: u64,
   length: Node,
