@@ -67,6 +67,10 @@ taking any capacity from it would lower the best share. Where bottlenecks tie, a
 of them is preferred, and some of the others may have no price. With several demands that link isn't
 always first, since one that only helps along with another can be as dear or dearer.
 
+Parallel links count as one toward the 32. Links are parallel if they're one-way with the same start
+and the same end, or two-way between the same two nodes, written in either order. Their capacities
+may differ, and each keeps its own number, load and price.
+
 On a larger network it solves for up to 128 of the dearest links, with a limit on the work. That
 usually finds a bottleneck of a few links. It doesn't find one that's spread over a large grid, and
 the plan then has the search's own prices. Those are approximate: a small one may only reflect the

@@ -9,11 +9,12 @@ pub module
 
 import big { Nat }
 import ./src/bound { Bound, bound_from }
+import ./src/bundles { Bundles }
 import ./src/fraction
 import ./src/layout { Layout }
 import ./src/outage { cut_off_demands, outage_bound }
 import ./src/problem { check_input, is_first_fault, is_well_formed }
-import ./src/refine { best_paths, refined_prices }
+import ./src/refine { best_paths, exact_prices, refined_prices, small_network }
 import ./src/routing { Proposal, Routing, empty_routing, fill }
 import ./src/rules { are_cut_off, is_feasible, is_upper_bound, prices_give_bound, total_load }
 import ./src/search { Search }
@@ -213,9 +214,15 @@ spec fn is_listed_before(prices: [Fraction], first: Size, second: Size) -> Bool 
     and (first < second or not prices[first].is_at_most(prices[second]))
 }
 
-// The bound from the refined prices, or from the search's own if that's lower.
+// The bound from exact prices if the network is small. Otherwise it's from the refined prices, or
+// from the search's own if that's lower.
 fn best_bound(network: Network, demands: [Demand], layout: Layout, search: Search) -> Bound {
   claim result.is_right(network, demands)
+
+  bundles = Bundles(network)
+  if bundles.members.size <= small_network {
+    return bound_from(network, demands, layout, exact_prices(network, demands, bundles, search))
+  }
 
   rough = bound_from(network, demands, layout, search.whole_prices())
   prices = refined_prices(network, demands, layout, search) else return rough

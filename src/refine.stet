@@ -11,6 +11,7 @@
 // proposes.
 
 import big { Integer, Nat }
+import ./bundles { Bundles }
 import ./layout { Layout }
 import ./problem { Demand, Network }
 import ./routing { Proposal, linkless_proposals }
@@ -18,15 +19,17 @@ import ./search { Search }
 import ./simplex { Simplex }
 import ./tree { Tree }
 
-// A network with up to this many links is solved whole. A larger one is solved for its dearest
-// links, as if the others had no limit, and then for more of them while the budget lasts and any
-// that's left out could be a bottleneck.
-const small_network = 32
+// A network with up to this many bundles of parallel links always gets the best prices.
+pub const small_network = 32
+
+// A larger one is solved for its dearest links, as if the others had no limit, and then for more of
+// them while the budget lasts and any that's left out could be a bottleneck.
 const most_links = 128
 const link_counts = [8, small_network, most_links]
 
 // Work is counted in links that a cheapest-path search looks at. A large network gets a quarter of
-// what the search took, and a few milliseconds more. A small one gets all that it should ever need.
+// what the search took, and a few milliseconds more. A small one gets all that its paths should
+// ever need.
 const least_budget = 300_000
 const small_network_budget = 2_000_000_000
 const work_per_entry = 10
@@ -39,34 +42,48 @@ const guide_weights = [8, 1, 0]
 const price_bits = 100
 
 type Refiner {
-  network: read Network,
+  capacities: List<i128>,
   demands: [Demand],
   layout: read Layout,
   rough: List<i128>,
   // What it costs to send every demand along its cheapest path, at the rough prices.
   rough_bill: Integer = Integer.from_int(0),
-  // The rough prices give this bound, so there's no use in going past it.
-  ceiling: F64,
-  budget: Int,
+  // A total above this is of no use.
+  ceiling: F64 = F64.infinity(),
+  // Unless it's lowered, this would last for centuries.
+  budget: Int = Int.max_value(),
   tree: Tree<i128>,
   // If it's kept, the prices that each of the simplex's columns came from.
   column_prices: List<List<i128>>? = none,
 }
 
-// Returns the best prices that it can find, or none if it finds none as good as the search's.
+// Returns the best prices, however long that takes. Each bundle is solved for as one link.
+pub fn exact_prices(
+  network: Network,
+  demands: [Demand],
+  bundles: Bundles,
+  search: Search,
+) -> List<i128> {
+  layout = Layout(bundles.outline(network), demands)
+  rough = bundles.cheapest(search.whole_prices())
+  var refiner = Refiner(bundles.capacities(network), demands, layout, rough)
+  prices = refiner.best_prices(refiner.dearest_first()) else panic("nothing limits the work")
+  bundles.link_prices(prices)
+}
+
+// Returns the best prices that it can find for a large network with a limited amount of work, or
+// none if it finds none as good as the search's.
 pub fn refined_prices(
   network: Network,
   demands: [Demand],
   layout: Layout,
   search: Search,
 ) -> List<i128>? {
-  var refiner = Refiner(network, demands, layout, search)
-  var dearest_first = List<Size>.filled_by(network.links.size, link => link)
-  dearest_first.sort_by(link => -refiner.rough[link])
+  var refiner = Refiner.limited(network, demands, layout, search)
+  dearest_first = refiner.dearest_first()
 
   var best: List<i128>? = none
   for count in link_counts {
-    if count < network.links.size <= small_network { continue }
     if refiner.best_prices(dearest_first.first_items(count)) is some(prices) { best = prices }
     if count >= network.links.size or refiner.budget <= 0 { break }
     if best is some(prices) and not refiner.could_rival(dearest_first[count], prices) { break }
@@ -83,7 +100,7 @@ pub fn best_paths(
   search: Search,
 ) -> List<List<Proposal>>? {
   if network.links.size > most_links { return none }
-  var refiner = Refiner(network, demands, layout, search)
+  var refiner = Refiner.limited(network, demands, layout, search)
   refiner.column_prices = List<List<i128>>()
   simplex = try refiner.solve(List<Size>.filled_by(network.links.size, link => link))
   column_prices = refiner.column_prices.take() else panic("they were kept")
@@ -96,30 +113,38 @@ pub fn best_paths(
   proposals
 }
 
-fn Refiner.new(network: Network, demands: [Demand], layout: Layout, search: Search) -> Refiner {
-  budget = if network.links.size <= small_network {
-    small_network_budget
-  } else {
-    least_budget + search.rounds * round_work(layout) / 4
-  }
-
-  rough = search.whole_prices()
-  var refiner = Refiner {
-    network,
-    demands,
-    layout,
-    rough,
-    ceiling: search.bound * (1.0 + 1e-6),
-    budget,
-    tree: Tree<i128>.new(layout.node_count),
-  }
-
+fn Refiner.new(
+  take capacities: List<i128>,
+  demands: [Demand],
+  layout: Layout,
+  take rough: List<i128>,
+) -> Refiner {
+  tree = Tree<i128>.new(layout.node_count)
+  var refiner = Refiner { capacities, demands, layout, rough, tree }
   for link, load in refiner.cheapest_loads(rough) {
     cost = Integer.from_i128(load).mul(Integer.from_i128(rough[link]))
     refiner.rough_bill = refiner.rough_bill.add(cost)
   }
 
   refiner
+}
+
+// One that has a budget, and doesn't go past the bound that the search's prices give.
+fn Refiner.limited(network: Network, demands: [Demand], layout: Layout, search: Search) -> Refiner {
+  capacities = network.links.map(link => i128(link.capacity))
+  var refiner = Refiner(capacities, demands, layout, search.whole_prices())
+  refiner.ceiling = search.bound * (1.0 + 1e-6)
+  refiner.budget = if network.links.size <= small_network {
+    small_network_budget
+  } else {
+    least_budget + search.rounds * round_work(layout) / 4
+  }
+
+  refiner
+}
+
+fn Refiner.dearest_first(self) -> List<Size> {
+  List<Size>.filled_by(@rough.size, link => link).sorted_by(link => -@rough[link])
 }
 
 // Whether the search found this link nearly as dear as some link that has one of these prices.
@@ -157,7 +182,7 @@ fn Refiner.best_prices(edit self, dearest_first: [Size]) -> List<i128>? {
 
 // Runs the simplex method to its end, unless it passes the ceiling or the budget.
 fn Refiner.solve(edit self, links: [Size]) -> Simplex? {
-  var simplex = Simplex(links.map(link => @network.links[link].capacity)), misses = 0
+  var simplex = Simplex(links.map(link => @capacities[link])), misses = 0
   while @budget > 0 and simplex.total() <= @ceiling {
     decreases @budget
 
@@ -237,7 +262,7 @@ fn Refiner.whole_prices(self, links: [Size], simplex: Simplex) -> List<i128> {
 
 // Spreads the prices of some links over a list that has all of them.
 fn Refiner.by_link(self, links: [Size], prices: [Integer]) -> List<Integer> {
-  var all = List.filled(@network.links.size, Integer.from_int(0))
+  var all = List.filled(@capacities.size, Integer.from_int(0))
   for at, link in links { all[link] = prices[at] }
   all
 }

@@ -26,11 +26,11 @@ pub type Simplex {
 
 // If several sets of prices are best, it ends at the one that's lowest for the first resource, then
 // for the second, and so on.
-pub fn Simplex.new(capacities: [Int]) -> Simplex {
+pub fn Simplex.new(capacities: [i128]) -> Simplex {
   zeros = List.filled(capacities.size, Integer.from_int(0))
   var rows = List<Row>()
   for at, capacity in capacities {
-    rows.push(Row { value: Integer.from_int(capacity), entries: zeros })
+    rows.push(Row { value: Integer.from_i128(capacity), entries: zeros })
     rows[at].entries[at] = Integer.from_int(1)
   }
 
