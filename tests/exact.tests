@@ -1,6 +1,6 @@
-// Networks of more than 32 links whose prices have to be exact.
+// Networks of more than 32 links whose best share is known, and nearly ties with other cuts.
 
-import manyflows { Demand, Fraction, Link, Network, Plan, solve }
+import manyflows { Demand, Fraction, Link, Network, Options, Plan, solve }
 
 const across: List<Demand> = [Demand { from: 0, to: 3, amount: 16_000 }]
 
@@ -11,6 +11,20 @@ const bypass = Link { from: 1, to: 3, capacity: 1 }
 fn bundles() -> Network {
   hops = List.filled_by(90, at => Link { from: at / 30, to: at / 30 + 1, capacity: 400 })
   Network { node_count: 4, links: [bypass] + hops }
+}
+
+// Each hop is `width` paths of two links, so no links are parallel.
+fn fabric(width: Size) -> Network {
+  var network = Network { node_count: 4, links: [bypass] }
+  for hop in 0..3 {
+    for _ in 0..width {
+      network.links.push(Link { from: hop, to: network.node_count, capacity: 400 })
+      network.links.push(Link { from: network.node_count, to: hop + 1, capacity: 400 })
+      network.node_count += 1
+    }
+  }
+
+  network
 }
 
 // The links that are listed are just these, in order, and they all have this price.
@@ -45,4 +59,11 @@ test "links that run the other way, or both ways, aren't parallel to one-way lin
   plan = solve(Network { node_count: 2, links }, demands)
   expect_prices(plan, List<Size>.filled_by(40, at => at) + [80], Fraction(1, 800))
   expect plan.bound == Fraction(5, 8)
+}
+
+test "a search that needs tens of thousands of rounds isn't given up" {
+  set_time_limit(120s)
+  plan = solve(fabric(12), across, Options { tolerance: 0.0001 })
+  expect plan.is_within(0.0001)
+  expect plan.share.compare(Fraction(3, 10)) <= 0 and Fraction(3, 10).compare(plan.bound) <= 0
 }
