@@ -12,6 +12,7 @@ None.
 6. The highest prices are on the links that hold the share back.
 7. The bound is the sum of each link's capacity times its price.
 8. `solve` always ends.
+9. `solve` never gives up on good input before it has run its ten million rounds.
 
 ## Other rules
 - The same input always gives the same plan.

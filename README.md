@@ -120,7 +120,8 @@ It's also proved that:
 - `solve` always ends. That rests on the limit on rounds, and doesn't say that it ends soon, or with
   a plan.
 - It refuses all the bad input listed above, and names the first fault. Its only other failure is
-  `:tolerance_out_of_reach`, and never with `max_rounds` set.
+  `:tolerance_out_of_reach`, which only comes after ten million rounds of the search, and never with
+  `max_rounds` set.
 - A `Fraction`'s `add`, `checked_sub`, `mul` and `compare` are exact.
 
 **Checked on every call:** each route follows real links from its demand's source to its destination;

@@ -84,6 +84,9 @@ pub fn solve(network: Network, demands: [Demand], options: Options = Options {})
     fails :tolerance_out_of_reach and options.max_rounds is none
   }
 
+  // The number is written out, so that a smaller `give_up_rounds` breaks this too.
+  claim if fails and is_well_formed(network, demands) { Search.run_round.calls.size == 10_000_000 }
+
   claim if succeeds { result.share.is_at_most(result.bound) }
   claim if succeeds { result.names_cut_off(network, demands) }
   claim if succeeds {
@@ -112,6 +115,7 @@ fn search_for_plan(
   patience: RoundLimit,
 ) -> Plan fails InputError {
   claim if fails { fails :tolerance_out_of_reach and options.max_rounds is none }
+  claim if fails { Search.run_round.calls.size == patience }
   claim if succeeds {
     result.is_sound(network, demands) and result.cut_off.is_empty()
   }
@@ -124,7 +128,7 @@ fn search_for_plan(
   aim = 0.9 * min(F64(options.tolerance), 0.5)
   var search = Search(network, layout, aim), next_shortcut = first_shortcut
   for done in 0..(options.max_rounds else patience) {
-    invariant done != options.max_rounds
+    invariant done != options.max_rounds and Search.run_round.calls.size == done
 
     round = done + 1
     search.run_round(layout)
