@@ -44,6 +44,9 @@ pub data Options {
   tolerance: Tolerance = 0.01,
   // Stops after this many rounds, even if the bound isn't yet within the tolerance.
   max_rounds: RoundLimit? = none,
+  // Solves for exact prices on a network of any size, however long that takes. `max_rounds` doesn't
+  // limit that work.
+  exact_prices: Bool = false,
 }
 
 pub data Plan {
@@ -57,6 +60,9 @@ pub data Plan {
   loads: List<Fraction>,
   // For each link, what one more unit of capacity would add to the bound.
   prices: List<Fraction>,
+  // If this is true, the bound is the best share itself, and only links that hold the share back
+  // have prices. If it's false, that isn't known.
+  has_exact_prices: Bool,
   // The demands that have no path at all. If there are any, the share and the bound are 0.
   cut_off: List<Size>,
   // The share, the routes' amounts and the loads are all whole numbers when multiplied by this.
@@ -241,6 +247,7 @@ fn plan_of(take routing: Routing, take bound: Bound, rounds: Int) -> Plan {
     routes: routing.routes,
     loads: routing.loads,
     prices: bound.prices,
+    has_exact_prices: false,
     cut_off: [],
     common_denominator: routing.scale,
     price_denominator: bound.scale,
