@@ -9,10 +9,15 @@ None.
 3. Every route is a real path, from its demand's source to its destination.
 4. No plan, however it was found, carries a larger share than the bound.
 5. The bound is as close to the share as I asked for, unless I limited the work.
-6. The highest prices are on the links that hold the share back.
+6. The highest prices are on the links that hold the share back. This holds in full for plans with
+   `has_exact_prices`, where no other link has a price. Every plan has that with the `exact_prices`
+   option, in an outage, or with up to 32 links, where parallel ones count as one. In other plans, a
+   link that's only close to being a bottleneck can be first.
 7. The bound is the sum of each link's capacity times its price.
 8. `solve` always ends.
 9. `solve` never gives up on good input before it has run its ten million rounds.
+10. If a plan says that its prices are exact, its bound is the best share itself, so taking capacity
+    from any link that has a price lowers the best share.
 
 ## Other rules
 - The same input always gives the same plan.

@@ -16,7 +16,10 @@ import ./src/outage { cut_off_demands, outage_bound }
 import ./src/problem { check_input, is_first_fault, is_well_formed }
 import ./src/refine { best_paths, exact_prices, refined_prices, small_network }
 import ./src/routing { Proposal, Routing, empty_routing, fill }
-import ./src/rules { are_cut_off, is_feasible, is_upper_bound, prices_give_bound, total_load }
+import ./src/rules {
+  are_cut_off, bundle_count, is_attainable, is_feasible, is_upper_bound, prices_give_bound,
+  total_load,
+}
 import ./src/search { Search }
 
 pub type Network = problem.Network
@@ -99,6 +102,10 @@ pub fn solve(network: Network, demands: [Demand], options: Options = Options {})
     result.is_within(options.tolerance) or result.rounds == options.max_rounds
   }
 
+  claim if succeeds and (needs_exact_prices(network, options) or not result.cut_off.is_empty()) {
+    result.has_exact_prices
+  }
+
   check_input(network, demands)
   layout = Layout(network, demands)
   cut_off = cut_off_demands(network, demands)
@@ -157,6 +164,10 @@ fn search_for_plan(
   fail :tolerance_out_of_reach
 }
 
+spec fn needs_exact_prices(network: Network, options: Options) -> Bool {
+  options.exact_prices or bundle_count(network.links) <= 32
+}
+
 // `cut_off` has just the demands with no path, and if there are any, nothing can be carried.
 pub spec fn Plan.names_cut_off(self, network: Network, demands: [Demand]) -> Bool {
   are_cut_off(network, demands, @cut_off)
@@ -164,7 +175,8 @@ pub spec fn Plan.names_cut_off(self, network: Network, demands: [Demand]) -> Boo
 }
 
 // The routes give every demand the share and fit the links, the loads are theirs, no other routes
-// could beat the bound, and the bound comes from the prices.
+// could beat the bound, and the bound comes from the prices. If those are exact, some routes reach
+// it.
 pub spec fn Plan.is_sound(self, network: Network, demands: [Demand]) -> Bool {
   scale = @common_denominator.value()
   is_feasible(network, demands, @routes, @share, scale)
@@ -172,6 +184,7 @@ pub spec fn Plan.is_sound(self, network: Network, demands: [Demand]) -> Bool {
     and (every e in 0..@loads.size { @loads[e].is_ratio(total_load(@routes, e, scale), scale) })
     and is_upper_bound(network, demands, @bound)
     and prices_give_bound(network, demands, @prices, @price_denominator.value(), @bound)
+    and (not @has_exact_prices or is_attainable(network, demands, @bound))
 }
 
 // Whether the bound is at most `1 + tolerance` times the share.

@@ -5,7 +5,7 @@ import ./manyflows { Demand, Fraction, Network, Plan, Route }
 import ./src/duality
 import ./src/fraction
 import ./src/rules {
-  carries, cost, is_feasible, is_upper_bound, price_units, serves, total_load, worth,
+  carries, cost, is_attainable, is_feasible, is_upper_bound, price_units, serves, total_load, worth,
 }
 
 // However the capacities are changed, no share can exceed the sum of each new capacity times its
@@ -38,6 +38,74 @@ pub proof fn prices_limit_any_upgrade(
     plan.price_denominator.value(),
     limit,
   )
+}
+
+// If the prices are exact, a link that has one holds the share back. Some routes reach the bound,
+// and once any capacity is taken from that link, none do.
+pub proof fn exact_prices_are_on_bottlenecks(
+  network: Network,
+  demands: [Demand],
+  plan: Plan,
+  changed: Network,
+  link: Size,
+) {
+  require plan.is_sound(network, demands), plan.has_exact_prices
+  require link < plan.prices.size, plan.prices[link].numerator.value() > 0
+  require has_same_links(network, changed)
+  require every e in 0..network.links.size {
+    if e == link {
+      changed.links[e].capacity < network.links[e].capacity
+    } else {
+      changed.links[e].capacity == network.links[e].capacity
+    }
+  }
+
+  claim is_attainable(network, demands, plan.bound)
+  claim every routes: List<List<Route>>, share: Fraction, scale: Nat {
+    if is_feasible(changed, demands, routes, share, scale.value()) {
+      not plan.bound.is_at_most(share)
+    }
+  }
+
+  // At the same prices, the changed network is worth less.
+  price_scale = plan.price_denominator.value()
+  prove price_units(plan.prices, link, price_scale) > 0
+  sum_differs_at(
+    range_list(0, plan.prices.size),
+    link,
+    e => (network.links.get(e)?.capacity else 0) * price_units(plan.prices, e, price_scale),
+    e => (changed.links.get(e)?.capacity else 0) * price_units(plan.prices, e, price_scale),
+  )
+
+  prove worth(changed, plan.prices, price_scale) < worth(network, plan.prices, price_scale)
+  prove every routes: List<List<Route>>, share: Fraction, scale: Nat {
+    if is_feasible(changed, demands, routes, share, scale.value()) {
+      not plan.bound.is_at_most(share)
+    }
+  } by {
+    prove carries(network, demands, routes, share, scale.value())
+    duality.cost_is_within_worth(changed, plan.prices, price_scale, routes, scale.value())
+    ratios_keep_strict_order(
+      share,
+      share.units(scale.value()),
+      scale.value(),
+      plan.bound,
+      worth(network, plan.prices, price_scale),
+      price_scale,
+    )
+  }
+}
+
+proof fn ratios_keep_strict_order(
+  share: Fraction,
+  units: Int,
+  scale: Int,
+  bound: Fraction,
+  value: Int,
+  bill: Int,
+) {
+  require share.is_ratio(units, scale), bound.is_ratio(value, bill), units * bill < scale * value
+  claim not bound.is_at_most(share)
 }
 
 // Only the capacities may differ.

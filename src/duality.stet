@@ -296,7 +296,7 @@ pub proof fn scaled_prices_give_bound(
   }
 }
 
-proof fn cost_is_within_worth(
+pub proof fn cost_is_within_worth(
   network: Network,
   prices: [Fraction],
   price_scale: Int,

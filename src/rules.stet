@@ -105,6 +105,25 @@ pub spec fn is_upper_bound(network: Network, demands: [Demand], bound: Fraction)
   }
 }
 
+// Some routes carry this share. If it's an upper bound too, it's the best share itself.
+pub spec fn is_attainable(network: Network, demands: [Demand], share: Fraction) -> Bool {
+  any routes: List<List<Route>>, scale: Nat {
+    is_feasible(network, demands, routes, share, scale.value())
+  }
+}
+
+// Both are one-way with the same start and end, or both are two-way between the same nodes.
+pub spec fn are_parallel(a: Link, b: Link) -> Bool {
+  a.is_two_way == b.is_two_way and joins(a, b.from, b.to)
+}
+
+// How many links there are, if those that are parallel count as one.
+pub spec fn bundle_count(links: [Link]) -> Int {
+  last = links.last() else return 0
+  earlier = links[..links.size - 1]
+  bundle_count(earlier) + if earlier.any(link => are_parallel(link, last)) { 0 } else { 1 }
+}
+
 // Prices have a scale of their own. This is a link's price in units of `1 / price_scale`.
 pub spec fn price_units(prices: [Fraction], link: Int, price_scale: Int) -> Int {
   if 0 <= link < prices.size { prices[link].units(price_scale) } else { 0 }

@@ -170,6 +170,28 @@ test "a network with many links passes the audit" (seed: u64, demands: FewPairs)
   audit(network, demands_of(demands, false))
 }
 
+test "with exact prices, cutting each link into a row of links leaves the bound as it was" (
+  links: FewPairs,
+  wanted: FewPairs,
+  is_shifted: Bool,
+) {
+  short = with_ring(network_of(links, is_shifted), 20)
+  var long = Network { node_count, links: [] }
+  for link in short.links {
+    nodes = [link.from] + List.filled_by(5, at => long.node_count + at) + [link.to]
+    for at in 1..nodes.size {
+      long.links.push(Link { ..link, from: nodes[at - 1], to: nodes[at] })
+    }
+
+    long.node_count += 5
+  }
+
+  demands = demands_of(wanted, is_shifted)
+  plan = solve(long, demands, Options { exact_prices: true, max_rounds: 40 })
+  expect plan.has_exact_prices and plan.bound == solve(short, demands).bound
+  audit_routes(long, demands, plan)
+}
+
 // By itself, the search takes about a million rounds for these, and some never get there.
 test "the finest tolerance is soon reached" (links: FewPairs, wanted: FewPairs, is_shifted: Bool) {
   network = with_ring(network_of(links, is_shifted), 20)

@@ -101,6 +101,18 @@ fn strands_of(network: Network, width: Width, seed: u64) -> List<Strand> {
   strands
 }
 
+// The bound is the maximum flow, links with prices are on a minimum cut, and if enlarging any one
+// link of `whole` helps, the dearest is part of such a link.
+fn expect_exact(plan: Plan, whole: Network, strands: [Strand]) {
+  best = max_flow(whole, 0, 0)
+  expect plan.has_exact_prices and plan.bound == Fraction(best, 40)
+  helps = List.filled_by(whole.links.size, link => max_flow(whole, link, 1) > best)
+  expect helps[strands[plan.links_by_price()[0]].of] == helps.has(true)
+  for link in plan.links_by_price() {
+    if strands[link].link.capacity > 0 { expect max_flow(whole, strands[link].of, -1) < best }
+  }
+}
+
 test "however many parallel links there are, one demand's prices are on a minimum cut" (
   drawn: DrawnLinks,
   chain: [Extra; 5],
@@ -112,14 +124,28 @@ test "however many parallel links there are, one demand's prices are on a minimu
   network = Network { node_count, links: strands.map(strand => strand.link) }
   options = each(Options { tolerance: 0.1 }, Options { max_rounds: 1 })
   plan = solve(network, [Demand { from: 0, to: node_count - 1, amount: 40 }], options)
+  expect_exact(plan, whole, strands)
+}
 
-  best = max_flow(whole, 0, 0)
-  expect plan.bound == Fraction(best, 40)
-  helps = List.filled_by(whole.links.size, link => max_flow(whole, link, 1) > best)
-  expect helps[strands[plan.links_by_price()[0]].of] == helps.has(true)
-  for link in plan.links_by_price() {
-    if network.links[link].capacity > 0 { expect max_flow(whole, strands[link].of, -1) < best }
+test "with no parallel links, prices that are asked or said to be exact are on a minimum cut" (
+  drawn: DrawnLinks,
+  chain: [Extra; 5],
+  seed: u64,
+  exact_prices: Bool,
+) {
+  // Each strand ends at a node of its own, from which a link with plenty of room goes on.
+  whole = near_ties(drawn, chain)
+  var strands = List<Strand>(), nodes = node_count
+  for strand in strands_of(whole, 4, seed) {
+    strands.push(Strand { ..strand, link: Link { ..strand.link, to: nodes } })
+    strands.push(Strand { ..strand, link: Link { ..strand.link, from: nodes, capacity: 1_000 } })
+    nodes += 1
   }
+
+  network = Network { node_count: nodes, links: strands.map(strand => strand.link) }
+  options = Options { tolerance: 0.1, max_rounds: each(1, 1_000), exact_prices }
+  plan = solve(network, [Demand { from: 0, to: node_count - 1, amount: 40 }], options)
+  if exact_prices or plan.has_exact_prices { expect_exact(plan, whole, strands) }
 }
 
 test "where two demands compete for a detour, enlarging the dearest link helps" (
