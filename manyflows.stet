@@ -14,7 +14,7 @@ import ./src/fraction
 import ./src/layout { Layout }
 import ./src/outage { cut_off_demands, outage_bound }
 import ./src/problem { check_input, is_first_fault, is_well_formed }
-import ./src/refine { best_paths, exact_prices, refined_prices, small_network }
+import ./src/refine { best_paths, optimum, refined_prices, small_network }
 import ./src/routing { Proposal, Routing, empty_routing, fill }
 import ./src/rules {
   are_cut_off, bundle_count, is_attainable, is_feasible, is_upper_bound, prices_give_bound,
@@ -137,6 +137,8 @@ fn search_for_plan(
     result.is_within(options.tolerance) or result.rounds == options.max_rounds
   }
 
+  claim if succeeds and needs_exact_prices(network, options) { result.has_exact_prices }
+
   // The search aims a little closer than it's asked to, since the exact plan leaves out slivers.
   aim = 0.9 * min(F64(options.tolerance), 0.5)
   var search = Search(network, layout, aim), next_shortcut = first_shortcut
@@ -157,7 +159,7 @@ fn search_for_plan(
     }
 
     routing = fill(network, demands, proposals else continue)
-    plan = plan_of(routing, best_bound(network, demands, layout, search), round)
+    plan = plan_of(routing, best_bound(network, demands, layout, search, options), round)
     if is_last or plan.is_within(options.tolerance) { return plan }
   }
 
@@ -237,14 +239,23 @@ spec fn is_listed_before(prices: [Fraction], first: Size, second: Size) -> Bool 
     and (first < second or not prices[first].is_at_most(prices[second]))
 }
 
-// The bound from exact prices if the network is small. Otherwise it's from the refined prices, or
-// from the search's own if that's lower.
-fn best_bound(network: Network, demands: [Demand], layout: Layout, search: Search) -> Bound {
+// The bound from exact prices, if they're asked for or the network is small. Otherwise it's from
+// the refined prices, or from the search's own if that's lower.
+fn best_bound(
+  network: Network,
+  demands: [Demand],
+  layout: Layout,
+  search: Search,
+  options: Options,
+) -> Bound {
   claim result.is_right(network, demands)
+  claim if needs_exact_prices(network, options) { result.is_exact }
 
   bundles = Bundles(network)
-  if bundles.members.size <= small_network {
-    return bound_from(network, demands, layout, exact_prices(network, demands, bundles, search))
+  if options.exact_prices or bundles.members.size <= small_network {
+    best = optimum(network, demands, bundles, search)
+    return bound_from(network, demands, layout, best.prices)
+      .confirmed(network, demands, best.witness)
   }
 
   rough = bound_from(network, demands, layout, search.whole_prices())
@@ -260,7 +271,7 @@ fn plan_of(take routing: Routing, take bound: Bound, rounds: Int) -> Plan {
     routes: routing.routes,
     loads: routing.loads,
     prices: bound.prices,
-    has_exact_prices: false,
+    has_exact_prices: bound.is_exact,
     cut_off: [],
     common_denominator: routing.scale,
     price_denominator: bound.scale,

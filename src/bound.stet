@@ -9,16 +9,28 @@ import ./duality { are_distances, bill_of, costs_at_least, covers_climb, worth_o
 import ./fraction { Fraction, nat }
 import ./layout { Layout }
 import ./problem { Demand, Link, Network }
-import ./rules { is_upper_bound, prices_give_bound }
+import ./rules { is_attainable, is_upper_bound, prices_give_bound }
 import ./tree { Tree }
+import ./witness { Witness }
 
 // The prices are scaled so that sending every demand along its cheapest path costs 1. The bound is
-// then the sum of each capacity times its price. `scale` is a common denominator.
-pub data Bound { value: Fraction, prices: List<Fraction>, scale: Nat }
+// then the sum of each capacity times its price. `scale` is a common denominator. An exact
+// bound is the best share itself.
+pub data Bound { value: Fraction, prices: List<Fraction>, scale: Nat, is_exact: Bool = false }
 
 pub spec fn Bound.is_right(self, network: Network, demands: [Demand]) -> Bool {
   is_upper_bound(network, demands, @value)
     and prices_give_bound(network, demands, @prices, @scale.value(), @value)
+    and (not @is_exact or is_attainable(network, demands, @value))
+}
+
+// Marks the bound as exact. The witness has to reach it.
+pub fn Bound.confirmed(take self, network: Network, demands: [Demand], witness: Witness) -> Bound {
+  proved require @is_right(network, demands)
+  claim result.is_right(network, demands) and result.is_exact
+
+  if not witness.attains(network, demands, @value) { panic("the best paths reach an exact bound") }
+  Bound { ..self, is_exact: true }
 }
 
 // Under the proposed prices, some demand has to have no free path. Their sum has to fit an i128.

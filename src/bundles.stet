@@ -1,7 +1,12 @@
 // Parallel links, taken together as *bundles*. Traffic can't tell a bundle's links apart, so a
 // bundle acts as one link with all of their capacity, and the best prices are the same for each.
 
+import big { Nat }
+import ./fraction { nat }
 import ./problem { Link, Network }
+import ./routing { Portion }
+import ./rules { bundle_count }
+import ./witness { Witness }
 
 // Bundles are numbered in the order of their first links.
 pub data Bundles {
@@ -11,15 +16,25 @@ pub data Bundles {
 }
 
 pub fn Bundles.new(network: Network) -> Bundles {
-  links = List<Size>.filled_by(network.links.size, link => link)
-  Bundles {
-    members: links.group_by(link => ends_of(network.links[link])).values(),
-    link_count: links.size,
+  claim result.members.size == bundle_count(network.links)
+
+  var by_ends = Map<Ends, List<Size>>()
+  for at, link in network.links {
+    invariant by_ends.size == bundle_count(network.links[..at])
+    invariant every ends: Ends {
+      by_ends.has(ends) == network.links[..at].any(earlier => ends_of(earlier) == ends)
+    }
+
+    by_ends.get_or_insert(ends_of(link), []).push(at)
   }
+
+  Bundles { members: by_ends.values(), link_count: network.links.size }
 }
 
 // These are the same for two links just if they're parallel.
-fn ends_of(link: Link) -> (Int, Int, Bool) {
+type Ends = (Int, Int, Bool)
+
+fn ends_of(link: Link) -> Ends {
   if link.is_two_way {
     (min(link.from, link.to), max(link.from, link.to), true)
   } else {
@@ -50,4 +65,45 @@ pub fn Bundles.link_prices(self, prices: [i128]) -> List<i128> {
   }
 
   by_link
+}
+
+// Takes paths that run along bundles, and shares them out among the bundles' links.
+pub fn Bundles.spread(self, network: Network, witness: Witness) -> Witness {
+  var filler = Filler {
+    rooms: network.links.map(link => nat(link.capacity).mul(witness.scale)),
+    unfilled: @members.map(links => links.filter(link => network.links[link].capacity > 0)),
+  }
+
+  var portions = witness.portions.map(_ => List<Portion>())
+  for at, of_demand in witness.portions {
+    for portion in of_demand { filler.place(portion, edit portions[at]) }
+  }
+
+  Witness { portions, parts: witness.parts, scale: witness.scale }
+}
+
+// What each link can still take, and each bundle's links that aren't yet full.
+data Filler { rooms: List<Nat>, unfilled: List<List<Size>> }
+
+// Sends a portion along one link of each of its bundles, and goes on to another when one is full.
+fn Filler.place(edit self, portion: Portion, edit placed: List<Portion>) {
+  var left = portion.size
+
+  // Each pass but the last fills a link.
+  for _ in 0..=@rooms.size {
+    if left.is_zero() { return }
+    links = portion.links.map(bundle => @unfilled[bundle].last() else panic("a bundle has room"))
+    var size = left
+    for link in links {
+      if @rooms[link].compare(size) < 0 { size = @rooms[link] }
+    }
+
+    for step, link in links {
+      @rooms[link] = @rooms[link].checked_sub(size) else panic("a path uses no link twice")
+      if @rooms[link].is_zero() { _ = @unfilled[portion.links[step]].pop() }
+    }
+
+    left = left.checked_sub(size) else panic("the size is at most what's left")
+    placed.push(Portion { nodes: portion.nodes, links, size })
+  }
 }

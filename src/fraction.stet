@@ -37,6 +37,14 @@ pub proof fn units_of_ratio(fraction: Fraction, units: Int, scale: Int) {
   claim fraction.is_whole_at(scale) and fraction.units(scale) == units
 }
 
+// A fraction that's only for proofs, so it needn't be in lowest terms.
+pub spec fn ratio(numerator: Nat, denominator: Nat) -> Fraction {
+  require denominator.value() > 0
+  claim result.is_ratio(numerator.value(), denominator.value())
+
+  Fraction { numerator, denominator }
+}
+
 pub fn Fraction.new(numerator: Int, denominator: Int = 1) -> Fraction {
   require numerator >= 0, denominator > 0
   claim result.is_ratio(numerator, denominator)

@@ -7,6 +7,7 @@ import ./problem { Demand, Link, Network, is_well_formed }
 import ./reach { Exits, reached_from }
 import ./rules { are_cut_off, can_reach }
 import ./tree { Tree }
+import ./witness { Witness }
 
 // Returns the positions of the demands that have no path of open links, in order.
 pub fn cut_off_demands(network: Network, demands: [Demand]) -> List<Size> {
@@ -57,13 +58,14 @@ fn find_paths(network: Network, demands: [Demand]) -> List<Bool> {
 // end the outage by itself, and the tie wouldn't list it first, it gets twice that price.
 pub fn outage_bound(network: Network, demands: [Demand], layout: Layout, cut_off: [Size]) -> Bound {
   proved require is_well_formed(network, demands)
-  claim result.is_right(network, demands)
+  claim result.is_right(network, demands) and result.is_exact
 
   var prices = outage_prices(network, layout, cut_off)
   priced = List<Size>.filled_by(prices.size, link => link).filter(link => prices[link] > 0)
   cure = find_cure(network, demands, priced)
   if cure is some(link) and link != priced[0] { prices[link] *= 2 }
   bound_from(network, demands, layout, prices, kept: cure)
+    .confirmed(network, demands, Witness.empty(demands))
 }
 
 // Returns the first of these closed links that would give every demand a path if it were opened.

@@ -13,11 +13,13 @@
 import big { Integer, Nat }
 import ./bundles { Bundles }
 import ./layout { Layout }
+import ./mix { Mix }
 import ./problem { Demand, Network }
-import ./routing { Proposal, linkless_proposals }
+import ./routing { Proposal }
 import ./search { Search }
 import ./simplex { Simplex }
 import ./tree { Tree }
+import ./witness { Witness }
 
 // A network with up to this many bundles of parallel links always gets the best prices.
 pub const small_network = 32
@@ -57,18 +59,20 @@ type Refiner {
   column_prices: List<List<i128>>? = none,
 }
 
-// Returns the best prices, however long that takes. Each bundle is solved for as one link.
-pub fn exact_prices(
-  network: Network,
-  demands: [Demand],
-  bundles: Bundles,
-  search: Search,
-) -> List<i128> {
+// The best prices, and paths that carry the share which those prices give as their bound.
+pub data Optimum { prices: List<i128>, witness: Witness }
+
+// Solves the whole problem, however long that takes. Each bundle is solved for as one link.
+pub fn optimum(network: Network, demands: [Demand], bundles: Bundles, search: Search) -> Optimum {
   layout = Layout(bundles.outline(network), demands)
   rough = bundles.cheapest(search.whole_prices())
   var refiner = Refiner(bundles.capacities(network), demands, layout, rough)
-  prices = refiner.best_prices(refiner.dearest_first()) else panic("nothing limits the work")
-  bundles.link_prices(prices)
+  links = refiner.dearest_first().reversed()
+  (simplex, mix) = refiner.solve_with_paths(links) else panic("nothing limits the work")
+  Optimum {
+    prices: bundles.link_prices(refiner.settle_ties(links, simplex)),
+    witness: bundles.spread(network, mix.witness(demands, simplex.scale.magnitude)),
+  }
 }
 
 // Returns the best prices that it can find for a large network with a limited amount of work, or
@@ -101,16 +105,8 @@ pub fn best_paths(
 ) -> List<List<Proposal>>? {
   if network.links.size > most_links { return none }
   var refiner = Refiner.limited(network, demands, layout, search)
-  refiner.column_prices = List<List<i128>>()
-  simplex = try refiner.solve(List<Size>.filled_by(network.links.size, link => link))
-  column_prices = refiner.column_prices.take() else panic("they were kept")
-
-  var proposals = linkless_proposals(demands)
-  for part in simplex.mix() {
-    refiner.add_cheapest_paths(edit proposals, column_prices[part.column], part.amount)
-  }
-
-  proposals
+  (_, mix) = try refiner.solve_with_paths(List<Size>.filled_by(network.links.size, link => link))
+  mix.proposals(demands)
 }
 
 fn Refiner.new(
@@ -157,18 +153,22 @@ fn Refiner.could_rival(self, link: Size, prices: [i128]) -> Bool {
 }
 
 // Returns the best prices that leave all the other links free.
+fn Refiner.best_prices(edit self, dearest_first: [Size]) -> List<i128>? {
+  links = dearest_first.reversed()
+  @settle_ties(links, try @solve(links))
+}
+
+// Returns the best prices, given the first solution for these links.
 //
 // Where cuts tie, only a link that's in all of them is worth enlarging by itself. So this goes on
 // to find the best prices that most avoid the dearest links, and adds them in, until the link that
 // comes first has stood up to that, or it's been tried and no link could.
-fn Refiner.best_prices(edit self, dearest_first: [Size]) -> List<i128>? {
-  var links = dearest_first.reversed()
-  first = try @solve(links)
+fn Refiner.settle_ties(edit self, take links: List<Size>, first: Simplex) -> List<i128> {
   var sums = @whole_prices(links, first), challenged = Set<Size>()
   if not first.may_have_ties() { return sums }
 
   var always_priced = links.filter(link => sums[link] > 0)
-  for _ in dearest_first {
+  for _ in 0..links.size {
     links.sort_by(link => (-sums[link], link))
     was_challenged = not challenged.add(links[0])
     if was_challenged and (always_priced.has(links[0]) or always_priced.is_empty()) { break }
@@ -233,26 +233,18 @@ fn Refiner.cheapest_loads(edit self, prices: [i128]) -> List<i128> {
   loads
 }
 
-// Adds `weight` to each demand's cheapest path.
-fn Refiner.add_cheapest_paths(
-  edit self,
-  edit proposals: [List<Proposal>],
-  prices: [i128],
-  weight: F64,
-) {
-  for source in @layout.sources {
-    @tree.grow(@layout, source, prices)
-    for sink in source.sinks {
-      arcs = @tree.path_to(@layout, sink.node)
-      links = arcs.map(arc => arc.link)
-      edit paths = proposals[sink.demand]
-      if paths.find_where(path => path.links == links) is some(at) {
-        paths[at].weight += weight
-      } else {
-        paths.push(Proposal { nodes: [source.node] + arcs.map(arc => arc.to), links, weight })
-      }
-    }
+// Like `solve`, but also returns the paths that it ends with.
+fn Refiner.solve_with_paths(edit self, links: [Size]) -> (Simplex, Mix)? {
+  @column_prices = List<List<i128>>()
+  simplex = try @solve(links)
+  column_prices = @column_prices.take() else panic("they were kept")
+
+  var mix = Mix.new()
+  for part in simplex.mix() {
+    mix.add(part, edit @tree, @layout, column_prices[part.column])
   }
+
+  (simplex, mix)
 }
 
 // The simplex's prices in lowest terms, for all the links.

@@ -19,7 +19,7 @@ pub data Proposal { nodes: List<Size>, links: List<Size>, weight: F64 }
 pub data Routing { share: Fraction, routes: List<List<Route>>, loads: List<Fraction>, scale: Nat }
 
 // A path, and its parts times its demand's amount.
-data Portion { nodes: List<Size>, links: List<Size>, size: Nat }
+pub data Portion { nodes: List<Size>, links: List<Size>, size: Nat }
 
 pub spec fn Routing.is_right(self, network: Network, demands: [Demand]) -> Bool {
   is_feasible(network, demands, @routes, @share, @scale.value())
@@ -101,11 +101,11 @@ spec fn is_split(network: Network, demand: Demand, portions: [Portion]) -> Bool 
     and portions.sum(portion => portion.size.value()) == parts_per_demand * demand.amount
 }
 
-spec fn size_on(portions: [Portion], link: Int) -> Int {
+pub spec fn size_on(portions: [Portion], link: Int) -> Int {
   portions.sum(portion => portion.size.value() * portion.links.count(used => used == link))
 }
 
-spec fn total_size_on(portions: [List<Portion>], link: Int) -> Int {
+pub spec fn total_size_on(portions: [List<Portion>], link: Int) -> Int {
   portions.sum(of_demand => size_on(of_demand, link))
 }
 
@@ -145,7 +145,7 @@ fn portion_of(network: Network, demand: Demand, proposal: Proposal, parts: Int) 
   Portion { nodes: proposal.nodes, links: proposal.links, size: nat(i128(parts) * demand.amount) }
 }
 
-fn follows_links(network: Network, demand: Demand, nodes: [Size], links: [Size]) -> Bool {
+pub fn follows_links(network: Network, demand: Demand, nodes: [Size], links: [Size]) -> Bool {
   claim result == is_path(network, demand, nodes, links)
 
   if nodes.size != links.size + 1 { return false }
@@ -157,7 +157,7 @@ fn follows_links(network: Network, demand: Demand, nodes: [Size], links: [Size])
   nodes[0] == demand.from and nodes[links.size] == demand.to
 }
 
-fn add_sizes(edit sizes: [Nat], portions: [Portion]) {
+pub fn add_sizes(edit sizes: [Nat], portions: [Portion]) {
   claim every e in 0..sizes.size {
     sizes[e].value() == (old sizes)[e].value() + size_on(portions, e)
   }

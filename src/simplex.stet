@@ -2,13 +2,14 @@
 // of every resource, and the aim is the largest total of columns that fits the capacities. The
 // caller supplies the columns one at a time, by looking for one that's cheap at the current prices.
 
-import big { Integer }
+import big { Integer, Nat }
 
 // A value, and then an entry for each resource.
 data Row { value: Integer, entries: List<Integer> }
 
 // How much of a column is in the mix. Columns are numbered in the order that they were taken.
-pub data Part { column: Size, amount: F64 }
+// `units` is the exact amount, in units of `1 / scale`.
+pub data Part { column: Size, amount: F64, units: Nat }
 
 // The rows count in units of `1 / scale`, which keeps their numbers whole.
 pub type Simplex {
@@ -55,7 +56,7 @@ pub fn Simplex.mix(self) -> List<Part> {
   var mix = List<Part>()
   for at, row in @rows {
     if @columns[at] is some(column) and not row.value.is_zero() {
-      mix.push(Part { column, amount: @to_float(row.value) })
+      mix.push(Part { column, amount: @to_float(row.value), units: row.value.magnitude })
     }
   }
 

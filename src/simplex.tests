@@ -26,8 +26,10 @@ fn float_prices(simplex: Simplex) -> List<F64> {
 test "two columns share two resources, and a spare one is free" {
   (simplex, _) = pack([10, 100, 5], [[3, 1, 1], [1, 1, 2]])
   expect simplex.total() == 4.0 and float_prices(simplex) == [0.2, 0.0, 0.4]
-  expect simplex.mix().sorted_by(part => part.column)
-    == [Part { column: 0, amount: 3.0 }, Part { column: 1, amount: 1.0 }]
+  expect simplex.mix().sorted_by(part => part.column) == [
+    Part { column: 0, amount: 3.0, units: simplex.scale.mul_int(3).magnitude },
+    Part { column: 1, amount: 1.0, units: simplex.scale.magnitude },
+  ]
 }
 
 test "of two resources that run out together, the later gets the price" {
