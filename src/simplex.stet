@@ -4,8 +4,12 @@
 
 import big { Integer, Nat }
 
-// A value, and then an entry for each resource.
-data Row { value: Integer, entries: List<Integer> }
+const zero = Integer.from_int(0)
+
+// A value, and then its entries that aren't 0, in the order of their resources. In a large network
+// most resources are never short, and only have an entry in their own row.
+data Row { value: Integer, entries: List<Entry> }
+data Entry { resource: Size, value: Integer }
 
 // How much of a column is in the mix. Columns are numbered in the order that they were taken.
 // `units` is the exact amount, in units of `1 / scale`.
@@ -28,15 +32,13 @@ pub type Simplex {
 // If several sets of prices are best, it ends at the one that's lowest for the first resource, then
 // for the second, and so on.
 pub fn Simplex.new(capacities: [i128]) -> Simplex {
-  zeros = List.filled(capacities.size, Integer.from_int(0))
-  var rows = List<Row>()
-  for at, capacity in capacities {
-    rows.push(Row { value: Integer.from_i128(capacity), entries: zeros })
-    rows[at].entries[at] = Integer.from_int(1)
-  }
+  rows = List.filled_by(capacities.size, resource => Row {
+    value: Integer.from_i128(capacities[resource]),
+    entries: [Entry { resource, value: Integer.from_int(1) }],
+  })
 
   Simplex {
-    objective: Row { value: Integer.from_int(0), entries: zeros },
+    objective: Row { value: Integer.from_int(0), entries: [] },
     rows,
     columns: List<Size?>.filled(capacities.size, none),
     scale: Integer.from_int(1),
@@ -47,7 +49,9 @@ pub fn Simplex.total(self) -> F64 { @to_float(@objective.value) }
 
 // Each resource's price, times `scale`. They're the best if none is negative, and no column at all
 // costs less than 1.
-pub fn Simplex.prices(self) -> [Integer] { @objective.entries }
+pub fn Simplex.prices(self) -> List<Integer> {
+  List.filled_by(@rows.size, resource => @objective.entry(resource))
+}
 
 // If this is false at the end, no other prices are as good.
 pub fn Simplex.may_have_ties(self) -> Bool { @rows.any(row => row.value.is_zero()) }
@@ -65,12 +69,12 @@ pub fn Simplex.mix(self) -> List<Part> {
 
 // If some price is negative, leaves more of that resource spare, and returns true.
 pub fn Simplex.mend_price(edit self) -> Bool {
-  var resource = @prices().find_where(price => price.negative) else return false
-  for at, price in @prices() {
-    if price.compare(@prices()[resource]) < 0 { resource = at }
+  var lowest = @objective.entries.first_where(price => price.value.negative) else return false
+  for price in @objective.entries {
+    if price.value.compare(lowest.value) < 0 { lowest = price }
   }
 
-  @pivot(none, @prices()[resource], @rows.map(row => row.entries[resource]))
+  @pivot(none, lowest.value, @rows.map(row => row.entry(lowest.resource)))
   true
 }
 
@@ -111,36 +115,63 @@ fn Simplex.to_float(self, value: Integer) -> F64 {
 // That keeps the method from going in circles, and makes it prefer low prices in that order.
 fn runs_out_first(row: Row, rate: Integer, other: Row, other_rate: Integer) -> Bool {
   var order = row.value.mul(other_rate).compare(other.value.mul(rate))
-  for at, entry in row.entries {
-    if order != 0 { break }
-    order = entry.mul(other_rate).compare(other.entries[at].mul(rate))
-  }
+  if order != 0 { return order < 0 }
+  walk(row.entries, other.entries, (_, entry, other_entry) => {
+    order = entry.mul(other_rate).compare(other_entry.mul(rate))
+    order == 0
+  })
 
   order < 0
 }
 
+fn Row.entry(self, resource: Size) -> Integer {
+  at = @entries.partition_point(entry => entry.resource < resource)
+  if @entries.get(at) is some(entry) and entry.resource == resource { return entry.value }
+  zero
+}
+
 fn Row.times(self, column: [Integer]) -> Integer {
   var total = Integer.from_int(0)
-  for at, entry in @entries {
-    if not entry.is_zero() { total = total.add(entry.mul(column[at])) }
-  }
-
+  for entry in @entries { total = total.add(entry.value.mul(column[entry.resource])) }
   total
+}
+
+// Calls `visit` for each resource that has an entry in either row, in order, until it returns
+// false.
+fn walk(left: [Entry], right: [Entry], visit: fn(Size, Integer, Integer) -> Bool) {
+  var i = 0, j = 0
+  while i < left.size or j < right.size {
+    decreases left.size - i + right.size - j
+
+    in_left = j == right.size or (i < left.size and left[i].resource <= right[j].resource)
+    in_right = i == left.size or (j < right.size and right[j].resource <= left[i].resource)
+    goes_on = visit(
+      if in_left { left[i].resource } else { right[j].resource },
+      if in_left { left[i].value } else { zero },
+      if in_right { right[j].value } else { zero },
+    )
+
+    if not goes_on { return }
+    if in_left { i += 1 }
+    if in_right { j += 1 }
+  }
 }
 
 // One step of Bareiss's elimination, whose divisions leave no remainder.
 data Step { row: Row, new_scale: Integer, old_scale: Integer }
 
-// Subtracts a multiple of the step's row, and returns how many entries that took. Most are 0.
+// Subtracts a multiple of the step's row, and returns how many entries that took.
 fn Step.apply(self, edit row: Row, rate: Integer) -> Int {
   row.value = @combine(row.value, @row.value, rate)
-  var work = 1
-  for at, other in @row.entries {
-    if row.entries[at].is_zero() and (other.is_zero() or rate.is_zero()) { continue }
-    row.entries[at] = @combine(row.entries[at], other, rate)
+  var entries = List<Entry>(), work = 1
+  walk(row.entries, if rate.is_zero() { [] } else { @row.entries }, (resource, entry, other) => {
+    value = @combine(entry, other, rate)
+    if not value.is_zero() { entries.push(Entry { resource, value }) }
     work += 1
-  }
+    true
+  })
 
+  row.entries = entries
   work
 }
 

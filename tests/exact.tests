@@ -102,3 +102,13 @@ test "a search that needs tens of thousands of rounds isn't given up" {
   expect plan.is_within(0.0001)
   expect plan.share.compare(Fraction(3, 10)) <= 0 and Fraction(3, 10).compare(plan.bound) <= 0
 }
+
+test "exact prices find the one narrow link among 20,000" {
+  var links = List.filled_by(20_000, from => Link { from, to: from + 1, capacity: 401 })
+  links[12_345].capacity = 400
+  network = Network { node_count: links.size + 1, links }
+  demands = [Demand { from: 0, to: links.size, amount: 800 }]
+  plan = solve(network, demands, Options { exact_prices: true, max_rounds: 1 })
+  expect_prices(plan, [12_345], Fraction(1, 800))
+  expect plan.bound == Fraction(1, 2) and plan.has_exact_prices
+}
