@@ -64,15 +64,25 @@ pub data Optimum { prices: List<i128>, witness: Witness }
 
 // Solves the whole problem, however long that takes. Each bundle is solved for as one link.
 pub fn optimum(network: Network, demands: [Demand], bundles: Bundles, search: Search) -> Optimum {
-  layout = Layout(bundles.outline(network), demands)
+  // A factor that all the amounts share would lengthen the simplex's numbers with each column.
+  unit = common_factor(demands)
+  reduced = demands.map(demand => Demand { ..demand, amount: demand.amount / unit })
+
+  layout = Layout(bundles.outline(network), reduced)
   rough = bundles.cheapest(search.whole_prices())
-  var refiner = Refiner(bundles.capacities(network), demands, layout, rough)
+  var refiner = Refiner(bundles.capacities(network), reduced, layout, rough)
   links = refiner.dearest_first().reversed()
   (simplex, mix) = refiner.solve_with_paths(links) else panic("nothing limits the work")
   Optimum {
     prices: bundles.link_prices(refiner.settle_ties(links, simplex)),
-    witness: bundles.spread(network, mix.witness(demands, simplex.scale.magnitude)),
+    witness: bundles.spread(network, mix.witness(demands, simplex.scale.mul_int(unit).magnitude)),
   }
+}
+
+fn common_factor(demands: [Demand]) -> Int {
+  var factor = 0
+  for demand in demands { factor = factor.gcd(demand.amount) }
+  factor
 }
 
 // Returns the best prices that it can find for a large network with a limited amount of work, or
