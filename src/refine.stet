@@ -41,7 +41,7 @@ const work_per_entry = 10
 const guide_weights = [8, 1, 0]
 
 // This leaves room in an i128 to add up `most_links` sets of prices, and then any path's.
-const price_bits = 100
+const short_bits = 100
 
 type Refiner {
   capacities: List<i128>,
@@ -54,6 +54,8 @@ type Refiner {
   ceiling: F64 = F64.infinity(),
   // Unless it's lowered, this would last for centuries.
   budget: Int = Int.max_value(),
+  // Longer prices than this are rounded, to find cheapest paths sooner.
+  price_bits: Size = short_bits,
   tree: Tree<i128>,
   // If it's kept, the prices that each of the simplex's columns came from.
   column_prices: List<List<i128>>? = none,
@@ -63,7 +65,13 @@ type Refiner {
 pub data Optimum { prices: List<i128>, witness: Witness }
 
 // Solves the whole problem, however long that takes. Each bundle is solved for as one link.
-pub fn optimum(network: Network, demands: [Demand], bundles: Bundles, search: Search) -> Optimum {
+pub fn optimum(
+  network: Network,
+  demands: [Demand],
+  bundles: Bundles,
+  search: Search,
+  price_bits: Size = short_bits,
+) -> Optimum {
   // A factor that all the amounts share would lengthen the simplex's numbers with each column.
   unit = common_factor(demands)
   reduced = demands.map(demand => Demand { ..demand, amount: demand.amount / unit })
@@ -71,6 +79,7 @@ pub fn optimum(network: Network, demands: [Demand], bundles: Bundles, search: Se
   layout = Layout(bundles.outline(network), reduced)
   rough = bundles.cheapest(search.whole_prices())
   var refiner = Refiner(bundles.capacities(network), reduced, layout, rough)
+  refiner.price_bits = price_bits
   links = refiner.dearest_first().reversed()
   (simplex, mix) = refiner.solve_with_paths(links) else panic("nothing limits the work")
   Optimum {
@@ -223,7 +232,7 @@ fn Refiner.guided_prices(self, links: [Size], simplex: Simplex, weight: Int) -> 
     prices[link] = prices[link].mul(@rough_bill).add(Integer.from_i128(rough).mul(factor))
   }
 
-  shortened(prices)
+  shortened(prices, @price_bits)
 }
 
 // What each link carries if every demand is sent along its cheapest path.
@@ -259,7 +268,7 @@ fn Refiner.solve_with_paths(edit self, links: [Size]) -> (Simplex, Mix)? {
 
 // The simplex's prices in lowest terms, for all the links.
 fn Refiner.whole_prices(self, links: [Size], simplex: Simplex) -> List<i128> {
-  to_whole(@by_link(links, simplex.prices()))
+  to_whole(@by_link(links, simplex.prices()), @price_bits)
 }
 
 // Spreads the prices of some links over a list that has all of them.
@@ -272,15 +281,18 @@ fn Refiner.by_link(self, links: [Size], prices: [Integer]) -> List<Integer> {
 fn round_work(layout: Layout) -> Int { layout.sources.size * layout.arcs.size }
 
 // Whole numbers in the same ratios. In lowest terms the best prices are small, so they stay exact.
-fn to_whole(prices: [Integer]) -> List<i128> {
+fn to_whole(prices: [Integer], price_bits: Size = short_bits) -> List<i128> {
   var common = Nat.zero()
   for price in prices { common = common.gcd(price.magnitude) }
-  if common.is_zero() { return shortened(prices) }
+  if common.is_zero() { return shortened(prices, price_bits) }
   divisor = common.to_integer()
-  shortened(prices.map(price => (price.div_rem_floor(divisor) else panic("it isn't 0")).quotient))
+  shortened(
+    prices.map(price => (price.div_rem_floor(divisor) else panic("it isn't 0")).quotient),
+    price_bits,
+  )
 }
 
-fn shortened(prices: [Integer]) -> List<i128> {
+fn shortened(prices: [Integer], price_bits: Size) -> List<i128> {
   bits = prices.map(price => price.magnitude.bit_length()).max() else 0
   prices.map(
     price => price.shr(max(bits - price_bits, 0)).to_i128() else panic("it's short enough")
