@@ -11,6 +11,7 @@ import ./layout { Layout }
 import ./problem { Demand, Link, Network }
 import ./rules { is_attainable, is_upper_bound, prices_give_bound }
 import ./tree { Tree }
+import ./whole { Whole, values }
 import ./witness { Witness }
 
 // The prices are scaled so that sending every demand along its cheapest path costs 1. The bound is
@@ -33,58 +34,71 @@ pub fn Bound.confirmed(take self, network: Network, demands: [Demand], witness: 
   Bound { ..self, is_exact: true }
 }
 
-// Under the proposed prices, some demand has to have no free path. Their sum has to fit an i128.
+// Under the proposed prices, some demand has to have no free path. Their sum has to fit their type.
 // A price is lowered if that makes no path cheaper, except for that of the link `kept`.
-pub fn bound_from(
+pub fn bound_from<Price: Whole>(
   network: Network,
   demands: [Demand],
   layout: Layout,
-  proposed: [i128],
+  proposed: [Price],
   kept: Size? = none,
 ) -> Bound {
   claim result.is_right(network, demands)
 
-  var prices = List<i128>.filled(network.links.size, 0)
-  if kept is some(link) { prices[link] = max(prices[link], proposed[link]) }
-  var distances = List<i128>.filled(demands.size, 0)
-  var tree = Tree<i128>.new(network.node_count)
+  var prices = List.filled(network.links.size, Price.zero())
+  if kept is some(link) { raise(edit prices[link], proposed[link]) }
+  var distances = List.filled(demands.size, Price.zero())
+  var tree = Tree<Price>.new(network.node_count)
 
   for source in layout.sources {
-    invariant prices.size == network.links.size and every price in prices { price >= 0 }
-    invariant are_distances(network, prices, demands, distances)
+    invariant prices.size == network.links.size and every price in prices { price.exact() >= 0 }
+    invariant are_distances(network, values(prices), demands, values(distances))
 
     tree.grow(layout, source, proposed)
     heights = heights_in(tree)
-    spec before = prices
+    spec before = values(prices)
     raise_to_climbs(edit prices, network.links, heights)
 
     // Prices only rise, so the distances for earlier sources still hold.
     prove every j in 0..demands.size {
-      costs_at_least(network, prices, demands[j], distances[j])
+      costs_at_least(network, values(prices), demands[j], distances[j].exact())
     } by {
-      duality.raising_prices_keeps_distances(network, before, prices, demands[j], distances[j])
+      duality.raising_prices_keeps_distances(
+        network,
+        before,
+        values(prices),
+        demands[j],
+        distances[j].exact(),
+      )
     }
 
     for sink in source.sinks {
       demand = demands[sink.demand]
-      proof duality.paths_pay_for_their_climb(network, prices, heights, demand)
-      distances[sink.demand] = heights[demand.to] - heights[demand.from]
+      proof duality.paths_pay_for_their_climb(network, values(prices), values(heights), demand)
+      distances[sink.demand] = heights[demand.to].minus(heights[demand.from])
     }
   }
 
   bill = bill_for(demands, distances)
   value = Fraction.from_nats(worth_at(network.links, prices), bill)
-  scaled = prices.map(price => Fraction.from_nats(nat(price), bill))
-  proof duality.scaled_prices_give_bound(network, prices, demands, distances, scaled, value)
+  scaled = prices.map(price => Fraction.from_nats(price.to_nat(), bill))
+  proof duality.scaled_prices_give_bound(
+    network,
+    values(prices),
+    demands,
+    values(distances),
+    scaled,
+    value,
+  )
   proof duality.prices_bound_the_share(network, demands, scaled, bill.value(), value)
   Bound { value, prices: scaled, scale: bill }
 }
 
 // A node that the tree didn't get to is as high as its furthest sink. If it missed a sink too, then
 // no path leads to any such node, so no link pays for making them higher.
-fn heights_in(tree: Tree<i128>) -> List<i128> {
+fn heights_in<Price: Whole>(tree: Tree<Price>) -> List<Price> {
   furthest = tree.costs[tree.order[tree.order.size - 1]]
-  beyond = if tree.has_every_sink { furthest } else { furthest + 1 }
+  beyond = if tree.has_every_sink { furthest } else { furthest.plus(Price.one()) }
   List.filled_by(tree.costs.size, node => if tree.reaches(node) {
     tree.costs[node]
   } else {
@@ -92,30 +106,41 @@ fn heights_in(tree: Tree<i128>) -> List<i128> {
   })
 }
 
-fn raise_to_climbs(edit prices: [i128], links: [Link], heights: [i128]) {
+fn raise_to_climbs<Price: Whole>(edit prices: [Price], links: [Link], heights: [Price]) {
   require prices.size == links.size
   claim every e in 0..prices.size {
-    prices[e] >= (old prices)[e] and covers_climb(prices[e], links[e], heights)
+    prices[e].exact() >= (old prices)[e].exact()
+      and covers_climb(prices[e].exact(), links[e], values(heights))
   }
 
   for at, link in links {
-    climb = heights[link.to] - heights[link.from]
-    prices[at] = max(prices[at], if link.is_two_way { max(climb, -climb) } else { climb })
+    climb = heights[link.to].minus(heights[link.from])
+    raise(edit prices[at], if link.is_two_way { climb.absolute() } else { climb })
   }
 }
 
-fn worth_at(links: [Link], prices: [i128]) -> Nat {
-  claim result.value() == worth_of(links, prices)
+fn raise<Price: Whole>(edit price: Price, take least: Price) {
+  if price.is_below(least) { price = least }
+}
+
+fn worth_at<Price: Whole>(links: [Link], prices: [Price]) -> Nat {
+  claim result.value() == worth_of(links, values(prices))
 
   var worth = Nat.zero()
-  for at, link in links { worth = worth.add(nat(link.capacity).mul(nat(prices[at]))) }
+  for at, link in links {
+    worth = worth.add(nat(link.capacity).mul(prices[at].to_nat()))
+  }
+
   worth
 }
 
-fn bill_for(demands: [Demand], distances: [i128]) -> Nat {
-  claim result.value() == bill_of(demands, distances)
+fn bill_for<Price: Whole>(demands: [Demand], distances: [Price]) -> Nat {
+  claim result.value() == bill_of(demands, values(distances))
 
   var bill = Nat.zero()
-  for at, demand in demands { bill = bill.add(nat(demand.amount).mul(nat(distances[at]))) }
+  for at, demand in demands {
+    bill = bill.add(nat(demand.amount).mul(distances[at].to_nat()))
+  }
+
   bill
 }

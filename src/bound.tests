@@ -1,3 +1,4 @@
+import big { Integer }
 import ./samples { demands_of, one_way, two_way }
 
 fn bound_for(network: Network, demands: [(Int, Int, Int)], proposed: [i128]) -> Bound {
@@ -30,4 +31,12 @@ test "a two-way link is paid for in both directions" {
 
 test "a demand with no path gives a bound of 0" {
   expect bound_for(one_way(2, [(1, 0, 6)]), [(0, 1, 5)], [0]).value == Fraction(0)
+}
+
+test "prices of any length are kept exactly" {
+  network = one_way(3, [(0, 1, 3), (1, 2, 5)])
+  demands = demands_of([(0, 2, 1)])
+  long = Integer.from_int(1).shl(300)
+  bound = bound_from(network, demands, Layout(network, demands), [long, Integer.from_int(1)])
+  expect bound.prices[1] == Fraction.from_nats(nat(1), long.add_int(1).magnitude)
 }

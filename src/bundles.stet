@@ -1,7 +1,7 @@
 // Parallel links, taken together as *bundles*. Traffic can't tell a bundle's links apart, so a
 // bundle acts as one link with all of their capacity, and the best prices are the same for each.
 
-import big { Nat }
+import big { Integer, Nat }
 import ./fraction { nat }
 import ./problem { Link, Network }
 import ./routing { Portion }
@@ -58,8 +58,8 @@ pub fn Bundles.cheapest(self, link_prices: [i128]) -> List<i128> {
 }
 
 // Gives each link its bundle's price.
-pub fn Bundles.link_prices(self, prices: [i128]) -> List<i128> {
-  var by_link = List<i128>.filled(@link_count, 0)
+pub fn Bundles.link_prices(self, prices: [Integer]) -> List<Integer> {
+  var by_link = List.filled(@link_count, Integer.from_int(0))
   for bundle, links in @members {
     for link in links { by_link[link] = prices[bundle] }
   }

@@ -13,49 +13,44 @@ import ./rules {
   serves, total_load, worth,
 }
 
-spec fn price_of(prices: [i128], link: Int) -> Int { prices.get(link) else 0 }
+spec fn price_of(prices: [Int], link: Int) -> Int { prices.get(link) else 0 }
 
-spec fn path_price(prices: [i128], links: [Size]) -> Int {
+spec fn path_price(prices: [Int], links: [Size]) -> Int {
   links.sum(link => price_of(prices, link))
 }
 
 // Every path for the demand costs at least `distance`.
-pub spec fn costs_at_least(
-  network: Network,
-  prices: [i128],
-  demand: Demand,
-  distance: Int,
-) -> Bool {
+pub spec fn costs_at_least(network: Network, prices: [Int], demand: Demand, distance: Int) -> Bool {
   every nodes: List<Size>, links: List<Size> {
     if is_path(network, demand, nodes, links) { path_price(prices, links) >= distance }
   }
 }
 
-spec fn height_of(heights: [i128], node: Int) -> Int { heights.get(node) else 0 }
+spec fn height_of(heights: [Int], node: Int) -> Int { heights.get(node) else 0 }
 
 // The price is at least the height that the link gains, in each direction that it can be used.
-pub spec fn covers_climb(price: Int, link: Link, heights: [i128]) -> Bool {
+pub spec fn covers_climb(price: Int, link: Link, heights: [Int]) -> Bool {
   climb = height_of(heights, link.to) - height_of(heights, link.from)
   price >= climb and (not link.is_two_way or price >= -climb)
 }
 
-pub spec fn covers_climbs(network: Network, prices: [i128], heights: [i128]) -> Bool {
+pub spec fn covers_climbs(network: Network, prices: [Int], heights: [Int]) -> Bool {
   prices.size == network.links.size
     and every e in 0..prices.size { covers_climb(prices[e], network.links[e], heights) }
 }
 
-pub spec fn worth_of(links: [Link], prices: [i128]) -> Int {
+pub spec fn worth_of(links: [Link], prices: [Int]) -> Int {
   range_list(0, links.size).sum(e => (links.get(e)?.capacity else 0) * price_of(prices, e))
 }
 
-pub spec fn bill_of(demands: [Demand], distances: [i128]) -> Int {
+pub spec fn bill_of(demands: [Demand], distances: [Int]) -> Int {
   range_list(0, demands.size).sum(j => (demands.get(j)?.amount else 0) * (distances.get(j) else 0))
 }
 
 pub proof fn paths_pay_for_their_climb(
   network: Network,
-  prices: [i128],
-  heights: [i128],
+  prices: [Int],
+  heights: [Int],
   demand: Demand,
 ) {
   require covers_climbs(network, prices, heights)
@@ -77,8 +72,8 @@ pub proof fn paths_pay_for_their_climb(
 
 proof fn prefix_pays_for_its_climb(
   network: Network,
-  prices: [i128],
-  heights: [i128],
+  prices: [Int],
+  heights: [Int],
   demand: Demand,
   nodes: [Size],
   links: [Size],
@@ -97,8 +92,8 @@ proof fn prefix_pays_for_its_climb(
 
 pub proof fn raising_prices_keeps_distances(
   network: Network,
-  before: [i128],
-  after: [i128],
+  before: [Int],
+  after: [Int],
   demand: Demand,
   distance: Int,
 ) {
@@ -108,11 +103,11 @@ pub proof fn raising_prices_keeps_distances(
 }
 
 // What the routes are charged.
-spec fn charge(prices: [i128], routes: [Route], scale: Int) -> Int {
+spec fn charge(prices: [Int], routes: [Route], scale: Int) -> Int {
   routes.sum(route => route.amount.units(scale) * path_price(prices, route.links))
 }
 
-proof fn path_price_by_link(prices: [i128], links: [Size]) {
+proof fn path_price_by_link(prices: [Int], links: [Size]) {
   claim path_price(prices, links)
     == range_list(0, prices.size).sum(e => price_of(prices, e) * links.count(used => used == e))
 
@@ -131,7 +126,7 @@ proof fn path_price_by_link(prices: [i128], links: [Size]) {
   }
 }
 
-proof fn charge_by_link(prices: [i128], routes: [Route], scale: Int) {
+proof fn charge_by_link(prices: [Int], routes: [Route], scale: Int) {
   claim charge(prices, routes, scale)
     == range_list(0, prices.size).sum(e => price_of(prices, e) * load(routes, e, scale))
 
@@ -171,11 +166,11 @@ proof fn charge_by_link(prices: [i128], routes: [Route], scale: Int) {
 }
 
 // What one route is charged for one link.
-spec fn toll(prices: [i128], route: Route, link: Int, scale: Int) -> Int {
+spec fn toll(prices: [Int], route: Route, link: Int, scale: Int) -> Int {
   route.amount.units(scale) * price_of(prices, link) * route.links.count(used => used == link)
 }
 
-proof fn charges_by_link(prices: [i128], routes: [List<Route>], scale: Int) {
+proof fn charges_by_link(prices: [Int], routes: [List<Route>], scale: Int) {
   claim routes.sum(of_demand => charge(prices, of_demand, scale))
     == range_list(0, prices.size).sum(e => price_of(prices, e) * total_load(routes, e, scale))
 
@@ -198,7 +193,7 @@ proof fn charges_by_link(prices: [i128], routes: [List<Route>], scale: Int) {
 
 proof fn charge_covers_distance(
   network: Network,
-  prices: [i128],
+  prices: [Int],
   demand: Demand,
   distance: Int,
   routes: [Route],
@@ -218,9 +213,9 @@ proof fn charge_covers_distance(
 
 pub spec fn are_distances(
   network: Network,
-  prices: [i128],
+  prices: [Int],
   demands: [Demand],
-  distances: [i128],
+  distances: [Int],
 ) -> Bool {
   distances.size == demands.size
     and every j in 0..demands.size { costs_at_least(network, prices, demands[j], distances[j]) }
@@ -228,9 +223,9 @@ pub spec fn are_distances(
 
 proof fn charges_cover_bill(
   network: Network,
-  prices: [i128],
+  prices: [Int],
   demands: [Demand],
-  distances: [i128],
+  distances: [Int],
   routes: [List<Route>],
   share: Fraction,
   scale: Int,
@@ -260,9 +255,9 @@ proof fn charges_cover_bill(
 // Divided by the bill, whole prices become fractions that give the bound.
 pub proof fn scaled_prices_give_bound(
   network: Network,
-  prices: [i128],
+  prices: [Int],
   demands: [Demand],
-  distances: [i128],
+  distances: [Int],
   scaled: [Fraction],
   bound: Fraction,
 ) {

@@ -1,7 +1,7 @@
 // The paths in the simplex method's mix of columns, each of which sends every demand along its
 // cheapest path at some prices. Demands with the same ends have the same paths.
 
-import big { Nat }
+import big { Integer, Nat }
 import ./fraction { nat }
 import ./layout { Layout }
 import ./problem { Demand }
@@ -18,7 +18,7 @@ pub type Mix { by_ends: Map<(Int, Int), List<Path>>, units: Nat }
 pub fn Mix.new() -> Mix { Mix { by_ends: Map(), units: Nat.zero() } }
 
 // Adds a part whose column came from these prices.
-pub fn Mix.add(edit self, part: Part, edit tree: Tree<i128>, layout: Layout, prices: [i128]) {
+pub fn Mix.add(edit self, part: Part, edit tree: Tree<Integer>, layout: Layout, prices: [Integer]) {
   @units = @units.add(part.units)
   for source in layout.sources {
     tree.grow(layout, source, prices)

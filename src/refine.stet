@@ -8,7 +8,7 @@
 // The same method gives the best paths, which finishes a fine tolerance that the search is slow at.
 //
 // Nothing here is trusted either: routing.stet and bound.stet make the answer from what it
-// proposes.
+// proposes, and witness.stet checks that a bound is exact.
 
 import big { Integer, Nat }
 import ./bundles { Bundles }
@@ -18,7 +18,7 @@ import ./problem { Demand, Network }
 import ./routing { Proposal }
 import ./search { Search }
 import ./simplex { Simplex }
-import ./tree { Tree }
+import ./tree { PathCost, Tree }
 import ./witness { Witness }
 
 // A network with up to this many bundles of parallel links always gets the best prices.
@@ -36,11 +36,20 @@ const least_budget = 300_000
 const small_network_budget = 2_000_000_000
 const work_per_entry = 10
 
-// Columns that are also cheap at the rough prices get to the end in far fewer steps. So those
-// prices are first added in, with each of these weights. Only the last can show that it's the end.
-const guide_weights = [8, 1, 0]
+// The simplex's prices are tried in these ways, in turn, until one gives a column that it takes.
+// Columns that are also cheap at the rough prices get to the end in far fewer steps, so those are
+// first added in, with a weight. Rounded prices give their paths sooner. Only prices that have had
+// neither done to them can show that it's the end.
+data Attempt { guide_weight: Int, may_round: Bool = true }
 
-// This leaves room in an i128 to add up `most_links` sets of prices, and then any path's.
+const attempts = [
+  Attempt { guide_weight: 8 },
+  Attempt { guide_weight: 1 },
+  Attempt { guide_weight: 0 },
+  Attempt { guide_weight: 0, may_round: false },
+]
+
+// This leaves room in an i128 to add up a path's prices.
 const short_bits = 100
 
 type Refiner {
@@ -54,15 +63,16 @@ type Refiner {
   ceiling: F64 = F64.infinity(),
   // Unless it's lowered, this would last for centuries.
   budget: Int = Int.max_value(),
-  // Longer prices than this are rounded, to find cheapest paths sooner.
+  // Longer prices than this are rounded, to find cheapest paths sooner. Tests lower it.
   price_bits: Size = short_bits,
-  tree: Tree<i128>,
-  // If it's kept, the prices that each of the simplex's columns came from.
-  column_prices: List<List<i128>>? = none,
+  short_tree: Tree<i128>,
+  tree: Tree<Integer>,
+  // If it's kept, the prices that each column in the simplex's mix came from.
+  column_prices: Map<Size, List<Integer>>? = none,
 }
 
 // The best prices, and paths that carry the share which those prices give as their bound.
-pub data Optimum { prices: List<i128>, witness: Witness }
+pub data Optimum { prices: List<Integer>, witness: Witness }
 
 // Solves the whole problem, however long that takes. Each bundle is solved for as one link.
 pub fn optimum(
@@ -101,11 +111,11 @@ pub fn refined_prices(
   demands: [Demand],
   layout: Layout,
   search: Search,
-) -> List<i128>? {
+) -> List<Integer>? {
   var refiner = Refiner.limited(network, demands, layout, search)
   dearest_first = refiner.dearest_first()
 
-  var best: List<i128>? = none
+  var best: List<Integer>? = none
   for count in link_counts {
     if refiner.best_prices(dearest_first.first_items(count)) is some(prices) { best = prices }
     if count >= network.links.size or refiner.budget <= 0 { break }
@@ -134,9 +144,16 @@ fn Refiner.new(
   layout: Layout,
   take rough: List<i128>,
 ) -> Refiner {
-  tree = Tree<i128>.new(layout.node_count)
-  var refiner = Refiner { capacities, demands, layout, rough, tree }
-  for link, load in refiner.cheapest_loads(rough) {
+  var refiner = Refiner {
+    capacities,
+    demands,
+    layout,
+    rough,
+    short_tree: Tree<i128>.new(layout.node_count),
+    tree: Tree<Integer>.new(layout.node_count),
+  }
+
+  for link, load in loads_at(rough, edit refiner.short_tree, layout, demands) {
     cost = Integer.from_i128(load).mul(Integer.from_i128(rough[link]))
     refiner.rough_bill = refiner.rough_bill.add(cost)
   }
@@ -163,16 +180,16 @@ fn Refiner.dearest_first(self) -> List<Size> {
 }
 
 // Whether the search found this link nearly as dear as some link that has one of these prices.
-fn Refiner.could_rival(self, link: Size, prices: [i128]) -> Bool {
+fn Refiner.could_rival(self, link: Size, prices: [Integer]) -> Bool {
   for other, price in prices {
-    if price > 0 and @rough[link] >= @rough[other] / 4 { return true }
+    if not price.is_zero() and @rough[link] >= @rough[other] / 4 { return true }
   }
 
   false
 }
 
 // Returns the best prices that leave all the other links free.
-fn Refiner.best_prices(edit self, dearest_first: [Size]) -> List<i128>? {
+fn Refiner.best_prices(edit self, dearest_first: [Size]) -> List<Integer>? {
   links = dearest_first.reversed()
   @settle_ties(links, try @solve(links))
 }
@@ -182,18 +199,20 @@ fn Refiner.best_prices(edit self, dearest_first: [Size]) -> List<i128>? {
 // Where cuts tie, only a link that's in all of them is worth enlarging by itself. So this goes on
 // to find the best prices that most avoid the dearest links, and adds them in, until the link that
 // comes first has stood up to that, or it's been tried and no link could.
-fn Refiner.settle_ties(edit self, take links: List<Size>, first: Simplex) -> List<i128> {
+fn Refiner.settle_ties(edit self, take links: List<Size>, first: Simplex) -> List<Integer> {
   var sums = @whole_prices(links, first), challenged = Set<Size>()
   if not first.may_have_ties() { return sums }
 
-  var always_priced = links.filter(link => sums[link] > 0)
+  var always_priced = links.filter(link => not sums[link].is_zero())
   for _ in 0..links.size {
-    links.sort_by(link => (-sums[link], link))
+    // Dearest first, with ties by number, as the plan will list them.
+    links.sort()
+    links.sort_with((a, b) => sums[a].compare(sums[b]) > 0)
     was_challenged = not challenged.add(links[0])
     if was_challenged and (always_priced.has(links[0]) or always_priced.is_empty()) { break }
     other = @whole_prices(links, @solve(links) else break)
-    for link, price in other { sums[link] += price }
-    always_priced.retain(link => other[link] > 0)
+    for link, price in other { sums[link] = sums[link].add(price) }
+    always_priced.retain(link => not other[link].is_zero())
   }
 
   sums
@@ -207,14 +226,21 @@ fn Refiner.solve(edit self, links: [Size]) -> Simplex? {
 
     work_before = simplex.work
     if not simplex.mend_price() {
-      prices = @guided_prices(links, simplex, guide_weights[misses])
+      Attempt { guide_weight, may_round } = attempts[misses]
+      guided = @guided_prices(links, simplex, guide_weight)
+      is_rounded = may_round and bit_length(guided) > @price_bits
+      prices = if is_rounded { shortened(guided, @price_bits) } else { guided }
       loads = @cheapest_loads(prices)
       @budget -= round_work(@layout)
       if links.all(link => loads[link] == 0) { return none }
       is_taken = simplex.offer(links.map(link => Integer.from_i128(loads[link])))
-      if is_taken and edit @column_prices is some(kept) { kept.push(prices) }
+      if is_taken and edit @column_prices is some(kept) {
+        kept[simplex.column_count - 1] = prices
+        kept.retain((column, _) => simplex.has_column(column))
+      }
+
+      if not is_taken and guide_weight == 0 and not is_rounded { return simplex }
       misses = if is_taken { 0 } else { misses + 1 }
-      if misses == guide_weights.size { return simplex }
     }
 
     @budget -= max(links.size + work_per_entry * (simplex.work - work_before), 1)
@@ -224,7 +250,7 @@ fn Refiner.solve(edit self, links: [Size]) -> Simplex? {
 }
 
 // The simplex's prices plus `weight` times the rough ones, with both scaled to a bill of about 1.
-fn Refiner.guided_prices(self, links: [Size], simplex: Simplex, weight: Int) -> List<i128> {
+fn Refiner.guided_prices(self, links: [Size], simplex: Simplex, weight: Int) -> List<Integer> {
   if weight == 0 { return @whole_prices(links, simplex) }
   var prices = @by_link(links, simplex.prices())
   factor = simplex.scale.mul_int(weight)
@@ -232,18 +258,29 @@ fn Refiner.guided_prices(self, links: [Size], simplex: Simplex, weight: Int) -> 
     prices[link] = prices[link].mul(@rough_bill).add(Integer.from_i128(rough).mul(factor))
   }
 
-  shortened(prices, @price_bits)
+  prices
+}
+
+fn Refiner.cheapest_loads(edit self, prices: [Integer]) -> List<i128> {
+  if bit_length(prices) > short_bits { return loads_at(prices, edit @tree, @layout, @demands) }
+  short = prices.map(price => price.to_i128() else panic("it's short enough"))
+  loads_at(short, edit @short_tree, @layout, @demands)
 }
 
 // What each link carries if every demand is sent along its cheapest path.
-fn Refiner.cheapest_loads(edit self, prices: [i128]) -> List<i128> {
-  var loads = List<i128>.filled(prices.size, 0), inflows = List<i128>.filled(@layout.node_count, 0)
-  for source in @layout.sources {
-    @tree.grow(@layout, source, prices)
-    for node in @tree.order { inflows[node] = 0 }
-    for sink in source.sinks { inflows[sink.node] += @demands[sink.demand].amount }
-    for node in reverse @tree.order[1..] {
-      arc = @layout.arcs[@tree.last_arcs[node]]
+fn loads_at<Cost: PathCost>(
+  prices: [Cost],
+  edit tree: Tree<Cost>,
+  layout: Layout,
+  demands: [Demand],
+) -> List<i128> {
+  var loads = List<i128>.filled(prices.size, 0), inflows = List<i128>.filled(layout.node_count, 0)
+  for source in layout.sources {
+    tree.grow(layout, source, prices)
+    for node in tree.order { inflows[node] = 0 }
+    for sink in source.sinks { inflows[sink.node] += demands[sink.demand].amount }
+    for node in reverse tree.order[1..] {
+      arc = layout.arcs[tree.last_arcs[node]]
       inflows[arc.from] += inflows[node]
       loads[arc.link] += inflows[node]
     }
@@ -254,7 +291,7 @@ fn Refiner.cheapest_loads(edit self, prices: [i128]) -> List<i128> {
 
 // Like `solve`, but also returns the paths that it ends with.
 fn Refiner.solve_with_paths(edit self, links: [Size]) -> (Simplex, Mix)? {
-  @column_prices = List<List<i128>>()
+  @column_prices = Map<Size, List<Integer>>()
   simplex = try @solve(links)
   column_prices = @column_prices.take() else panic("they were kept")
 
@@ -267,8 +304,8 @@ fn Refiner.solve_with_paths(edit self, links: [Size]) -> (Simplex, Mix)? {
 }
 
 // The simplex's prices in lowest terms, for all the links.
-fn Refiner.whole_prices(self, links: [Size], simplex: Simplex) -> List<i128> {
-  to_whole(@by_link(links, simplex.prices()), @price_bits)
+fn Refiner.whole_prices(self, links: [Size], simplex: Simplex) -> List<Integer> {
+  to_whole(@by_link(links, simplex.prices()))
 }
 
 // Spreads the prices of some links over a list that has all of them.
@@ -280,21 +317,21 @@ fn Refiner.by_link(self, links: [Size], prices: [Integer]) -> List<Integer> {
 
 fn round_work(layout: Layout) -> Int { layout.sources.size * layout.arcs.size }
 
-// Whole numbers in the same ratios. In lowest terms the best prices are small, so they stay exact.
-fn to_whole(prices: [Integer], price_bits: Size = short_bits) -> List<i128> {
+// Whole numbers in the same ratios, in lowest terms. The best prices are then usually short.
+fn to_whole(prices: [Integer]) -> List<Integer> {
   var common = Nat.zero()
   for price in prices { common = common.gcd(price.magnitude) }
-  if common.is_zero() { return shortened(prices, price_bits) }
+  if common.is_zero() { return prices }
   divisor = common.to_integer()
-  shortened(
-    prices.map(price => (price.div_rem_floor(divisor) else panic("it isn't 0")).quotient),
-    price_bits,
-  )
+  prices.map(price => (price.div_rem_floor(divisor) else panic("it isn't 0")).quotient)
 }
 
-fn shortened(prices: [Integer], price_bits: Size) -> List<i128> {
-  bits = prices.map(price => price.magnitude.bit_length()).max() else 0
-  prices.map(
-    price => price.shr(max(bits - price_bits, 0)).to_i128() else panic("it's short enough")
-  )
+fn bit_length(prices: [Integer]) -> Int {
+  prices.map(price => price.magnitude.bit_length()).max() else 0
+}
+
+// Rounds prices that are longer than this down to nearly the same ratios.
+fn shortened(prices: [Integer], bits: Size) -> List<Integer> {
+  excess = bit_length(prices) - bits
+  prices.map(price => price.shr(excess))
 }

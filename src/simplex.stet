@@ -23,7 +23,7 @@ pub type Simplex {
   rows: List<Row>,
   // For each row, its column, or none if it stands for a spare resource.
   columns: List<Size?>,
-  column_count: Size = 0,
+  pub readonly column_count: Size = 0,
   pub readonly scale: Integer,
   // How many entries have been worked out, as a measure of time.
   pub readonly work: Int = 0,
@@ -55,6 +55,9 @@ pub fn Simplex.prices(self) -> List<Integer> {
 
 // If this is false at the end, no other prices are as good.
 pub fn Simplex.may_have_ties(self) -> Bool { @rows.any(row => row.value.is_zero()) }
+
+// Whether a column that was taken still has a row. One that has lost it never comes back.
+pub fn Simplex.has_column(self, column: Size) -> Bool { @columns.has(column) }
 
 pub fn Simplex.mix(self) -> List<Part> {
   var mix = List<Part>()

@@ -1,14 +1,40 @@
 // The cheapest paths from a source to its sinks, by Dijkstra's algorithm. The search uses it with
-// floats, and the bound with whole numbers.
+// floats, and the simplex method and the bound with whole numbers.
 
+import big { Integer }
 import ./layout { Arc, Layout, Source }
+
+// A number that prices can be added up in.
+pub trait PathCost: Copy + Owned {
+  zero() -> Self
+  plus(self, other: Self) -> Self
+  is_below(self, other: Self) -> Bool
+}
+
+F64 is PathCost {
+  fn zero() -> F64 { 0.0 }
+  fn plus(self, other: F64) -> F64 { self + other }
+  fn is_below(self, other: F64) -> Bool { self < other }
+}
+
+i128 is PathCost {
+  fn zero() -> i128 { 0 }
+  fn plus(self, other: i128) -> i128 { self + other }
+  fn is_below(self, other: i128) -> Bool { self < other }
+}
+
+Integer is PathCost {
+  fn zero() -> Integer { Integer.from_int(0) }
+  fn plus(self, other: Integer) -> Integer { @add(other) }
+  fn is_below(self, other: Integer) -> Bool { @compare(other) < 0 }
+}
 
 type Visit = unseen | queued | settled
 
-data Entry<Cost: Number> { cost: Cost, node: Size }
+data Entry<Cost: PathCost> { cost: Cost, node: Size }
 
 // A tree is grown many times, and each time only costs as much as the nodes that it visits.
-pub type Tree<Cost: Number> {
+pub type Tree<Cost: PathCost> {
   // The nodes whose cheapest paths are known, nearest first. The first is the source.
   pub readonly order: List<Size>,
   // For each node in `order`, what its path costs and the arc that ends that path.
@@ -23,7 +49,7 @@ pub type Tree<Cost: Number> {
 pub fn Tree.new(node_count: Size) -> Tree<Cost> {
   Tree {
     order: [],
-    costs: List<Cost>.filled(node_count, 0),
+    costs: List<Cost>.filled(node_count, Cost.zero()),
     last_arcs: List<Size>.filled(node_count, 0),
     visits: List.filled(node_count, Visit.unseen),
     is_wanted: List.filled(node_count, false),
@@ -42,8 +68,8 @@ pub fn Tree.grow(edit self, layout: Layout, source: Source, prices: [Cost]) {
     if not replace(edit @is_wanted[sink.node], true) { wanted += 1 }
   }
 
-  @costs[source.node] = 0
-  @queue.push(Entry { cost: 0, node: source.node }, is_cheaper)
+  @costs[source.node] = Cost.zero()
+  @queue.push(Entry { cost: Cost.zero(), node: source.node }, is_cheaper)
   while wanted > 0 and @queue.pop(is_cheaper) is some(entry) {
     decreases (@visits.count(visit => visit is not :settled), @queue.size)
 
@@ -57,10 +83,10 @@ pub fn Tree.grow(edit self, layout: Layout, source: Source, prices: [Cost]) {
       invariant @visits.count(visit => visit is not :settled) == unsettled
 
       arc = layout.arcs[at]
-      cost = entry.cost + prices[arc.link]
-      if @visits[arc.to] is not :unseen and cost >= @costs[arc.to] { continue }
+      cost = entry.cost.plus(prices[arc.link])
+      if @visits[arc.to] is not :unseen and not cost.is_below(@costs[arc.to]) { continue }
 
-      // This only holds if a price is negative or not a number. It's much slower as the first test.
+      // This only holds if a price is negative. It's much slower as the first test.
       if @reaches(arc.to) { continue }
       @visits[arc.to] = :queued
       @costs[arc.to] = cost
@@ -93,4 +119,4 @@ fn Tree.clear(edit self) {
   @queue.clear()
 }
 
-fn is_cheaper<Cost: Number>(a: Entry<Cost>, b: Entry<Cost>) -> Bool { a.cost < b.cost }
+fn is_cheaper<Cost: PathCost>(a: Entry<Cost>, b: Entry<Cost>) -> Bool { a.cost.is_below(b.cost) }

@@ -17,9 +17,9 @@ test "a tree that's reused finds the cheapest paths" (
   network = small_network(links)
   prices = links.map(link => Int(link.capacity))
   layout = Layout(network, demands_of(ends.map(((from, to)) => (Int(from), Int(to), 1))))
-  var tree = Tree<Int>.new(network.node_count)
+  var tree = Tree<i128>.new(network.node_count)
   for source in layout.sources {
-    tree.grow(layout, source, prices)
+    tree.grow(layout, source, prices.map(price => i128(price)))
     expected = plain_costs(network, prices, source.node)
     for sink in source.sinks {
       expect tree.reaches(sink.node) == (expected[sink.node] is not none)

@@ -1,0 +1,36 @@
+// Whole prices come in two types. An i128 is several times faster, and is enough for rough prices.
+// The best prices can be of any length.
+
+import big { Integer, Nat }
+import ./fraction { nat }
+import ./tree { PathCost }
+
+pub trait Whole: PathCost {
+  spec exact(self) -> Int
+  one() -> Self
+  minus(self, other: Self) -> Self
+  absolute(self) -> Self
+
+  // It mustn't be negative.
+  to_nat(self) -> Nat
+}
+
+pub spec fn values<Price: Whole>(prices: [Price]) -> [Int] { prices.map(price => price.exact()) }
+
+i128 is Whole {
+  spec fn exact(self) -> Int { self }
+  fn one() -> i128 { 1 }
+  fn minus(self, other: i128) -> i128 { self - other }
+  fn absolute(self) -> i128 { max(self, -self) }
+  fn to_nat(self) -> Nat { nat(self) }
+}
+
+Integer is Whole {
+  spec fn exact(self) -> Int { @value() }
+  fn one() -> Integer { Integer.from_int(1) }
+  fn minus(self, other: Integer) -> Integer { @sub(other) }
+  fn absolute(self) -> Integer { @abs() }
+  fn to_nat(self) -> Nat {
+    if @negative { panic("it isn't negative") } else { @magnitude }
+  }
+}
