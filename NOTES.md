@@ -21,6 +21,9 @@ None.
 
 ## Other rules
 - The same input always gives the same plan.
+- `has_exact_prices` is true only in the cases that rule 6 lists, even if another plan's bound
+  happens to be the best share. Exact prices don't make the routes exact, so the share may still be
+  below the bound.
 - A demand for 0 has no routes, and is never cut off. A demand from a node to itself gets its share
   on one route with no links, and doesn't limit the share.
 - Parallel links, links from a node to itself and repeated demands are all accepted.

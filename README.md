@@ -46,6 +46,7 @@ for an unknown node, a negative number, or demands of which none needs the netwo
 | `routes[demand]` | The demand's routes, largest first, each with its `nodes`, `links` and `amount`. |
 | `loads[link]` | The total on the link. |
 | `prices[link]` | What one more unit of capacity would add to the bound. |
+| `has_exact_prices` | If true, `bound` is the best share itself. If false, that isn't known. |
 | `links_by_price()` | The links that have a price, dearest first, with ties in their own order. |
 | `cut_off` | The demands that have no path. If there are any, the share and the bound are 0. |
 | `is_within(tolerance)` | Whether the bound is at most `1 + tolerance` times the share. |
@@ -61,23 +62,41 @@ further from its bound, but all else below still holds. Without `max_rounds`, `s
 Routes are chosen for the share, and needn't be the shortest that would carry it.
 
 ## Prices
-After the search, the simplex method solves for the prices exactly. On a network of up to 32 links,
-the bound is then the best share itself, and a link has a price only if it holds the share back:
-taking any capacity from it would lower the best share. Where bottlenecks tie, a link that's in all
-of them is preferred, and some of the others may have no price. With several demands that link isn't
-always first, since one that only helps along with another can be as dear or dearer.
+Check `has_exact_prices` before you order capacity. If it's true, the bound is the best share itself,
+and a link has a price only if it holds the share back: taking any capacity from it would lower the
+best share. Where bottlenecks tie, a link that's in all of them is preferred, and some of the others
+may have no price. With several demands that link isn't always first, since one that only helps along
+with another can be as dear or dearer.
 
-Parallel links count as one toward the 32. Links are parallel if they're one-way with the same start
+It's always true with `Options { exact_prices: true }`, in an outage, and on a network of up to 32
+links, where parallel links count as one. Links are parallel if they're one-way with the same start
 and the same end, or two-way between the same two nodes, written in either order. Their capacities
 may differ, and each keeps its own number, load and price.
 
-On a larger network it solves for up to 128 of the dearest links, with a limit on the work. That
-usually finds a bottleneck of a few links. It doesn't find one that's spread over a large grid, and
-the plan then has the search's own prices. Those are approximate: a small one may only reflect the
-tolerance, and **a link that's only close to being a bottleneck can be first,** above all if it's
-tiny and bypasses several others. The more it bypasses, the less close it has to be. The search takes
-at least 33 rounds, so that links with plenty of room become cheap. With a lower `max_rounds`, don't
-rely on the order of a large network's prices.
+Exact prices come from the simplex method, after the search. On a larger network, without the
+option, it solves for up to 128 of the dearest links, with a limit on the work. That usually finds a
+bottleneck of a few links. It doesn't find one that's spread over a large grid, and the plan then
+has the search's own prices. Those are approximate: a small one may only reflect the tolerance, and
+**a link that's only close to being a bottleneck can be first,** above all if it's tiny and bypasses
+several others. The more it bypasses, the less close it has to be. The search takes at least 33
+rounds, so that links with plenty of room become cheap. With a lower `max_rounds`, don't rely on the
+order of such prices.
+
+**Use `exact_prices` when you'll act on the order of the links,** and a plan without it has
+`has_exact_prices` false. Leave it off if you only need the share or the routes, which still come
+from the search. Nothing limits its time, not even `max_rounds`. It's quick where a few links are
+the bottleneck and the rest have room, and slow where hundreds are full or nearly so. On one core,
+at 1%:
+
+| Network | Links | Demands | Without it | With it |
+|-|-:|-:|-:|-:|
+| Three hops, each of 20 equal paths | 121 | 1 | 0.03 s | 0.2 s |
+| Three hops, each of 100 equal paths | 601 | 1 | 0.7 s | 75 s |
+| 100 nodes, random | 300 | 9,900 | 0.7 s | 2 s |
+| 1,000 nodes, random | 3,000 | 10,000 | 22 s | 44 s |
+| 100 nodes, a grid | 180 | 100 | 0.5 s | 4 s |
+| 196 nodes, a grid | 364 | 200 | 1 s | 88 s |
+| 400 nodes, a grid | 760 | 1,000 | 6 s | stopped after 400 s |
 
 A price is a ceiling on the gain, since another link may become the bottleneck, so solve again to see
 what an upgrade really gives.
@@ -89,9 +108,9 @@ traffic fills a link. So one demand that needs 4,000 parallel links takes 10 s. 
 
 A tolerance of 1% usually takes from a hundred to a few thousand rounds, and one that's ten times
 finer takes ten or more times as many, and now and then over 100,000. From round 4,096, a network of
-up to 128 links also tries the simplex method for its routes. With up to 32 links, that finishes any
-tolerance. Above 32, one as fine as 0.000001 can take hours, and then fail, so set `max_rounds`. On
-one core, at 1%:
+up to 128 links also tries the simplex method for its routes, and here parallel links all count.
+With up to 32 links, that finishes any tolerance. Above 32, one as fine as 0.000001 can take hours,
+and then fail, so set `max_rounds`. On one core, at 1%:
 
 | Network | Links | Demands | Time | Memory |
 |-|-:|-:|-:|-:|
@@ -109,6 +128,8 @@ from that. For every plan that `solve` returns:
   best share lies between `share` and `bound`.
 - `bound` is the sum of each link's capacity times its price. If you change the capacities, the same
   sum still limits the share. So enlarging links that have no price never gets past `bound`.
+- If `has_exact_prices` is true, some routes carry exactly `bound`, so it's the best share. And with
+  any less capacity on a link that has a price, no routes do.
 - The capacity that the plan leaves idle, at its prices, adds up to at most `bound` minus `share`.
   So a dear link can't have much room. That says little of a tiny link, and it doesn't prove that
   the dearest link is a bottleneck.
@@ -124,19 +145,23 @@ It's also proved that:
   `max_rounds` set.
 - A `Fraction`'s `add`, `checked_sub`, `mul` and `compare` are exact.
 
-**Checked on every call:** each route follows real links from its demand's source to its destination;
-the bound is within the tolerance unless `max_rounds` was reached; and the bound is 0 if a demand is
-cut off.
+**Checked on every call:** each route follows real links from its demand's source to its
+destination; the bound is within the tolerance unless `max_rounds` was reached; the bound is 0 if a
+demand is cut off; and the prices are exact with the option, in an outage and for up to 32 links.
+It's proved that no such plan comes back without `has_exact_prices`, but that's because `solve`
+would panic if it hadn't found routes that reach the bound.
 
 **Only tested:**
 - That `solve` reaches the tolerance, and doesn't give up or panic.
 - That it takes no more than `max_rounds`, and that a plan that's cut short has a share above 0.
-- That only true bottlenecks have prices, and that the bound is the best share, as under Prices. The
-  method rounds its prices to 100 bits on the way. The tests compare them with minimum cuts and with
-  rings, in networks full of ties and near ties, and with a few larger ones whose bottleneck is known.
+- That the simplex method finds exact prices, so that the check above passes. The tests compare them
+  with minimum cuts and with rings, in networks full of ties and near ties.
+- That where bottlenecks tie, a link that's in all of them is preferred.
+- That without `exact_prices`, a few larger networks get prices on their known bottlenecks.
 - That if building one link would end an outage, such a link is listed first.
 - That in a large network, a part that's at most half full isn't listed before the bottleneck.
 - That no route visits a node twice, and that the largest is first.
 - That a `Fraction` is in lowest terms, and its printing and `to_float`.
 
 The tests also audit plans for generated networks, with sizes from 0 to 2^63 - 1.
+`stet build slow/ladder.stet` makes a test of prices that need over 128 bits, which takes 90 s.
