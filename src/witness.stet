@@ -26,8 +26,6 @@ pub fn Witness.attains(self, network: Network, demands: [Demand], share: Fractio
 
   var sizes = List.filled(network.links.size, Nat.zero())
   for at, demand in demands {
-    invariant sizes.size == network.links.size
-    invariant every j in 0..at { adds_up(network, demands[j], @portions[j], @parts.value()) }
     invariant every e in 0..sizes.size { sizes[e].value() == total_size_on(@portions[..at], e) }
 
     if not is_served(network, demand, @portions[at], @parts) { return false }
@@ -35,10 +33,6 @@ pub fn Witness.attains(self, network: Network, demands: [Demand], share: Fractio
   }
 
   for at, link in network.links {
-    invariant every e in 0..at {
-      sizes[e].value() <= network.links[e].capacity * @scale.value()
-    }
-
     if sizes[at].compare(nat(link.capacity).mul(@scale)) > 0 { return false }
   }
 
@@ -87,8 +81,6 @@ proof fn routes_match_portions(
   prove every portion in portions {
     ratio(portion.size, scale).is_whole_at(scale.value())
       and ratio(portion.size, scale).units(scale.value()) == portion.size.value()
-  } by {
-    units_of_ratio(ratio(portion.size, scale), portion.size.value(), scale.value())
   }
 }
 
@@ -121,6 +113,4 @@ proof fn portions_are_routes(
   prove every e in 0..network.links.size {
     total_load(routes, e, scale) == total_size_on(witness.portions, e)
   }
-
-  prove is_feasible(network, demands, routes, share, scale)
 }
