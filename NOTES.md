@@ -18,6 +18,10 @@ None.
 9. `solve` never gives up on good input before it has run its ten million rounds.
 10. If a plan says that its prices are exact, its bound is the best share itself, so taking capacity
     from any link that has a price lowers the best share.
+11. What I'm told to buy is within the offers, costs what I'm told, and carries the target without
+    overloading any link. Its plan keeps rules 1 to 7 and 10.
+12. No purchase that reaches the target, however it was found, costs less than the floor.
+13. Plans made without offers are as they were before `buy` was added, and no slower.
 
 ## Other rules
 - The same input always gives the same plan.
@@ -33,3 +37,18 @@ None.
   such a link is first, with twice the price if it needs that.
 - A tolerance has six decimal places and is above 0. `max_rounds` is at least 1.
 - An `InputError` names the first link at fault, or if there's none, the first demand.
+- A purchase reaches the target if the enlarged network's best share is at least the target. A
+  problem is exact with the `exact_prices` option or up to 32 links, where parallel ones count as
+  one. Below, m is 1 plus the tolerance, and L(t) is the least cost of a share of t in split steps.
+  - No step is wasted, even a free one: with any one step fewer, the target wouldn't be reached.
+  - An exact problem with at most 100,000 different purchases gets a cheapest one, and a floor that
+    equals its cost.
+  - The floor is at least L(target / m). If target × m can be reached, the cost is at most
+    L(target × m) plus one step of every offer.
+  - Only in a problem that isn't exact, a best share below target × m may count as falling short,
+    both for wasted steps and for saying that the target is out of reach.
+- The same input always gives the same purchase.
+- `buy` has no limit on rounds. It ignores `max_rounds`, and never gives up after ten million.
+- `buy` checks the network and the demands, then each offer, then the target. An offer with several
+  faults is refused for the first of these: its link, its step, its cost, its limit, and the capacity
+  that it could add.
