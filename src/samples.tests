@@ -1,5 +1,6 @@
 // Short ways to write networks and demands in tests.
 
+import ./offers { Offer }
 import ./problem { Demand, Link, Network }
 
 // Each link is (from, to, capacity).
@@ -17,6 +18,14 @@ pub fn two_way(node_count: Size, links: [(Int, Int, Int)]) -> Network {
 pub fn demands_of(demands: [(Int, Int, Int)]) -> List<Demand> {
   demands.map(((from, to, amount)) => Demand { from, to, amount })
 }
+
+// Each offer is (link, step, cost, limit).
+pub fn offers_of(offers: [(Int, Int, Int, Int)]) -> List<Offer> {
+  offers.map(((link, step, cost, limit)) => Offer { link, step, cost, limit })
+}
+
+// Two links in a row, and one around them that isn't built.
+pub fn row() -> Network { one_way(3, [(0, 1, 10), (1, 2, 10), (0, 2, 0)]) }
 
 // Generated tests take these. With so few nodes, links and demands often overlap.
 pub const small_node_count = 5

@@ -1,0 +1,175 @@
+// Offers of more capacity, the checks that they pass on the way in, and what it means to buy them.
+// A *purchase* is a list of steps, with a number for each offer.
+
+import big { Nat }
+import ./fraction { Fraction, nat }
+import ./problem { Link, Network }
+
+// Each step adds `step` to the link's capacity and costs `cost`. At most `limit` can be bought.
+pub data Offer { link: Int, step: Int, cost: Int, limit: Int }
+
+// A case that has a number holds the position of the offer that's at fault.
+pub type PurchaseError =
+  | offer_link_unknown(Size)
+  | step_below_one(Size)
+  | negative_cost(Size)
+  | negative_limit(Size)
+  | capacity_too_large(Size)
+  | zero_target
+
+pub PurchaseError is Shown {
+  fn text(self) -> Text {
+    match self {
+      :offer_link_unknown(offer) => "offer {offer} names a link that isn't in the network"
+      :step_below_one(offer) => "offer {offer} has a step below 1"
+      :negative_cost(offer) => "offer {offer} has a negative cost"
+      :negative_limit(offer) => "offer {offer} has a negative limit"
+      :capacity_too_large(offer) => "offer {offer} could take its link's capacity above 2^63 - 1"
+      :zero_target => "the target has to be above 0"
+    }
+  }
+}
+
+// The capacity that the first `count` offers could add to a link.
+spec fn most_added(offers: [Offer], count: Int, link: Int) -> Int {
+  offers.first_items(max(count, 0))
+    .sum(offer => if offer.link == link { offer.step * offer.limit } else { 0 })
+}
+
+spec fn is_good_offer(network: Network, offers: [Offer], at: Int) -> Bool {
+  0 <= at < offers.size
+    and 0 <= offers[at].link < network.links.size
+    and offers[at].step >= 1
+    and offers[at].cost >= 0
+    and offers[at].limit >= 0
+    and not could_overflow(network, offers, at)
+}
+
+spec fn could_overflow(network: Network, offers: [Offer], at: Int) -> Bool {
+  offer = offers.get(at) else return false
+  capacity = network.links.get(offer.link)?.capacity else 0
+  capacity + most_added(offers, at + 1, offer.link) > Int.max_value()
+}
+
+pub spec fn is_good_request(network: Network, offers: [Offer], target: Fraction) -> Bool {
+  are_good_before(network, offers, offers.size) and target.numerator.value() > 0
+}
+
+spec fn are_good_before(network: Network, offers: [Offer], end: Int) -> Bool {
+  end <= offers.size and every at in 0..end { is_good_offer(network, offers, at) }
+}
+
+// The error is true of the first offer at fault, or if there's none, of the target.
+pub spec fn is_first_offer_fault(
+  network: Network,
+  offers: [Offer],
+  target: Fraction,
+  error: PurchaseError,
+) -> Bool {
+  match error {
+    :offer_link_unknown(at) => at < offers.size
+      and are_good_before(network, offers, at)
+      and not (0 <= offers[at].link < network.links.size)
+    :step_below_one(at) =>
+      at < offers.size and are_good_before(network, offers, at) and offers[at].step < 1
+    :negative_cost(at) =>
+      at < offers.size and are_good_before(network, offers, at) and offers[at].cost < 0
+    :negative_limit(at) =>
+      at < offers.size and are_good_before(network, offers, at) and offers[at].limit < 0
+    :capacity_too_large(at) =>
+      are_good_before(network, offers, at) and could_overflow(network, offers, at)
+    :zero_target => are_good_before(network, offers, offers.size) and target.numerator.value() == 0
+  }
+}
+
+pub fn check_request(network: Network, offers: [Offer], target: Fraction) fails PurchaseError {
+  claim succeeds == is_good_request(network, offers, target)
+  claim if fails error { is_first_offer_fault(network, offers, target, error) }
+
+  var ceilings = network.links.map(link => link.capacity)
+  for at, offer in offers {
+    invariant ceilings.size == network.links.size and are_good_before(network, offers, at)
+    invariant every e in 0..ceilings.size {
+      ceilings[e] == network.links[e].capacity + most_added(offers, at, e)
+    }
+
+    if not (0 <= offer.link < network.links.size) { fail :offer_link_unknown(at) }
+    if offer.step < 1 { fail :step_below_one(at) }
+    if offer.cost < 0 { fail :negative_cost(at) }
+    if offer.limit < 0 { fail :negative_limit(at) }
+    ceiling = i128(offer.step) * offer.limit + ceilings[offer.link]
+    if ceiling > Int.max_value() { fail :capacity_too_large(at) }
+    ceilings[offer.link] = Int(ceiling)
+  }
+
+  if target.is_zero() { fail :zero_target }
+}
+
+pub spec fn is_purchase(offers: [Offer], steps: [Int]) -> Bool {
+  steps.size == offers.size and every at in 0..offers.size { 0 <= steps[at] <= offers[at].limit }
+}
+
+// The total of a weight for each step, over the first `count` offers.
+pub spec fn weighted(weights: [Int], steps: [Int], count: Int) -> Int {
+  range_list(0, count).sum(at => (weights.get(at) else 0) * (steps.get(at) else 0))
+}
+
+pub spec fn total_cost(offers: [Offer], steps: [Int]) -> Int {
+  weighted(offers.map(offer => offer.cost), steps, offers.size)
+}
+
+// The capacity that the steps from the first `count` offers add to a link.
+pub spec fn added(offers: [Offer], steps: [Int], count: Int, link: Int) -> Int {
+  range_list(0, count).sum(at => if offers.get(at)?.link == link {
+    (offers.get(at)?.step else 0) * (steps.get(at) else 0)
+  } else {
+    0
+  })
+}
+
+// It's the same network, except that each link has gained the steps that were bought for it.
+pub spec fn is_enlarged(network: Network, offers: [Offer], steps: [Int], larger: Network) -> Bool {
+  larger.node_count == network.node_count
+    and larger.links.size == network.links.size
+    and every e in 0..network.links.size {
+      larger.links[e].from == network.links[e].from
+        and larger.links[e].to == network.links[e].to
+        and larger.links[e].is_two_way == network.links[e].is_two_way
+        and larger.links[e].capacity
+          == network.links[e].capacity + added(offers, steps, offers.size, e)
+    }
+}
+
+pub fn enlarged(network: Network, offers: [Offer], steps: [Int]) -> Network {
+  require steps.size == offers.size
+  claim is_enlarged(network, offers, steps, result)
+
+  var capacities = network.links.map(link => link.capacity)
+  for at, offer in offers {
+    invariant capacities.size == network.links.size and every e in 0..capacities.size {
+      capacities[e] == network.links[e].capacity + added(offers, steps, at, e)
+    }
+
+    capacities[offer.link] += offer.step * steps[at]
+  }
+
+  links = List.filled_by(capacities.size, e => Link { ..network.links[e], capacity: capacities[e] })
+  Network { node_count: network.node_count, links }
+}
+
+// Panics unless the steps are within the offers.
+pub fn cost_of(offers: [Offer], steps: [Int]) -> Nat {
+  claim is_purchase(offers, steps) and result.value() == total_cost(offers, steps)
+
+  if steps.size != offers.size { panic("a purchase has a number for each offer") }
+  var cost = Nat.zero()
+  for at, offer in offers {
+    invariant every j in 0..at { 0 <= steps[j] <= offers[j].limit }
+    invariant cost.value() == weighted(offers.map(each_offer => each_offer.cost), steps, at)
+
+    if not (0 <= steps[at] <= offer.limit) { panic("a purchase is within the limits") }
+    cost = cost.add(nat(i128(offer.cost) * steps[at]))
+  }
+
+  cost
+}
