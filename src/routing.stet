@@ -21,6 +21,17 @@ pub data Routing { share: Fraction, routes: List<List<Route>>, loads: List<Fract
 // A path, and its parts times its demand's amount.
 pub data Portion { nodes: List<Size>, links: List<Size>, size: Nat }
 
+// How each demand's `parts` are divided among its paths, and the total size on each link. It can be
+// scaled to any share.
+pub data Flow { portions: List<List<Portion>>, parts: Nat, sizes: List<Nat> }
+
+pub spec fn Flow.is_right(self, network: Network, demands: [Demand]) -> Bool {
+  @portions.size == demands.size
+    and (every j in 0..demands.size { is_split(network, demands[j], @portions[j], @parts.value()) })
+    and @sizes.size == network.links.size
+    and every e in 0..@sizes.size { @sizes[e].value() == total_size_on(@portions, e) }
+}
+
 pub spec fn Routing.is_right(self, network: Network, demands: [Demand]) -> Bool {
   is_feasible(network, demands, @routes, @share, @scale.value())
     and @loads.size == network.links.size
@@ -45,16 +56,33 @@ pub fn linkless_proposals(demands: [Demand]) -> List<List<Proposal>> {
 pub fn fill(network: Network, demands: [Demand], proposals: [List<Proposal>]) -> Routing {
   claim result.is_right(network, demands)
 
+  scale_to_fit(network, demands, split_all(network, demands, proposals))
+}
+
+// Cuts each demand among its paths, by their weights.
+pub fn split_all(network: Network, demands: [Demand], proposals: [List<Proposal>]) -> Flow {
+  claim result.is_right(network, demands)
+
   var portions = List<List<Portion>>(), sizes = List.filled(network.links.size, Nat.zero())
   for at, demand in demands {
     invariant portions.size == at and sizes.size == network.links.size
-    invariant every j in 0..at { is_split(network, demands[j], portions[j]) }
+    invariant every j in 0..at { is_split(network, demands[j], portions[j], parts_per_demand) }
     invariant every e in 0..sizes.size { sizes[e].value() == total_size_on(portions, e) }
 
     of_demand = split(network, demand, proposals[at])
     add_sizes(edit sizes, of_demand)
     portions.push(of_demand)
   }
+
+  Flow { portions, parts: nat(parts_per_demand), sizes }
+}
+
+// Gives the flow the largest share that fits the network.
+pub fn scale_to_fit(network: Network, demands: [Demand], flow: Flow) -> Routing {
+  proved require flow.is_right(network, demands)
+  claim result.is_right(network, demands)
+
+  Flow { portions, parts, sizes } = flow
 
   // Multiplying each size by `factor / scale` gives the tightest link its capacity.
   tightest = tightest_link(network, sizes)
@@ -65,18 +93,18 @@ pub fn fill(network: Network, demands: [Demand], proposals: [List<Proposal>]) ->
   for at, of_demand in portions {
     invariant routes.size == at
     invariant every j in 0..at {
-      serves(network, demands[j], routes[j], factor.value() * parts_per_demand, scale.value())
+      serves(network, demands[j], routes[j], factor.value() * parts.value(), scale.value())
     }
 
     invariant every e in 0..sizes.size {
       total_load(routes, e, scale.value()) == factor.value() * total_size_on(portions[..at], e)
     }
 
-    routes.push(scaled_routes(network, demands[at], of_demand, factor, scale))
+    routes.push(scaled_routes(network, demands[at], of_demand, parts, factor, scale))
   }
 
-  share = Fraction.from_nats(factor.mul(nat(parts_per_demand)), scale)
-  proof units_of_ratio(share, factor.value() * parts_per_demand, scale.value())
+  share = Fraction.from_nats(factor.mul(parts), scale)
+  proof units_of_ratio(share, factor.value() * parts.value(), scale.value())
   loads = sizes.map(size => Fraction.from_nats(factor.mul(size), scale))
   Routing { share, routes, loads, scale }
 }
@@ -96,9 +124,9 @@ pub fn empty_routing(network: Network, demands: [Demand]) -> Routing {
   }
 }
 
-spec fn is_split(network: Network, demand: Demand, portions: [Portion]) -> Bool {
+pub spec fn is_split(network: Network, demand: Demand, portions: [Portion], parts: Int) -> Bool {
   (every portion in portions { is_path(network, demand, portion.nodes, portion.links) })
-    and portions.sum(portion => portion.size.value()) == parts_per_demand * demand.amount
+    and portions.sum(portion => portion.size.value()) == parts * demand.amount
 }
 
 pub spec fn size_on(portions: [Portion], link: Int) -> Int {
@@ -111,7 +139,7 @@ pub spec fn total_size_on(portions: [List<Portion>], link: Int) -> Int {
 
 // Returns the demand's portions, the largest first.
 fn split(network: Network, demand: Demand, proposals: [Proposal]) -> List<Portion> {
-  claim is_split(network, demand, result)
+  claim is_split(network, demand, result, parts_per_demand)
 
   if demand.amount == 0 { return [] }
   ordered = proposals.sorted_by(proposal => -proposal.weight)
@@ -210,11 +238,12 @@ fn scaled_routes(
   network: Network,
   demand: Demand,
   portions: [Portion],
+  parts: Nat,
   factor: Nat,
   scale: Nat,
 ) -> List<Route> {
-  proved require is_split(network, demand, portions), scale.value() > 0
-  claim serves(network, demand, result, factor.value() * parts_per_demand, scale.value())
+  proved require is_split(network, demand, portions, parts.value()), scale.value() > 0
+  claim serves(network, demand, result, factor.value() * parts.value(), scale.value())
   claim every e: Int {
     load(result, e, scale.value()) == factor.value() * size_on(portions, e)
   }

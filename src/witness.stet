@@ -1,11 +1,11 @@
 // Shows that a bound is the best share itself, by checking paths that carry exactly that share.
 //
-// The paths' amounts can be very long numbers, so they're never reduced to fractions.
+// The paths' amounts can be very long numbers, so the check never reduces them to fractions.
 
 import big { Nat }
 import ./fraction { Fraction, nat, ratio, units_of_ratio }
 import ./problem { Demand, Network }
-import ./routing { Portion, add_sizes, follows_links, size_on, total_size_on }
+import ./routing { Flow, Portion, add_sizes, follows_links, is_split, size_on, total_size_on }
 import ./rules { Route, is_attainable, is_feasible, is_path, load, serves, total_load }
 
 // Paths for each demand, which are meant to carry the share `parts / scale`. Their sizes are in
@@ -40,13 +40,28 @@ pub fn Witness.attains(self, network: Network, demands: [Demand], share: Fractio
   true
 }
 
-spec fn adds_up(network: Network, demand: Demand, portions: [Portion], parts: Int) -> Bool {
-  (every portion in portions { is_path(network, demand, portion.nodes, portion.links) })
-    and portions.sum(portion => portion.size.value()) == parts * demand.amount
+// The paths as a flow, with each demand's largest first. They have to serve the demands.
+pub fn Witness.to_flow(take self, network: Network, demands: [Demand]) -> Flow {
+  claim result.is_right(network, demands)
+
+  var portions = List<List<Portion>>(), sizes = List.filled(network.links.size, Nat.zero())
+  for at, demand in demands {
+    invariant portions.size == at and sizes.size == network.links.size
+    invariant every j in 0..at { is_split(network, demands[j], portions[j], @parts.value()) }
+    invariant every e in 0..sizes.size { sizes[e].value() == total_size_on(portions, e) }
+
+    var of_demand = replace(edit @portions[at], [])
+    of_demand.sort_with((a, b) => a.size.compare(b.size) > 0)
+    if not is_served(network, demand, of_demand, @parts) { panic("the paths serve their demand") }
+    add_sizes(edit sizes, of_demand)
+    portions.push(of_demand)
+  }
+
+  Flow { portions, parts: @parts, sizes }
 }
 
 fn is_served(network: Network, demand: Demand, portions: [Portion], parts: Nat) -> Bool {
-  claim result == adds_up(network, demand, portions, parts.value())
+  claim result == is_split(network, demand, portions, parts.value())
 
   var total = Nat.zero()
   for portion in portions {
@@ -72,7 +87,7 @@ proof fn routes_match_portions(
   parts: Int,
   scale: Nat,
 ) {
-  require scale.value() > 0, adds_up(network, demand, portions, parts)
+  require scale.value() > 0, is_split(network, demand, portions, parts)
   claim serves(network, demand, routes_of(portions, scale), parts, scale.value())
   claim every e: Int {
     load(routes_of(portions, scale), e, scale.value()) == size_on(portions, e)
@@ -94,7 +109,7 @@ proof fn portions_are_routes(
   spec parts = witness.parts.value()
 
   require share.is_ratio(parts, scale), witness.portions.size == demands.size
-  require every j in 0..demands.size { adds_up(network, demands[j], witness.portions[j], parts) }
+  require every j in 0..demands.size { is_split(network, demands[j], witness.portions[j], parts) }
   require every e in 0..network.links.size {
     total_size_on(witness.portions, e) <= network.links[e].capacity * scale
   }
