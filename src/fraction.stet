@@ -72,6 +72,13 @@ fn divide_exactly(number: Nat, divisor: Nat) -> Nat {
   division.quotient
 }
 
+// The fraction has to be whole at this scale.
+internal fn Fraction.to_units(self, scale: Nat) -> Nat {
+  claim result.value() == @units(scale.value())
+
+  divide_exactly(@numerator.mul(scale), @denominator)
+}
+
 pub fn Fraction.is_zero(self) -> Bool { @numerator.is_zero() }
 
 // Returns -1, 0 or 1, as this is less than, equal to or greater than `other`.
@@ -119,6 +126,15 @@ pub fn Fraction.mul(self, other: Fraction) -> Fraction {
 // Returns the nearest float, which is infinity for a number that's too large for one.
 pub fn Fraction.to_float(self) -> F64 {
   @numerator.to_integer().divide_to_float(@denominator.to_integer()) else F64.infinity()
+}
+
+// Rounds up.
+pub fn ceil_div(number: Nat, divisor: Nat) -> Nat {
+  require not divisor.is_zero()
+  claim (result.value() - 1) * divisor.value() < number.value() <= result.value() * divisor.value()
+
+  division = number.div_rem(divisor) else panic("the divisor isn't 0")
+  if division.remainder.is_zero() { division.quotient } else { division.quotient.add(nat(1)) }
 }
 
 pub fn nat(number: i128) -> Nat {

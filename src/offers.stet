@@ -3,7 +3,8 @@
 
 import big { Nat }
 import ./fraction { Fraction, nat }
-import ./problem { Link, Network }
+import ./problem { Demand, Link, Network }
+import ./rules { Route, carries, total_load }
 
 // Each step adds `step` to the link's capacity and costs `cost`. At most `limit` can be bought.
 pub data Offer { link: Int, step: Int, cost: Int, limit: Int }
@@ -138,6 +139,47 @@ pub spec fn is_enlarged(network: Network, offers: [Offer], steps: [Int], larger:
         and larger.links[e].capacity
           == network.links[e].capacity + added(offers, steps, offers.size, e)
     }
+}
+
+// The steps are a purchase, and with them some routes carry the target or more.
+pub spec fn reaches(
+  network: Network,
+  demands: [Demand],
+  offers: [Offer],
+  steps: [Int],
+  target: Fraction,
+) -> Bool {
+  is_purchase(offers, steps) and any routes: List<List<Route>>, share: Fraction, scale: Nat {
+    target.is_at_most(share)
+      and carries(network, demands, routes, share, scale.value())
+      and fits_purchase(network, offers, steps, routes, scale.value())
+  }
+}
+
+pub spec fn fits_purchase(
+  network: Network,
+  offers: [Offer],
+  steps: [Int],
+  routes: [List<Route>],
+  scale: Int,
+) -> Bool {
+  every e in 0..network.links.size {
+    total_load(routes, e, scale)
+      <= (network.links[e].capacity + added(offers, steps, offers.size, e)) * scale
+  }
+}
+
+// No purchase that reaches the target costs less than this.
+pub spec fn is_floor(
+  network: Network,
+  demands: [Demand],
+  offers: [Offer],
+  target: Fraction,
+  floor: Int,
+) -> Bool {
+  every steps: List<Int> {
+    if reaches(network, demands, offers, steps, target) { floor <= total_cost(offers, steps) }
+  }
 }
 
 pub fn enlarged(network: Network, offers: [Offer], steps: [Int]) -> Network {
