@@ -2,6 +2,9 @@
 // paths, and raises the price of each link by how much of it was used. The answer is an average of
 // the rounds' flows, and another of their prices.
 //
+// A search can have a budget too, from which traffic pays each link's *toll*. The budget is then
+// one more thing that fills up and has a price, and it comes after the links in each list of those.
+//
 // Nothing here is trusted: routing.stet and bound.stet make the exact answer from what it proposes.
 
 import big
@@ -36,6 +39,8 @@ pub type Search {
   price_sums: List<F64>,
   prices: List<F64>,
   capacities: List<F64>,
+  // How much of the budget's capacity a unit on each link uses, or empty if there's no budget.
+  tolls: List<F64>,
   // A round sends this share. It's one that's known to fit, or the round could take very long.
   pace: F64,
   // Filling a link once multiplies its price by e^step.
@@ -50,12 +55,27 @@ pub type Search {
 
 // Every demand has to have a path of links whose capacities aren't 0. The tolerance is below 1.
 pub fn Search.new(network: Network, layout: Layout, tolerance: F64) -> Search {
-  capacities = network.links.map(link => F64(link.capacity))
+  Search.with_budget(network.links.map(link => F64(link.capacity)), [], layout, tolerance)
+}
+
+// A link's fare is the part of the budget that one unit on it costs. With no fares, there's no
+// budget.
+pub fn Search.with_budget(
+  take capacities: List<F64>,
+  fares: [F64],
+  layout: Layout,
+  tolerance: F64,
+) -> Search {
+  // Counted like this, the budget starts out worth as much as all the links.
+  budget = capacities.sum()
+  tolls = fares.map(fare => fare * budget)
+  if not tolls.is_empty() { capacities.push(budget) }
   var tree = Tree<F64>.new(layout.node_count)
 
   // Priced at 1 / capacity, a path costs the sum of how full it makes its links. So flows that cost
   // 1 in all overload none.
-  pace = 1.0 / cheapest_bill(edit tree, layout, capacities.map(capacity => 1.0 / capacity))
+  fullness = with_tolls(capacities.map(capacity => 1.0 / capacity), tolls)
+  pace = 1.0 / cheapest_bill(edit tree, layout, fullness)
 
   flows = Flows {
     by_source: layout.sources.map(_ => Map<Size, F64>()),
@@ -69,6 +89,7 @@ pub fn Search.new(network: Network, layout: Layout, tolerance: F64) -> Search {
     // The textbook starts at 1 / capacity, which can leave a small, idle link the dearest of all.
     prices: List.filled(capacities.size, 1.0),
     capacities,
+    tolls,
     pace,
     negligible: tolerance / 16.0,
     rng: random.new(1),
@@ -136,7 +157,12 @@ fn Search.send_all(edit self, layout: Layout, source: Size) {
 // Sends up to the share `wanted` of a source's demands along their cheapest paths, and returns the
 // share that it sent. It stops when it has filled some link once, since the prices are then stale.
 fn Search.send(edit self, layout: Layout, source: Size, wanted: F64) -> F64 {
-  @tree.grow(layout, layout.sources[source], @prices)
+  if @tolls.is_empty() {
+    @tree.grow(layout, layout.sources[source], @prices)
+  } else {
+    @tree.grow(layout, layout.sources[source], with_tolls(@prices, @tolls))
+  }
+
   for node in @tree.order { @inflows[node] = 0.0 }
   for sink in layout.sources[source].sinks { @inflows[sink.node] += sink.amount }
 
@@ -147,6 +173,8 @@ fn Search.send(edit self, layout: Layout, source: Size, wanted: F64) -> F64 {
     @inflows[arc.from] += @inflows[node]
     share = min(share, @capacities[arc.link] / @inflows[node])
   }
+
+  if not @tolls.is_empty() { share = @pay_tolls(layout, share) }
 
   weight = @round_weight()
   for node in @tree.order[1..] {
@@ -164,6 +192,18 @@ fn Search.send(edit self, layout: Layout, source: Size, wanted: F64) -> F64 {
     }
   }
 
+  share
+}
+
+// Pays for sending up to this share along the tree, and returns the share that it paid for. It
+// stops when it has spent the whole budget once.
+fn Search.pay_tolls(edit self, layout: Layout, wanted: F64) -> F64 {
+  toll =
+    @tree.order[1..].sum(node => @inflows[node] * @tolls[layout.arcs[@tree.last_arcs[node]].link])
+  budget = @tolls.size
+  share = min(wanted, @capacities[budget] / toll)
+  @prices[budget] *= (@step * share * toll / @capacities[budget]).exp()
+  @flows.loads[budget] += @round_weight() * share * toll
   share
 }
 
@@ -187,7 +227,7 @@ fn Search.record_prices(edit self) {
 // bottlenecks, which needs long steps, and a mesh, which needs short ones.
 fn Search.review(edit self, layout: Layout) {
   worth = dot(@capacities, @price_sums)
-  bill = cheapest_bill(edit @tree, layout, @price_sums)
+  bill = cheapest_bill(edit @tree, layout, with_tolls(@price_sums, @tolls))
   if not @is_warm or worth / bill < @bound {
     @bound = worth / bill
     @best_prices = @price_sums
@@ -213,6 +253,11 @@ pub fn Search.proposals(self, layout: Layout, demands: [Demand]) -> List<List<Pr
     by_link: List.filled_by(loads.size, link => @capacities[link] * carried / @share - loads[link]),
   }
 
+  // More traffic on a link that has a toll could break the budget.
+  for link, toll in @tolls {
+    if toll > 0.0 { headroom.by_link[link] = 0.0 }
+  }
+
   for at, source in layout.sources {
     propose_paths(edit proposals, layout, source, by_source[at], carried, @negligible)
     for sink in source.sinks {
@@ -223,13 +268,26 @@ pub fn Search.proposals(self, layout: Layout, demands: [Demand]) -> List<List<Pr
   proposals
 }
 
-// The best prices as whole numbers, in a unit so small that rounding adds a billionth to the bound.
-pub fn Search.whole_prices(self) -> List<i128> {
+// The best prices with their tolls, as whole numbers, in a unit so small that rounding adds a
+// billionth to the bound.
+pub fn Search.long_prices(self) -> List<big.Integer> {
   scale = 1e9 * @capacities.sum() / dot(@capacities, @best_prices)
-  @best_prices.map(price => {
-    whole = big.Integer.from_float((price * scale).ceil()) else panic("prices are finite")
-    whole.to_i128() else panic("a price is at most a few times the network's worth")
+  with_tolls(@best_prices, @tolls).map(price => {
+    big.Integer.from_float((price * scale).ceil()) else panic("prices are finite")
   })
+}
+
+// The same, for a search with no budget.
+pub fn Search.whole_prices(self) -> List<i128> {
+  @long_prices().map(price => {
+    price.to_i128() else panic("a price is at most a few times the network's worth")
+  })
+}
+
+// What a unit pays on each link: the link's own price, and its toll at the budget's.
+fn with_tolls(prices: [F64], tolls: [F64]) -> List<F64> {
+  if tolls.is_empty() { return prices }
+  List.filled_by(tolls.size, link => prices[link] + tolls[link] * prices[tolls.size])
 }
 
 // What it costs to send every demand along its cheapest path.

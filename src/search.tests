@@ -58,3 +58,19 @@ test "a small link with room to spare is cheaper than a large bottleneck" {
   prices = settle(network, demands, 400.0 / 601.0, 500).whole_prices()
   expect prices[0] > prices[1]
 }
+
+test "a budget is spent on the link with the lowest fare, until that's full" {
+  // The budget buys all 20 of link 1, and then 10 of link 2.
+  demands = demands_of([(0, 1, 80)])
+  layout = Layout(one_way(2, [(0, 1, 10), (0, 1, 20), (0, 1, 500)]), demands)
+  var search = Search.with_budget([10.0, 20.0, 500.0], [0.0, 0.01, 0.08], layout, 0.01)
+  while not search.has_reached(0.01) {
+    search.run_round(layout)
+    expect search.rounds <= 500
+  }
+
+  expect search.share <= 0.500001 and 0.499999 <= search.bound
+  paths = search.proposals(layout, demands)[0]
+  dear_part = paths.filter(path => path.links == [2]).sum(path => path.weight)
+  expect (dear_part / paths.sum(path => path.weight) - 0.25).abs() < 0.01
+}
