@@ -17,6 +17,7 @@ import ./mix { Mix }
 import ./problem { Demand, Network }
 import ./routing { Proposal }
 import ./search { Search }
+import ./shop { Shop }
 import ./simplex { Simplex }
 import ./tree { PathCost, Tree }
 import ./witness { Witness }
@@ -26,7 +27,7 @@ pub const small_network = 32
 
 // A larger one is solved for its dearest links, as if the others had no limit, and then for more of
 // them while the budget lasts and any that's left out could be a bottleneck.
-const most_links = 128
+pub const most_links = 128
 const link_counts = [8, small_network, most_links]
 
 // Work is counted in links that a cheapest-path search looks at. A large network gets a quarter of
@@ -69,6 +70,8 @@ type Refiner {
   tree: Tree<Integer>,
   // If it's kept, the prices that each column in the simplex's mix came from.
   column_prices: Map<Size, List<Integer>>? = none,
+  // Where more capacity can be bought, if all the links are being solved for, in order.
+  shop: Shop? = none,
 }
 
 // The best prices, and paths that carry the share which those prices give as their bound.
@@ -95,6 +98,32 @@ pub fn optimum(
   Optimum {
     prices: bundles.link_prices(refiner.settle_ties(links, simplex)),
     witness: bundles.spread(network, mix.witness(demands, simplex.scale.mul_int(unit).magnitude)),
+  }
+}
+
+// Like `optimum`, but for links that are already bundled, and with a shop if there is one. Ties are
+// left as they fall. Returns none if it takes more work than `rounds` rounds of a search would.
+pub fn optimum_with(
+  take capacities: List<i128>,
+  take shop: Shop?,
+  demands: [Demand],
+  layout: Layout,
+  rough: [Integer],
+  rounds: Int?,
+) -> Optimum? {
+  unit = common_factor(demands)
+  reduced = demands.map(demand => Demand { ..demand, amount: demand.amount / unit })
+  short = if bit_length(rough) > short_bits { shortened(rough, short_bits) } else { rough.list() }
+  guide = short.map(price => price.to_i128() else panic("it's short enough"))
+  links = List<Size>.filled_by(capacities.size, link => link)
+
+  var refiner = Refiner(capacities, reduced, layout, guide)
+  refiner.shop = shop
+  if rounds is some(count) { refiner.budget = least_budget + count * round_work(layout) }
+  (simplex, mix) = try refiner.solve_with_paths(links)
+  Optimum {
+    prices: refiner.whole_prices(links, simplex),
+    witness: mix.witness(demands, simplex.scale.mul_int(unit).magnitude),
   }
 }
 
@@ -220,12 +249,14 @@ fn Refiner.settle_ties(edit self, take links: List<Size>, first: Simplex) -> Lis
 
 // Runs the simplex method to its end, unless it passes the ceiling or the budget.
 fn Refiner.solve(edit self, links: [Size]) -> Simplex? {
-  var simplex = Simplex(links.map(link => @capacities[link])), misses = 0
+  for_shop = @shop.map(shop => shop.resources()) else []
+  var simplex = Simplex(links.map(link => Integer.from_i128(@capacities[link])) + for_shop)
+  var misses = 0
   while @budget > 0 and simplex.total() <= @ceiling {
     decreases @budget
 
     work_before = simplex.work
-    if not simplex.mend_price() {
+    if not simplex.mend_price() and not (@shop is some(shop) and shop.sell_to(edit simplex)) {
       Attempt { guide_weight, may_round } = attempts[misses]
       guided = @guided_prices(links, simplex, guide_weight)
       is_rounded = may_round and bit_length(guided) > @price_bits
@@ -233,7 +264,9 @@ fn Refiner.solve(edit self, links: [Size]) -> Simplex? {
       loads = @cheapest_loads(prices)
       @budget -= round_work(@layout)
       if links.all(link => loads[link] == 0) { return none }
-      is_taken = simplex.offer(links.map(link => Integer.from_i128(loads[link])))
+      var uses = links.map(link => Integer.from_i128(loads[link]))
+      uses.grow_by(for_shop.size, Integer.from_int(0))
+      is_taken = simplex.offer(uses)
       if is_taken and edit @column_prices is some(kept) {
         kept[simplex.column_count - 1] = prices
         kept.retain((column, _) => simplex.has_column(column))

@@ -1,6 +1,7 @@
 import ./bound { bound_from }
+import ./fraction { Fraction, nat }
 import ./problem { Link }
-import ./samples { SmallLink, SmallNode, demands_of, small_node_count }
+import ./samples { SmallLink, SmallNode, demands_of, offers_of, row, small_node_count }
 
 fn integers(numbers: [i128]) -> List<Integer> { numbers.map(number => Integer.from_i128(number)) }
 
@@ -38,4 +39,22 @@ test "the best paths reach the bound, however coarsely prices are rounded on the
   best = optimum(network, demands, Bundles(network), search, price_bits)
   bound = bound_from(network, demands, layout, best.prices)
   expect best.witness.attains(network, demands, bound.value)
+}
+
+// The best share of 30 across the row, with split steps that cost no more than this.
+fn share_for(budget: Int) -> Fraction {
+  demands = demands_of([(0, 2, 30)])
+  by_link = [offers_of([(0, 10, 3, 4), (0, 5, 9, 6)]), offers_of([(1, 10, 5, 9)]), offers_of([])]
+  shop = Shop { budget: nat(budget), by_link }
+  layout = Layout(row(), demands)
+  best = optimum_with([10, 10, 0], shop, demands, layout, integers([1, 1, 1]), none)
+    else panic("nothing limits the work")
+  Fraction.from_nats(best.witness.parts, best.witness.scale)
+}
+
+test "a budget buys the cheaper offer first, and nothing beyond the limits" {
+  expect share_for(0) == Fraction(1, 3)
+  expect share_for(4) == Fraction(1, 2)
+  expect share_for(32 + 23) == Fraction(2)
+  expect share_for(1_000) == Fraction(8, 3)
 }

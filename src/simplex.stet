@@ -21,7 +21,7 @@ pub type Simplex {
   objective: Row,
   // The amount of each column in the mix or spare resource, and the inverse of the basis.
   rows: List<Row>,
-  // For each row, its column, or none if it stands for a spare resource.
+  // For each row, its column, or none if it stands for a spare resource or a trade.
   columns: List<Size?>,
   pub readonly column_count: Size = 0,
   pub readonly scale: Integer,
@@ -31,9 +31,9 @@ pub type Simplex {
 
 // If several sets of prices are best, it ends at the one that's lowest for the first resource, then
 // for the second, and so on.
-pub fn Simplex.new(capacities: [i128]) -> Simplex {
+pub fn Simplex.new(capacities: [Integer]) -> Simplex {
   rows = List.filled_by(capacities.size, resource => Row {
-    value: Integer.from_i128(capacities[resource]),
+    value: capacities[resource],
     entries: [Entry { resource, value: Integer.from_int(1) }],
   })
 
@@ -87,6 +87,15 @@ pub fn Simplex.offer(edit self, column: [Integer]) -> Bool {
   if not excess.negative { return false }
   @pivot(@column_count, excess, @rows.map(row => row.times(column)))
   @column_count += 1
+  true
+}
+
+// Takes a *trade* and returns true, if it costs less than 0. That's a column that adds nothing to
+// the total, but supplies one resource, as a negative amount, in exchange for others.
+pub fn Simplex.offer_trade(edit self, column: [Integer]) -> Bool {
+  excess = @objective.times(column)
+  if not excess.negative { return false }
+  @pivot(none, excess, @rows.map(row => row.times(column)))
   true
 }
 

@@ -2,7 +2,8 @@ type Amount = Int where 0 <= it <= 4
 
 // Returns the simplex at its end, and the columns that it took, in order.
 fn pack(capacities: [Int], columns: [List<Int>]) -> (Simplex, List<List<Int>>) {
-  var simplex = Simplex(capacities.map(capacity => i128(capacity))), taken = List<List<Int>>()
+  var simplex = Simplex(capacities.map(capacity => Integer.from_int(capacity)))
+  var taken = List<List<Int>>()
   for _ in 0..100 {
     if simplex.mend_price() { continue }
     before = taken.size
