@@ -52,6 +52,16 @@ pub fn Bundles.capacities(self, network: Network) -> List<i128> {
   @members.map(links => links.sum(link => i128(network.links[link].capacity)))
 }
 
+// The number of each link's bundle.
+pub fn Bundles.numbers_by_link(self) -> List<Size> {
+  var numbers = List<Size>.filled(@link_count, 0)
+  for bundle, links in @members {
+    for link in links { numbers[link] = bundle }
+  }
+
+  numbers
+}
+
 // What it costs to cross each bundle, by its cheapest link.
 pub fn Bundles.cheapest(self, link_prices: [i128]) -> List<i128> {
   @members.map(links => links.map(link => link_prices[link]).min() else panic("it has a link"))
