@@ -14,7 +14,7 @@ import ./src/fraction
 import ./src/layout { Layout }
 import ./src/outage { cut_off_demands, outage_bound }
 import ./src/problem { check_input, is_first_fault, is_well_formed }
-import ./src/refine { best_paths, optimum, refined_prices, small_network }
+import ./src/refine { best_paths, first_shortcut, optimum, refined_prices, small_network }
 import ./src/routing { Proposal, Routing, empty_routing, fill }
 import ./src/rules {
   are_cut_off, bundle_count, is_attainable, is_feasible, is_upper_bound, prices_give_bound,
@@ -34,10 +34,6 @@ pub type Tolerance = Decimal(6) where it > 0
 pub type RoundLimit = Int where it >= 1
 
 const tolerance_scale = 1_000_000
-
-// The search's last digits come slowly. After this many rounds, and again after each four times as
-// many, it's worth trying to solve for the paths exactly.
-const first_shortcut = 4_096
 
 // Without `max_rounds`, `solve` fails if this many rounds don't reach the tolerance.
 pub const give_up_rounds = 10_000_000

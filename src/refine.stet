@@ -30,6 +30,10 @@ pub const small_network = 32
 pub const most_links = 128
 const link_counts = [8, small_network, most_links]
 
+// The search's last digits come slowly. After this many rounds, and again after each four times as
+// many, it's worth trying to solve for the paths exactly.
+pub const first_shortcut = 4_096
+
 // Work is counted in links that a cheapest-path search looks at. A large network gets a quarter of
 // what the search took, and a few milliseconds more. A small one gets all that its paths should
 // ever need.

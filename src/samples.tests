@@ -27,6 +27,16 @@ pub fn offers_of(offers: [(Int, Int, Int, Int)]) -> List<Offer> {
 // Two links in a row, and one around them that isn't built.
 pub fn row() -> Network { one_way(3, [(0, 1, 10), (1, 2, 10), (0, 2, 0)]) }
 
+// Three hops in a row, each of `width` two-link paths, and a tiny link around the last two hops.
+pub fn fabric(width: Size) -> Network {
+  var links: List<(Int, Int, Int)> = [(1, 3, 1)]
+  for path in 0..3 * width {
+    links.extend([(path / width, 4 + path, 400), (4 + path, path / width + 1, 400)])
+  }
+
+  one_way(4 + 3 * width, links)
+}
+
 // Generated tests take these. With so few nodes, links and demands often overlap.
 pub const small_node_count = 5
 

@@ -1,0 +1,144 @@
+// Asks whether a purchase, or a budget, is enough. The answer is a flow that shows that it is, or a
+// cut that shows that it isn't. Either is checked in exact numbers, whichever method proposed it.
+
+import big { Integer, Nat }
+import ./cut { Cut }
+import ./fraction { Fraction, nat }
+import ./layout { Layout }
+import ./market { Market }
+import ./pieces { Pieces }
+import ./refine { first_shortcut, most_links, optimum_with, small_network }
+import ./routing { Flow }
+import ./search { Search }
+import ./shop { Shop }
+import ./tree { Tree }
+
+// How near the search gets before an exact question goes to the simplex method.
+const exact_aim = 0.009
+
+// On a small network, the search only has to give the simplex method a rough guide.
+const guide_rounds = 8
+
+// `steps` are already bought. A budget above 0 can be spent on split steps of any offer that has a
+// cost, and then `steps` has to be just the free ones.
+//
+// A flow has to carry `enough`, and a cut has to rule out `too_much`. Between those, either answer
+// will do, and the search can only give one if they're at least the tolerance apart.
+pub data Question { steps: List<Int>, budget: Nat, enough: Fraction, too_much: Fraction }
+
+pub type Answer = flow(Flow) | cut(Cut)
+
+// With `exact`, any question gets an answer, by the simplex method if the search can't tell.
+pub type Precision = exact | within(F64)
+
+pub fn probe(market: Market, question: Question, precision: Precision) -> Answer {
+  claim if result is :cut(cut) { cut.is_right(market.network, market.demands, market.offers) }
+
+  capacities = market.capacities(question.steps)
+  shop = question.shop(market)
+  if shop is none and outage_prices(market.outline_layout, capacities) is some(prices) {
+    return :cut(market.cut_from(prices))
+  }
+
+  aim = match precision {
+    :exact => exact_aim
+    :within(tolerance) => 0.9 * min(tolerance, 0.5)
+  }
+
+  pieces = Pieces(market, capacities, shop)
+  is_small = capacities.size <= small_network
+  var search = pieces.start_search(aim), next_shortcut = first_shortcut
+  loop {
+    search.run_round(pieces.layout)
+    if not is_small and question.answer_from(market, pieces, search, aim) is some(answer) {
+      return answer
+    }
+
+    is_shortcut = search.rounds == next_shortcut
+    if is_shortcut { next_shortcut *= 4 }
+    must_solve = if is_small {
+      search.rounds == guide_rounds
+    } else {
+      precision is :exact and (is_shortcut or search.has_reached(aim))
+    }
+
+    if not must_solve and not (is_shortcut and capacities.size <= most_links) { continue }
+    rough = pieces.bundle_prices(market, search)
+    rounds: Int? = if must_solve { none } else { search.rounds }
+    best = optimum_with(capacities, shop, market.demands, market.outline_layout, rough, rounds)
+      else continue
+
+    flow = best.witness.to_flow(market.outline, market.demands)
+    if question.is_met_by(market, flow) { return :flow(flow) }
+    cut = market.cut_from(best.prices)
+    if not question.is_denied_by(market, cut) { panic("the best flow and prices leave no gap") }
+    return :cut(cut)
+  }
+}
+
+fn Question.answer_from(self, market: Market, pieces: Pieces, search: Search, aim: F64) -> Answer? {
+  claim if result is some(:cut(cut)) { cut.is_right(market.network, market.demands, market.offers) }
+
+  // The paths leave out slivers, so they carry a little less than the search's share.
+  enough = @enough.to_float()
+  is_settled = search.has_reached(aim)
+  if is_settled or search.share >= enough * (1.0 + aim / 16.0) {
+    flow = pieces.flow(market, search)
+    if @is_met_by(market, flow) { return :flow(flow) }
+  }
+
+  // A cut that barely holds would rule out little else, so the bound first has to get nearer to the
+  // share than to what's enough.
+  is_clear = search.bound / search.share < enough / search.bound
+  if search.bound < @too_much.to_float() and (is_settled or is_clear) {
+    cut = market.cut_from(pieces.bundle_prices(market, search))
+    if @is_denied_by(market, cut) { return :cut(cut) }
+  }
+
+  none
+}
+
+pub fn Question.is_met_by(self, market: Market, flow: Flow) -> Bool {
+  if @budget.is_zero() { return market.cover(flow, @enough, @steps) is not none }
+  cost = market.split_cost(flow, @enough) else return false
+  cost.compare(Fraction.from_nats(@budget, nat(1))) <= 0
+}
+
+fn Question.is_denied_by(self, market: Market, cut: Cut) -> Bool {
+  if @budget.is_zero() { return cut.rules_out(@steps, @too_much) }
+  cut.rules_out(market.everything(), @too_much)
+    or cut.floor(market.offers, @too_much).compare(@budget) > 0
+}
+
+fn Question.shop(self, market: Market) -> Shop? {
+  if @budget.is_zero() { return none }
+  by_link = market.by_bundle.map(positions => {
+    positions.map(at => market.offers[at]).filter(offer => offer.cost > 0)
+  })
+
+  Shop { budget: @budget, by_link }
+}
+
+// If some demand is cut off, prices just the ways out of what its source can reach. That rules out
+// more purchases than a plan's prices would, since they take in every demand that's cut off.
+fn outage_prices(layout: Layout, capacities: [i128]) -> List<Integer>? {
+  closed: List<i128> = capacities.map(capacity => if capacity == 0 { i128(1) } else { i128(0) })
+  var tree = Tree<i128>.new(layout.node_count)
+  for source in layout.sources {
+    tree.grow(layout, source, closed)
+    if source.sinks.all(sink => is_free(tree, sink.node)) { continue }
+
+    var prices = List.filled(capacities.size, Integer.from_int(0))
+    for arc in layout.arcs {
+      if is_free(tree, arc.from) and not is_free(tree, arc.to) {
+        prices[arc.link] = Integer.from_int(1)
+      }
+    }
+
+    return prices
+  }
+
+  none
+}
+
+fn is_free(tree: Tree<i128>, node: Size) -> Bool { tree.reaches(node) and tree.costs[node] == 0 }
