@@ -182,6 +182,36 @@ pub spec fn is_floor(
   }
 }
 
+// With any one step fewer, the purchase wouldn't reach this share.
+pub spec fn wastes_nothing(
+  network: Network,
+  demands: [Demand],
+  offers: [Offer],
+  steps: [Int],
+  share: Fraction,
+) -> Bool {
+  every at in 0..steps.size { needs_step(network, demands, offers, steps, at, share) }
+}
+
+pub spec fn needs_step(
+  network: Network,
+  demands: [Demand],
+  offers: [Offer],
+  steps: [Int],
+  at: Int,
+  share: Fraction,
+) -> Bool {
+  every fewer: List<Int> {
+    if is_one_fewer(steps, at, fewer) { not reaches(network, demands, offers, fewer, share) }
+  }
+}
+
+pub spec fn is_one_fewer(steps: [Int], at: Int, fewer: [Int]) -> Bool {
+  0 <= at < steps.size and fewer.size == steps.size and every j in 0..steps.size {
+    fewer[j] == steps[j] - if j == at { 1 } else { 0 }
+  }
+}
+
 pub fn enlarged(network: Network, offers: [Offer], steps: [Int]) -> Network {
   require steps.size == offers.size
   claim is_enlarged(network, offers, steps, result)

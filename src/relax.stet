@@ -22,7 +22,7 @@ data Relaxed { floor: Nat, flow: Flow? }
 pub fn rounded_order(market: Market, goal: Goal) -> (Nat, Order?) {
   claim is_floor(market.network, market.demands, market.offers, goal.target, result.0.value())
 
-  Goal { target, margin, precision } = goal
+  Goal { target, margin, precision, .. } = goal
   if market.outline.links.size <= small_network {
     best = relax(market, Nat.zero(), target, target, precision)
     return (best.floor, rounded(market, best.flow, target))

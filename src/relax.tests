@@ -3,7 +3,7 @@ import ./offers { Offer }
 import ./samples { demands_of, fabric, offers_of, row }
 
 fn goal_of(target: Fraction, precision: Precision) -> Goal {
-  Goal { target, margin: Fraction(101, 100), precision }
+  Goal(target, Fraction(101, 100), precision)
 }
 
 test "on a small network, the floor is the split cost itself" {
