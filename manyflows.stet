@@ -1,5 +1,5 @@
 // Finds what share of many simultaneous demands a network can carry, with the paths that carry it
-// and link prices that bound the best possible answer.
+// and link prices that bound the best possible answer. If that's too little, it finds what to buy.
 //
 //     network = Network { node_count: 2, links: [Link { from: 0, to: 1, capacity: 10 }] }
 //     plan = solve(network, [Demand { from: 0, to: 1, amount: 30 }])
@@ -10,22 +10,35 @@ pub module
 import big { Nat }
 import ./src/bound { Bound, bound_from }
 import ./src/bundles { Bundles }
+import ./src/candidates { can_list, purchase_count }
+import ./src/cheapest { cheapest_order }
 import ./src/fraction
+import ./src/goal { Goal, Order }
 import ./src/layout { Layout }
+import ./src/market { Market }
+import ./src/offers as offering {
+  check_request, cost_of, enlarged, is_enlarged, is_first_offer_fault, is_floor, is_good_request,
+  is_purchase, reaches, total_cost, wastes_nothing,
+}
 import ./src/outage { cut_off_demands, outage_bound }
+import ./src/probe { Precision, Question, probe }
 import ./src/problem { check_input, is_first_fault, is_well_formed }
 import ./src/refine { best_paths, first_shortcut, optimum, refined_prices, small_network }
-import ./src/routing { Proposal, Routing, empty_routing, fill }
+import ./src/relax { rounded_order }
+import ./src/routing { Flow, Proposal, Routing, empty_routing, fill }
 import ./src/rules {
   are_cut_off, bundle_count, is_attainable, is_feasible, is_upper_bound, prices_give_bound,
   total_load,
 }
 import ./src/search { Search }
+import ./src/trim { trim }
 
 pub type Network = problem.Network
 pub type Link = problem.Link
 pub type Demand = problem.Demand
 pub type InputError = problem.InputError
+pub type Offer = offering.Offer
+pub type PurchaseError = offering.PurchaseError
 pub type Route = rules.Route
 pub type Fraction = fraction.Fraction
 
@@ -70,6 +83,20 @@ pub data Plan {
   price_denominator: Nat,
   rounds: Int,
 }
+
+pub data Purchase {
+  // How many steps to buy from each offer.
+  steps: List<Int>,
+  cost: Nat,
+  // No purchase that reaches the target costs less than this.
+  floor: Nat,
+  // The network with the steps added, and a plan for it whose share is at least the target.
+  network: Network,
+  plan: Plan,
+}
+
+// If the target is out of reach, the plan is for the network with everything bought.
+pub type Outcome = reached(Purchase) | out_of_reach(Plan)
 
 // Routes the same share of every demand, as near to the largest possible as the options ask. It
 // fails on bad input, or if `give_up_rounds` rounds don't get that near.
@@ -272,5 +299,105 @@ fn plan_of(take routing: Routing, take bound: Bound, rounds: Int) -> Plan {
     common_denominator: routing.scale,
     price_denominator: bound.scale,
     rounds,
+  }
+}
+
+// Chooses steps from the offers so that the network carries the target share, at little cost.
+// There's no limit on its rounds, so it ignores `max_rounds`, and only fails on bad input.
+pub fn buy(
+  network: Network,
+  demands: [Demand],
+  offers: [Offer],
+  target: Fraction = Fraction(1),
+  options: Options = Options {},
+) -> Outcome fails InputError | PurchaseError {
+  check_input(network, demands)
+  check_request(network, offers, target)
+  market = Market(network, demands, offers)
+  goal = goal_for(market, target, options)
+
+  nothing = offers.map(_ => 0)
+  today = purchase_of(market, goal, options, nothing, Nat.zero(), none)
+  if today.plan.share.compare(target) >= 0 { return :reached(today) }
+
+  utmost = purchase_of(market, goal, options, market.everything(), Nat.zero(), none)
+  if utmost.plan.share.compare(target) < 0 { return :out_of_reach(utmost.plan) }
+
+  (floor, order) = choose(market, goal, utmost)
+  purchase = purchase_of(market, goal, options, order.steps, floor, order.flow)
+  if purchase.plan.share.compare(target) < 0 { panic("an order's flow carries the target") }
+  :reached(purchase)
+}
+
+fn goal_for(market: Market, target: Fraction, options: Options) -> Goal {
+  margin = Fraction(options.tolerance.units, tolerance_scale).add(Fraction(1))
+  is_exact = options.exact_prices or market.bundles.members.size <= small_network
+  precision: Precision = if is_exact { :exact } else { :within(F64(options.tolerance)) }
+  Goal(target, margin, precision)
+}
+
+// Returns a floor and an order, given that buying everything reaches the target.
+fn choose(market: Market, goal: Goal, utmost: Purchase) -> (Nat, Order) {
+  if goal.precision is :exact and can_list(market.offers) {
+    order = cheapest_order(market, goal.target)
+    return (cost_of(market.offers, order.steps), order)
+  }
+
+  (floor, rounded) = rounded_order(market, goal)
+  start = rounded else {
+    flow = market.flow_of(utmost.plan.routes, utmost.plan.share, utmost.plan.common_denominator)
+    steps = market.cover(flow, goal.target, utmost.steps) else panic("its plan reaches the target")
+    return (floor, trim(market, goal, Order { steps, flow }))
+  }
+
+  (floor, trim(market, goal, start))
+}
+
+// Enlarges the network and plans for it. The plan reaches the target if there's a flow that's known
+// to, or if the goal is exact and any routes do.
+fn purchase_of(
+  market: Market,
+  goal: Goal,
+  options: Options,
+  steps: [Int],
+  floor: Nat,
+  known: Flow?,
+) -> Purchase {
+  cost = cost_of(market.offers, steps)
+  network = enlarged(market.network, market.offers, steps)
+
+  // With exact prices, a search that's slow to finish can be left for exact routes.
+  is_exact = goal.precision is :exact
+  max_rounds = if is_exact { first_shortcut } else { Int.max_value() }
+  var plan = solve(network, market.demands, Options { ..options, max_rounds }) catch _ {
+    panic("the input was checked, and the search has its own limit")
+  }
+
+  if plan.share.compare(goal.target) < 0 and known is some(flow) {
+    plan = plan.rerouted(network, market.demands, market.routing(network, flow, goal.target))
+  }
+
+  is_undecided = plan.share.compare(goal.target) < 0 and plan.bound.compare(goal.target) >= 0
+  if is_exact and (is_undecided or not plan.is_within(options.tolerance)) {
+    question = Question { steps, budget: Nat.zero(), enough: plan.bound, too_much: plan.bound }
+    :flow(flow) = probe(market, question, :exact) else panic("some routes reach an exact bound")
+    plan = plan.rerouted(network, market.demands, market.routing(network, flow, plan.bound))
+  }
+
+  if not plan.is_within(options.tolerance) { panic("the search went on until it was near enough") }
+  Purchase { steps, cost, floor, network, plan }
+}
+
+// The same bound and prices, with other routes.
+fn Plan.rerouted(take self, network: Network, demands: [Demand], take routing: Routing) -> Plan {
+  proved require @is_sound(network, demands), routing.is_right(network, demands)
+  claim result.is_sound(network, demands)
+
+  Plan {
+    ..self,
+    share: routing.share,
+    routes: routing.routes,
+    loads: routing.loads,
+    common_denominator: routing.scale,
   }
 }

@@ -8,7 +8,9 @@ import ./fraction { Fraction, ceil_div, nat }
 import ./layout { Layout }
 import ./offers { Offer }
 import ./problem { Demand, Network }
-import ./routing { Flow }
+import ./routing { Flow, Portion, Routing, scale_to_fit }
+import ./rules { Route }
+import ./witness { Witness }
 
 pub data Market {
   network: Network,
@@ -80,6 +82,38 @@ pub fn Market.cut_from(self, bundle_prices: [Integer]) -> Cut {
   claim result.is_right(@network, @demands, @offers)
 
   Cut(@network, @demands, @offers, @layout, @bundles.link_prices(bundle_prices))
+}
+
+// Routes that carry the flow at this share or more. The network is an enlarged one with room for
+// that.
+pub fn Market.routing(self, larger: Network, flow: Flow, share: Fraction) -> Routing {
+  claim result.is_right(larger, @demands)
+
+  portions = flow.portions.map(of_demand => {
+    of_demand.map(portion => Portion { ..portion, size: portion.size.mul(share.numerator) })
+  })
+
+  (parts, scale) = (flow.parts.mul(share.numerator), flow.parts.mul(share.denominator))
+  witness = @bundles.spread(larger, Witness { portions, parts, scale })
+  scale_to_fit(larger, @demands, witness.to_flow(larger, @demands))
+}
+
+// A plan's routes as a flow. Those that only differ in which parallel link they take become one.
+pub fn Market.flow_of(self, routes: [List<Route>], share: Fraction, scale: Nat) -> Flow {
+  bundle_of = @bundles.numbers_by_link()
+  portions = routes.map(of_demand => {
+    var merged = Map<List<Size>, Portion>()
+    for route in of_demand {
+      links = route.links.map(link => bundle_of[link])
+      empty = Portion { nodes: route.nodes, links, size: Nat.zero() }
+      edit kept = merged.get_or_insert(links, empty)
+      kept.size = kept.size.add(route.amount.to_units(scale))
+    }
+
+    merged.values()
+  })
+
+  Witness { portions, parts: share.to_units(scale), scale }.to_flow(@outline, @demands)
 }
 
 // The least that split steps would cost to carry the flow at this share, or none if they can't.

@@ -1,0 +1,125 @@
+// Purchases whose answers are known.
+
+import big { Nat }
+import manyflows { Demand, Fraction, Network, Offer, Options, Outcome, Plan, Purchase, buy }
+import ../src/samples { demands_of, fabric, offers_of, one_way, row, two_way }
+
+const across = demands_of([(0, 2, 30)])
+const largest = Int.max_value()
+
+fn reached(take outcome: Outcome) -> Purchase {
+  :reached(purchase) = outcome else panic("the target can be reached")
+  purchase
+}
+
+fn out_of_reach(take outcome: Outcome) -> Plan {
+  :out_of_reach(plan) = outcome else panic("the target can't be reached")
+  plan
+}
+
+fn expect_cheapest(purchase: Purchase, steps: List<Int>, cost: u64) {
+  expect purchase.steps == steps
+  expect purchase.cost == Nat.from_u64(cost) and purchase.floor == purchase.cost
+}
+
+test "six cities need three steps" {
+  network = two_way(6, [
+    (0, 1, 200),
+    (0, 2, 400),
+    (1, 3, 100),
+    (2, 3, 200),
+    (1, 4, 100),
+    (3, 4, 200),
+    (3, 5, 100),
+    (4, 5, 40),
+  ])
+
+  demands = demands_of([(0, 3, 250), (0, 4, 120), (2, 5, 110), (1, 5, 100)])
+  costs = [20, 30, 40, 50, 60, 50, 70, 60]
+  offers = List.filled_by(8, link => Offer { link, step: 100, cost: costs[link], limit: 3 })
+  purchase = reached(buy(network, demands, offers))
+  expect_cheapest(purchase, [0, 0, 1, 1, 0, 0, 0, 1], 150)
+  expect purchase.plan.bound == Fraction(30, 29) and purchase.plan.share.compare(Fraction(1)) >= 0
+}
+
+test "a new link is built if it's cheaper than enlarging a row" {
+  purchase = reached(buy(row(), across, offers_of([(0, 10, 3, 5), (1, 10, 5, 5), (2, 25, 15, 1)])))
+  expect_cheapest(purchase, [0, 0, 1], 15)
+  expect purchase.plan.bound == Fraction(7, 6)
+  expect purchase.network == one_way(3, [(0, 1, 10), (1, 2, 10), (0, 2, 25)])
+}
+
+test "exactly the target is enough" {
+  purchase = reached(buy(row(), across, offers_of([(0, 10, 3, 5), (1, 10, 5, 5), (2, 25, 17, 1)])))
+  expect_cheapest(purchase, [2, 2, 0], 16)
+  expect purchase.plan.share == Fraction(1)
+}
+
+test "a free step isn't taken unless it's needed" {
+  purchase = reached(buy(row(), across, offers_of([(0, 10, 0, 5), (1, 10, 5, 5), (2, 25, 17, 1)])))
+  expect_cheapest(purchase, [2, 2, 0], 10)
+}
+
+test "a network that already reaches the target buys nothing" {
+  offers = offers_of([(0, 10, 3, 5), (1, 10, 5, 5), (2, 25, 15, 1)]).first_items(each(3, 0)).list()
+  purchase = reached(buy(row(), across, offers, Fraction(1, 3)))
+  expect_cheapest(purchase, offers.map(_ => 0), 0)
+  expect purchase.plan.share == Fraction(1, 3)
+}
+
+test "buying can end an outage" {
+  (network, demands) = (one_way(2, [(0, 1, 0)]), demands_of([(0, 1, 500)]))
+  purchase = reached(buy(network, demands, offers_of([(0, 100, 10, 9), (0, 400, 25, 9)])))
+  expect_cheapest(purchase, [1, 1], 35)
+  expect purchase.plan.cut_off.is_empty() and purchase.plan.share == Fraction(1)
+  expect out_of_reach(buy(network, demands, [])).cut_off == [0]
+}
+
+test "a target that's out of reach gives the plan with everything bought" {
+  network = one_way(3, [(0, 1, 10), (1, 2, 10)])
+  plan = out_of_reach(buy(network, across, offers_of([(0, 10, 3, 5), (1, 10, 5, 1)])))
+  expect plan.bound == Fraction(2, 3) and plan.links_by_price() == [1]
+}
+
+test "a billion steps are counted exactly" {
+  offers = offers_of([(0, 1, 3, 1_000_000_000_000), (1, 1, 5, 1_000_000_000_000)])
+  purchase = reached(buy(row(), demands_of([(0, 2, 1_000_000_000)]), offers))
+  expect_cheapest(purchase, [999_999_990, 999_999_990], 7_999_999_920)
+  expect purchase.plan.share == Fraction(1)
+}
+
+test "a fabric gets both links of four paths in each hop" {
+  set_time_limit(120s)
+  offers = List.filled_by(120, at => Offer { link: at + 1, step: 400, cost: 1, limit: 1 })
+  purchase = reached(buy(fabric(20), demands_of([(0, 3, 16_000)]), offers, Fraction(29, 50)))
+  for hop in purchase.steps.chunks(40) {
+    expect hop.sum() == 8 and hop.chunks(2).all(path => path[0] == path[1])
+  }
+
+  expect purchase.cost.to_u64() == 24 and purchase.floor.to_u64() is some(18..=24)
+  expect purchase.plan.share.compare(Fraction(29, 50)) >= 0
+}
+
+fn buy_with(second: (Int, Int, Int, Int), demands: [Demand] = across) -> Outcome {
+  buy(row(), demands, offers_of([(0, 10, 3, 5), second]))
+}
+
+test "the first offer at fault is named" {
+  expect buy_with((3, 10, 1, 1)) fails :offer_link_unknown(1)
+  expect buy_with((1, 0, 1, 1)) fails :step_below_one(1)
+  expect buy_with((1, 10, -1, 1)) fails :negative_cost(1)
+  expect buy_with((1, 10, 1, -1)) fails :negative_limit(1)
+  expect buy_with((0, largest - 59, 1, 1)) fails :capacity_too_large(1)
+  expect buy_with((0, largest - 60, 1, 1)) is :out_of_reach(_)
+}
+
+test "the demands are checked before the offers, and the target after them" {
+  expect buy_with((3, 10, 1, 1), demands_of([(0, 2, -1)])) fails :negative_amount(0)
+  expect buy(row(), across, offers_of([(0, 10, 3, 5)]), Fraction(0)) fails :zero_target
+}
+
+test "a limit on rounds doesn't apply" {
+  offers = offers_of([(0, 10, 3, 5), (1, 10, 5, 5), (2, 25, 15, 1)])
+  expect buy(row(), across, offers, options: Options { max_rounds: 1 })
+    == buy(row(), across, offers)
+}
