@@ -24,7 +24,7 @@ const guide_rounds = 8
 //
 // A flow has to carry `enough`, and a cut has to rule out `too_much`. Between those, either answer
 // will do, and the search can only give one if they're at least the tolerance apart.
-pub data Question { steps: List<Int>, budget: Nat, enough: Fraction, too_much: Fraction }
+pub data Question { steps: [Int], budget: read Nat, enough: read Fraction, too_much: read Fraction }
 
 pub type Answer = flow(Flow) | cut(Cut)
 

@@ -108,8 +108,8 @@ pub fn optimum(
 // Like `optimum`, but for links that are already bundled, and with a shop if there is one. Ties are
 // left as they fall. Returns none if it takes more work than `rounds` rounds of a search would.
 pub fn optimum_with(
-  take capacities: List<i128>,
-  take shop: Shop?,
+  capacities: [i128],
+  shop: Shop?,
   demands: [Demand],
   layout: Layout,
   rough: [Integer],

@@ -9,6 +9,11 @@ import ./market { Market, whole_load }
 import ./offers { needs_step, wastes_nothing }
 import ./probe { Question, probe }
 
+// A step can be kept once a cut rules out the safe share without it. But that cut may be far from
+// the step's link, so it's still worth asking, until this many answers in a row have been no. By
+// then the network is so full that each answer is slow, and hardly any would be yes.
+const patience = 16
+
 type Trimmer {
   order: Order,
   // The cuts that have been found, and what the order is worth to each.
@@ -16,6 +21,7 @@ type Trimmer {
   worths: List<Nat> = [],
   // All the free steps are kept until last, since they may take the place of some that aren't.
   keeps_free: Bool = true,
+  misses: Int = 0,
 }
 
 spec fn are_right(market: Market, cuts: [Cut]) -> Bool {
@@ -76,7 +82,8 @@ fn Trimmer.trim_offer(edit self, market: Market, goal: Goal, at: Size) {
   while @order.steps[at] > fewest {
     invariant are_right(market, @cuts)
 
-    spare = min(@order.steps[at] - fewest, @most_spare(at, @share_to_keep(market, goal, at)))
+    share = if @misses < patience { goal.target } else { goal.safe_share }
+    spare = min(@order.steps[at] - fewest, @most_spare(at, share))
     if spare == 0 { return }
     var steps = copy @order.steps
     steps[at] -= Int(min(stride, spare.ceil_div(2)))
@@ -91,25 +98,18 @@ fn Trimmer.trim_offer(edit self, market: Market, goal: Goal, at: Size) {
     match probe(market, question, goal.precision) {
       :flow(flow) => {
         stride = 2 * i128(@order.steps[at] - steps[at])
+        @misses = 0
         @order = Order { steps, flow }
         @shrink_to_flow(market, goal.target)
       }
       :cut(cut) => {
         fewest = steps[at] + 1
+        @misses += 1
         @worths.push(cut.worth(@order.steps))
         @cuts.push(cut)
       }
     }
   }
-}
-
-// A step can be kept once a cut rules out the safe share without it. But that cut may be far from
-// its link, so it's still worth asking, unless the step is too small for the search to notice.
-fn Trimmer.share_to_keep(self, market: Market, goal: Goal, at: Size) -> Fraction {
-  :within(tolerance) = goal.precision else return goal.target
-  offer = market.offers[at]
-  capacity = market.network.links[offer.link].capacity + offer.step * @order.steps[at]
-  if F64(offer.step) < F64(capacity) * min(tolerance, 0.01) { goal.safe_share } else { goal.target }
 }
 
 // How many of an offer's steps could go before a cut ruled out this share.
