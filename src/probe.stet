@@ -17,7 +17,7 @@ import ./tree { Tree }
 const exact_aim = 0.009
 
 // On a small network, the search only has to give the simplex method a rough guide.
-const guide_rounds = 8
+const guide_rounds = 64
 
 // `steps` are already bought. A budget above 0 can be spent on split steps of any offer that has a
 // cost, and then `steps` has to be just the free ones.

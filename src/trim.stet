@@ -72,21 +72,25 @@ fn least_useful_first(market: Market, order: Order, target: Fraction) -> List<Si
   turns.sorted_by(turn => turn.0).map(turn => turn.1)
 }
 
-// Most offers can't spare a step, so it tries one first. It then doubles what it takes out, but
-// never goes more than halfway to a number that falls short.
+// It takes out all the steps that the cuts allow at the safe share, and if that's too many, the new
+// cut allows fewer. Beyond that, it tries one step, and doubles its stride while that works.
 fn Trimmer.trim_offer(edit self, market: Market, goal: Goal, at: Size) {
   proved require are_right(market, @cuts)
   claim are_right(market, @cuts)
 
-  var stride: i128 = 1, fewest = 0
+  var stride = 1, fewest = 0
   while @order.steps[at] > fewest {
     invariant are_right(market, @cuts)
 
-    share = if @misses < patience { goal.target } else { goal.safe_share }
-    spare = min(@order.steps[at] - fewest, @most_spare(at, share))
-    if spare == 0 { return }
+    var count = @most_spare(at, goal.safe_share)
+    is_optional = count == 0
+    if is_optional and @misses < patience {
+      count = min(stride, min(@order.steps[at] - fewest, @most_spare(at, goal.target)).ceil_div(2))
+    }
+
+    if count == 0 { return }
     var steps = copy @order.steps
-    steps[at] -= Int(min(stride, spare.ceil_div(2)))
+    steps[at] -= count
 
     question = Question {
       steps,
@@ -97,14 +101,14 @@ fn Trimmer.trim_offer(edit self, market: Market, goal: Goal, at: Size) {
 
     match probe(market, question, goal.precision) {
       :flow(flow) => {
-        stride = 2 * i128(@order.steps[at] - steps[at])
+        if is_optional { stride = count.checked_add(count) else count }
         @misses = 0
         @order = Order { steps, flow }
         @shrink_to_flow(market, goal.target)
       }
       :cut(cut) => {
         fewest = steps[at] + 1
-        @misses += 1
+        if is_optional { @misses += 1 }
         @worths.push(cut.worth(@order.steps))
         @cuts.push(cut)
       }
