@@ -13,8 +13,9 @@ import ./search { Search }
 import ./shop { Shop }
 import ./tree { Tree }
 
-// How near the search gets before an exact question goes to the simplex method.
-const exact_aim = 0.009
+// How near the search gets before an exact question goes to the simplex method, which is far slower
+// where many links are full.
+const exact_aim = 0.0005
 
 // On a small network, the search only has to give the simplex method a rough guide.
 const guide_rounds = 64
