@@ -47,7 +47,7 @@ fn with_ring(take network: Network, capacity: Int) -> Network {
   network
 }
 
-fn audit_routes(network: Network, demands: [Demand], plan: Plan) {
+pub fn audit_routes(network: Network, demands: [Demand], plan: Plan) {
   var loads = network.links.map(_ => Fraction(0))
   for at, demand in demands {
     var total = Fraction(0)
@@ -75,7 +75,7 @@ fn audit_routes(network: Network, demands: [Demand], plan: Plan) {
 }
 
 // Works out the bound again, from the prices alone.
-fn audit_prices(network: Network, demands: [Demand], plan: Plan) {
+pub fn audit_prices(network: Network, demands: [Demand], plan: Plan) {
   var worth = Fraction(0), bill = Fraction(0)
   for at, link in network.links {
     worth = worth.add(plan.prices[at].mul(Fraction(link.capacity)))
@@ -97,9 +97,9 @@ fn audit_prices(network: Network, demands: [Demand], plan: Plan) {
 }
 
 fn cheapest(network: Network, prices: [Fraction], demand: Demand) -> Fraction? {
-  var costs = List<Fraction?>.filled(node_count, none)
+  var costs = List<Fraction?>.filled(network.node_count, none)
   costs[demand.from] = Fraction(0)
-  for _ in 1..node_count {
+  for _ in 1..network.node_count {
     for at, link in network.links {
       extend_path(edit costs, link.from, link.to, prices[at])
       if link.is_two_way { extend_path(edit costs, link.to, link.from, prices[at]) }
