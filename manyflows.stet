@@ -18,10 +18,10 @@ import ./src/layout { Layout }
 import ./src/market { Market }
 import ./src/offers as offering {
   check_request, cost_of, enlarged, is_enlarged, is_first_offer_fault, is_floor, is_good_request,
-  is_purchase, reaches, total_cost, wastes_nothing,
+  is_out_of_reach, is_purchase, total_cost, wastes_nothing,
 }
 import ./src/outage { cut_off_demands, outage_bound }
-import ./src/probe { Precision, Question, probe }
+import ./src/probe { Question, probe }
 import ./src/problem { check_input, is_first_fault, is_well_formed }
 import ./src/refine { best_paths, first_shortcut, optimum, refined_prices, small_network }
 import ./src/relax { rounded_order }
@@ -311,17 +311,67 @@ pub fn buy(
   target: Fraction = Fraction(1),
   options: Options = Options {},
 ) -> Outcome fails InputError | PurchaseError {
+  claim succeeds == (is_well_formed(network, demands) and is_good_request(network, offers, target))
+  claim if not is_well_formed(network, demands) {
+    fails InputError(error) and is_first_fault(network, demands, error)
+  }
+
+  claim if fails and is_well_formed(network, demands) {
+    fails PurchaseError(error) and is_first_offer_fault(network, offers, target, error)
+  }
+
+  claim if succeeds and result is :reached(purchase) {
+    purchase.is_sound(network, demands, offers, options)
+      and target.is_at_most(purchase.plan.share)
+      and is_floor(network, demands, offers, target, purchase.floor.value())
+  }
+
+  claim if succeeds and result is :reached(purchase) {
+    any safe: Fraction {
+      is_safe_share(safe, network, target, options)
+        and wastes_nothing(network, demands, offers, purchase.steps, safe)
+    }
+  }
+
+  claim if succeeds and result is :reached(purchase) {
+    if needs_exact_prices(network, options) and purchase_count(offers, offers.size) <= 100_000 {
+      purchase.floor.value() == purchase.cost.value()
+    }
+  }
+
+  claim if succeeds and result is :out_of_reach(plan) {
+    any larger: Network {
+      is_enlarged(network, offers, offers.map(offer => offer.limit), larger)
+        and plan.keeps_rules(larger, demands, options)
+    }
+  }
+
+  claim if succeeds and result is :out_of_reach(_) {
+    any safe: Fraction {
+      is_safe_share(safe, network, target, options)
+        and is_out_of_reach(network, demands, offers, safe)
+    }
+  }
+
   check_input(network, demands)
   check_request(network, offers, target)
   market = Market(network, demands, offers)
   goal = goal_for(market, target, options)
 
-  nothing = offers.map(_ => 0)
-  today = purchase_of(market, goal, options, nothing, Nat.zero(), none)
-  if today.plan.share.compare(target) >= 0 { return :reached(today) }
+  today = purchase_of(market, goal, options, offers.map(_ => 0), Nat.zero(), none)
+  if today.plan.share.compare(target) >= 0 {
+    proof offering.nothing_is_least(network, demands, offers, today.steps, target, goal.safe_share)
+    return :reached(today)
+  }
 
   utmost = purchase_of(market, goal, options, market.everything(), Nat.zero(), none)
-  if utmost.plan.share.compare(target) < 0 { return :out_of_reach(utmost.plan) }
+  if utmost.plan.share.compare(target) < 0 {
+    if utmost.plan.bound.compare(goal.safe_share) >= 0 { panic("a short plan has a short bound") }
+    proof offering.everything_is_most(
+      network, demands, offers, utmost.steps, utmost.network, utmost.plan.bound, goal.safe_share,
+    )
+    return :out_of_reach(utmost.plan)
+  }
 
   (floor, order) = choose(market, goal, utmost)
   purchase = purchase_of(market, goal, options, order.steps, floor, order.flow)
@@ -329,28 +379,85 @@ pub fn buy(
   :reached(purchase)
 }
 
+// The steps are within the offers, the cost and the network are theirs, and the plan is for that
+// network.
+pub spec fn Purchase.is_sound(
+  self,
+  network: Network,
+  demands: [Demand],
+  offers: [Offer],
+  options: Options,
+) -> Bool {
+  is_purchase(offers, @steps)
+    and @cost.value() == total_cost(offers, @steps)
+    and is_enlarged(network, offers, @steps, @network)
+    and @plan.keeps_rules(@network, demands, options)
+}
+
+// All that `solve` promises of a plan when there's no limit on its rounds.
+pub spec fn Plan.keeps_rules(self, network: Network, demands: [Demand], options: Options) -> Bool {
+  @is_sound(network, demands)
+    and @names_cut_off(network, demands)
+    and @bound.numerator.value() * @share.denominator.value() * 1_000_000
+      <= @share.numerator.value() * @bound.denominator.value()
+        * (1_000_000 + options.tolerance.units)
+    and (@has_exact_prices or (@cut_off.is_empty() and not needs_exact_prices(network, options)))
+}
+
+// It's the target if the problem is exact, and otherwise the target times 1 plus the tolerance.
+spec fn is_safe_share(
+  safe: Fraction,
+  network: Network,
+  target: Fraction,
+  options: Options,
+) -> Bool {
+  margin = if needs_exact_prices(network, options) { 0 } else { options.tolerance.units }
+  safe.is_ratio(
+    target.numerator.value() * (1_000_000 + margin),
+    target.denominator.value() * 1_000_000,
+  )
+}
+
 fn goal_for(market: Market, target: Fraction, options: Options) -> Goal {
-  margin = Fraction(options.tolerance.units, tolerance_scale).add(Fraction(1))
+  proved require market.bundles.members.size == bundle_count(market.network.links)
+  claim identical(result.target, target)
+  claim (result.precision is :exact) == needs_exact_prices(market.network, options)
+  claim is_safe_share(result.safe_share, market.network, target, options)
+  claim if result.precision is :exact { identical(result.safe_share, target) }
+
+  units = i128(options.tolerance.units) + tolerance_scale
+  margin = Fraction.from_nats(fraction.nat(units), fraction.nat(tolerance_scale))
   is_exact = options.exact_prices or market.bundles.members.size <= small_network
-  precision: Precision = if is_exact { :exact } else { :within(F64(options.tolerance)) }
-  Goal(target, margin, precision)
+  Goal(target, margin, if is_exact { :exact } else { :within(F64(options.tolerance)) })
 }
 
 // Returns a floor and an order, given that buying everything reaches the target.
 fn choose(market: Market, goal: Goal, utmost: Purchase) -> (Nat, Order) {
+  proved require goal.precision is not :exact or identical(goal.safe_share, goal.target)
+  claim is_floor(market.network, market.demands, market.offers, goal.target, result.0.value())
+  claim wastes_nothing(
+    market.network, market.demands, market.offers, result.1.steps, goal.safe_share,
+  )
+  claim if goal.precision is :exact
+      and purchase_count(market.offers, market.offers.size) <= 100_000 {
+    result.0.value() == total_cost(market.offers, result.1.steps)
+  }
+
   if goal.precision is :exact and can_list(market.offers) {
     order = cheapest_order(market, goal.target)
     return (cost_of(market.offers, order.steps), order)
   }
 
   (floor, rounded) = rounded_order(market, goal)
-  start = rounded else {
-    flow = market.flow_of(utmost.plan.routes, utmost.plan.share, utmost.plan.common_denominator)
-    steps = market.cover(flow, goal.target, utmost.steps) else panic("its plan reaches the target")
-    return (floor, trim(market, goal, Order { steps, flow }))
-  }
-
+  start = rounded else order_from(market, goal, utmost.plan)
   (floor, trim(market, goal, start))
+}
+
+// What's needed to carry the target by the routes of the plan with everything bought.
+fn order_from(market: Market, goal: Goal, plan: Plan) -> Order {
+  flow = market.flow_of(plan.routes, plan.share, plan.common_denominator)
+  steps = market.cover(flow, goal.target, market.everything()) else panic("it reaches the target")
+  Order { steps, flow }
 }
 
 // Enlarges the network and plans for it. The plan reaches the target if there's a flow that's known
@@ -363,6 +470,9 @@ fn purchase_of(
   floor: Nat,
   known: Flow?,
 ) -> Purchase {
+  claim result.is_sound(market.network, market.demands, market.offers, options)
+  claim result.steps == steps and result.floor.value() == floor.value()
+
   cost = cost_of(market.offers, steps)
   network = enlarged(market.network, market.offers, steps)
 
@@ -393,6 +503,7 @@ fn Plan.rerouted(take self, network: Network, demands: [Demand], take routing: R
   proved require @is_sound(network, demands), routing.is_right(network, demands)
   claim result.is_sound(network, demands)
 
+  if not @cut_off.is_empty() { panic("there are no routes in an outage") }
   Plan {
     ..self,
     share: routing.share,

@@ -122,6 +122,7 @@ pub fn purchase_at(offers: [Offer], rank_wanted: Size) -> List<Int> {
 }
 
 fn totals_by_rank(offers: [Offer], weights: [Nat]) -> List<Nat> {
+  require can_list(offers)
   claim are_totals(offers, values_of(weights), offers.size, result)
 
   var totals: List<Nat> = [Nat.zero()]

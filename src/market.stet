@@ -9,7 +9,7 @@ import ./layout { Layout }
 import ./offers { Offer }
 import ./problem { Demand, Network }
 import ./routing { Flow, Portion, Routing, scale_to_fit }
-import ./rules { Route }
+import ./rules { Route, bundle_count }
 import ./witness { Witness }
 
 pub data Market {
@@ -29,6 +29,7 @@ pub data Market {
 
 pub fn Market.new(network: Network, demands: [Demand], offers: [Offer]) -> Market {
   claim identical(result.network, network) and result.demands == demands and result.offers == offers
+  claim result.bundles.members.size == bundle_count(network.links)
 
   bundles = Bundles(network)
   outline = bundles.outline(network)

@@ -4,7 +4,7 @@
 import big { Nat }
 import ./fraction { Fraction, nat }
 import ./problem { Demand, Link, Network }
-import ./rules { Route, carries, total_load }
+import ./rules { Route, carries, is_feasible, is_upper_bound, total_load }
 
 // Each step adds `step` to the link's capacity and costs `cost`. At most `limit` can be bought.
 pub data Offer { link: Int, step: Int, cost: Int, limit: Int }
@@ -182,6 +182,15 @@ pub spec fn is_floor(
   }
 }
 
+pub spec fn is_out_of_reach(
+  network: Network,
+  demands: [Demand],
+  offers: [Offer],
+  share: Fraction,
+) -> Bool {
+  every steps: List<Int> { not reaches(network, demands, offers, steps, share) }
+}
+
 // With any one step fewer, the purchase wouldn't reach this share.
 pub spec fn wastes_nothing(
   network: Network,
@@ -244,4 +253,50 @@ pub fn cost_of(offers: [Offer], steps: [Int]) -> Nat {
   }
 
   cost
+}
+
+pub proof fn nothing_is_least(
+  network: Network,
+  demands: [Demand],
+  offers: [Offer],
+  nothing: [Int],
+  target: Fraction,
+  share: Fraction,
+) {
+  require every offer in offers { offer.cost >= 0 }
+  require every count in nothing { count == 0 }
+  claim total_cost(offers, nothing) == 0 and is_floor(network, demands, offers, target, 0)
+  claim wastes_nothing(network, demands, offers, nothing, share)
+}
+
+// No purchase gets past a bound on the network with everything bought.
+pub proof fn everything_is_most(
+  network: Network,
+  demands: [Demand],
+  offers: [Offer],
+  limits: [Int],
+  larger: Network,
+  bound: Fraction,
+  target: Fraction,
+) {
+  require limits == offers.map(offer => offer.limit), every offer in offers { offer.step >= 1 }
+  require is_enlarged(network, offers, limits, larger), is_upper_bound(larger, demands, bound)
+  require not target.is_at_most(bound)
+  claim is_out_of_reach(network, demands, offers, target)
+
+  prove every steps: List<Int>, routes: List<List<Route>>, share: Fraction, scale: Nat {
+    if is_purchase(offers, steps)
+        and carries(network, demands, routes, share, scale.value())
+        and fits_purchase(network, offers, steps, routes, scale.value()) {
+      not target.is_at_most(share)
+    }
+  } by {
+    prove carries(larger, demands, routes, share, scale.value())
+    prove every e in 0..network.links.size {
+      added(offers, steps, offers.size, e) <= added(offers, limits, offers.size, e)
+    }
+
+    prove is_feasible(larger, demands, routes, share, scale.value())
+    prove share.is_at_most(bound)
+  }
 }

@@ -24,7 +24,7 @@ type Trimmer {
   misses: Int = 0,
 }
 
-spec fn are_right(market: Market, cuts: [Cut]) -> Bool {
+pub spec fn are_right(market: Market, cuts: [Cut]) -> Bool {
   every cut in cuts { cut.is_right(market.network, market.demands, market.offers) }
 }
 
@@ -135,7 +135,7 @@ fn Trimmer.shrink_to_flow(edit self, market: Market, target: Fraction) {
   @worths = @cuts.map(cut => cut.worth(@order.steps))
 }
 
-fn shows_no_waste(market: Market, cuts: [Cut], steps: [Int], share: Fraction) -> Bool {
+pub fn shows_no_waste(market: Market, cuts: [Cut], steps: [Int], share: Fraction) -> Bool {
   proved require are_right(market, cuts)
   claim if result {
     wastes_nothing(market.network, market.demands, market.offers, steps, share)
