@@ -433,6 +433,7 @@ fn goal_for(market: Market, target: Fraction, options: Options) -> Goal {
 
 // Returns a floor and an order, given that buying everything reaches the target.
 fn choose(market: Market, goal: Goal, utmost: Purchase) -> (Nat, Order) {
+  proved require every offer in market.offers { offer.cost >= 0 }
   proved require goal.precision is not :exact or identical(goal.safe_share, goal.target)
   claim is_floor(market.network, market.demands, market.offers, goal.target, result.0.value())
   claim wastes_nothing(

@@ -1,9 +1,11 @@
-// What a plan's prices tell a planner. These follow for every plan that `solve` returns.
+// What a plan's prices and a purchase's floor tell a planner. These follow for every plan that
+// `solve` returns, and every purchase that `buy` does.
 
 import big { Nat }
-import ./manyflows { Demand, Fraction, Network, Plan, Route }
+import ./manyflows { Demand, Fraction, Network, Offer, Plan, Purchase, Route }
 import ./src/duality
 import ./src/fraction
+import ./src/offers as offering { is_enlarged, is_floor, is_purchase, reaches, total_cost }
 import ./src/rules {
   carries, cost, is_attainable, is_feasible, is_upper_bound, price_units, serves, total_load, worth,
 }
@@ -165,4 +167,34 @@ proof fn idle_is_worth_minus_cost(
   if done > 0 {
     idle_is_worth_minus_cost(network, routes, scale, prices, price_scale, done - 1)
   }
+}
+
+// Take any other steps from the offers, enlarge the network by hand, and route it in any way. If
+// that carries the target, those steps cost at least the floor. That goes for the purchase's own
+// too.
+pub proof fn no_rival_is_below_the_floor(
+  network: Network,
+  demands: [Demand],
+  offers: [Offer],
+  target: Fraction,
+  purchase: Purchase,
+  steps: List<Int>,
+  larger: Network,
+  rival: Plan,
+) {
+  require is_floor(network, demands, offers, target, purchase.floor.value())
+  require is_purchase(offers, steps), is_enlarged(network, offers, steps, larger)
+  require is_feasible(larger, demands, rival.routes, rival.share, rival.common_denominator.value())
+  require target.is_at_most(rival.share)
+  claim purchase.floor.value() <= total_cost(offers, steps)
+
+  prove carries(network, demands, rival.routes, rival.share, rival.common_denominator.value())
+  prove offering.fits_purchase(
+    network,
+    offers,
+    steps,
+    rival.routes,
+    rival.common_denominator.value(),
+  )
+  prove reaches(network, demands, offers, steps, target)
 }

@@ -8,7 +8,9 @@ import big { Integer, Nat }
 import ./bound { bound_from }
 import ./fraction { Fraction, ceil_div, nat, units_of_ratio }
 import ./layout { Layout }
-import ./offers { Offer, added, fits_purchase, is_purchase, reaches, total_cost, weighted }
+import ./offers {
+  Offer, added, fits_purchase, is_purchase, reaches, total_cost, weighted, weighted_adds_one,
+}
 import ./problem { Demand, Network }
 import ./rules { Route, carries, cost, price_units, prices_give_bound, total_load, worth }
 
@@ -94,7 +96,7 @@ pub fn Cut.floor(self, offers: [Offer], share: Fraction) -> Nat {
     }
   }
 
-  last = @last_needed(offers, share) else return Nat.zero()
+  last = @last_needed(offers, share) else return @floor_at_rate(offers, share, nat(0), nat(1))
   @floor_at_rate(offers, share, nat(offers[last].cost), @gains[last])
 }
 
@@ -131,6 +133,7 @@ fn Cut.floor_at_rate(self, offers: [Offer], share: Fraction, price: Nat, amount:
   var saved = Nat.zero()
   for at, offer in offers {
     invariant saved.value() == savings(offers, values_of(@gains), price.value(), amount.value(), at)
+    invariant every j in 0..at { offers[j].cost >= 0 }
 
     saving = price.mul(@gains[at]).checked_sub(amount.mul(nat(offer.cost))) else continue
     saved = saved.add(saving.mul(nat(offer.limit)))
@@ -153,9 +156,47 @@ fn Cut.floor_at_rate(self, offers: [Offer], share: Fraction, price: Nat, amount:
       amount.value(),
       offers.size,
     )
+    floor_follows(
+      floor.value(),
+      total_cost(offers, steps),
+      share,
+      @bill.value(),
+      @base.value(),
+      weighted(values_of(@gains), steps, offers.size),
+      price.value(),
+      amount.value(),
+      saved.value(),
+    )
   }
 
   floor
+}
+
+proof fn floor_follows(
+  floor: Int,
+  spent: Int,
+  share: Fraction,
+  bill: Int,
+  base: Int,
+  gained: Int,
+  price: Int,
+  amount: Int,
+  saved: Int,
+) {
+  spec numerator = share.numerator.value()
+  spec denominator = share.denominator.value()
+
+  require price >= 0, amount > 0, spent >= 0
+  require numerator * bill <= denominator * (base + gained)
+  require price * gained <= amount * spent + saved
+  require (floor - 1) * (amount * denominator)
+    < max(price * (numerator * bill) - denominator * (price * base + saved), 0)
+
+  claim floor <= spent
+
+  prove price * (numerator * bill) <= price * (denominator * (base + gained))
+  prove denominator * (price * gained) <= denominator * (amount * spent + saved)
+  prove (floor - 1) * (amount * denominator) < spent * (amount * denominator)
 }
 
 spec fn savings(offers: [Offer], gains: [Int], price: Int, amount: Int, count: Int) -> Int {
@@ -179,7 +220,15 @@ proof fn savings_limit_worth(
       + savings(offers, gains, price, amount, count)
 
   if count > 0 {
-    savings_limit_worth(offers, gains, steps, price, amount, count - 1)
+    last = count - 1
+    savings_limit_worth(offers, gains, steps, price, amount, last)
+    weighted_adds_one(gains, steps, last)
+    weighted_adds_one(offers.map(offer => offer.cost), steps, last)
+    saving = max(price * (gains.get(last) else 0) - amount * offers[last].cost, 0)
+    prove savings(offers, gains, price, amount, count)
+      == savings(offers, gains, price, amount, last) + saving * offers[last].limit
+    prove (price * (gains.get(last) else 0) - amount * offers[last].cost) * steps[last]
+      <= saving * offers[last].limit
   }
 }
 
@@ -204,6 +253,14 @@ proof fn gains_by_link(
 
   if count > 0 {
     gains_by_link(offers, prices, price_scale, gains, steps, count - 1)
+    weighted_adds_one(values_of(gains), steps, count - 1)
+    offer = offers[count - 1]
+    more = offer.step * (steps.get(count - 1) else 0)
+    prove every e in 0..prices.size {
+      added(offers, steps, count, e)
+        == added(offers, steps, count - 1, e) + if e == offer.link { more } else { 0 }
+    }
+
     sum_differs_at(
       range_list(0, prices.size),
       offers[count - 1].link,

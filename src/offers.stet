@@ -300,3 +300,23 @@ pub proof fn everything_is_most(
     prove share.is_at_most(bound)
   }
 }
+
+pub proof fn weighted_adds_one(weights: [Int], steps: [Int], count: Int) {
+  require count >= 0
+  claim weighted(weights, steps, count + 1)
+    == weighted(weights, steps, count) + (weights.get(count) else 0) * (steps.get(count) else 0)
+}
+
+pub proof fn one_fewer_weighs_less(
+  weights: [Int],
+  steps: [Int],
+  at: Int,
+  fewer: [Int],
+  count: Int,
+) {
+  require is_one_fewer(steps, at, fewer), count >= 0
+  claim weighted(weights, fewer, count)
+    == weighted(weights, steps, count) - if at < count { weights.get(at) else 0 } else { 0 }
+
+  if count > 0 { one_fewer_weighs_less(weights, steps, at, fewer, count - 1) }
+}

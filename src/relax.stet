@@ -20,6 +20,7 @@ data Relaxed { floor: Nat, flow: Flow? }
 // step of each offer of the split cost of `target * margin`. If that share is out of reach, there
 // may be no order. The target itself has to be within reach.
 pub fn rounded_order(market: Market, goal: Goal) -> (Nat, Order?) {
+  proved require every offer in market.offers { offer.cost >= 0 }
   claim is_floor(market.network, market.demands, market.offers, goal.target, result.0.value())
 
   Goal { target, margin, precision, .. } = goal

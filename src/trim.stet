@@ -2,11 +2,11 @@
 // A step that's needed stays so as others go.
 
 import big { Nat }
-import ./cut { Cut }
+import ./cut { Cut, values_of }
 import ./fraction { Fraction, nat }
 import ./goal { Goal, Order }
 import ./market { Market, whole_load }
-import ./offers { needs_step, wastes_nothing }
+import ./offers { is_one_fewer, needs_step, one_fewer_weighs_less, wastes_nothing }
 import ./probe { Question, probe }
 
 // A step can be kept once a cut rules out the safe share without it. But that cut may be far from
@@ -150,6 +150,16 @@ pub fn shows_no_waste(market: Market, cuts: [Cut], steps: [Int], share: Fraction
     }
 
     (worth, needed) = (cut.worth(steps), cut.worth_needed(share))
+    prove every at in 0..cut.gains.size {
+      every fewer: List<Int> {
+        if is_one_fewer(steps, at, fewer) {
+          cut.worth_with(fewer) == worth.value() - cut.gains[at].value()
+        }
+      }
+    } by {
+      one_fewer_weighs_less(values_of(cut.gains), steps, at, fewer, cut.gains.size)
+    }
+
     is_needed = List.filled_by(steps.size, at => {
       is_needed[at] or worth.compare(needed.add(cut.gains[at])) < 0
     })
