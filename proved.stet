@@ -196,5 +196,7 @@ pub proof fn no_rival_is_below_the_floor(
     rival.routes,
     rival.common_denominator.value(),
   )
+
+  // So the rival is one of the purchases that the floor speaks of.
   prove reaches(network, demands, offers, steps, target)
 }

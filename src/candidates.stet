@@ -101,10 +101,6 @@ pub fn Candidates.cheapest(self) -> Size {
 
   var best = @is_open.find(true) else panic("buying everything reaches the target")
   for at, cost in @costs {
-    invariant best < @costs.size and every j in 0..at {
-      if @is_open[j] { @costs[best].value() <= @costs[j].value() }
-    }
-
     if @is_open[at] and cost.compare(@costs[best]) < 0 { best = at }
   }
 

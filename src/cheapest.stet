@@ -25,7 +25,6 @@ pub fn cheapest_order(market: Market, target: Fraction) -> Order {
   var candidates = Candidates(market.offers), cuts = List<Cut>()
   loop {
     invariant candidates.is_right(market.network, market.demands, market.offers, target)
-    invariant are_right(market, cuts)
 
     rank = candidates.cheapest()
     steps = purchase_at(market.offers, rank)

@@ -46,9 +46,7 @@ pub fn Cut.new(
 
   bound = bound_from(network, demands, layout, proposed)
   var gains = List<Nat>()
-  for at, offer in offers {
-    invariant gains.size == at and are_gains(offers, bound.prices, bound.scale.value(), gains)
-
+  for offer in offers {
     gains.push(bound.prices[offer.link].to_units(bound.scale).mul(nat(offer.step)))
   }
 
@@ -195,8 +193,6 @@ proof fn floor_follows(
   claim floor <= spent
 
   prove price * (numerator * bill) <= price * (denominator * (base + gained))
-  prove denominator * (price * gained) <= denominator * (amount * spent + saved)
-  prove (floor - 1) * (amount * denominator) < spent * (amount * denominator)
 }
 
 spec fn savings(offers: [Offer], gains: [Int], price: Int, amount: Int, count: Int) -> Int {

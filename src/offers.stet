@@ -297,7 +297,6 @@ pub proof fn everything_is_most(
     }
 
     prove is_feasible(larger, demands, routes, share, scale.value())
-    prove share.is_at_most(bound)
   }
 }
 

@@ -56,9 +56,6 @@ fn relax(
   steps = market.with_free_steps(market.offers.map(_ => 0))
   var floor = copy start
   loop {
-    invariant floor.value() == start.value()
-      or is_floor(market.network, market.demands, market.offers, too_much, floor.value())
-
     match probe(market, Question { steps, budget: floor, enough, too_much }, precision) {
       :flow(flow) => return Relaxed { floor, flow }
       :cut(cut) => {

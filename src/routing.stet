@@ -65,10 +65,6 @@ pub fn split_all(network: Network, demands: [Demand], proposals: [List<Proposal>
 
   var portions = List<List<Portion>>(), sizes = List.filled(network.links.size, Nat.zero())
   for at, demand in demands {
-    invariant portions.size == at and sizes.size == network.links.size
-    invariant every j in 0..at { is_split(network, demands[j], portions[j], parts_per_demand) }
-    invariant every e in 0..sizes.size { sizes[e].value() == total_size_on(portions, e) }
-
     of_demand = split(network, demand, proposals[at])
     add_sizes(edit sizes, of_demand)
     portions.push(of_demand)

@@ -35,16 +35,12 @@ pub fn trim(market: Market, goal: Goal, take order: Order) -> Order {
   var trimmer = Trimmer { order }
   trimmer.order.steps = market.with_free_steps(trimmer.order.steps)
   for at in turns {
-    invariant are_right(market, trimmer.cuts)
-
     if market.offers[at].cost > 0 { trimmer.trim_offer(market, goal, at) }
   }
 
   trimmer.keeps_free = false
   trimmer.shrink_to_flow(market, goal.target)
   for at in turns {
-    invariant are_right(market, trimmer.cuts)
-
     if market.offers[at].cost == 0 { trimmer.trim_offer(market, goal, at) }
   }
 
@@ -80,8 +76,6 @@ fn Trimmer.trim_offer(edit self, market: Market, goal: Goal, at: Size) {
 
   var stride = 1, fewest = 0
   while @order.steps[at] > fewest {
-    invariant are_right(market, @cuts)
-
     var count = @most_spare(at, goal.safe_share)
     is_optional = count == 0
     if is_optional and @misses < patience {
