@@ -1,6 +1,6 @@
-// Plans a small backbone that can't carry its traffic, and enlarges links until it can.
+// Plans a small backbone that can't carry its traffic, and finds what to buy so that it can.
 
-import manyflows { Demand, Fraction, Link, Network, Plan, solve }
+import manyflows { Demand, Fraction, Link, Network, Offer, Plan, Purchase, buy, solve }
 
 table City  | title: Str {
   london    | "London"
@@ -11,7 +11,10 @@ table City  | title: Str {
   vienna    | "Vienna"
 }
 
-const upgrade_gbps = 100
+const step_gbps = 100
+
+// What a step costs on each link.
+const step_costs = [20, 30, 40, 50, 60, 50, 70, 60]
 
 fn fiber(from: City, to: City, gbps: Int) -> Link {
   Link { from: Int(from), to: Int(to), capacity: gbps, is_two_way: true }
@@ -22,7 +25,7 @@ fn traffic(from: City, to: City, gbps: Int) -> Demand {
 }
 
 fn main() {
-  var network = Network {
+  network = Network {
     node_count: City.all.size,
     links: [
       fiber(:london, :paris, 200),
@@ -43,17 +46,29 @@ fn main() {
     traffic(:paris, :vienna, 100),
   ]
 
-  var plan = solve(network, demands)
-  print_plan(network, plan)
+  print_plan(network, solve(network, demands))
 
-  Console.print("\nUpgrades")
-  while plan.share.compare(Fraction(1)) < 0 {
-    dearest = plan.links_by_price()[0]
-    network.links[dearest].capacity += upgrade_gbps
-    plan = solve(network, demands)
-    name = link_name(network.links[dearest])
-    Console.print("  Another {upgrade_gbps} Gb/s on {name} carries {percent(plan.share)}.")
+  offers = List.filled_by(step_costs.size, link => {
+    Offer { link, step: step_gbps, cost: step_costs[link], limit: 3 }
+  })
+
+  match buy(network, demands, offers) {
+    :reached(purchase) => print_purchase(offers, purchase)
+    :out_of_reach(plan) => Console.print("\nEven everything only carries {percent(plan.share)}.")
   }
+}
+
+fn print_purchase(offers: [Offer], purchase: Purchase) {
+  Console.print("\nWhat to buy")
+  for at, steps in purchase.steps {
+    if steps == 0 { continue }
+    offer = offers[at]
+    name = link_name(purchase.network.links[offer.link])
+    Console.print("  {name.pad_end(20)}another {steps * offer.step} Gb/s, for {steps * offer.cost}")
+  }
+
+  Console.print("That costs {purchase.cost}, and carries {percent(purchase.plan.share)}.")
+  Console.print("Nothing that carries all the traffic costs less than {purchase.floor}.")
 }
 
 fn print_plan(network: Network, plan: Plan) {
