@@ -123,3 +123,25 @@ test "a limit on rounds doesn't apply" {
   expect buy(row(), across, offers, options: Options { max_rounds: 1 })
     == buy(row(), across, offers)
 }
+
+test "a target that a large network can only just reach doesn't buy everything" {
+  // The last link can't be enlarged, and has exactly the room that the target needs.
+  var network = one_way(41, List.filled_by(40, from => (from, from + 1, 10)))
+  network.links[39].capacity = 25
+  offers = List.filled_by(39, link => Offer { link, step: 10, cost: 1, limit: 1_000_000 })
+  options = Options { exact_prices: each(false, true) }
+  purchase = reached(buy(network, demands_of([(0, 40, 25)]), offers, options: options))
+  expect purchase.steps.all(steps => steps == 2) and purchase.plan.share == Fraction(1)
+}
+
+test "a target may be of any size, and a cost may be too large for an Int" {
+  offers = offers_of([(0, 1, largest, largest - 10), (1, 1, largest, largest - 10)])
+  purchase = reached(buy(row(), demands_of([(0, 2, 1)]), offers, Fraction(largest)))
+  each_cost = Nat.from_u64(u64(largest)).mul(Nat.from_u64(u64(largest - 10)))
+  expect purchase.cost == each_cost.add(each_cost) and purchase.floor == purchase.cost
+
+  (one, huge) = (Nat.from_u64(1), Nat.from_u64(10).pow(400))
+  expect buy(row(), across, offers, Fraction.from_nats(huge, one)) is :out_of_reach(_)
+  unbuilt = one_way(3, [(0, 1, 0), (1, 2, 0)])
+  expect reached(buy(unbuilt, across, offers, Fraction.from_nats(one, huge))).steps == [1, 1]
+}
