@@ -1,7 +1,9 @@
 # Notes
 
 ## Open questions
-None.
+- Does "a backbone of 100 nodes should take minutes at most" cover `exact_prices`? I took it to mean
+  the default options. With the option, `buy` takes minutes at 90 links, and at 300 even one exact
+  `solve` of the enlarged network was stopped after 400 s. That would need a faster exact method.
 
 ## Rules that must always hold
 1. No link is given more than its capacity, by even the smallest fraction.
@@ -47,7 +49,8 @@ None.
     L(target × m) plus one step of every offer.
   - Only in a problem that isn't exact, a best share below target × m may count as falling short,
     both for wasted steps and for saying that the target is out of reach.
-- The same input always gives the same purchase.
+- The same input always gives the same purchase. If `solve` already carries the target, nothing is
+  bought, and if it does with everything bought, the target is never called out of reach.
 - `buy` has no limit on rounds. It ignores `max_rounds`, and never gives up after ten million.
 - `buy` checks the network and the demands, then each offer, then the target. An offer with several
   faults is refused for the first of these: its link, its step, its cost, its limit, and the capacity

@@ -3,6 +3,7 @@
 Finds what share of many simultaneous demands a network can carry (the *maximum concurrent flow*),
 by the Garg-Könemann method. You get the share, the routes that carry it, a bound that no plan can
 beat, and link prices that point to the links worth enlarging. Every number is an exact fraction.
+If the traffic doesn't fit, `buy` finds what to order so that it does.
 
 Add it to a Stet project with `stet add PATH_TO_THIS_FOLDER net/manyflows`, and then:
 
@@ -31,7 +32,7 @@ fn main() {
 enlarge link 1
 ```
 
-demo/main.stet plans a small backbone, and enlarges its dearest link until all the traffic fits.
+demo/main.stet plans a small backbone, and finds the cheapest order that makes its traffic fit.
 
 ## Using it
 Nodes are numbered from 0, and links and demands by their positions in your lists. Capacities and
@@ -119,6 +120,86 @@ and then fail, so set `max_rounds`. On one core, at 1%:
 | 1,000 nodes, random | 3,000 | 10,000 | 21 s | 22 MB |
 | 1,000 nodes, random | 3,000 | 100,000 | 23 s | 130 MB |
 
+## Buying capacity
+```stet
+import net/manyflows { Demand, Link, Network, Offer, buy }
+
+fn main() {
+  links: List<Link> = [
+    Link { from: 0, to: 1, capacity: 10 },
+    Link { from: 1, to: 2, capacity: 10 },
+    Link { from: 0, to: 2, capacity: 0 },  // This one isn't built.
+  ]
+
+  offers = [
+    Offer { link: 0, step: 10, cost: 3, limit: 5 },
+    Offer { link: 1, step: 10, cost: 5, limit: 5 },
+    Offer { link: 2, step: 25, cost: 15, limit: 1 },
+  ]
+
+  match buy(Network { node_count: 3, links }, [Demand { from: 0, to: 2, amount: 30 }], offers) {
+    :reached(order) => Console.print("buy {order.steps} for {order.cost}, floor {order.floor}")
+    :out_of_reach(plan) => Console.print("even everything only carries {plan.share}")
+  }
+}
+```
+```text
+buy [0, 0, 1] for 15, floor 15
+```
+
+Each step of an offer adds `step` to its link's capacity and costs `cost`, and at most `limit` steps
+can be bought. A link may have several offers, or none. A purchase *reaches* the target if the
+enlarged network's best share is at least that. The target is 1, unless you pass a `Fraction` as the
+fourth argument. The fifth is the `Options`, whose `max_rounds` is ignored: `buy` never gives up.
+
+| In a `Purchase` | What it is |
+|-|-|
+| `steps[offer]` | How many steps to buy. |
+| `cost` | Their exact total, as a `big.Nat`. |
+| `floor` | No purchase that reaches the target costs less. |
+| `network` | The network with the steps added. |
+| `plan` | A plan for that network, like one from `solve`. Its own `share` is at least the target. |
+
+`:out_of_reach` has the plan with everything bought. `buy` checks the network and the demands as
+`solve` does. It then fails with a `PurchaseError` for the first offer that has an unknown link, a
+step below 1 or a negative cost or limit, or that with the offers before it could take its link above
+2^63 - 1. Last, it refuses a target of 0.
+
+A problem is *exact* with `exact_prices`, or with up to 32 links, where parallel ones count as one.
+Let m be 1 plus the tolerance, and L(t) the least cost of a share of t if steps could be split.
+1. No step is wasted, even a free one. With any one step fewer, the purchase wouldn't reach the target.
+2. If the problem is exact and the offers allow at most 100,000 different purchases, you get a
+   cheapest one, and the floor equals its cost.
+3. In any problem, the floor is at least L(target / m). If target × m can be reached, the cost is at
+   most L(target × m) plus one step of every offer.
+4. If the problem isn't exact, a best share below target × m may count as falling short, both for
+   rule 1 and for `:out_of_reach`. The floor is true even then.
+
+Outside rule 2, it buys split steps, rounds them up, and takes out those that it can do without.
+The cost less the floor is the most that a better order could save. That can be a lot if target × m
+is out of reach on a network of over 32 links, since the order may then start from routes that
+ignore costs. On one core, at 1%, with capacities of up to 1,000:
+
+| Network, with an offer on each link | Links | Demands | Step | Time | Cost over floor |
+|-|-:|-:|-:|-:|-:|
+| 12 nodes, unbuilt, with 65,536 purchases | 16 | 132 | 1,000,000 | 3 s | 0 |
+| 16 nodes, random | 32 | 240 | 100 | 0.6 s | 8% |
+| 16 nodes, random, with limits of 10^12 | 32 | 240 | 1 | 5 s | 0 |
+| 100 nodes, random | 300 | 9,900 | 1 | 8 s | 1.4% |
+| 100 nodes, random | 300 | 9,900 | 100 | 10 s | 4% |
+| 100 nodes, random | 300 | 9,900 | 1,000 | 15 s | 19% |
+| 100 nodes, random, unbuilt | 300 | 9,900 | 100 | 11 s | 1.7% |
+| 100 nodes, a grid | 180 | 9,900 | 100 | 9 s | 1.2% |
+| 100 nodes, random | 300 | 200 | 400 | 34 s | 11% |
+| 200 nodes, random | 600 | 400 | 400 | 170 s | 10% |
+| 20 nodes, random, with `exact_prices` | 60 | 380 | 100 | 6 s | 3% |
+| 30 nodes, random, with `exact_prices` | 90 | 870 | 100 | 280 s | 3% |
+
+**Leave `exact_prices` off for a large backbone.** A good purchase leaves most links nearly full,
+which is where exact prices are slowest. With 300 links, even one exact `solve` of the enlarged
+network was stopped after 400 s. A fine tolerance is slow above 32 links too, as it is for `solve`:
+0.000001 took 13 s with 45.
+
 ## What's proved
 Nothing is proved about what the search and the simplex method propose. Other code makes the plan
 from that. For every plan that `solve` returns:
@@ -145,11 +226,26 @@ It's also proved that:
   `max_rounds` set.
 - A `Fraction`'s `add`, `checked_sub`, `mul` and `compare` are exact.
 
+For `buy`, it's proved that:
+- The steps are within the offers, `cost` is their total, and `network` has just those steps added.
+- All that's listed above for a plan holds of its plans. A purchase's is for its `network`, and one
+  that's out of reach is for the network with everything bought.
+- No purchase that reaches the target, by any routes whatever, costs less than `floor`.
+- Under rule 2, the floor equals the cost, so the purchase is a cheapest one.
+- It fails on just the bad input listed above, and names the first fault.
+
+It isn't proved that `buy` ends.
+
 **Checked on every call:** each route follows real links from its demand's source to its
 destination; the bound is within the tolerance unless `max_rounds` was reached; the bound is 0 if a
 demand is cut off; and the prices are exact with the option, in an outage and for up to 32 links.
 It's proved that no such plan comes back without `has_exact_prices`, but that's because `solve`
 would panic if it hadn't found routes that reach the bound.
+
+`buy` checks its own answer in the same way, and would panic sooner than return one that breaks any
+of these: the steps are within the limits; the plan's share is at least the target, and within the
+tolerance of its bound; with any one step fewer, no routes would carry the target; and if it's out
+of reach, no purchase reaches it. Where the problem isn't exact, those last two are for target × m.
 
 **Only tested:**
 - That `solve` reaches the tolerance, and doesn't give up or panic.
@@ -161,6 +257,8 @@ would panic if it hadn't found routes that reach the bound.
 - That if building one link would end an outage, such a link is listed first.
 - That in a large network, a part that's at most half full isn't listed before the bottleneck.
 - That no route visits a node twice, and that the largest is first.
+- That `buy` returns and doesn't panic, and rule 3's limits on the floor and the cost. The tests also
+  compare drawn problems with a model that tries every purchase.
 - That a `Fraction` is in lowest terms, and its printing and `to_float`.
 
 The tests also audit plans for generated networks, with sizes from 0 to 2^63 - 1.

@@ -29,7 +29,7 @@ fn main() -> u8 {
     "{purchase.steps.sum()} steps cost {purchase.cost}, over a floor of {purchase.floor}"
   )
 
-  // The rules would allow about 40% above the floor here. This holds it to what trimming achieves.
+  // The rules would allow far more above the floor. It comes to 4.5%, so this shows if that slips.
   over_floor = Fraction.from_nats(purchase.cost, purchase.floor).to_float()
   if purchase.plan.share.compare(Fraction(1)) >= 0 and 1.0 <= over_floor <= 1.06 { 0 } else { 1 }
 }
