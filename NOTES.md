@@ -53,5 +53,5 @@
   bought, and if it does with everything bought, the target is never called out of reach.
 - `buy` has no limit on rounds. It ignores `max_rounds`, and never gives up after ten million.
 - `buy` checks the network and the demands, then each offer, then the target. An offer with several
-  faults is refused for the first of these: its link, its step, its cost, its limit, and the capacity
-  that it could add.
+  faults is refused for the first of these: its link, its step, its cost, its limit, and the
+  capacity that it could add.

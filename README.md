@@ -162,12 +162,13 @@ fourth argument. The fifth is the `Options`, whose `max_rounds` is ignored: `buy
 
 `:out_of_reach` has the plan with everything bought. `buy` checks the network and the demands as
 `solve` does. It then fails with a `PurchaseError` for the first offer that has an unknown link, a
-step below 1 or a negative cost or limit, or that with the offers before it could take its link above
-2^63 - 1. Last, it refuses a target of 0.
+step below 1 or a negative cost or limit, or that with the offers before it could take its link
+above 2^63 - 1. Last, it refuses a target of 0.
 
 A problem is *exact* with `exact_prices`, or with up to 32 links, where parallel ones count as one.
 Let m be 1 plus the tolerance, and L(t) the least cost of a share of t if steps could be split.
-1. No step is wasted, even a free one. With any one step fewer, the purchase wouldn't reach the target.
+1. No step is wasted, even a free one. With any one step fewer, the purchase wouldn't reach the
+   target.
 2. If the problem is exact and the offers allow at most 100,000 different purchases, you get a
    cheapest one, and the floor equals its cost.
 3. In any problem, the floor is at least L(target / m). If target × m can be reached, the cost is at
@@ -227,7 +228,7 @@ It's also proved that:
 - A `Fraction`'s `add`, `checked_sub`, `mul` and `compare` are exact.
 
 For `buy`, it's proved that:
-- The steps are within the offers, `cost` is their total, and `network` has just those steps added.
+- `cost` is the total for the steps, and `network` has just those steps added.
 - All that's listed above for a plan holds of its plans. A purchase's is for its `network`, and one
   that's out of reach is for the network with everything bought.
 - No purchase that reaches the target, by any routes whatever, costs less than `floor`.
