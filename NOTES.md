@@ -1,9 +1,13 @@
 # Notes
 
 ## Open questions
-- Does "a backbone of 100 nodes should take minutes at most" cover `exact_prices`? I took it to mean
-  the default options. With the option, `buy` takes minutes at 90 links, and at 300 even one exact
-  `solve` of the enlarged network was stopped after 400 s. That would need a faster exact method.
+- What should `share_places` do where rounding down would break rule 5? A share of 1/3 to one place
+  is 0.3, and the bound is then 11% above it, where 1% was asked for. The ticket doesn't name rule
+  5, so I kept it: such a plan comes back unrounded. That can happen even with three places, above
+  all for a small share. The other choices are to use more places there, or to waive the rule.
+- And where it would take a purchase's plan below the target, as 0.333 is below a target of 1/3? I
+  took rule 11 to mean that the plan itself carries the target, as README.md has always said, so
+  that plan comes back unrounded too. A target that needs no more places, such as 1, never does this.
 
 ## Rules that must always hold
 1. No link is given more than its capacity, by even the smallest fraction.
@@ -24,6 +28,9 @@
     overloading any link. Its plan keeps rules 1 to 7 and 10.
 12. No purchase that reaches the target, however it was found, costs less than the floor.
 13. Plans made without offers are as they were before `buy` was added, and no slower.
+14. `share_places` never raises the share, and never changes a route's path, a price or what I'm
+    told to buy.
+15. Without `share_places`, every answer is as it was before that was added, and no slower.
 
 ## Other rules
 - The same input always gives the same plan.
@@ -38,6 +45,11 @@
   get around. They all have the same price, except that if building one link would end the outage,
   such a link is first, with twice the price if it needs that.
 - A tolerance has six decimal places and is above 0. `max_rounds` is at least 1.
+- `share_places`, from 0 to 6, rounds the finished plan's share down, and scales its routes' amounts
+  and its loads to match. It leaves the plan as it is if that would put the bound outside the
+  tolerance, or a purchase's plan below the target.
+- A plan from `solve` that ran all of its `max_rounds` is always rounded, even to 0. Its routes then
+  keep their paths, with amounts of 0. One that finished sooner is held to the tolerance.
 - An `InputError` names the first link at fault, or if there's none, the first demand.
 - A purchase reaches the target if the enlarged network's best share is at least the target. A
   problem is exact with the `exact_prices` option or up to 32 links, where parallel ones count as
@@ -52,6 +64,8 @@
 - The same input always gives the same purchase. If `solve` already carries the target, nothing is
   bought, and if it does with everything bought, the target is never called out of reach.
 - `buy` has no limit on rounds. It ignores `max_rounds`, and never gives up after ten million.
+- With the default options, `buy` takes minutes at most for a backbone of 100 nodes. With
+  `exact_prices` it may take far longer.
 - `buy` checks the network and the demands, then each offer, then the target. An offer with several
   faults is refused for the first of these: its link, its step, its cost, its limit, and the
   capacity that it could add.
