@@ -128,6 +128,14 @@ pub fn Fraction.to_float(self) -> F64 {
   @numerator.to_integer().divide_to_float(@denominator.to_integer()) else F64.infinity()
 }
 
+// Returns the largest fraction with this many decimal places that isn't above `fraction`.
+pub fn round_down(fraction: Fraction, places: Size) -> Fraction {
+  scale = nat(10).pow(places)
+  division =
+    fraction.numerator.mul(scale).div_rem(fraction.denominator) else panic("a denominator isn't 0")
+  Fraction.from_nats(division.quotient, scale)
+}
+
 // Rounds up.
 pub fn ceil_div(number: Nat, divisor: Nat) -> Nat {
   require not divisor.is_zero()

@@ -5,6 +5,9 @@ expect Fraction(1, 3).add(Fraction(1, 6)) == Fraction(1, 2)
 expect Fraction(2, 3).mul(Fraction(9, 4)) == Fraction(3, 2)
 expect Fraction(1, 3).checked_sub(Fraction(1, 2)) is none
 expect Fraction(3, 8).to_float() == 0.375
+expect round_down(Fraction(2, 3), 3) == Fraction(666, 1_000)
+expect round_down(Fraction(2, 3), 0) == Fraction(0)
+expect round_down(Fraction(29, 100), 2) == Fraction(29, 100)
 
 test "fractions that no float can tell apart are still ordered" {
   largest = Int.max_value()
