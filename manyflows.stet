@@ -31,6 +31,7 @@ import ./src/rules {
   total_load,
 }
 import ./src/search { Search }
+import ./src/shrink { shrink }
 import ./src/trim { trim }
 
 pub type Network = problem.Network
@@ -45,6 +46,7 @@ pub type Fraction = fraction.Fraction
 // Finer than six places, a tolerance would come near the rounding errors of the search.
 pub type Tolerance = Decimal(6) where it > 0
 pub type RoundLimit = Int where it >= 1
+pub type SharePlaces = Int where 0 <= it <= 6
 
 const tolerance_scale = 1_000_000
 
@@ -59,6 +61,10 @@ pub data Options {
   // Solves for exact prices on a network of any size, however long that takes. `max_rounds` doesn't
   // limit that work.
   exact_prices: Bool = false,
+  // Rounds the share down to this many decimal places, and scales the routes and the loads with it.
+  // The plan is left unrounded if that would put the bound outside the tolerance, or a purchase's
+  // plan below its target.
+  share_places: SharePlaces? = none,
 }
 
 pub data Plan {
@@ -134,6 +140,7 @@ pub fn solve(network: Network, demands: [Demand], options: Options = Options {})
   cut_off = cut_off_demands(network, demands)
   if cut_off.is_empty() {
     return search_for_plan(network, demands, layout, options, give_up_rounds)
+      .rounded(network, demands, options)
   }
 
   bound = outage_bound(network, demands, layout, cut_off)
@@ -189,6 +196,17 @@ fn search_for_plan(
   fail :tolerance_out_of_reach
 }
 
+// Rounds the share down as the options ask, unless that would take it too far from the bound.
+fn Plan.rounded(take self, network: Network, demands: [Demand], options: Options) -> Plan {
+  share = fraction.round_down(@share, options.share_places else return self)
+  is_near_enough = is_near(share, @bound, options.tolerance) or @rounds == options.max_rounds
+  if share == @share or not is_near_enough { return self }
+
+  full = Routing { share: @share, routes: @routes, loads: @loads, scale: @common_denominator }
+  Routing { routes, loads, scale, .. } = shrink(full, share)
+  Plan { ..self, share, routes, loads, common_denominator: scale }
+}
+
 spec fn needs_exact_prices(network: Network, options: Options) -> Bool {
   options.exact_prices or bundle_count(network.links) <= 32
 }
@@ -218,9 +236,13 @@ pub fn Plan.is_within(self, tolerance: Tolerance) -> Bool {
     == (@bound.numerator.value() * @share.denominator.value() * 1_000_000
       <= @share.numerator.value() * @bound.denominator.value() * (1_000_000 + tolerance.units))
 
-  bound = @bound.numerator.mul(@share.denominator).mul(fraction.nat(tolerance_scale))
-  share = @share.numerator.mul(@bound.denominator)
-  bound.compare(share.mul(fraction.nat(i128(tolerance.units) + tolerance_scale))) <= 0
+  is_near(@share, @bound, tolerance)
+}
+
+fn is_near(share: Fraction, bound: Fraction, tolerance: Tolerance) -> Bool {
+  upper = bound.numerator.mul(share.denominator).mul(fraction.nat(tolerance_scale))
+  lower = share.numerator.mul(bound.denominator)
+  upper.compare(lower.mul(fraction.nat(i128(tolerance.units) + tolerance_scale))) <= 0
 }
 
 // Returns the links that have a price, the dearest first. The first few are those worth enlarging.
@@ -480,7 +502,8 @@ fn purchase_of(
   // With exact prices, a search that's slow to finish can be left for exact routes.
   is_exact = goal.precision is :exact
   max_rounds = if is_exact { first_shortcut } else { Int.max_value() }
-  var plan = solve(network, market.demands, Options { ..options, max_rounds }) catch _ {
+  unrounded = Options { ..options, max_rounds, share_places: none }
+  var plan = solve(network, market.demands, unrounded) catch _ {
     panic("the input was checked, and the search has its own limit")
   }
 

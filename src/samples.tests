@@ -27,6 +27,22 @@ pub fn offers_of(offers: [(Int, Int, Int, Int)]) -> List<Offer> {
 // Two links in a row, and one around them that isn't built.
 pub fn row() -> Network { one_way(3, [(0, 1, 10), (1, 2, 10), (0, 2, 0)]) }
 
+// The demo's network and traffic.
+pub fn six_cities() -> (Network, List<Demand>) {
+  network = two_way(6, [
+    (0, 1, 200),
+    (0, 2, 400),
+    (1, 3, 100),
+    (2, 3, 200),
+    (1, 4, 100),
+    (3, 4, 200),
+    (3, 5, 100),
+    (4, 5, 40),
+  ])
+
+  (network, demands_of([(0, 3, 250), (0, 4, 120), (2, 5, 110), (1, 5, 100)]))
+}
+
 // Three hops in a row, each of `width` two-link paths, and a tiny link around the last two hops.
 pub fn fabric(width: Size) -> Network {
   var links: List<(Int, Int, Int)> = [(1, 3, 1)]

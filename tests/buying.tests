@@ -2,7 +2,7 @@
 
 import big { Nat }
 import manyflows { Demand, Fraction, Network, Offer, Options, Outcome, Plan, Purchase, buy }
-import ../src/samples { demands_of, fabric, offers_of, one_way, row, two_way }
+import ../src/samples { demands_of, fabric, offers_of, one_way, row, six_cities }
 
 const across = demands_of([(0, 2, 30)])
 const largest = Int.max_value()
@@ -23,18 +23,7 @@ fn expect_cheapest(purchase: Purchase, steps: List<Int>, cost: u64) {
 }
 
 test "six cities need three steps" {
-  network = two_way(6, [
-    (0, 1, 200),
-    (0, 2, 400),
-    (1, 3, 100),
-    (2, 3, 200),
-    (1, 4, 100),
-    (3, 4, 200),
-    (3, 5, 100),
-    (4, 5, 40),
-  ])
-
-  demands = demands_of([(0, 3, 250), (0, 4, 120), (2, 5, 110), (1, 5, 100)])
+  (network, demands) = six_cities()
   costs = [20, 30, 40, 50, 60, 50, 70, 60]
   offers = List.filled_by(8, link => Offer { link, step: 100, cost: costs[link], limit: 3 })
   purchase = reached(buy(network, demands, offers))
