@@ -139,8 +139,7 @@ pub fn solve(network: Network, demands: [Demand], options: Options = Options {})
   layout = Layout(network, demands)
   cut_off = cut_off_demands(network, demands)
   if cut_off.is_empty() {
-    return search_for_plan(network, demands, layout, options, give_up_rounds)
-      .rounded(network, demands, options)
+    return search_for_plan(network, demands, layout, options, give_up_rounds).rounded(options)
   }
 
   bound = outage_bound(network, demands, layout, cut_off)
@@ -196,11 +195,13 @@ fn search_for_plan(
   fail :tolerance_out_of_reach
 }
 
-// Rounds the share down as the options ask, unless that would take it too far from the bound.
-fn Plan.rounded(take self, network: Network, demands: [Demand], options: Options) -> Plan {
+// Rounds the share down as the options ask, unless that would take it too far from the bound, or
+// below the target if there is one.
+fn Plan.rounded(take self, options: Options, target: Fraction? = none) -> Plan {
   share = fraction.round_down(@share, options.share_places else return self)
   is_near_enough = is_near(share, @bound, options.tolerance) or @rounds == options.max_rounds
-  if share == @share or not is_near_enough { return self }
+  is_short = target is some(least) and share.compare(least) < 0
+  if share == @share or is_short or not is_near_enough { return self }
 
   full = Routing { share: @share, routes: @routes, loads: @loads, scale: @common_denominator }
   Routing { routes, loads, scale, .. } = shrink(full, share)
@@ -380,10 +381,12 @@ pub fn buy(
   market = Market(network, demands, offers)
   goal = goal_for(market, target, options)
 
+  // Only the plan that's returned is rounded, so that no choice depends on the places.
+  unlimited = Options { ..options, max_rounds: none }
   today = purchase_of(market, goal, options, offers.map(_ => 0), Nat.zero(), none)
   if today.plan.share.compare(target) >= 0 {
     proof offering.nothing_is_least(network, demands, offers, today.steps, target, goal.safe_share)
-    return :reached(today)
+    return :reached(Purchase { ..today, plan: today.plan.rounded(unlimited, target) })
   }
 
   utmost = purchase_of(market, goal, options, market.everything(), Nat.zero(), none)
@@ -392,13 +395,13 @@ pub fn buy(
     proof offering.everything_is_most(
       network, demands, offers, utmost.steps, utmost.network, utmost.plan.bound, goal.safe_share,
     )
-    return :out_of_reach(utmost.plan)
+    return :out_of_reach(utmost.plan.rounded(unlimited))
   }
 
   (floor, order) = choose(market, goal, utmost)
   purchase = purchase_of(market, goal, options, order.steps, floor, order.flow)
   if purchase.plan.share.compare(target) < 0 { panic("an order's flow carries the target") }
-  :reached(purchase)
+  :reached(Purchase { ..purchase, plan: purchase.plan.rounded(unlimited, target) })
 }
 
 // The steps are within the offers, the cost and the network are theirs, and the plan is for that

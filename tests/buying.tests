@@ -6,6 +6,7 @@ import ../src/samples { demands_of, fabric, offers_of, one_way, row, six_cities 
 
 const across = demands_of([(0, 2, 30)])
 const largest = Int.max_value()
+const three_places = Options { share_places: 3 }
 
 fn reached(take outcome: Outcome) -> Purchase {
   :reached(purchase) = outcome else panic("the target can be reached")
@@ -22,11 +23,15 @@ fn expect_cheapest(purchase: Purchase, steps: List<Int>, cost: u64) {
   expect purchase.cost == Nat.from_u64(cost) and purchase.floor == purchase.cost
 }
 
-test "six cities need three steps" {
+fn buy_for_six_cities(options: Options) -> Purchase {
   (network, demands) = six_cities()
   costs = [20, 30, 40, 50, 60, 50, 70, 60]
   offers = List.filled_by(8, link => Offer { link, step: 100, cost: costs[link], limit: 3 })
-  purchase = reached(buy(network, demands, offers))
+  reached(buy(network, demands, offers, options: options))
+}
+
+test "six cities need three steps" {
+  purchase = buy_for_six_cities(Options {})
   expect_cheapest(purchase, [0, 0, 1, 1, 0, 0, 0, 1], 150)
   expect purchase.plan.bound == Fraction(30, 29) and purchase.plan.share.compare(Fraction(1)) >= 0
 }
@@ -133,4 +138,53 @@ test "a target may be of any size, and a cost may be too large for an Int" {
   expect buy(row(), across, offers, Fraction.from_nats(huge, one)) is :out_of_reach(_)
   unbuilt = one_way(3, [(0, 1, 0), (1, 2, 0)])
   expect reached(buy(unbuilt, across, offers, Fraction.from_nats(one, huge))).steps == [1, 1]
+}
+
+test "with three places, six cities need the same three steps" {
+  purchase = buy_for_six_cities(three_places)
+  expect_cheapest(purchase, [0, 0, 1, 1, 0, 0, 0, 1], 150)
+  expect purchase.plan.share == Fraction(1_033, 1_000) and purchase.plan.bound == Fraction(30, 29)
+}
+
+test "a purchase's share is rounded down, and one that's exactly the target stays" {
+  var offers = offers_of([(0, 10, 3, 5), (1, 10, 5, 5), (2, 25, 15, 1)])
+  built = reached(buy(row(), across, offers, options: three_places))
+  expect_cheapest(built, [0, 0, 1], 15)
+  expect built.plan.share == Fraction(233, 200) and built.plan.bound == Fraction(7, 6)
+
+  offers[2].cost = 17
+  enlarged = reached(buy(row(), across, offers, options: three_places))
+  expect_cheapest(enlarged, [2, 2, 0], 16)
+  expect enlarged.plan.share == Fraction(1)
+}
+
+test "the plan with everything bought is rounded too" {
+  network = one_way(3, [(0, 1, 10), (1, 2, 10)])
+  offers = offers_of([(0, 10, 3, 5), (1, 10, 5, 1)])
+  plan = out_of_reach(buy(network, across, offers, options: three_places))
+  expect plan.share == Fraction(333, 500) and plan.bound == Fraction(2, 3)
+  expect plan.loads == [Fraction(999, 50), Fraction(999, 50)]
+}
+
+test "a purchase's share is rounded as far as the target, but not below it" {
+  // The first needs nothing bought, and the second needs a step on each link.
+  (thirds, thousandths) = each((1, 333), (2, 666))
+  offers = offers_of([(0, 10, 3, 1), (1, 10, 5, 1)])
+  exact = Fraction(thirds, 3)
+  expect buy(row(), across, offers, exact, three_places) == buy(row(), across, offers, exact)
+
+  short = Fraction(thousandths, 1_000)
+  expect reached(buy(row(), across, offers, short, three_places)).plan.share == short
+}
+
+test "no plan from buy is rounded out of the tolerance, whatever the limit on rounds" {
+  target = each(Fraction(1, 10), Fraction(1, 2), Fraction(1))
+  offers = offers_of([(0, 10, 3, 1), (1, 10, 5, 1)])
+  plain = buy(row(), across, offers, target)
+  max_rounds = match plain {
+    :reached(purchase) => purchase.plan.rounds
+    :out_of_reach(plan) => plan.rounds
+  }
+
+  expect buy(row(), across, offers, target, Options { share_places: 1, max_rounds }) == plain
 }

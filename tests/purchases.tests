@@ -1,8 +1,11 @@
 // Audits purchases for generated problems against a slow model that tries every purchase.
 
 import big { Nat }
-import manyflows { Demand, Fraction, Link, Network, Offer, Options, Purchase, buy, solve }
+import manyflows {
+  Demand, Fraction, Link, Network, Offer, Options, Plan, Purchase, SharePlaces, buy, solve,
+}
 import ./audit { audit_prices, audit_routes }
+import ./quoting { cut_to, expect_scaled }
 
 const node_count = 4
 
@@ -174,6 +177,38 @@ test "a problem that isn't exact is only judged within its tolerance" (
   safe_share = problem.target.mul(Fraction(105, 100))
   purchase = problem.padded().audit(Options { tolerance: 0.05 }, safe_share) else return
   expect problem.least_cost(problem.target) is some(least) and whole(purchase.floor) <= least
+}
+
+// The share is rounded down if it's then still within 5% of the bound, and no less than `least`.
+fn expect_rounded(plan: Plan, plain: Plan, places: SharePlaces, least: Fraction) {
+  share = cut_to(plain.share, places)
+  is_near = plain.bound.compare(share.mul(Fraction(105, 100))) <= 0
+  expect_scaled(
+    plan,
+    plain,
+    if is_near and share.compare(least) >= 0 { share } else { plain.share },
+  )
+}
+
+test "the share's places change nothing about a purchase but its plan's amounts" (
+  drawn: Drawn,
+  places: SharePlaces,
+  is_large: Bool,
+) {
+  set_time_limit(120s)
+  problem = if is_large { problem_of(drawn).padded() } else { problem_of(drawn) }
+  Problem { network, demands, offers, target } = problem
+  plain = buy(network, demands, offers, target, Options { tolerance: 0.05 })
+  rounded = buy(network, demands, offers, target, Options { tolerance: 0.05, share_places: places })
+  match (rounded, plain) {
+    (:reached(purchase), :reached(before)) => {
+      expect Purchase { ..purchase, plan: before.plan } == before
+      expect_rounded(purchase.plan, before.plan, places, target)
+    }
+    (:out_of_reach(plan), :out_of_reach(before)) =>
+      expect_rounded(plan, before, places, Fraction(0))
+    else => panic("the places don't decide whether the target can be reached")
+  }
 }
 
 // Two ways lead from node 0 to node 1: link 0, and links 1 and 2 in a row. Nothing is built, and

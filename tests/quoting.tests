@@ -19,7 +19,7 @@ fn one_link(capacity: Int, amount: Int, options: Options) -> Plan {
 }
 
 // Finds the largest share with this many places that isn't above the given one, a bit at a time.
-fn cut_to(share: Fraction, places: SharePlaces) -> Fraction {
+pub fn cut_to(share: Fraction, places: SharePlaces) -> Fraction {
   var units = 0
   for bit in reverse 0..62 {
     if Fraction(units + (1 << bit), 10.pow(places)).compare(share) <= 0 { units += 1 << bit }
@@ -29,7 +29,7 @@ fn cut_to(share: Fraction, places: SharePlaces) -> Fraction {
 }
 
 // The plan is the plain one with this share, and with all of its amounts and loads in proportion.
-fn expect_scaled(plan: Plan, plain: Plan, share: Fraction) {
+pub fn expect_scaled(plan: Plan, plain: Plan, share: Fraction) {
   if share == plain.share {
     expect plan == plain
     return
