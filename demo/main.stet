@@ -1,6 +1,6 @@
 // Plans a small backbone that can't carry its traffic, and finds what to buy so that it can.
 
-import manyflows { Demand, Fraction, Link, Network, Offer, Plan, Purchase, buy, solve }
+import manyflows { Demand, Fraction, Link, Network, Offer, Options, Plan, Purchase, buy, solve }
 
 table City  | title: Str {
   london    | "London"
@@ -46,13 +46,15 @@ fn main() {
     traffic(:paris, :vienna, 100),
   ]
 
-  print_plan(network, solve(network, demands))
+  // Three places are a tenth of a percent, so the share that's printed is just what's carried.
+  options = Options { share_places: 3 }
+  print_plan(network, solve(network, demands, options))
 
   offers = List.filled_by(step_costs.size, link => {
     Offer { link, step: step_gbps, cost: step_costs[link], limit: 3 }
   })
 
-  match buy(network, demands, offers) {
+  match buy(network, demands, offers, options: options) {
     :reached(purchase) => print_purchase(offers, purchase)
     :out_of_reach(plan) => Console.print("\nEven everything only carries {percent(plan.share)}.")
   }
