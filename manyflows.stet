@@ -31,7 +31,7 @@ import ./src/rules {
   total_load,
 }
 import ./src/search { Search }
-import ./src/shrink { shrink }
+import ./src/shrink { are_in_proportion, shrink }
 import ./src/trim { trim }
 
 pub type Network = problem.Network
@@ -66,6 +66,9 @@ pub data Options {
   // plan below its target.
   share_places: SharePlaces? = none,
 }
+
+// The search and the choice of what to buy are only given these, so the places can't sway them.
+fn Options.unrounded(self) -> Options { Options { ..self, share_places: none } }
 
 pub data Plan {
   // Every demand gets this times its amount. It's above 1 if the network has room to spare.
@@ -139,7 +142,8 @@ pub fn solve(network: Network, demands: [Demand], options: Options = Options {})
   layout = Layout(network, demands)
   cut_off = cut_off_demands(network, demands)
   if cut_off.is_empty() {
-    return search_for_plan(network, demands, layout, options, give_up_rounds).rounded(options)
+    return search_for_plan(network, demands, layout, options.unrounded(), give_up_rounds)
+      .rounded(network, demands, options)
   }
 
   bound = outage_bound(network, demands, layout, cut_off)
@@ -197,15 +201,73 @@ fn search_for_plan(
 
 // Rounds the share down as the options ask, unless that would take it too far from the bound, or
 // below the target if there is one.
-fn Plan.rounded(take self, options: Options, target: Fraction? = none) -> Plan {
-  share = fraction.round_down(@share, options.share_places else return self)
+fn Plan.rounded(
+  take self,
+  network: Network,
+  demands: [Demand],
+  options: Options,
+  target: Fraction? = none,
+) -> Plan {
+  proved require @is_sound(network, demands)
+  claim result.is_sound(network, demands) and result.is_scaled_from(old self)
+  claim result.is_rounded_from(old self, options, target)
+  claim if (old self).keeps_rules(network, demands, options) and options.max_rounds is none {
+    result.keeps_rules(network, demands, options)
+  }
+
+  claim if target is some(least) and least.is_at_most((old self).share) {
+    least.is_at_most(result.share)
+  }
+
+  claim if (old self).is_within(options.tolerance) and (old self).rounds != options.max_rounds {
+    result.is_within(options.tolerance)
+  }
+
+  places = options.share_places else return self
+  share = fraction.round_down(@share, places)
+  proof fraction.ratio_compares_alike(
+    share,
+    @share.units(big.power(10, places)),
+    big.power(10, places),
+    @bound.numerator.value() * 1_000_000,
+    @bound.denominator.value() * (1_000_000 + options.tolerance.units),
+  )
+
   is_near_enough = is_near(share, @bound, options.tolerance) or @rounds == options.max_rounds
   is_short = target is some(least) and share.compare(least) < 0
-  if share == @share or is_short or not is_near_enough { return self }
+  if share.compare(@share) == 0 or is_short or not is_near_enough { return self }
 
   full = Routing { share: @share, routes: @routes, loads: @loads, scale: @common_denominator }
-  Routing { routes, loads, scale, .. } = shrink(full, share)
+  Routing { routes, loads, scale, .. } = shrink(network, demands, full, share)
   Plan { ..self, share, routes, loads, common_denominator: scale }
+}
+
+// The share is the plain one rounded down. But it's the plain plan itself if no places were asked
+// for, or if that share would be too far from the bound, or below the target.
+pub spec fn Plan.is_rounded_from(self, plain: Plan, options: Options, target: Fraction?) -> Bool {
+  places = options.share_places else return identical(self, plain)
+  scale = big.power(10, places)
+  units = plain.share.numerator.value() * scale / plain.share.denominator.value()
+  is_too_far = plain.rounds != options.max_rounds
+    and plain.bound.numerator.value() * scale * 1_000_000
+      > units * plain.bound.denominator.value() * (1_000_000 + options.tolerance.units)
+  is_short =
+    target is some(least) and units * least.denominator.value() < least.numerator.value() * scale
+  if is_too_far or is_short { identical(self, plain) } else { @share.is_ratio(units, scale) }
+}
+
+// The share is no larger, and the routes' amounts are in proportion. Apart from the loads and their
+// denominator, all else is the same.
+pub spec fn Plan.is_scaled_from(self, plain: Plan) -> Bool {
+  @share.is_at_most(plain.share)
+    and are_in_proportion(@routes, @share, plain.routes, plain.share)
+    and identical(self, Plan {
+      ..plain,
+      share: @share,
+      routes: @routes,
+      loads: @loads,
+      common_denominator: @common_denominator,
+    })
 }
 
 spec fn needs_exact_prices(network: Network, options: Options) -> Bool {
@@ -379,14 +441,33 @@ pub fn buy(
   check_input(network, demands)
   check_request(network, offers, target)
   market = Market(network, demands, offers)
-  goal = goal_for(market, target, options)
+  purchase = purchase_for(market, target, options.unrounded())
 
-  // Only the plan that's returned is rounded, so that no choice depends on the places.
+  larger = purchase.network
   unlimited = Options { ..options, max_rounds: none }
-  today = purchase_of(market, goal, options, offers.map(_ => 0), Nat.zero(), none)
+  if purchase.plan.share.compare(target) < 0 {
+    plan = purchase.plan.rounded(larger, demands, unlimited)
+    prove plan.keeps_rules(larger, demands, options)
+    return :out_of_reach(plan)
+  }
+
+  :reached(Purchase { ..purchase, plan: purchase.plan.rounded(larger, demands, unlimited, target) })
+}
+
+// Returns a purchase that reaches the target, or if that's out of reach, one of everything.
+fn purchase_for(market: Market, target: Fraction, options: Options) -> Purchase {
+  spec network = market.network
+  spec demands = market.demands
+  spec offers = market.offers
+
+  proved require market.bundles.members.size == bundle_count(network.links)
+  proved require is_good_request(network, offers, target)
+
+  goal = goal_for(market, target, options)
+  today = purchase_of(market, goal, options, market.offers.map(_ => 0), Nat.zero(), none)
   if today.plan.share.compare(target) >= 0 {
     proof offering.nothing_is_least(network, demands, offers, today.steps, target, goal.safe_share)
-    return :reached(Purchase { ..today, plan: today.plan.rounded(unlimited, target) })
+    return today
   }
 
   utmost = purchase_of(market, goal, options, market.everything(), Nat.zero(), none)
@@ -395,13 +476,13 @@ pub fn buy(
     proof offering.everything_is_most(
       network, demands, offers, utmost.steps, utmost.network, utmost.plan.bound, goal.safe_share,
     )
-    return :out_of_reach(utmost.plan.rounded(unlimited))
+    return utmost
   }
 
   (floor, order) = choose(market, goal, utmost)
   purchase = purchase_of(market, goal, options, order.steps, floor, order.flow)
   if purchase.plan.share.compare(target) < 0 { panic("an order's flow carries the target") }
-  :reached(Purchase { ..purchase, plan: purchase.plan.rounded(unlimited, target) })
+  purchase
 }
 
 // The steps are within the offers, the cost and the network are theirs, and the plan is for that
@@ -505,8 +586,7 @@ fn purchase_of(
   // With exact prices, a search that's slow to finish can be left for exact routes.
   is_exact = goal.precision is :exact
   max_rounds = if is_exact { first_shortcut } else { Int.max_value() }
-  unrounded = Options { ..options, max_rounds, share_places: none }
-  var plan = solve(network, market.demands, unrounded) catch _ {
+  var plan = solve(network, market.demands, Options { ..options, max_rounds }) catch _ {
     panic("the input was checked, and the search has its own limit")
   }
 

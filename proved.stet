@@ -2,7 +2,7 @@
 // `solve` returns, and every purchase that `buy` does.
 
 import big { Nat }
-import ./manyflows { Demand, Fraction, Network, Offer, Plan, Purchase, Route }
+import ./manyflows { Demand, Fraction, Network, Offer, Options, Plan, Purchase, Route, buy, solve }
 import ./src/duality
 import ./src/fraction
 import ./src/offers as offering { is_enlarged, is_floor, is_purchase, reaches, total_cost }
@@ -199,4 +199,41 @@ pub proof fn no_rival_is_below_the_floor(
 
   // So the rival is one of the purchases that the floor speaks of.
   prove reaches(network, demands, offers, steps, target)
+}
+
+// With `share_places`, `solve` gives the plan that it would without, rounded down and scaled.
+pub proof fn places_only_round_a_plan(network: Network, demands: [Demand], options: Options) {
+  claim if solve(network, demands, Options { ..options, share_places: none }) returns plain {
+    if solve(network, demands, options) returns plan {
+      plan.is_scaled_from(plain) and plan.is_rounded_from(plain, options, none)
+    }
+  }
+}
+
+// The same goes for the plans from `buy`, and nothing else in its answer changes.
+pub proof fn places_dont_change_what_to_buy(
+  network: Network,
+  demands: [Demand],
+  offers: [Offer],
+  target: Fraction,
+  options: Options,
+) {
+  spec unlimited = Options { ..options, max_rounds: none }
+
+  claim if buy(network, demands, offers, target, Options {
+    ..options,
+    share_places: none,
+  }) returns plain {
+    if buy(network, demands, offers, target, options) returns outcome {
+      match plain {
+        :reached(before) => outcome is :reached(purchase)
+          and identical(purchase, Purchase { ..before, plan: purchase.plan })
+          and purchase.plan.is_scaled_from(before.plan)
+          and purchase.plan.is_rounded_from(before.plan, unlimited, target)
+        :out_of_reach(before) => outcome is :out_of_reach(plan)
+          and plan.is_scaled_from(before)
+          and plan.is_rounded_from(before, unlimited, none)
+      }
+    }
+  }
 }

@@ -37,6 +37,13 @@ pub proof fn units_of_ratio(fraction: Fraction, units: Int, scale: Int) {
   claim fraction.is_whole_at(scale) and fraction.units(scale) == units
 }
 
+// Either way of writing the fraction gives the same answer to whether it's at least `a / b`.
+pub proof fn ratio_compares_alike(fraction: Fraction, units: Int, scale: Int, a: Int, b: Int) {
+  require fraction.is_ratio(units, scale)
+  claim (a * fraction.denominator.value() <= fraction.numerator.value() * b)
+    == (a * scale <= units * b)
+}
+
 // A fraction that's only for proofs, so it needn't be in lowest terms.
 pub spec fn ratio(numerator: Nat, denominator: Nat) -> Fraction {
   require denominator.value() > 0
@@ -130,6 +137,9 @@ pub fn Fraction.to_float(self) -> F64 {
 
 // Returns the largest fraction with this many decimal places that isn't above `fraction`.
 pub fn round_down(fraction: Fraction, places: Size) -> Fraction {
+  claim result.is_ratio(fraction.units(big.power(10, places)), big.power(10, places))
+  claim result.is_at_most(fraction)
+
   scale = nat(10).pow(places)
   division =
     fraction.numerator.mul(scale).div_rem(fraction.denominator) else panic("a denominator isn't 0")
