@@ -109,15 +109,6 @@ proof fn smaller_is_right(
 
   prove every e in 0..after.loads.size {
     after.loads[e].is_ratio(total_load(after.routes, e, finer), finer)
-  } by {
-    units_of_product(
-      after.loads[e],
-      before.loads[e],
-      factor,
-      total_load(before.routes, e, scale),
-      scale,
-      finer,
-    )
   }
 }
 
@@ -133,8 +124,6 @@ proof fn units_of_product(
   require finer == scale * factor.denominator.value()
   claim product.is_ratio(factor.numerator.value() * units, finer)
   claim product.is_whole_at(finer) and product.units(finer) == factor.numerator.value() * units
-
-  units_of_ratio(product, factor.numerator.value() * units, finer)
 }
 
 proof fn scaled_sums(routes: [Route], before: [Route], factor: Fraction, scale: Int, finer: Int) {
