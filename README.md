@@ -62,6 +62,27 @@ further from its bound, but all else below still holds. Without `max_rounds`, `s
 
 Routes are chosen for the share, and needn't be the shortest that would carry it.
 
+## A share that can be quoted
+A share such as 5000000000000000/7510713239984623 prints as 66.6%, which is more than the plan
+carries. With `Options { share_places: 3 }` it's 133/200, or exactly 66.5%. The option takes a whole
+number from 0 to 6, and is unset by default.
+
+You get the plan that you would without it, with the share rounded down to that many decimal places.
+Every route's amount and every load is scaled along with the share, and stays an exact fraction. The
+paths and their order, the bound, the prices, `has_exact_prices`, `cut_off` and `rounds` don't
+change. `buy` rounds its plans in the same way, and tells you to buy the same.
+
+**A plan comes back unrounded if rounding would break another promise:**
+- The bound has to stay within the tolerance of the share. At 1%, a share of 1/3 becomes 0.333 with
+  three places, but stays 1/3 with two. A small share needs more places, and below about 0.2, three
+  often aren't enough.
+- A purchase's plan has to carry the target. With a target of 1/3, it isn't rounded to 0.333. This
+  can't happen if the target itself needs no more places, as 1 doesn't.
+
+So before you quote three places, check that `plan.share.mul(Fraction(1000)).denominator` is 1, and
+ask for more if it isn't. A plan from `solve` that ran all of its `max_rounds` isn't held to the
+tolerance, so it's always rounded. That can take its share to 0, and its routes' amounts with it.
+
 ## Prices
 Check `has_exact_prices` before you order capacity. If it's true, the bound is the best share itself,
 and a link has a price only if it holds the share back: taking any capacity from it would lower the
@@ -237,6 +258,14 @@ For `buy`, it's proved that:
 
 It isn't proved that `buy` ends.
 
+All of that holds with `share_places` too. Where a call returns both with the option and without it,
+it's also proved that:
+- The share is rounded down to just that many places, except in the two cases listed above, where
+  the whole plan is the same. It's never raised.
+- The routes have the same paths in the same order, and their amounts are in proportion to the share.
+  The bound, the prices, `has_exact_prices`, `cut_off` and `rounds` are the same.
+- `buy` gives the same steps, cost, floor and network, and agrees on whether the target is in reach.
+
 **Checked on every call:** each route follows real links from its demand's source to its
 destination; the bound is within the tolerance unless `max_rounds` was reached; the bound is 0 if a
 demand is cut off; and the prices are exact with the option, in an outage and for up to 32 links.
@@ -250,7 +279,8 @@ of reach, no purchase reaches it. Where the problem isn't exact, those last two 
 
 **Only tested:**
 - That `solve` reaches the tolerance, and doesn't give up or panic.
-- That it takes no more than `max_rounds`, and that a plan that's cut short has a share above 0.
+- That it takes no more than `max_rounds`, and that a plan that's cut short has a share above 0,
+  unless `share_places` rounds it to 0.
 - That the simplex method finds exact prices, so that the check above passes. The tests compare them
   with minimum cuts and with rings, in networks full of ties and near ties.
 - That where bottlenecks tie, a link that's in all of them is preferred.
