@@ -223,59 +223,62 @@ network was stopped after 400 s. A fine tolerance is slow above 32 links too, as
 0.000001 took 13 s with 45.
 
 ## What's proved
-Nothing is proved about what the search and the simplex method propose. Other code makes the plan
-from that. For every plan that `solve` returns:
+The search and the simplex method only suggest routes and prices, and aren't proved. The code that
+makes a plan from them is. For every plan that `solve` returns, with or without `share_places`:
 - The total on a link never exceeds its capacity, and `loads` has those totals.
 - Each demand's routes add up to exactly `share` times its amount.
 - No routes whatever, with any fractions as their amounts, carry a share above `bound`. So the true
   best share lies between `share` and `bound`.
 - `bound` is the sum of each link's capacity times its price. If you change the capacities, the same
   sum still limits the share. So enlarging links that have no price never gets past `bound`.
-- If `has_exact_prices` is true, some routes carry exactly `bound`, so it's the best share. And with
-  any less capacity on a link that has a price, no routes do.
+- If `has_exact_prices` is true, taking any capacity from a link that has a price leaves the best
+  share below `bound`.
 - The capacity that the plan leaves idle, at its prices, adds up to at most `bound` minus `share`.
   So a dear link can't have much room. That says little of a tiny link, and it doesn't prove that
   the dearest link is a bottleneck.
 - `cut_off` lists, in order, exactly the demands above 0 that have no path with capacity on every
   link. If there are any, the share is 0.
-- `links_by_price()` has each link that has a price, once, in the order given above.
+- `links_by_price()` has each link that has a price, once, dearest first, with ties by link number.
 
 It's also proved that:
-- `solve` always ends. That rests on the limit on rounds, and doesn't say that it ends soon, or with
-  a plan.
-- It refuses all the bad input listed above, and names the first fault. Its only other failure is
-  `:tolerance_out_of_reach`, which only comes after ten million rounds of the search, and never with
-  `max_rounds` set.
+- `solve` always ends. That doesn't say that it ends soon, or with a plan.
+- It refuses all the bad input listed above, and names the first link or demand at fault. Its only
+  other failure is `:tolerance_out_of_reach`, which only comes after ten million rounds of the
+  search, and never with `max_rounds` set.
 - A `Fraction`'s `add`, `checked_sub`, `mul` and `compare` are exact.
 
-For `buy`, it's proved that:
+For `buy`, with or without `share_places`, it's proved that:
 - `cost` is the total for the steps, and `network` has just those steps added.
 - All that's listed above for a plan holds of its plans. A purchase's is for its `network`, and one
   that's out of reach is for the network with everything bought.
 - No purchase that reaches the target, by any routes whatever, costs less than `floor`.
-- Under rule 2, the floor equals the cost, so the purchase is a cheapest one.
-- It fails on just the bad input listed above, and names the first fault.
+- With up to 32 links or `exact_prices`, and at most 100,000 different purchases, the floor equals
+  the cost, so no cheaper purchase reaches the target. For other problems, nothing is proved about
+  how near the cost is to the cheapest, and with large steps it can be many times as much.
+- It fails on just the bad input listed above, and names the first link, demand or offer at fault.
 
 It isn't proved that `buy` ends.
 
-All of that holds with `share_places` too. Where a call returns both with the option and without it,
-it's also proved that:
-- The share is rounded down to just that many places, except in the two cases listed above, where
-  the whole plan is the same. It's never raised.
+Comparing an answer with `share_places` to the same call's answer without it, it's proved that:
+- The share is never raised. It's rounded down to that many places, unless that would put the bound
+  outside the tolerance or a purchase's plan below its target. Then the plan comes back unrounded.
+  A plan from `solve` that ran all of its `max_rounds` is always rounded.
 - The routes have the same paths in the same order, and their amounts are in proportion to the share.
   The bound, the prices, `has_exact_prices`, `cut_off` and `rounds` are the same.
 - `buy` gives the same steps, cost, floor and network, and agrees on whether the target is in reach.
 
-**Checked on every call:** each route follows real links from its demand's source to its
-destination; the bound is within the tolerance unless `max_rounds` was reached; the bound is 0 if a
-demand is cut off; and the prices are exact with the option, in an outage and for up to 32 links.
-It's proved that no such plan comes back without `has_exact_prices`, but that's because `solve`
-would panic if it hadn't found routes that reach the bound.
-
-`buy` checks its own answer in the same way, and would panic sooner than return one that breaks any
-of these: the steps are within the limits; the plan's share is at least the target, and within the
-tolerance of its bound; with any one step fewer, no routes would carry the target; and if it's out
-of reach, no purchase reaches it. Where the problem isn't exact, those last two are for target × m.
+**Checked on every call.** No answer that breaks one of these comes back, but that's because the code
+tests its own answer. If the test failed, it would search on, give up or panic.
+- Each route follows real links from its demand's source to its destination.
+- The bound is within the tolerance of the share, unless `solve` ran all of its `max_rounds`.
+- The bound is 0 if a demand is cut off.
+- If `has_exact_prices` is true, some routes carry exactly `bound`, so it's the best share. It's
+  always true with `exact_prices`, in an outage and for up to 32 links.
+- A purchase's steps are within the offers' limits, and its plan's share is at least the target.
+- With any one step fewer, a purchase wouldn't reach the target. And if `buy` says `:out_of_reach`,
+  no purchase reaches it. Above 32 links without `exact_prices`, both are only checked for the target
+  times 1 plus the tolerance. So there, a network that only just reaches the target may be called
+  out of reach, or be sold steps that it doesn't need.
 
 **Only tested:**
 - That `solve` reaches the tolerance, and doesn't give up or panic.
@@ -288,8 +291,8 @@ of reach, no purchase reaches it. Where the problem isn't exact, those last two 
 - That if building one link would end an outage, such a link is listed first.
 - That in a large network, a part that's at most half full isn't listed before the bottleneck.
 - That no route visits a node twice, and that the largest is first.
-- That `buy` returns and doesn't panic, and rule 3's limits on the floor and the cost. The tests also
-  compare drawn problems with a model that tries every purchase.
+- That `buy` returns and doesn't panic, and that the floor and the cost keep the limits in rule 3 of
+  "Buying capacity". The tests also compare drawn problems with a model that tries every purchase.
 - That a `Fraction` is in lowest terms, and its printing and `to_float`.
 
 The tests also audit plans for generated networks, with sizes from 0 to 2^63 - 1.
