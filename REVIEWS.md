@@ -59,3 +59,81 @@ cores.
   and for any with one or two sources.
 - About 30 purchases for 100 nodes: rings, grids, maps, full meshes, a hub, parallel links and
   several offers on a link. Also capacities, costs and limits of 2^63 - 1.
+
+## 2027-01-09, of 4603180
+Two bugs, both of time. The last review looked mostly at `buy` and `share_places`, so this one
+looked mostly at `solve`. I saw no panic, and no answer that the rules forbid. The options are the
+defaults unless they're given.
+
+### Bug 1: links that aren't built take `solve` from 3 seconds to 17 minutes, on 100 nodes
+**Input.** Join each node i to i + 1, i + 7 and i + 23 (mod 100), by two-way links of 400, numbered
+by that distance and then by i. Then list every link that could be built: for each i, and each j < i
+that it isn't joined to, add a two-way link from i to j with a capacity of 0. There are 4,650 of
+those. For each i below k, there's a demand of 10 + i from i to (37i + 50) mod 100.
+
+**Right answer.** A plan in seconds. NOTES.md invites links of capacity 0 for those that aren't
+built yet. They carry nothing, so the best share is the same as without them. README.md gives 0.6 s
+for 100 nodes, and doesn't warn that such links cost time. With 9,900 demands, between every two
+nodes, this same network takes 5 s.
+
+**What it did.** The plans were right, but they took this long:
+
+| Demands (k) | Without the unbuilt links | With them |
+|-:|-:|-:|
+| 1 | 0.01 s | 6 s |
+| 20 | 0.2 s | 125 s |
+| 50 | 2.7 s | **1,015 s** |
+| 100 | 2.7 s | 471 s |
+
+- With just every fifth unbuilt link, 50 demands take 110 s.
+- With capacities of 1 in place of 0, 20 demands take 275 s.
+- With 200 nodes joined in the same way, and one demand of 1,000 from 0 to 100, it takes 81 s with
+  the unbuilt links and 0.01 s without.
+- `buy` suffers too, though NOTES.md promises "minutes at most" for 100 nodes. Take the 50 demands at
+  20 times their amounts, and for e = 0, 500, …, 4,500, an offer on link 300 + e of one step of 400,
+  at a cost of 10 + (37e mod 91). It said `:out_of_reach` after **1,404 s**. If only those ten
+  unbuilt links are listed, it says so in 6 s.
+
+### Bug 2: `exact_prices` takes minutes where one link is the bottleneck and the rest have room
+**Input.** All links are one-way. Link 0 runs from node 3 to node 4, with a capacity of 200w. For
+each p below 3w, there's a link of 400 from node p / w (rounded down) to node 5 + p, and another from
+there to node p / w + 1. That's three hops of w paths each, and then link 0. There's one demand of
+1,000 from 0 to 4, and `exact_prices` is on.
+
+**Right answer.** A bound of w / 5 and a price on link 0 alone, in seconds. Each hop has twice the
+capacity that it needs, and README.md says that the option is "quick where a few links are the
+bottleneck and the rest have room". Without the option, w = 300 gets that bound and that price in
+0.2 s, but `has_exact_prices` is false, so README.md tells a planner to turn the option on.
+
+**What it did.** It took 3 s for w = 100, and **271 s** for w = 200, which has 1,201 links. For
+w = 300 it hadn't returned when I stopped it after **560 s**. With link 0 at 100w, so that the hops
+are only a quarter full, w = 300 takes 102 s.
+
+### For the owner to decide
+README.md's "Speed" allows each of these, but a planner may not expect them.
+1. **Traffic into a hub takes 600 times as long as traffic out of it.** For i from 1 to 10,000, join
+   node i to node 0 by a two-way link of 100 + (37i mod 901). Demands of 1 + (i mod 10) from 0 to
+   each i take 0.24 s. The same demands from each i to 0 take 143 s, though each has only one path.
+2. **A tolerance of 0.001 can cost far more than ten times the work, even for one demand.** One drawn
+   network of 30 nodes and 149 links took 185,433 rounds and 32 s. At that tolerance, several drawn
+   purchases for 20 or 30 nodes hadn't returned after 20 s. README.md's warning of slow tolerances
+   only gives 0.000001 as its example.
+
+### What I tried
+I called the built library from a driver that isn't committed, with up to four runs at once on four
+cores. Of the runs that were stopped, I know only the time. The drawn problems' routes and loads
+were audited in exact fractions, along with their order, loops and repeats.
+- About 35,000 drawn plans and 7,500 drawn purchases, for up to 50 nodes and 400 links. They mixed
+  sizes from 1 to 10^17, unbuilt and parallel links, and limits on rounds from 1 to 2^63 - 1, with
+  tolerances from 0.001 to the largest that can be given.
+- About 26,000 more of 10 to 32 links, with tolerances from 0.000001 to 0.0001. All finished, the
+  slowest in 9 s.
+- About 164,000 small networks full of ties and unbuilt links, with `exact_prices`, against a
+  separate maximum flow. With one demand, the bound was always exact, and the first link listed
+  helped whenever any one link did. In an outage, the first link ended it whenever any one link did,
+  and the prices were as equal as NOTES.md says.
+- Chains, rings and stars of up to 100,000 nodes, grids of up to 1,024, and outages on chains, stars
+  and grids. Purchases in bits a second with steps of 1, and with free steps, 3,200 offers, bundles
+  of 50 links or 100,000 demands.
+- README.md's two programs, in a new project made with `stet add`, which print what it shows. From
+  there, targets of 10^400, 10^-400 and 1 ± 10^-400.
