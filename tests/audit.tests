@@ -127,6 +127,29 @@ test "any network's plan passes the audit" (links: List<Pair>, demands: List<Pai
   audit(network_of(links, false), demands_of(demands, false))
 }
 
+test "turning every link and demand around changes neither the bound nor what's cut off" (
+  links: FewPairs,
+  wanted: FewPairs,
+  sites: [u8; 5],
+  has_ring: Bool,
+) {
+  // Node 0 is a hub, so one of the two problems has more sources than destinations.
+  drawn = network_of(links, false)
+  network = if has_ring { with_ring(drawn, 20) } else { drawn }
+  demands = demands_of(wanted, false)
+    + List.filled_by(5, at => Demand { from: 0, to: at + 1, amount: sites[at] })
+  backward = Network {
+    node_count,
+    links: network.links.map(link => Link { ..link, from: link.to, to: link.from }),
+  }
+
+  turned = demands.map(demand => Demand { ..demand, from: demand.to, to: demand.from })
+  (plan, mirrored) = (solve(network, demands), solve(backward, turned))
+  expect plan.bound == mirrored.bound and plan.cut_off == mirrored.cut_off
+  audit_routes(backward, turned, mirrored)
+  audit_prices(backward, turned, mirrored)
+}
+
 test "an outage's plan passes the audit when one link's price is doubled" {
   links: List<Link> = [
     Link { from: 0, to: 3, capacity: 0 },
