@@ -128,6 +128,10 @@ A round takes about one cheapest-path search for each source, and another each t
 traffic fills a link. So one demand that needs 4,000 parallel links takes 10 s. Memory grows with
 `node_count`, even for nodes that have no links, so number your nodes without gaps.
 
+Demands that share a destination count as one source too. So traffic into a hub takes about as long
+as traffic out of it, which is under a second for 10,000 sites. That doesn't help traffic that only
+passes through a hub, from each site to a different one: its time grows with the square of the sites.
+
 A tolerance of 1% usually takes from a hundred to a few thousand rounds, and one that's ten times
 finer takes ten or more times as many, and now and then over 100,000. From round 4,096, a network of
 up to 128 links also tries the simplex method for its routes, and here parallel links all count.

@@ -140,7 +140,7 @@ pub fn solve(network: Network, demands: [Demand], options: Options = Options {})
 
   check_input(network, demands)
   layout = Layout(network, demands)
-  cut_off = cut_off_demands(network, demands)
+  cut_off = cut_off_demands(network, demands, layout)
   if cut_off.is_empty() {
     return search_for_plan(network, demands, layout, options.unrounded(), give_up_rounds)
       .rounded(network, demands, options)

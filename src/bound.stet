@@ -7,7 +7,7 @@
 import big { Nat }
 import ./duality { are_distances, bill_of, costs_at_least, covers_climb, worth_of }
 import ./fraction { Fraction, nat }
-import ./layout { Layout }
+import ./layout { Layout, Source }
 import ./problem { Demand, Link, Network }
 import ./rules { is_attainable, is_upper_bound, prices_give_bound }
 import ./tree { Tree }
@@ -55,7 +55,7 @@ pub fn bound_from<Price: Whole>(
     invariant are_distances(network, values(prices), demands, values(distances))
 
     tree.grow(layout, source, proposed)
-    heights = heights_in(tree)
+    heights = heights_in(tree, source)
     spec before = values(prices)
     raise_to_climbs(edit prices, network.links, heights)
 
@@ -96,13 +96,13 @@ pub fn bound_from<Price: Whole>(
 
 // A node that the tree didn't get to is as high as its furthest sink. If it missed a sink too, then
 // no path leads to any such node, so no link pays for making them higher.
-fn heights_in<Price: Whole>(tree: Tree<Price>) -> List<Price> {
+// Traffic climbs toward a backward source, so there the heights are negative.
+fn heights_in<Price: Whole>(tree: Tree<Price>, source: Source) -> List<Price> {
   furthest = tree.costs[tree.order[tree.order.size - 1]]
   beyond = if tree.has_every_sink { furthest } else { furthest.plus(Price.one()) }
-  List.filled_by(tree.costs.size, node => if tree.reaches(node) {
-    tree.costs[node]
-  } else {
-    beyond
+  List.filled_by(tree.costs.size, node => {
+    cost = if tree.reaches(node) { tree.costs[node] } else { beyond }
+    if source.is_backward { Price.zero().minus(cost) } else { cost }
   })
 }
 

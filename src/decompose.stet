@@ -40,9 +40,13 @@ pub fn propose_paths(
     for _ in 0..=flow.size {
       if left <= needed * negligible { break }
       steps = remainder.walk_back(sink.node) else break
-      proposal = remainder.take_path(steps, left)
-      left -= proposal.weight
-      proposals[sink.demand].push(proposal)
+      Proposal { nodes, links, weight } = take remainder.take_path(steps, left)
+      left -= weight
+      proposals[sink.demand].push(Proposal {
+        nodes: source.orient(nodes),
+        links: source.orient(links),
+        weight,
+      })
     }
   }
 }

@@ -24,13 +24,11 @@ pub fn Mix.add(edit self, part: Part, edit tree: Tree<Integer>, layout: Layout, 
     tree.grow(layout, source, prices)
     for sink in Set.of(source.sinks.map(sink => sink.node)) {
       arcs = tree.path_to(layout, sink)
-      links = arcs.map(arc => arc.link)
-      edit paths = @by_ends.get_or_insert((source.node, sink), [])
+      nodes = source.orient([source.node] + arcs.map(arc => arc.to))
+      links = source.orient(arcs.map(arc => arc.link))
+      edit paths = @by_ends.get_or_insert((nodes[0], nodes[links.size]), [])
       at = paths.find_where(path => path.links == links) else paths.size
-      if at == paths.size {
-        paths.push(Path { nodes: [source.node] + arcs.map(arc => arc.to), links })
-      }
-
+      if at == paths.size { paths.push(Path { nodes, links }) }
       paths[at].weight += part.amount
       paths[at].units = paths[at].units.add(part.units)
     }

@@ -10,45 +10,70 @@ import ./tree { Tree }
 import ./witness { Witness }
 
 // Returns the positions of the demands that have no path of open links, in order.
-pub fn cut_off_demands(network: Network, demands: [Demand]) -> List<Size> {
+pub fn cut_off_demands(network: Network, demands: [Demand], layout: Layout) -> List<Size> {
   proved require is_well_formed(network, demands)
   claim are_cut_off(network, demands, result)
 
-  has_path = find_paths(network, demands)
+  var is_backward = List.filled(demands.size, false)
+  for source in layout.sources {
+    for sink in source.sinks { is_backward[sink.demand] = source.is_backward }
+  }
+
+  // Each demand is looked for from one end. Its other pair stays at node 0, which needs no search.
+  forward = find_paths(network, List.filled_by(demands.size, at => {
+    if is_backward[at] or demands[at].amount == 0 {
+      (0, 0)
+    } else {
+      (demands[at].from, demands[at].to)
+    }
+  }))
+
+  mirror = network.mirrored()
+  backward = find_paths(mirror, List.filled_by(demands.size, at => {
+    if is_backward[at] { (demands[at].to, demands[at].from) } else { (0, 0) }
+  }))
+
   var cut_off = List<Size>()
   for at, demand in demands {
-    if demand.amount > 0 and not has_path[at] { cut_off.push(at) }
+    proof reach.mirror_reaches_back(network, mirror, demand.from, demand.to)
+    has_path = if is_backward[at] { backward[at] } else { forward[at] }
+    if demand.amount > 0 and not has_path { cut_off.push(at) }
   }
 
   cut_off
 }
 
-// Returns whether each demand has a path of open links.
-fn find_paths(network: Network, demands: [Demand]) -> List<Bool> {
-  proved require is_well_formed(network, demands)
-  claim result.size == demands.size
-  claim every j in 0..demands.size {
-    result[j] == can_reach(network, demands[j].from, demands[j].to)
-  }
+// Returns whether a path of open links leads from the first node of each pair to the second.
+fn find_paths(network: Network, pairs: [(Size, Size)]) -> List<Bool> {
+  proved require every link in network.links { 0 <= link.to < network.node_count }
+  claim result.size == pairs.size
+  claim every j in 0..pairs.size { result[j] == can_reach(network, pairs[j].0, pairs[j].1) }
 
-  // In this order, one search serves all of a source's demands.
-  var order = List<Size>.filled_by(demands.size, at => at)
-  order.sort_by_int(at => demands[at].from)
+  // In this order, one search serves all the pairs that start at a node.
+  var order = List<Size>.filled_by(pairs.size, at => at)
+  order.sort_by_int(at => pairs[at].0)
 
   exits = Exits(network)
-  var has_path = List.filled(demands.size, false), source = -1, reached = List<Bool>()
+  var has_path = List.filled(pairs.size, false), source = -1, reached = List<Bool>()
   for done, at in order {
     invariant every n in 0..reached.size { reached[n] == can_reach(network, source, n) }
     invariant every j in order[..done] {
-      j < demands.size and has_path[j] == can_reach(network, demands[j].from, demands[j].to)
+      j < pairs.size and has_path[j] == can_reach(network, pairs[j].0, pairs[j].1)
     }
 
-    if demands[at].from != source {
-      source = demands[at].from
+    (from, to) = pairs[at]
+    if from == to {
+      proof reach.reaches_itself(network, from)
+      has_path[at] = true
+      continue
+    }
+
+    if from != source {
+      source = from
       reached = reached_from(network, exits, source)
     }
 
-    has_path[at] = reached[demands[at].to]
+    has_path[at] = reached[to]
   }
 
   has_path
@@ -62,28 +87,29 @@ pub fn outage_bound(network: Network, demands: [Demand], layout: Layout, cut_off
 
   var prices = outage_prices(network, layout, cut_off)
   priced = List<Size>.filled_by(prices.size, link => link).filter(link => prices[link] > 0)
-  cure = find_cure(network, demands, priced)
+  cure = find_cure(network, demands, layout, priced)
   if cure is some(link) and link != priced[0] { prices[link] *= 2 }
   bound_from(network, demands, layout, prices, kept: cure)
     .confirmed(network, demands, Witness.empty(demands))
 }
 
 // Returns the first of these closed links that would give every demand a path if it were opened.
-fn find_cure(network: Network, demands: [Demand], take suspects: List<Size>) -> Size? {
+fn find_cure(
+  network: Network,
+  demands: [Demand],
+  layout: Layout,
+  take suspects: List<Size>,
+) -> Size? {
   proved require is_well_formed(network, demands)
 
-  backward = Network {
-    node_count: network.node_count,
-    links: network.links.map(link => Link { ..link, from: link.to, to: link.from }),
-  }
-
+  backward = network.mirrored()
   while not suspects.is_empty() {
     decreases suspects.size
 
     suspect = suspects.remove(0)
     var opened = copy network
     opened.links[suspect].capacity = 1
-    demand = demands[cut_off_demands(opened, demands).first() else return suspect]
+    demand = demands[cut_off_demands(opened, demands, layout).first() else return suspect]
 
     // This demand is still cut off. It rules out all the links that wouldn't give it a path.
     before = reached_from(network, Exits(network), demand.from)
@@ -101,13 +127,20 @@ fn find_cure(network: Network, demands: [Demand], take suspects: List<Size>) -> 
 // Prices closed links until no demand that's cut off has a free path. Only a link that's on some
 // such path gets a price, since opening any other wouldn't help.
 fn outage_prices(network: Network, layout: Layout, cut_off: [Size]) -> List<i128> {
-  proved require every link in network.links { 0 <= link.to < network.node_count }
+  proved require every link in network.links {
+    0 <= link.from < network.node_count and 0 <= link.to < network.node_count
+  }
 
   is_cut_off = Set.of(cut_off)
-  exits = Exits(network)
+  backward = network.mirrored()
+  (exits, entrances) = (Exits(network), Exits(backward))
   var prices = List<i128>.filled(network.links.size, 0), tree = Tree<i128>.new(layout.node_count)
   for source in layout.sources {
-    reached = reached_from(network, exits, source.node)
+    reached = if source.is_backward {
+      reached_from(backward, entrances, source.node)
+    } else {
+      reached_from(network, exits, source.node)
+    }
 
     // Each pass but the last prices at least one more link.
     for _ in 0..=network.links.size {

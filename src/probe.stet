@@ -130,7 +130,7 @@ fn outage_prices(layout: Layout, capacities: [i128]) -> List<Integer>? {
     if source.sinks.all(sink => is_free(tree, sink.node)) { continue }
 
     var prices = List.filled(capacities.size, Integer.from_int(0))
-    for arc in layout.arcs {
+    for arc in layout.arcs_for(source) {
       if is_free(tree, arc.from) and not is_free(tree, arc.to) {
         prices[arc.link] = Integer.from_int(1)
       }

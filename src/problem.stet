@@ -33,6 +33,12 @@ pub InputError is Shown {
 
 fn Network.has_node(self, node: Int) -> Bool { 0 <= node < @node_count }
 
+// The same network with every link turned around.
+pub fn Network.mirrored(self) -> Network {
+  links = @links.map(link => Link { ..link, from: link.to, to: link.from })
+  Network { node_count: @node_count, links }
+}
+
 // Whether traffic on this link can go from the one node to the other.
 pub fn Link.leads(self, from: Int, to: Int) -> Bool {
   (@from == from and @to == to) or (@is_two_way and @from == to and @to == from)

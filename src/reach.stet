@@ -128,10 +128,39 @@ spec fn is_explored(network: Network, reached: [Bool], node: Int) -> Bool {
   every e in 0..network.links.size { is_followed(network, reached, node, e) }
 }
 
-proof fn reaches_itself(network: Network, node: Size) {
+pub proof fn reaches_itself(network: Network, node: Size) {
   claim can_reach(network, node, node)
 
   prove is_open_walk(network, node, node, Walk { nodes: [node], links: [] })
+}
+
+pub proof fn mirror_reaches_back(network: Network, mirror: Network, from: Int, to: Int) {
+  require is_mirror(network, mirror)
+  claim can_reach(mirror, to, from) == can_reach(network, from, to)
+
+  walks_turn_around(network, mirror, from, to)
+  walks_turn_around(mirror, network, to, from)
+}
+
+spec fn is_mirror(network: Network, mirror: Network) -> Bool {
+  mirror.links.size == network.links.size and every e in 0..network.links.size {
+    mirror.links[e].from == network.links[e].to
+      and mirror.links[e].to == network.links[e].from
+      and mirror.links[e].capacity == network.links[e].capacity
+      and mirror.links[e].is_two_way == network.links[e].is_two_way
+  }
+}
+
+proof fn walks_turn_around(network: Network, mirror: Network, from: Int, to: Int) {
+  require is_mirror(network, mirror)
+  claim if can_reach(network, from, to) { can_reach(mirror, to, from) }
+
+  prove every walk: Walk {
+    if is_open_walk(network, from, to, walk) { can_reach(mirror, to, from) }
+  } by {
+    back = Walk { nodes: walk.nodes.reversed(), links: walk.links.reversed() }
+    prove is_open_walk(mirror, to, from, back)
+  }
 }
 
 proof fn reaches_one_more(network: Network, source: Int, node: Int, link: Size, next: Size) {

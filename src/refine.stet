@@ -352,7 +352,7 @@ fn Refiner.by_link(self, links: [Size], prices: [Integer]) -> List<Integer> {
   all
 }
 
-fn round_work(layout: Layout) -> Int { layout.sources.size * layout.arcs.size }
+fn round_work(layout: Layout) -> Int { layout.sources.sum(source => layout.arcs_for(source).size) }
 
 // Whole numbers in the same ratios, in lowest terms. The best prices are then usually short.
 fn to_whole(prices: [Integer]) -> List<Integer> {

@@ -68,6 +68,7 @@ pub fn Tree.grow(edit self, layout: Layout, source: Source, prices: [Cost]) {
     if not replace(edit @is_wanted[sink.node], true) { wanted += 1 }
   }
 
+  offset = if source.is_backward { layout.node_count } else { 0 }
   @costs[source.node] = Cost.zero()
   @queue.push(Entry { cost: Cost.zero(), node: source.node }, is_cheaper)
   while wanted > 0 and @queue.pop(is_cheaper) is some(entry) {
@@ -79,7 +80,7 @@ pub fn Tree.grow(edit self, layout: Layout, source: Source, prices: [Cost]) {
     if @is_wanted[entry.node] { wanted -= 1 }
 
     spec unsettled = @visits.count(visit => visit is not :settled)
-    for at in layout.first_arc[entry.node]..layout.first_arc[entry.node + 1] {
+    for at in layout.first_arc[offset + entry.node]..layout.first_arc[offset + entry.node + 1] {
       invariant @visits.count(visit => visit is not :settled) == unsettled
 
       arc = layout.arcs[at]

@@ -20,7 +20,8 @@ test "a tree that's reused finds the cheapest paths" (
   var tree = Tree<i128>.new(network.node_count)
   for source in layout.sources {
     tree.grow(layout, source, prices.map(price => i128(price)))
-    expected = plain_costs(network, prices, source.node)
+    searched = if source.is_backward { network.mirrored() } else { network }
+    expected = plain_costs(searched, prices, source.node)
     for sink in source.sinks {
       expect tree.reaches(sink.node) == (expected[sink.node] is not none)
     }
