@@ -193,6 +193,22 @@ test "a network with many links passes the audit" (seed: u64, demands: FewPairs)
   audit(network, demands_of(demands, false))
 }
 
+test "links that aren't built change neither the share, nor the loads, nor the rounds" (
+  links: FewPairs,
+  unbuilt: List<Pair>,
+  wanted: FewPairs,
+) {
+  built = with_ring(network_of(links.filter(link => link.size > 0), false), 20)
+  closed = network_of(unbuilt, false).links.map(link => Link { ..link, capacity: 0 })
+  network = Network { node_count, links: closed + built.links }
+  demands = demands_of(wanted, false)
+  (plan, plain) = (solve(network, demands), solve(built, demands))
+  expect plan.share == plain.share and plan.rounds == plain.rounds
+  expect plan.loads[closed.size..] == plain.loads
+  audit_routes(network, demands, plan)
+  audit_prices(network, demands, plan)
+}
+
 test "with exact prices, cutting each link into a row of links leaves the bound as it was" (
   links: FewPairs,
   wanted: FewPairs,

@@ -45,7 +45,7 @@ fn max_flow(network: Network, changed: Size, change: Int) -> Int {
     capacities.extend([capacity, if link.is_two_way { capacity } else { 0 }])
   }
 
-  reference = graph.Network.from_edges(node_count, arcs) else panic("the nodes exist")
+  reference = graph.Network.from_edges(network.node_count, arcs) else panic("the nodes exist")
   reference.max_flow(0, node_count - 1, capacities).total
 }
 
@@ -74,6 +74,46 @@ test "if enlarging any one link helps, enlarging the dearest does" (
   helps = List.filled_by(network.links.size, link => max_flow(network, link, 1) > best)
   plan = solve(network, [Demand { from: 0, to: node_count - 1, amount: 40 }])
   expect helps[plan.links_by_price()[0]] == helps.has(true)
+}
+
+test "among many links that aren't built, exact prices list one that helps first" (
+  drawn: DrawnLinks,
+  seed: u64,
+) {
+  set_time_limit(120s)
+
+  // Four nodes have no built link, and the cuts are full of ties.
+  var rng = random.new(seed), network = near_ties(drawn, [0; 5])
+  for edit link in network.links { link.capacity /= 400 }
+  network.node_count += 4
+  for from in 0..network.node_count {
+    for to in 0..network.node_count {
+      if rng.below(2) == 0 {
+        network.links.push(Link { from, to, capacity: 0, is_two_way: rng.below(4) == 0 })
+      }
+    }
+  }
+
+  rng.shuffle(edit network.links)
+  best = max_flow(network, 0, 0)
+  helps = List.filled_by(network.links.size, link => max_flow(network, link, 1) > best)
+  demands = [Demand { from: 0, to: node_count - 1, amount: 40 }]
+  plan = solve(network, demands, Options { exact_prices: true, tolerance: 0.1 })
+  expect plan.bound == Fraction(best, 40)
+  expect helps[plan.links_by_price()[0]] == helps.has(true)
+}
+
+test "an unbuilt link to a dead end has no price, and a direct one comes before a detour" {
+  // Nodes 2 to 41 are dead ends, and each of the next forty is on a detour that isn't built.
+  var links: List<Link> = [Link { from: 0, to: 1, capacity: 10 }]
+  for node in 2..82 { links.push(Link { from: 0, to: node, capacity: 0 }) }
+  for node in 42..82 { links.push(Link { from: node, to: 1, capacity: 0 }) }
+  links.push(Link { from: 0, to: 1, capacity: 0, is_two_way: true })
+
+  options = Options { exact_prices: each(false, true) }
+  plan = solve(Network { node_count: 82, links }, [Demand { from: 0, to: 1, amount: 5 }], options)
+  expect plan.prices[1..=40].all(price => price.is_zero())
+  expect Set.of(plan.links_by_price().first_items(2)) == Set.of([0, 121])
 }
 
 type Width = Int where 2 <= it <= 30
