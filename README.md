@@ -132,9 +132,16 @@ Demands that share a destination count as one source too. So traffic into a hub 
 as traffic out of it, which is under a second for 10,000 sites. That doesn't help traffic that only
 passes through a hub, from each site to a different one: its time grows with the square of the sites.
 
+Links of capacity 0 are left out of the search, and only priced at the end. So listing all 4,650
+links that a backbone of 100 nodes could have adds under a second, to `solve` or to `buy`, and
+`solve` gives the same routes. **Don't use a tiny capacity for a link that isn't built.** Such a link
+is real, and filling it costs a search in every round. With capacities of 1 between all other nodes,
+a backbone takes 1 s for 30 nodes, 20 s for 50 and five minutes for 100. So keep such links to a few
+hundred.
+
 A tolerance of 1% usually takes from a hundred to a few thousand rounds, and one that's ten times
 finer takes ten or more times as many, and now and then over 100,000. From round 4,096, a network of
-up to 128 links also tries the simplex method for its routes, and here parallel links all count.
+up to 128 built links also tries the simplex method for its routes, and parallel links all count.
 With up to 32 links, that finishes any tolerance. Above 32, one as fine as 0.000001 can take hours,
 and then fail, so set `max_rounds`. On one core, at 1%:
 

@@ -8,7 +8,8 @@
 pub module
 
 import big { Nat }
-import ./src/bound { Bound, bound_from }
+import ./src/bound { Bound, bound_at }
+import ./src/built { Built }
 import ./src/bundles { Bundles }
 import ./src/candidates { can_list, purchase_count }
 import ./src/cheapest { cheapest_order }
@@ -174,25 +175,26 @@ fn search_for_plan(
 
   // The search aims a little closer than it's asked to, since the exact plan leaves out slivers.
   aim = 0.9 * min(F64(options.tolerance), 0.5)
-  var search = Search(network, layout, aim), next_shortcut = first_shortcut
+  built = Built(network, demands)
+  var search = Search(built.network, built.layout, aim), next_shortcut = first_shortcut
   for done in 0..(options.max_rounds else patience) {
     invariant done != options.max_rounds and Search.run_round.calls.size == done
 
     round = done + 1
-    search.run_round(layout)
+    search.run_round(built.layout)
     var proposals: List<List<Proposal>>? = none
     if round == next_shortcut {
       next_shortcut *= 4
-      proposals = best_paths(network, demands, layout, search)
+      proposals = best_paths(built.network, demands, built.layout, search)
     }
 
     is_last = round == options.max_rounds
     if proposals is none and (is_last or search.has_reached(aim)) {
-      proposals = search.proposals(layout, demands)
+      proposals = search.proposals(built.layout, demands)
     }
 
-    routing = fill(network, demands, proposals else continue)
-    plan = plan_of(routing, best_bound(network, demands, layout, search, options), round)
+    routing = fill(network, demands, built.renumbered(proposals else continue))
+    plan = plan_of(routing, best_bound(network, demands, layout, built, search, options), round)
     if is_last or plan.is_within(options.tolerance) { return plan }
   }
 
@@ -353,6 +355,7 @@ fn best_bound(
   network: Network,
   demands: [Demand],
   layout: Layout,
+  built: Built,
   search: Search,
   options: Options,
 ) -> Bound {
@@ -360,15 +363,15 @@ fn best_bound(
   claim if needs_exact_prices(network, options) { result.is_exact }
 
   bundles = Bundles(network)
+  rough_prices = built.all_prices(network, layout, search.long_prices())
   if options.exact_prices or bundles.members.size <= small_network {
-    best = optimum(network, demands, bundles, search)
-    return bound_from(network, demands, layout, best.prices)
-      .confirmed(network, demands, best.witness)
+    best = optimum(network, demands, layout, bundles, rough_prices)
+    return bound_at(network, demands, layout, best.prices).confirmed(network, demands, best.witness)
   }
 
-  rough = bound_from(network, demands, layout, search.whole_prices())
-  prices = refined_prices(network, demands, layout, search) else return rough
-  refined = bound_from(network, demands, layout, prices)
+  rough = bound_at(network, demands, layout, rough_prices)
+  prices = refined_prices(built.network, demands, built.layout, search) else return rough
+  refined = bound_at(network, demands, layout, built.all_prices(network, layout, prices))
   if refined.value.compare(rough.value) <= 0 { refined } else { rough }
 }
 
@@ -460,7 +463,7 @@ fn purchase_for(market: Market, target: Fraction, options: Options) -> Purchase 
   spec demands = market.demands
   spec offers = market.offers
 
-  proved require market.bundles.members.size == bundle_count(network.links)
+  proved require market.bundle_count == bundle_count(network.links)
   proved require is_good_request(network, offers, target)
 
   goal = goal_for(market, target, options)
@@ -525,7 +528,7 @@ spec fn is_safe_share(
 }
 
 fn goal_for(market: Market, target: Fraction, options: Options) -> Goal {
-  proved require market.bundles.members.size == bundle_count(market.network.links)
+  proved require market.bundle_count == bundle_count(market.network.links)
   claim identical(result.target, target)
   claim (result.precision is :exact) == needs_exact_prices(market.network, options)
   claim is_safe_share(result.safe_share, market.network, target, options)
@@ -533,7 +536,7 @@ fn goal_for(market: Market, target: Fraction, options: Options) -> Goal {
 
   units = i128(options.tolerance.units) + tolerance_scale
   margin = Fraction.from_nats(fraction.nat(units), fraction.nat(tolerance_scale))
-  is_exact = options.exact_prices or market.bundles.members.size <= small_network
+  is_exact = options.exact_prices or market.bundle_count <= small_network
   Goal(target, margin, if is_exact { :exact } else { :within(F64(options.tolerance)) })
 }
 

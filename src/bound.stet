@@ -4,14 +4,14 @@
 // that it climbs for any source, so every path costs at least the height that it gains. That holds
 // for any heights, so poor prices give a loose bound, but they can't give a wrong one.
 
-import big { Nat }
+import big { Integer, Nat }
 import ./duality { are_distances, bill_of, costs_at_least, covers_climb, worth_of }
 import ./fraction { Fraction, nat }
-import ./layout { Layout, Source }
+import ./layout { Layout }
 import ./problem { Demand, Link, Network }
 import ./rules { is_attainable, is_upper_bound, prices_give_bound }
 import ./tree { Tree }
-import ./whole { Whole, values }
+import ./whole { Whole, to_short, values }
 import ./witness { Witness }
 
 // The prices are scaled so that sending every demand along its cheapest path costs 1. The bound is
@@ -55,7 +55,7 @@ pub fn bound_from<Price: Whole>(
     invariant are_distances(network, values(prices), demands, values(distances))
 
     tree.grow(layout, source, proposed)
-    heights = heights_in(tree, source)
+    heights = heights_in(tree)
     spec before = values(prices)
     raise_to_climbs(edit prices, network.links, heights)
 
@@ -94,19 +94,27 @@ pub fn bound_from<Price: Whole>(
   Bound { value, prices: scaled, scale: bill }
 }
 
+// The same, for prices of any length. It's several times faster if they're short.
+pub fn bound_at(network: Network, demands: [Demand], layout: Layout, proposed: [Integer]) -> Bound {
+  claim result.is_right(network, demands)
+
+  short = to_short(proposed) else return bound_from(network, demands, layout, proposed)
+  bound_from(network, demands, layout, short)
+}
+
 // A node that the tree didn't get to is as high as its furthest sink. If it missed a sink too, then
 // no path leads to any such node, so no link pays for making them higher.
-// Traffic climbs toward a backward source, so there the heights are negative.
-fn heights_in<Price: Whole>(tree: Tree<Price>, source: Source) -> List<Price> {
+// Traffic climbs toward the start of a backward tree, so there the heights are negative.
+pub fn heights_in<Price: Whole>(tree: Tree<Price>) -> List<Price> {
   furthest = tree.costs[tree.order[tree.order.size - 1]]
   beyond = if tree.has_every_sink { furthest } else { furthest.plus(Price.one()) }
   List.filled_by(tree.costs.size, node => {
     cost = if tree.reaches(node) { tree.costs[node] } else { beyond }
-    if source.is_backward { Price.zero().minus(cost) } else { cost }
+    if tree.is_backward { Price.zero().minus(cost) } else { cost }
   })
 }
 
-fn raise_to_climbs<Price: Whole>(edit prices: [Price], links: [Link], heights: [Price]) {
+pub fn raise_to_climbs<Price: Whole>(edit prices: [Price], links: [Link], heights: [Price]) {
   require prices.size == links.size
   claim every e in 0..prices.size {
     prices[e].exact() >= (old prices)[e].exact()

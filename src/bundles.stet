@@ -42,6 +42,11 @@ fn ends_of(link: Link) -> Ends {
   }
 }
 
+// Leaves out the bundles that have none of these links.
+pub fn Bundles.keeping(self, is_kept: fn(Size) -> Bool) -> Bundles {
+  Bundles { members: @members.filter(links => links.any(is_kept)), link_count: @link_count }
+}
+
 // The network with just the first link of each bundle. It has the same paths, but not the same
 // capacities, since a bundle's may be too large for a Link.
 pub fn Bundles.outline(self, network: Network) -> Network {
@@ -52,9 +57,9 @@ pub fn Bundles.capacities(self, network: Network) -> List<i128> {
   @members.map(links => links.sum(link => i128(network.links[link].capacity)))
 }
 
-// The number of each link's bundle.
-pub fn Bundles.numbers_by_link(self) -> List<Size> {
-  var numbers = List<Size>.filled(@link_count, 0)
+// The number of each link's bundle, unless that's left out.
+pub fn Bundles.numbers_by_link(self) -> List<Size?> {
+  var numbers = List<Size?>.filled(@link_count, none)
   for bundle, links in @members {
     for link in links { numbers[link] = bundle }
   }
@@ -63,18 +68,20 @@ pub fn Bundles.numbers_by_link(self) -> List<Size> {
 }
 
 // What it costs to cross each bundle, by its cheapest link.
-pub fn Bundles.cheapest(self, link_prices: [i128]) -> List<i128> {
-  @members.map(links => links.map(link => link_prices[link]).min() else panic("it has a link"))
+pub fn Bundles.cheapest(self, link_prices: [Integer]) -> List<Integer> {
+  @members.map(links => {
+    var least = link_prices[links[0]]
+    for link in links {
+      if link_prices[link].compare(least) < 0 { least = link_prices[link] }
+    }
+
+    least
+  })
 }
 
-// Gives each link its bundle's price.
-pub fn Bundles.link_prices(self, prices: [Integer]) -> List<Integer> {
-  var by_link = List.filled(@link_count, Integer.from_int(0))
-  for bundle, links in @members {
-    for link in links { by_link[link] = prices[bundle] }
-  }
-
-  by_link
+// Gives each link its bundle's price, unless that's left out.
+pub fn Bundles.link_prices(self, prices: [Integer]) -> List<Integer?> {
+  @numbers_by_link().map(bundle => bundle.map(number => prices[number]))
 }
 
 // Takes paths that run along bundles, and shares them out among the bundles' links.

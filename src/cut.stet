@@ -5,7 +5,7 @@
 // too little, and gives a floor under the cost of the rest.
 
 import big { Integer, Nat }
-import ./bound { bound_from }
+import ./bound { bound_at }
 import ./fraction { Fraction, ceil_div, nat, units_of_ratio }
 import ./layout { Layout }
 import ./offers {
@@ -44,7 +44,7 @@ pub fn Cut.new(
 ) -> Cut {
   claim result.is_right(network, demands, offers)
 
-  bound = bound_from(network, demands, layout, proposed)
+  bound = bound_at(network, demands, layout, proposed)
   var gains = List<Nat>()
   for offer in offers {
     gains.push(bound.prices[offer.link].to_units(bound.scale).mul(nat(offer.step)))

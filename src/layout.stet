@@ -42,6 +42,20 @@ pub fn Layout.new(network: Network, demands: [Demand]) -> Layout {
   }
 }
 
+// The same layout, with only the arcs of these links.
+pub fn Layout.keeping(self, is_kept: fn(Size) -> Bool) -> Layout {
+  var arcs = List<Arc>(), first_arc: List<Size> = [0]
+  for end in 1..@first_arc.size {
+    for arc in @arcs[@first_arc[end - 1]..@first_arc[end]] {
+      if is_kept(arc.link) { arcs.push(arc) }
+    }
+
+    first_arc.push(arcs.size)
+  }
+
+  Layout { node_count: @node_count, arcs, first_arc, sources: @sources }
+}
+
 // The arcs that a search from this source can cross.
 pub fn Layout.arcs_for(self, source: Source) -> [Arc] {
   middle = @first_arc[@node_count]

@@ -1,5 +1,6 @@
 // A problem that's arranged for buying. Its flows run along bundles of parallel links, and a bundle
-// has the offers of all its links. This works out what has to be bought to carry such a flow.
+// has the offers of all its links. One with no capacity and nothing on offer is left out. This
+// works out what has to be bought to carry such a flow.
 
 import big { Integer, Nat }
 import ./bundles { Bundles }
@@ -16,6 +17,8 @@ pub data Market {
   network: Network,
   demands: List<Demand>,
   offers: List<Offer>,
+  // This counts the bundles that are left out too.
+  bundle_count: Size,
   layout: Layout,
   bundles: Bundles,
   // These have a link for each bundle.
@@ -29,15 +32,22 @@ pub data Market {
 
 pub fn Market.new(network: Network, demands: [Demand], offers: [Offer]) -> Market {
   claim identical(result.network, network) and result.demands == demands and result.offers == offers
-  claim result.bundles.members.size == bundle_count(network.links)
+  claim result.bundle_count == bundle_count(network.links)
 
-  bundles = Bundles(network)
+  var is_usable = network.links.map(link => link.capacity > 0)
+  for offer in offers {
+    if offer.limit > 0 { is_usable[offer.link] = true }
+  }
+
+  all_bundles = Bundles(network)
+  bundles = all_bundles.keeping(link => is_usable[link])
   outline = bundles.outline(network)
   Market {
     network,
     demands,
     offers,
-    layout: Layout(network, demands),
+    bundle_count: all_bundles.members.size,
+    layout: Layout(network, demands).keeping(link => is_usable[link]),
     outline_layout: Layout(outline, demands),
     outline,
     base_capacities: bundles.capacities(network),
@@ -55,7 +65,9 @@ fn offers_by_bundle(bundles: Bundles, offers: [Offer]) -> List<List<Size>> {
 
   var by_bundle = bundles.members.map(_ => List<Size>())
   for at in order {
-    if offers[at].limit > 0 { by_bundle[bundle_of[offers[at].link]].push(at) }
+    if offers[at].limit > 0 and bundle_of[offers[at].link] is some(bundle) {
+      by_bundle[bundle].push(at)
+    }
   }
 
   by_bundle
@@ -82,7 +94,9 @@ pub fn Market.capacities(self, steps: [Int]) -> List<i128> {
 pub fn Market.cut_from(self, bundle_prices: [Integer]) -> Cut {
   claim result.is_right(@network, @demands, @offers)
 
-  Cut(@network, @demands, @offers, @layout, @bundles.link_prices(bundle_prices))
+  // The layout has no arcs for a link that's left out, so its price makes no difference.
+  prices = @bundles.link_prices(bundle_prices).map(price => price else Integer.from_int(0))
+  Cut(@network, @demands, @offers, @layout, prices)
 }
 
 // Routes that carry the flow at this share or more. The network is an enlarged one with room for
@@ -105,7 +119,7 @@ pub fn Market.flow_of(self, routes: [List<Route>], share: Fraction, scale: Nat) 
   portions = routes.map(of_demand => {
     var merged = Map<List<Size>, Portion>()
     for route in of_demand {
-      links = route.links.map(link => bundle_of[link])
+      links = route.links.map(link => bundle_of[link] else panic("a route's links have capacity"))
       empty = Portion { nodes: route.nodes, links, size: Nat.zero() }
       edit kept = merged.get_or_insert(links, empty)
       kept.size = kept.size.add(route.amount.to_units(scale))

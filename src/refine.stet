@@ -11,6 +11,7 @@
 // proposes, and witness.stet checks that a bound is exact.
 
 import big { Integer, Nat }
+import ./built { complete_prices }
 import ./bundles { Bundles }
 import ./layout { Layout }
 import ./mix { Mix }
@@ -20,6 +21,7 @@ import ./search { Search }
 import ./shop { Shop }
 import ./simplex { Simplex }
 import ./tree { PathCost, Tree }
+import ./whole { bit_length, short_bits, to_short }
 import ./witness { Witness }
 
 // A network with up to this many bundles of parallel links always gets the best prices.
@@ -54,9 +56,6 @@ const attempts = [
   Attempt { guide_weight: 0, may_round: false },
 ]
 
-// This leaves room in an i128 to add up a path's prices.
-const short_bits = 100
-
 type Refiner {
   capacities: List<i128>,
   demands: [Demand],
@@ -82,27 +81,76 @@ type Refiner {
 pub data Optimum { prices: List<Integer>, witness: Witness }
 
 // Solves the whole problem, however long that takes. Each bundle is solved for as one link.
+//
+// If many aren't built, they're left out and priced afterward. One that then comes first may only
+// be in some of the bottlenecks that tie, so it's put back in, and the new prices are added.
 pub fn optimum(
   network: Network,
   demands: [Demand],
+  layout: Layout,
   bundles: Bundles,
-  search: Search,
+  rough: [Integer],
   price_bits: Size = short_bits,
+) -> Optimum {
+  var is_kept = network.links.map(link => link.capacity > 0)
+  unbuilt_count = bundles.members.count(links => not links.any(link => is_kept[link]))
+  if unbuilt_count <= small_network { is_kept = network.links.map(_ => true) }
+
+  var sums = network.links.map(_ => Integer.from_int(0)), highest = Integer.from_int(0)
+  loop {
+    decreases is_kept.count(is_so => not is_so)
+
+    kept = bundles.keeping(link => is_kept[link])
+    best = bundled_optimum(network, demands, kept, kept.cheapest(rough), price_bits)
+    prices = complete_prices(network, layout, kept.link_prices(best.prices))
+    for link, price in prices { sums[link] = sums[link].add(price) }
+    highest = highest.add(prices[dearest(prices)])
+
+    // A link that's in every bottleneck would have had the highest price each time.
+    first = dearest(sums)
+    if is_kept[first] or sums[first].compare(highest) < 0 {
+      return Optimum { prices: sums, witness: kept.spread(network, best.witness) }
+    }
+
+    is_kept[first] = true
+  }
+}
+
+// Of several links with the highest price, this is the first.
+fn dearest(prices: [Integer]) -> Size {
+  var first = 0
+  for link, price in prices {
+    if price.compare(prices[first]) > 0 { first = link }
+  }
+
+  first
+}
+
+// The prices and the paths are for the bundles.
+fn bundled_optimum(
+  network: Network,
+  demands: [Demand],
+  bundles: Bundles,
+  rough: [Integer],
+  price_bits: Size,
 ) -> Optimum {
   // A factor that all the amounts share would lengthen the simplex's numbers with each column.
   unit = common_factor(demands)
   reduced = demands.map(demand => Demand { ..demand, amount: demand.amount / unit })
 
   layout = Layout(bundles.outline(network), reduced)
-  rough = bundles.cheapest(search.whole_prices())
-  var refiner = Refiner(bundles.capacities(network), reduced, layout, rough)
+  var refiner = Refiner(bundles.capacities(network), reduced, layout, as_guide(rough))
   refiner.price_bits = price_bits
   links = refiner.dearest_first().reversed()
   (simplex, mix) = refiner.solve_with_paths(links) else panic("nothing limits the work")
   Optimum {
-    prices: bundles.link_prices(refiner.settle_ties(links, simplex)),
-    witness: bundles.spread(network, mix.witness(demands, simplex.scale.mul_int(unit).magnitude)),
+    prices: refiner.settle_ties(links, simplex),
+    witness: mix.witness(demands, simplex.scale.mul_int(unit).magnitude),
   }
+}
+
+fn as_guide(rough: [Integer]) -> List<i128> {
+  to_short(rough) else (to_short(shortened(rough, short_bits)) else panic("it's short enough"))
 }
 
 // Like `optimum`, but for links that are already bundled, and with a shop if there is one. Ties are
@@ -117,11 +165,9 @@ pub fn optimum_with(
 ) -> Optimum? {
   unit = common_factor(demands)
   reduced = demands.map(demand => Demand { ..demand, amount: demand.amount / unit })
-  short = if bit_length(rough) > short_bits { shortened(rough, short_bits) } else { rough.list() }
-  guide = short.map(price => price.to_i128() else panic("it's short enough"))
   links = List<Size>.filled_by(capacities.size, link => link)
 
-  var refiner = Refiner(capacities, reduced, layout, guide)
+  var refiner = Refiner(capacities, reduced, layout, as_guide(rough))
   refiner.shop = shop
   if rounds is some(count) { refiner.budget = least_budget + count * round_work(layout) }
   (simplex, mix) = try refiner.solve_with_paths(links)
@@ -299,8 +345,7 @@ fn Refiner.guided_prices(self, links: [Size], simplex: Simplex, weight: Int) -> 
 }
 
 fn Refiner.cheapest_loads(edit self, prices: [Integer]) -> List<i128> {
-  if bit_length(prices) > short_bits { return loads_at(prices, edit @tree, @layout, @demands) }
-  short = prices.map(price => price.to_i128() else panic("it's short enough"))
+  short = to_short(prices) else return loads_at(prices, edit @tree, @layout, @demands)
   loads_at(short, edit @short_tree, @layout, @demands)
 }
 
@@ -361,10 +406,6 @@ fn to_whole(prices: [Integer]) -> List<Integer> {
   if common.is_zero() { return prices }
   divisor = common.to_integer()
   prices.map(price => (price.div_rem_floor(divisor) else panic("it isn't 0")).quotient)
-}
-
-fn bit_length(prices: [Integer]) -> Int {
-  prices.map(price => price.magnitude.bit_length()).max() else 0
 }
 
 // Rounds prices that are longer than this down to nearly the same ratios.

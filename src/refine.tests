@@ -1,4 +1,5 @@
 import ./bound { bound_from }
+import ./built { Built }
 import ./fraction { Fraction, nat }
 import ./problem { Link }
 import ./samples { SmallLink, SmallNode, demands_of, offers_of, row, small_node_count }
@@ -33,10 +34,12 @@ test "the best paths reach the bound, however coarsely prices are rounded on the
   demands =
     demands_of([(0, 3, 7)] + wanted.map(((from, to, amount)) => (Int(from), Int(to), Int(amount))))
   layout = Layout(network, demands)
-  var search = Search(network, layout, 0.01)
-  search.run_round(layout)
+  built = Built(network, demands)
+  var search = Search(built.network, built.layout, 0.01)
+  search.run_round(built.layout)
 
-  best = optimum(network, demands, Bundles(network), search, price_bits)
+  rough = built.all_prices(network, layout, search.long_prices())
+  best = optimum(network, demands, layout, Bundles(network), rough, price_bits)
   bound = bound_from(network, demands, layout, best.prices)
   expect best.witness.attains(network, demands, bound.value)
 }

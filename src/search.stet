@@ -53,7 +53,7 @@ pub type Search {
   inflows: List<F64>,
 }
 
-// Every demand has to have a path of links whose capacities aren't 0. The tolerance is below 1.
+// Every link has to have capacity, and every demand a path. The tolerance is below 1.
 pub fn Search.new(network: Network, layout: Layout, tolerance: F64) -> Search {
   Search.with_budget(network.links.map(link => F64(link.capacity)), [], layout, tolerance)
 }
@@ -182,10 +182,7 @@ fn Search.send(edit self, layout: Layout, source: Size, wanted: F64) -> F64 {
     arc = @tree.last_arcs[node]
     link = layout.arcs[arc].link
     amount = share * @inflows[node]
-    if @capacities[link] == 0.0 {
-      // Sending nothing fills this link, so its price rises until no path wants it.
-      @prices[link] *= @step.exp()
-    } else if amount > 0.0 {
+    if amount > 0.0 {
       @prices[link] *= (@step * amount / @capacities[link]).exp()
       @flows.loads[link] += weight * amount
       @flows.by_source[source].get_or_insert(arc, 0.0) += weight * amount

@@ -21,13 +21,6 @@ test "demands share a ring" {
   _ = settle(ring, [(0, 2, 8), (1, 3, 8)], 1.25, 500)
 }
 
-test "a link with no capacity carries nothing, and is priced like the path that it would replace" {
-  search = settle(one_way(3, [(0, 2, 0), (0, 1, 5), (1, 2, 50)]), [(0, 2, 5)], 1.0, 500)
-  expect search.flows.loads[0] == 0.0
-  prices = search.whole_prices()
-  expect F64(prices[0]) >= 0.99 * F64(prices[1] + prices[2])
-}
-
 test "a small bottleneck is found among large links that are nearly as full" {
   var links: List<(Int, Int, Int)> = [(0, 1, 1_000)]
   var demands: List<(Int, Int, Int)> = [(0, 1, 1)]

@@ -41,6 +41,7 @@ pub type Tree<Cost: PathCost> {
   pub readonly costs: List<Cost>,
   pub readonly last_arcs: List<Size>,
   pub readonly has_every_sink: Bool = false,
+  pub readonly is_backward: Bool = false,
   visits: List<Visit>,
   is_wanted: List<Bool>,
   queue: Heap<Entry<Cost>>,
@@ -68,9 +69,32 @@ pub fn Tree.grow(edit self, layout: Layout, source: Source, prices: [Cost]) {
     if not replace(edit @is_wanted[sink.node], true) { wanted += 1 }
   }
 
-  offset = if source.is_backward { layout.node_count } else { 0 }
-  @costs[source.node] = Cost.zero()
-  @queue.push(Entry { cost: Cost.zero(), node: source.node }, is_cheaper)
+  @is_backward = source.is_backward
+  @start_at(source.node, Cost.zero())
+  @spread(layout, prices, wanted)
+  for sink in source.sinks { @is_wanted[sink.node] = false }
+}
+
+// Replaces the tree with one that goes the other way, from all the sinks until it has the source.
+// Each sink starts with a cost of its own.
+pub fn Tree.grow_back(edit self, layout: Layout, source: Source, starts: [Cost], prices: [Cost]) {
+  @clear()
+  @is_wanted[source.node] = true
+  @is_backward = not source.is_backward
+  for at, sink in source.sinks { @start_at(sink.node, starts[at]) }
+  @spread(layout, prices, 1)
+  @is_wanted[source.node] = false
+}
+
+fn Tree.start_at(edit self, node: Size, cost: Cost) {
+  @visits[node] = :queued
+  @costs[node] = cost
+  @queue.push(Entry { cost, node }, is_cheaper)
+}
+
+fn Tree.spread(edit self, layout: Layout, prices: [Cost], wanted_count: Int) {
+  offset = if @is_backward { layout.node_count } else { 0 }
+  var wanted = wanted_count
   while wanted > 0 and @queue.pop(is_cheaper) is some(entry) {
     decreases (@visits.count(visit => visit is not :settled), @queue.size)
 
@@ -97,7 +121,6 @@ pub fn Tree.grow(edit self, layout: Layout, source: Source, prices: [Cost]) {
   }
 
   @has_every_sink = wanted == 0
-  for sink in source.sinks { @is_wanted[sink.node] = false }
 }
 
 // Returns the arcs from the source to a node that the tree reaches.

@@ -5,6 +5,19 @@ import big { Integer, Nat }
 import ./fraction { nat }
 import ./tree { PathCost }
 
+// This leaves room in an i128 to add up a path's prices.
+pub const short_bits = 100
+
+pub fn bit_length(prices: [Integer]) -> Int {
+  prices.map(price => price.magnitude.bit_length()).max() else 0
+}
+
+// Returns none if some price is too long.
+pub fn to_short(prices: [Integer]) -> List<i128>? {
+  if bit_length(prices) > short_bits { return none }
+  prices.map(price => price.to_i128() else panic("it's short enough"))
+}
+
 pub trait Whole: PathCost {
   spec exact(self) -> Int
   one() -> Self
