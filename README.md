@@ -106,19 +106,22 @@ order of such prices.
 
 **Use `exact_prices` when you'll act on the order of the links,** and a plan without it has
 `has_exact_prices` false. Leave it off if you only need the share or the routes, which still come
-from the search. Nothing limits its time, not even `max_rounds`. It's quick where a few links are
-the bottleneck and the rest have room, and slow where hundreds are full or nearly so. On one core,
-at 1%:
+from the search. Nothing limits its time, not even `max_rounds`. Where a few links are the
+bottleneck and the rest have 5% or more to spare, it takes about as long as one to three searches
+at 1%, however many paths the traffic needs. It's slow where hundreds of links are full or nearly so,
+which can be true of a random network or a grid. On one core, at 1%:
 
 | Network | Links | Demands | Without it | With it |
 |-|-:|-:|-:|-:|
-| Three hops, each of 20 equal paths | 121 | 1 | 0.03 s | 0.2 s |
-| Three hops, each of 100 equal paths | 601 | 1 | 0.7 s | 75 s |
+| One link after three hops, each of 300 half-empty paths | 1,801 | 1 | 0.2 s | 0.2 s |
+| Three hops, each of 20 equal paths | 121 | 1 | 0.03 s | 0.03 s |
+| Three hops, each of 100 equal paths | 601 | 1 | 0.7 s | 4 s |
 | 100 nodes, random | 300 | 9,900 | 0.7 s | 2 s |
 | 1,000 nodes, random | 3,000 | 10,000 | 22 s | 44 s |
-| 100 nodes, a grid | 180 | 100 | 0.5 s | 4 s |
-| 196 nodes, a grid | 364 | 200 | 1 s | 88 s |
-| 400 nodes, a grid | 760 | 1,000 | 6 s | stopped after 400 s |
+| 100 nodes, a grid | 180 | 100 | 0.1 s | 0.2 s |
+| 196 nodes, a grid | 364 | 200 | 1.5 s | 3 s |
+| 400 nodes, a grid | 760 | 1,000 | 12 s | 14 s |
+| 100 nodes, random, with most links full | 300 | 9,900 | 0.3 s | stopped after 400 s |
 
 A price is a ceiling on the gain, since another link may become the bottleneck, so solve again to see
 what an upgrade really gives.

@@ -24,7 +24,7 @@ import ./src/offers as offering {
 import ./src/outage { cut_off_demands, outage_bound }
 import ./src/probe { Question, probe }
 import ./src/problem { check_input, is_first_fault, is_well_formed }
-import ./src/refine { best_paths, first_shortcut, optimum, refined_prices, small_network }
+import ./src/refine { Guide, best_paths, first_shortcut, optimum, refined_prices, small_network }
 import ./src/relax { rounded_order }
 import ./src/routing { Flow, Proposal, Routing, empty_routing, fill }
 import ./src/rules {
@@ -365,7 +365,8 @@ fn best_bound(
   bundles = Bundles(network)
   rough_prices = built.all_prices(network, layout, search.long_prices())
   if options.exact_prices or bundles.members.size <= small_network {
-    best = optimum(network, demands, layout, bundles, rough_prices)
+    paths = built.renumbered(search.spread_paths(built.layout, demands))
+    best = optimum(network, demands, layout, bundles, Guide(search, rough_prices, paths))
     return bound_at(network, demands, layout, best.prices).confirmed(network, demands, best.witness)
   }
 

@@ -21,13 +21,7 @@ pub fn Built.new(whole: Network, demands: [Demand]) -> Built {
 
 // The same paths, in the whole network.
 pub fn Built.renumbered(self, take proposals: List<List<Proposal>>) -> List<List<Proposal>> {
-  for edit paths in proposals {
-    for edit path in paths {
-      for edit link in path.links { link = @numbers[link] }
-    }
-  }
-
-  proposals
+  routing.renumbered(proposals, link => @numbers[link])
 }
 
 // Prices for the whole network, given those of the built links.

@@ -6,6 +6,7 @@ import ./fraction { Fraction, nat }
 import ./layout { Layout }
 import ./market { Market }
 import ./problem { Network }
+import ./refine { Guide }
 import ./routing { Flow, Proposal, split_all }
 import ./search { Search }
 import ./shop { Shop }
@@ -42,6 +43,12 @@ pub fn Pieces.start_search(self, tolerance: F64) -> Search {
 pub fn Pieces.flow(self, market: Market, search: Search) -> Flow {
   proposals = search.proposals(@layout, market.demands).map(paths => @along_bundles(paths))
   split_all(market.outline, market.demands, proposals)
+}
+
+// What the search has found, as a guide for the simplex method.
+pub fn Pieces.guide(self, market: Market, search: Search) -> Guide {
+  paths = search.spread_paths(@layout, market.demands).map(of_demand => @along_bundles(of_demand))
+  Guide(search, @bundle_prices(market, search), paths)
 }
 
 // Paths that only differ in their pieces become one.

@@ -64,9 +64,9 @@ pub fn probe(market: Market, question: Question, precision: Precision) -> Answer
     }
 
     if not must_solve and not (is_shortcut and capacities.size <= most_links) { continue }
-    rough = pieces.bundle_prices(market, search)
+    guide = pieces.guide(market, search)
     rounds: Int? = if must_solve { none } else { search.rounds }
-    best = optimum_with(capacities, shop, market.demands, market.outline_layout, rough, rounds)
+    best = optimum_with(capacities, shop, market.demands, market.outline_layout, guide, rounds)
       else continue
 
     flow = best.witness.to_flow(market.outline, market.demands)

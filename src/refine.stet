@@ -3,7 +3,7 @@
 // The search can't tell a cut of 400 from one of 401, and prices both. A tiny link that bypasses
 // several others then costs as much as all of them, and can come first though it holds nothing
 // back. So this solves for the prices exactly. Each column of the simplex method sends every demand
-// along its cheapest path at some prices, and its resources are the links.
+// along its cheapest paths at some prices, and its resources are the links.
 //
 // The same method gives the best paths, which finishes a fine tolerance that the search is slow at.
 //
@@ -11,12 +11,13 @@
 // proposes, and witness.stet checks that a bound is exact.
 
 import big { Integer, Nat }
+import ./blend { Blender, blend_parts }
 import ./built { complete_prices }
 import ./bundles { Bundles }
 import ./layout { Layout }
 import ./mix { Mix }
 import ./problem { Demand, Network }
-import ./routing { Proposal }
+import ./routing { Proposal, renumbered }
 import ./search { Search }
 import ./shop { Shop }
 import ./simplex { Simplex }
@@ -56,6 +57,36 @@ const attempts = [
   Attempt { guide_weight: 0, may_round: false },
 ]
 
+// A blend has its own guide, and needs the paths' prices to tie exactly.
+const blend_attempt = Attempt { guide_weight: 0, may_round: false }
+
+// Blends have longer numbers, which only pays while at most one link in this many has a price.
+const crowding = 3
+
+// Good blends take a column or two for each link that has a price. Beyond this, they've stalled.
+const columns_per_price = 5
+const spare_columns = 32
+
+// How near a search has to get for its paths to be worth blending.
+const guide_aim = 0.01
+
+// A search fills the shortest paths even where others have room, and then a blend may overfill
+// them. So another search can hold back this much of each link whose price is slight beside the
+// highest.
+const reserve = 0.05
+const slight_price = 0.01
+
+// What a search has found: rough prices, and paths for each demand.
+pub data Guide { prices: List<Integer>, paths: List<List<Proposal>>, rounds: Int, is_near: Bool }
+
+pub fn Guide.new(
+  search: Search,
+  take prices: List<Integer>,
+  take paths: List<List<Proposal>>,
+) -> Guide {
+  Guide { prices, paths, rounds: search.rounds, is_near: search.has_reached(guide_aim) }
+}
+
 type Refiner {
   capacities: List<i128>,
   demands: [Demand],
@@ -73,6 +104,11 @@ type Refiner {
   tree: Tree<Integer>,
   // If it's kept, the prices that each column in the simplex's mix came from.
   column_prices: Map<Size, List<Integer>>? = none,
+  // If there is one, the columns are its blends.
+  blender: Blender? = none,
+  // In a trial of blends, it gives up if they stall or too many links have a price.
+  is_trial: Bool = false,
+  is_crowded: Bool = false,
   // Where more capacity can be bought, if all the links are being solved for, in order.
   shop: Shop? = none,
 }
@@ -89,7 +125,7 @@ pub fn optimum(
   demands: [Demand],
   layout: Layout,
   bundles: Bundles,
-  rough: [Integer],
+  guide: Guide,
   price_bits: Size = short_bits,
 ) -> Optimum {
   var is_kept = network.links.map(link => link.capacity > 0)
@@ -101,7 +137,7 @@ pub fn optimum(
     decreases is_kept.count(is_so => not is_so)
 
     kept = bundles.keeping(link => is_kept[link])
-    best = bundled_optimum(network, demands, kept, kept.cheapest(rough), price_bits)
+    best = bundled_optimum(network, demands, kept, guide, price_bits)
     prices = complete_prices(network, layout, kept.link_prices(best.prices))
     for link, price in prices { sums[link] = sums[link].add(price) }
     highest = highest.add(prices[dearest(prices)])
@@ -131,7 +167,7 @@ fn bundled_optimum(
   network: Network,
   demands: [Demand],
   bundles: Bundles,
-  rough: [Integer],
+  guide: Guide,
   price_bits: Size,
 ) -> Optimum {
   // A factor that all the amounts share would lengthen the simplex's numbers with each column.
@@ -139,17 +175,20 @@ fn bundled_optimum(
   reduced = demands.map(demand => Demand { ..demand, amount: demand.amount / unit })
 
   layout = Layout(bundles.outline(network), reduced)
-  var refiner = Refiner(bundles.capacities(network), reduced, layout, as_guide(rough))
+  rough = bundles.cheapest(guide.prices)
+  var refiner = Refiner(bundles.capacities(network), reduced, layout, as_short(rough))
   refiner.price_bits = price_bits
+  numbers = bundles.numbers_by_link()
+  paths = renumbered(guide.paths, link => numbers[link] else panic("a path's links have capacity"))
   links = refiner.dearest_first().reversed()
-  (simplex, mix) = refiner.solve_with_paths(links) else panic("nothing limits the work")
+  (simplex, mix) = refiner.solve_in_full(links, Guide { ..guide, prices: rough, paths })
   Optimum {
     prices: refiner.settle_ties(links, simplex),
     witness: mix.witness(demands, simplex.scale.mul_int(unit).magnitude),
   }
 }
 
-fn as_guide(rough: [Integer]) -> List<i128> {
+fn as_short(rough: [Integer]) -> List<i128> {
   to_short(rough) else (to_short(shortened(rough, short_bits)) else panic("it's short enough"))
 }
 
@@ -160,17 +199,21 @@ pub fn optimum_with(
   shop: Shop?,
   demands: [Demand],
   layout: Layout,
-  rough: [Integer],
+  guide: Guide,
   rounds: Int?,
 ) -> Optimum? {
   unit = common_factor(demands)
   reduced = demands.map(demand => Demand { ..demand, amount: demand.amount / unit })
   links = List<Size>.filled_by(capacities.size, link => link)
 
-  var refiner = Refiner(capacities, reduced, layout, as_guide(rough))
+  var refiner = Refiner(capacities, reduced, layout, as_short(guide.prices))
   refiner.shop = shop
-  if rounds is some(count) { refiner.budget = least_budget + count * round_work(layout) }
-  (simplex, mix) = try refiner.solve_with_paths(links)
+  (simplex, mix) = if rounds is some(count) {
+    try refiner.solve_within(links, count)
+  } else {
+    refiner.solve_in_full(links, guide)
+  }
+
   Optimum {
     prices: refiner.whole_prices(links, simplex),
     witness: mix.witness(demands, simplex.scale.mul_int(unit).magnitude),
@@ -297,7 +340,7 @@ fn Refiner.settle_ties(edit self, take links: List<Size>, first: Simplex) -> Lis
   sums
 }
 
-// Runs the simplex method to its end, unless it passes the ceiling or the budget.
+// Runs the simplex method to its end, unless it passes one of its limits.
 fn Refiner.solve(edit self, links: [Size]) -> Simplex? {
   for_shop = @shop.map(shop => shop.resources()) else []
   var simplex = Simplex(links.map(link => Integer.from_i128(@capacities[link])) + for_shop)
@@ -305,9 +348,21 @@ fn Refiner.solve(edit self, links: [Size]) -> Simplex? {
   while @budget > 0 and simplex.total() <= @ceiling {
     decreases @budget
 
+    if @is_trial {
+      @is_crowded = crowding * simplex.priced_count() > links.size
+      has_stalled =
+        simplex.column_count > columns_per_price * simplex.priced_count() + spare_columns
+      if @is_crowded or has_stalled { break }
+    }
+
     work_before = simplex.work
     if not simplex.mend_price() and not (@shop is some(shop) and shop.sell_to(edit simplex)) {
-      Attempt { guide_weight, may_round } = attempts[misses]
+      Attempt { guide_weight, may_round } = if @blender is none {
+        attempts[misses]
+      } else {
+        blend_attempt
+      }
+
       guided = @guided_prices(links, simplex, guide_weight)
       is_rounded = may_round and bit_length(guided) > @price_bits
       prices = if is_rounded { shortened(guided, @price_bits) } else { guided }
@@ -316,7 +371,7 @@ fn Refiner.solve(edit self, links: [Size]) -> Simplex? {
       if links.all(link => loads[link] == 0) { return none }
       var uses = links.map(link => Integer.from_i128(loads[link]))
       uses.grow_by(for_shop.size, Integer.from_int(0))
-      is_taken = simplex.offer(uses)
+      is_taken = simplex.offer(uses, if @blender is none { 1 } else { blend_parts })
       if is_taken and edit @column_prices is some(kept) {
         kept[simplex.column_count - 1] = prices
         kept.retain((column, _) => simplex.has_column(column))
@@ -345,22 +400,37 @@ fn Refiner.guided_prices(self, links: [Size], simplex: Simplex, weight: Int) -> 
 }
 
 fn Refiner.cheapest_loads(edit self, prices: [Integer]) -> List<i128> {
-  short = to_short(prices) else return loads_at(prices, edit @tree, @layout, @demands)
-  loads_at(short, edit @short_tree, @layout, @demands)
+  short = to_short(prices) else return loads_at(prices, edit @tree, @layout, @demands, @blender)
+  loads_at(short, edit @short_tree, @layout, @demands, @blender)
 }
 
-// What each link carries if every demand is sent along its cheapest path.
+// What each link carries if every demand is sent along its cheapest path, or else in a blend.
 fn loads_at<Cost: PathCost>(
   prices: [Cost],
   edit tree: Tree<Cost>,
   layout: Layout,
   demands: [Demand],
+  blender: read Blender? = none,
 ) -> List<i128> {
+  parts = if blender is none { 1 } else { blend_parts }
   var loads = List<i128>.filled(prices.size, 0), inflows = List<i128>.filled(layout.node_count, 0)
   for source in layout.sources {
     tree.grow(layout, source, prices)
     for node in tree.order { inflows[node] = 0 }
-    for sink in source.sinks { inflows[sink.node] += demands[sink.demand].amount }
+    for sink in source.sinks {
+      amount = i128(demands[sink.demand].amount)
+      strands = if blender is some(known) {
+        known.strands(source, sink.node, tree, prices)
+      } else {
+        []
+      }
+
+      if strands.is_empty() { inflows[sink.node] += amount * parts }
+      for strand in strands {
+        for link in strand.path.links { loads[link] += amount * strand.parts }
+      }
+    }
+
     for node in reverse tree.order[1..] {
       arc = layout.arcs[tree.last_arcs[node]]
       inflows[arc.from] += inflows[node]
@@ -371,6 +441,65 @@ fn loads_at<Cost: PathCost>(
   loads
 }
 
+// Solves for all the links, however long that takes.
+fn Refiner.solve_in_full(edit self, links: [Size], guide: Guide) -> (Simplex, Mix) {
+  // Whatever a shop sells is full, so blends would be crowded out.
+  if links.size > small_network and @shop is none {
+    if @solve_by_blends(links, guide) is some(solution) { return solution }
+    @blender = none
+  }
+
+  @solve_with_paths(links) else panic("nothing limits the work")
+}
+
+// If the guide's paths are slow to get there, it searches for better ones. Returns none if those
+// stall too, or if too many links turn out to be full.
+fn Refiner.solve_by_blends(edit self, links: [Size], take guide: Guide) -> (Simplex, Mix)? {
+  @is_trial = true
+  var solution = @try_blends(links, guide)
+  if solution is none and not @is_crowded and not guide.is_near {
+    guide = @search_again(_ => false)
+    solution = @try_blends(links, guide)
+  }
+
+  if solution is none and not @is_crowded {
+    // The guide's prices for unbuilt links could be far above all the others.
+    prices = as_short(guide.prices)
+    highest = links.filter(link => @capacities[link] > 0).map(link => prices[link]).max()
+      else panic("some link has capacity")
+    with_reserve = @search_again(link => F64(prices[link]) < slight_price * F64(highest))
+    @blender = Blender(@demands, with_reserve.paths)
+    solution = @solve_with_paths(links)
+  }
+
+  @is_trial = false
+  solution
+}
+
+fn Refiner.try_blends(edit self, links: [Size], guide: Guide) -> (Simplex, Mix)? {
+  @blender = Blender(@demands, guide.paths)
+  @solve_within(links, guide.rounds / 4)
+}
+
+fn Refiner.search_again(self, has_reserve: fn(Size) -> Bool) -> Guide {
+  capacities = List.filled_by(@capacities.size, link => {
+    F64(@capacities[link]) * if has_reserve(link) { 1.0 - reserve } else { 1.0 }
+  })
+
+  layout = @layout.keeping(link => @capacities[link] > 0)
+  var search = Search.with_budget(capacities, [], layout, guide_aim)
+  search.settle(layout, guide_aim, first_shortcut)
+  Guide(search, search.long_prices(), search.spread_paths(layout, @demands))
+}
+
+// Gives up once it has taken more work than this many rounds of a search would.
+fn Refiner.solve_within(edit self, links: [Size], rounds: Int) -> (Simplex, Mix)? {
+  unlimited = replace(edit @budget, least_budget + rounds * round_work(@layout))
+  solution = @solve_with_paths(links)
+  @budget = unlimited
+  solution
+}
+
 // Like `solve`, but also returns the paths that it ends with.
 fn Refiner.solve_with_paths(edit self, links: [Size]) -> (Simplex, Mix)? {
   @column_prices = Map<Size, List<Integer>>()
@@ -379,7 +508,7 @@ fn Refiner.solve_with_paths(edit self, links: [Size]) -> (Simplex, Mix)? {
 
   var mix = Mix.new()
   for part in simplex.mix() {
-    mix.add(part, edit @tree, @layout, column_prices[part.column])
+    mix.add(part, edit @tree, @layout, column_prices[part.column], @blender)
   }
 
   (simplex, mix)

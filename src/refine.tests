@@ -39,7 +39,8 @@ test "the best paths reach the bound, however coarsely prices are rounded on the
   search.run_round(built.layout)
 
   rough = built.all_prices(network, layout, search.long_prices())
-  best = optimum(network, demands, layout, Bundles(network), rough, price_bits)
+  guide = Guide(search, rough, built.renumbered(search.spread_paths(built.layout, demands)))
+  best = optimum(network, demands, layout, Bundles(network), guide, price_bits)
   bound = bound_from(network, demands, layout, best.prices)
   expect best.witness.attains(network, demands, bound.value)
 }
@@ -50,7 +51,8 @@ fn share_for(budget: Int) -> Fraction {
   by_link = [offers_of([(0, 10, 3, 4), (0, 5, 9, 6)]), offers_of([(1, 10, 5, 9)]), offers_of([])]
   shop = Shop { budget: nat(budget), by_link }
   layout = Layout(row(), demands)
-  best = optimum_with([10, 10, 0], shop, demands, layout, integers([1, 1, 1]), none)
+  guide = Guide { prices: integers([1, 1, 1]), paths: [], rounds: 0, is_near: false }
+  best = optimum_with([10, 10, 0], shop, demands, layout, guide, none)
     else panic("nothing limits the work")
   Fraction.from_nats(best.witness.parts, best.witness.scale)
 }

@@ -52,6 +52,20 @@ pub fn linkless_proposals(demands: [Demand]) -> List<List<Proposal>> {
   proposals
 }
 
+// The same paths, with other numbers for their links.
+pub fn renumbered(
+  take proposals: List<List<Proposal>>,
+  number_of: fn(Size) -> Size,
+) -> List<List<Proposal>> {
+  for edit paths in proposals {
+    for edit path in paths {
+      for edit link in path.links { link = number_of(link) }
+    }
+  }
+
+  proposals
+}
+
 // `proposals[j]` has the paths for `demands[j]`, and at least one if its amount isn't 0.
 pub fn fill(network: Network, demands: [Demand], proposals: [List<Proposal>]) -> Routing {
   claim result.is_right(network, demands)

@@ -98,7 +98,18 @@ pub fn Search.with_budget(
   }
 }
 
-pub fn Search.run_round(edit self, layout: Layout) {
+// `solve` claims how often it calls this before it gives up.
+pub fn Search.run_round(edit self, layout: Layout) { @advance(layout) }
+
+// Runs a search that's only a guide, until it has reached the tolerance or the limit.
+pub fn Search.settle(edit self, layout: Layout, tolerance: F64, most_rounds: Int) {
+  for _ in 0..most_rounds {
+    if @has_reached(tolerance) { return }
+    @advance(layout)
+  }
+}
+
+fn Search.advance(edit self, layout: Layout) {
   @rounds += 1
 
   // In a fixed order, the last source's links would always look too dear when a round ends.
@@ -243,9 +254,20 @@ fn Search.review(edit self, layout: Layout) {
 }
 
 // Paths for each demand, which carry nearly all of the best share.
-pub fn Search.proposals(self, layout: Layout, demands: [Demand]) -> List<List<Proposal>> {
+pub fn Search.spread_paths(self, layout: Layout, demands: [Demand]) -> List<List<Proposal>> {
   var proposals = linkless_proposals(demands)
-  Flows { by_source, loads, carried } = @best_flows
+  Flows { by_source, carried, .. } = @best_flows
+  for at, source in layout.sources {
+    propose_paths(edit proposals, layout, source, by_source[at], carried, @negligible)
+  }
+
+  proposals
+}
+
+// The same, merged into fewer paths where the links have room for that.
+pub fn Search.proposals(self, layout: Layout, demands: [Demand]) -> List<List<Proposal>> {
+  var proposals = @spread_paths(layout, demands)
+  Flows { loads, carried, .. } = @best_flows
   var headroom = Headroom {
     by_link: List.filled_by(loads.size, link => @capacities[link] * carried / @share - loads[link]),
   }
@@ -255,8 +277,7 @@ pub fn Search.proposals(self, layout: Layout, demands: [Demand]) -> List<List<Pr
     if toll > 0.0 { headroom.by_link[link] = 0.0 }
   }
 
-  for at, source in layout.sources {
-    propose_paths(edit proposals, layout, source, by_source[at], carried, @negligible)
+  for source in layout.sources {
     for sink in source.sinks {
       proposals[sink.demand] = headroom.merge(replace(edit proposals[sink.demand], []))
     }

@@ -53,6 +53,8 @@ pub fn Simplex.prices(self) -> List<Integer> {
   List.filled_by(@rows.size, resource => @objective.entry(resource))
 }
 
+pub fn Simplex.priced_count(self) -> Size { @objective.entries.size }
+
 // If this is false at the end, no other prices are as good.
 pub fn Simplex.may_have_ties(self) -> Bool { @rows.any(row => row.value.is_zero()) }
 
@@ -81,9 +83,10 @@ pub fn Simplex.mend_price(edit self) -> Bool {
   true
 }
 
-// Takes a column and returns true, if it costs less than 1. It has to use some resource.
-pub fn Simplex.offer(edit self, column: [Integer]) -> Bool {
-  excess = @objective.times(column).sub(@scale)
+// Takes a column and returns true, if it costs less than it adds to the total. It has to use some
+// resource.
+pub fn Simplex.offer(edit self, column: [Integer], worth: Int = 1) -> Bool {
+  excess = @objective.times(column).sub(@scale.mul_int(worth))
   if not excess.negative { return false }
   @pivot(@column_count, excess, @rows.map(row => row.times(column)))
   @column_count += 1
@@ -188,6 +191,7 @@ fn Step.apply(self, edit row: Row, rate: Integer) -> Int {
 }
 
 fn Step.combine(self, entry: Integer, other: Integer, rate: Integer) -> Integer {
-  difference = entry.mul(@new_scale).sub(other.mul(rate))
+  scaled = entry.mul(@new_scale)
+  difference = if other.is_zero() { scaled } else { scaled.sub(other.mul(rate)) }
   (difference.div_rem_truncated(@old_scale) else panic("the scale isn't 0")).quotient
 }
