@@ -23,17 +23,40 @@ fn expect_cheapest(purchase: Purchase, steps: List<Int>, cost: u64) {
   expect purchase.cost == Nat.from_u64(cost) and purchase.floor == purchase.cost
 }
 
+fn offers_for_six_cities(limit: Int) -> List<Offer> {
+  costs = [20, 30, 40, 50, 60, 50, 70, 60]
+  List.filled_by(8, link => Offer { link, step: 100, cost: costs[link], limit })
+}
+
 fn buy_for_six_cities(options: Options) -> Purchase {
   (network, demands) = six_cities()
-  costs = [20, 30, 40, 50, 60, 50, 70, 60]
-  offers = List.filled_by(8, link => Offer { link, step: 100, cost: costs[link], limit: 3 })
-  reached(buy(network, demands, offers, options: options))
+  reached(buy(network, demands, offers_for_six_cities(3), options: options))
 }
 
 test "six cities need three steps" {
   purchase = buy_for_six_cities(Options {})
   expect_cheapest(purchase, [0, 0, 1, 1, 0, 0, 0, 1], 150)
   expect purchase.plan.bound == Fraction(30, 29) and purchase.plan.share.compare(Fraction(1)) >= 0
+}
+
+test "generous limits don't make the order dearer" {
+  limit = each(5, 1_000, 1_000_000_000_000)
+  offers = offers_of([(0, 10, 3, limit), (1, 10, 5, limit), (2, 1_000, 500, 1)])
+  expect_cheapest(reached(buy(row(), across, offers)), [2, 2, 0], 16)
+}
+
+test "with generous limits, a new link is built once it's cheaper, and no sooner" {
+  offers = offers_of([(0, 10, 3, 1_000), (1, 10, 5, 1_000), (2, 1_000, 500, 1)])
+  expect_cheapest(reached(buy(row(), demands_of([(0, 2, 630)]), offers)), [62, 62, 0], 496)
+  expect_cheapest(reached(buy(row(), demands_of([(0, 2, 640)]), offers)), [0, 0, 1], 500)
+}
+
+test "six cities get a cheapest order with limits of 1,000" {
+  (network, demands) = six_cities()
+  offers = offers_for_six_cities(1_000)
+  larger = reached(buy(network, demands, offers, Fraction(3, 2)))
+  expect_cheapest(larger, [1, 0, 2, 3, 0, 0, 1, 1], 380)
+  expect_cheapest(reached(buy(network, demands, offers)), [0, 0, 1, 1, 0, 0, 0, 1], 150)
 }
 
 test "a new link is built if it's cheaper than enlarging a row" {
