@@ -13,6 +13,7 @@ import ./src/built { Built }
 import ./src/bundles { Bundles }
 import ./src/candidates { can_list, purchase_count }
 import ./src/cheapest { cheapest_order }
+import ./src/count { cheaper_count }
 import ./src/fraction
 import ./src/goal { Goal, Order }
 import ./src/layout { Layout }
@@ -425,6 +426,13 @@ pub fn buy(
   claim if succeeds and result is :reached(purchase) {
     if needs_exact_prices(network, options) and purchase_count(offers, offers.size) <= 100_000 {
       purchase.floor.value() == purchase.cost.value()
+    }
+  }
+
+  claim if succeeds and result is :reached(purchase) {
+    if needs_exact_prices(network, options) {
+      purchase.floor.value() == purchase.cost.value()
+        or cheaper_count(offers, purchase.floor.value()) > 100_000
     }
   }
 

@@ -155,6 +155,26 @@ test "an exact problem with few purchases gets a cheapest one" (drawn: Drawn, is
   expect purchase.floor == purchase.cost and purchase.plan.has_exact_prices
 }
 
+// Each step costs from 1 to 10, and six are enough, so under 100,000 purchases are cheaper.
+test "with any higher limits, the order is still a cheapest one, and no dearer" (
+  drawn: Drawn,
+  is_large: Bool,
+  is_huge: Bool,
+) {
+  set_time_limit(120s)
+  var problem = problem_of(drawn)
+  for edit offer in problem.offers { offer.cost += 1 }
+  least = problem.least_cost(problem.target) else return
+  for edit offer in problem.offers {
+    offer.limit = if is_huge { 1_000_000_000_000 } else { 1_000 }
+  }
+
+  posed = if is_large { problem.padded() } else { problem }
+  purchase = posed.audit(Options { exact_prices: is_large }, problem.target)
+    else panic("higher limits reach what the lower ones did")
+  expect whole(purchase.cost) <= least and purchase.floor == purchase.cost
+}
+
 test "an exact problem with many purchases wastes nothing, and has a true floor" (
   drawn: Drawn,
   is_large: Bool,
