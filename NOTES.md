@@ -1,13 +1,9 @@
 # Notes
 
 ## Open questions
-- What should `share_places` do where rounding down would break rule 5? A share of 1/3 to one place
-  is 0.3, and the bound is then 11% above it, where 1% was asked for. The ticket doesn't name rule
-  5, so I kept it: such a plan comes back unrounded. That can happen even with three places, above
-  all for a small share. The other choices are to use more places there, or to waive the rule.
-- And where it would take a purchase's plan below the target, as 0.333 is below a target of 1/3? I
-  took rule 11 to mean that the plan itself carries the target, as README.md has always said, so
-  that plan comes back unrounded too. A target that needs no more places, such as 1, never does this.
+- Which order does rule 16 count from: the one I'm told to buy, or a cheapest one? It keeps the
+  stricter reading, which covers both. I get a cheapest order whenever at most 100,000 purchases cost
+  less than a cheapest one.
 
 ## Rules that must always hold
 1. No link is given more than its capacity, by even the smallest fraction.
@@ -27,10 +23,13 @@
 11. What I'm told to buy is within the offers, costs what I'm told, and carries the target without
     overloading any link. Its plan keeps rules 1 to 7 and 10.
 12. No purchase that reaches the target, however it was found, costs less than the floor.
-13. Plans made without offers are as they were before `buy` was added, and no slower.
+13. `buy` changes no plan that's made without offers, and makes none slower.
 14. `share_places` never raises the share, and never changes a route's path, a price or what I'm
     told to buy.
-15. Without `share_places`, every answer is as it was before that was added, and no slower.
+15. `share_places` changes no answer that doesn't ask for it, and makes none slower.
+16. In an exact problem, I'm told to buy a cheapest order, and the floor equals its cost, unless more
+    than 100,000 purchases cost less than it. Every purchase within the limits counts, whether or not
+    it reaches the target.
 
 ## Other rules
 - The same input always gives the same plan.
@@ -55,8 +54,6 @@
   problem is exact with the `exact_prices` option or up to 32 links, where parallel ones count as
   one. Below, m is 1 plus the tolerance, and L(t) is the least cost of a share of t in split steps.
   - No step is wasted, even a free one: with any one step fewer, the target wouldn't be reached.
-  - An exact problem with at most 100,000 different purchases gets a cheapest one, and a floor that
-    equals its cost.
   - The floor is at least L(target / m). If target × m can be reached, the cost is at most
     L(target × m) plus one step of every offer.
   - Only in a problem that isn't exact, a best share below target × m may count as falling short,

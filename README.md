@@ -204,17 +204,23 @@ A problem is *exact* with `exact_prices`, or with up to 32 links, where parallel
 Let m be 1 plus the tolerance, and L(t) the least cost of a share of t if steps could be split.
 1. No step is wasted, even a free one. With any one step fewer, the purchase wouldn't reach the
    target.
-2. If the problem is exact and the offers allow at most 100,000 different purchases, you get a
-   cheapest one, and the floor equals its cost.
+2. If the problem is exact, you get a cheapest order and the floor equals its cost, **unless more
+   than 100,000 different purchases cost less than the floor,** and so less than any order that
+   would do. Every purchase within the limits counts, whether or not it reaches the target. So a
+   higher limit only matters where it allows more purchases that are that cheap.
 3. In any problem, the floor is at least L(target / m). If target × m can be reached, the cost is at
    most L(target × m) plus one step of every offer.
 4. If the problem isn't exact, a best share below target × m may count as falling short, both for
    rule 1 and for `:out_of_reach`. The floor is true even then.
 
-Outside rule 2, it buys split steps, rounds them up, and takes out those that it can do without.
-The cost less the floor is the most that a better order could save. That can be a lot if target × m
-is out of reach on a network of over 32 links, since the order may then start from routes that
-ignore costs. On one core, at 1%, with capacities of up to 1,000:
+Beyond rule 2's limit, or in a problem that isn't exact, it buys split steps, rounds them up, and
+takes out those that it can do without. You can still rely on rules 1, 3 and 4, and on the floor. If
+that equals the cost, the order is a cheapest one, and otherwise the gap is the most that a better
+order could save. It can be a lot where steps are large beside the traffic. It can also be a lot if
+target × m is out of reach on a network of over 32 links, since the order may then start from routes
+that ignore costs. Leaving out offers that you'd never buy may bring a problem within rule 2.
+
+On one core, at 1%, with capacities of up to 1,000:
 
 | Network, with an offer on each link | Links | Demands | Step | Time | Cost over floor |
 |-|-:|-:|-:|-:|-:|
@@ -266,9 +272,9 @@ For `buy`, with or without `share_places`, it's proved that:
 - All that's listed above for a plan holds of its plans. A purchase's is for its `network`, and one
   that's out of reach is for the network with everything bought.
 - No purchase that reaches the target, by any routes whatever, costs less than `floor`.
-- With up to 32 links or `exact_prices`, and at most 100,000 different purchases, the floor equals
-  the cost, so no cheaper purchase reaches the target. For other problems, nothing is proved about
-  how near the cost is to the cheapest, and with large steps it can be many times as much.
+- With up to 32 links or `exact_prices`, the floor equals the cost, so no cheaper purchase reaches the
+  target, unless more than 100,000 purchases cost less than the floor. For other problems, nothing is
+  proved about how near the cost is to the cheapest, and with large steps it can be many times as much.
 - It fails on just the bad input listed above, and names the first link, demand or offer at fault.
 
 It isn't proved that `buy` ends.

@@ -11,9 +11,8 @@ import big { Nat }
 import ./src/bound { Bound, bound_at }
 import ./src/built { Built }
 import ./src/bundles { Bundles }
-import ./src/candidates { can_list, purchase_count }
 import ./src/cheapest { cheapest_order }
-import ./src/count { cheaper_count }
+import ./src/count { cheaper_count, purchase_count }
 import ./src/fraction
 import ./src/goal { Goal, Order }
 import ./src/layout { Layout }
@@ -454,6 +453,7 @@ pub fn buy(
   check_request(network, offers, target)
   market = Market(network, demands, offers)
   purchase = purchase_for(market, target, options.unrounded())
+  proof count.cheaper_are_among_all(offers, purchase.floor.value())
 
   larger = purchase.network
   unlimited = Options { ..options, max_rounds: none }
@@ -557,17 +557,22 @@ fn choose(market: Market, goal: Goal, utmost: Purchase) -> (Nat, Order) {
   claim wastes_nothing(
     market.network, market.demands, market.offers, result.1.steps, goal.safe_share,
   )
-  claim if goal.precision is :exact
-      and purchase_count(market.offers, market.offers.size) <= 100_000 {
+  claim if goal.precision is :exact {
     result.0.value() == total_cost(market.offers, result.1.steps)
+      or cheaper_count(market.offers, result.0.value()) > 100_000
   }
 
-  if goal.precision is :exact and can_list(market.offers) {
-    order = cheapest_order(market, goal.target)
-    return (cost_of(market.offers, order.steps), order)
+  (searched, cheapest) = if goal.precision is :exact {
+    cheapest_order(market, goal.target)
+  } else {
+    (Nat.zero(), none)
   }
 
-  (floor, rounded) = rounded_order(market, goal)
+  if cheapest is some(order) { return (searched, order) }
+
+  (relaxed, rounded) = rounded_order(market, goal)
+  floor = if relaxed.compare(searched) > 0 { relaxed } else { searched }
+  proof count.more_are_below_a_higher_cost(market.offers, searched.value(), floor.value())
   start = rounded else order_from(market, goal, utmost.plan)
   (floor, trim(market, goal, start))
 }

@@ -3,11 +3,13 @@
 
 import big { Nat }
 import ./manyflows { Demand, Fraction, Network, Offer, Options, Plan, Purchase, Route, buy, solve }
+import ./src/count { cheaper_count, more_are_below_a_higher_cost }
 import ./src/duality
 import ./src/fraction
 import ./src/offers as offering { is_enlarged, is_floor, is_purchase, reaches, total_cost }
 import ./src/rules {
-  carries, cost, is_attainable, is_feasible, is_upper_bound, price_units, serves, total_load, worth,
+  bundle_count, carries, cost, is_attainable, is_feasible, is_upper_bound, price_units, serves,
+  total_load, worth,
 }
 
 // However the capacities are changed, no share can exceed the sum of each new capacity times its
@@ -199,6 +201,36 @@ pub proof fn no_rival_is_below_the_floor(
 
   // So the rival is one of the purchases that the floor speaks of.
   prove reaches(network, demands, offers, steps, target)
+}
+
+// Take an exact problem, and any steps that reach its target. If no more than 100,000 purchases
+// cost less than those, the order from `buy` costs no more, and its floor equals its cost. That
+// goes for the order's own steps too.
+pub proof fn no_rival_among_the_cheapest_costs_less(
+  network: Network,
+  demands: [Demand],
+  offers: [Offer],
+  target: Fraction,
+  options: Options,
+  rival: List<Int>,
+) {
+  require options.exact_prices or bundle_count(network.links) <= 32
+  require reaches(network, demands, offers, rival, target)
+  require cheaper_count(offers, total_cost(offers, rival)) <= 100_000
+  claim if buy(network, demands, offers, target, options) returns outcome {
+    if outcome is :reached(purchase) {
+      purchase.cost.value() <= total_cost(offers, rival)
+        and purchase.floor.value() == purchase.cost.value()
+    }
+  }
+
+  prove every floor: Nat {
+    if floor.value() <= total_cost(offers, rival) {
+      cheaper_count(offers, floor.value()) <= 100_000
+    }
+  } by {
+    more_are_below_a_higher_cost(offers, floor.value(), total_cost(offers, rival))
+  }
 }
 
 // With `share_places`, `solve` gives the plan that it would without, rounded down and scaled.

@@ -9,7 +9,8 @@ import ./bound { bound_at }
 import ./fraction { Fraction, ceil_div, nat, units_of_ratio }
 import ./layout { Layout }
 import ./offers {
-  Offer, added, fits_purchase, is_purchase, reaches, total_cost, weighted, weighted_adds_one,
+  Offer, added, cost_of, fits_purchase, is_between, is_purchase, reaches, total_cost, weighted,
+  weighted_adds_one,
 }
 import ./problem { Demand, Network }
 import ./rules { Route, carries, cost, price_units, prices_give_bound, total_load, worth }
@@ -63,7 +64,7 @@ pub fn Cut.worth(self, steps: [Int]) -> Nat {
   for at, gain in @gains {
     invariant total.value() == @base.value() + weighted(values_of(@gains), steps, at)
 
-    total = total.add(gain.mul(nat(steps[at])))
+    if steps[at] != 0 { total = total.add(gain.mul(nat(steps[at]))) }
   }
 
   total
@@ -82,6 +83,117 @@ pub fn Cut.rules_out(self, steps: [Int], share: Fraction) -> Bool {
   claim result == not @allows(steps, share)
 
   share.numerator.mul(@bill).compare(share.denominator.mul(@worth(steps))) > 0
+}
+
+// Whether it rules out this share for every purchase from `low` to `high` that costs at most
+// `budget`. Money is charged for at the worth that it buys in the offer `best`. No purchase then
+// comes out further ahead than the one that has just the steps that beat that rate.
+pub fn Cut.rules_out_all(
+  self,
+  offers: [Offer],
+  low: [Int],
+  high: [Int],
+  budget: Nat,
+  best: Size,
+  share: Fraction,
+) -> Bool {
+  require @gains.size == offers.size, low.size == offers.size
+  claim if result {
+    every steps: List<Int> {
+      if is_between(low, steps, high) and total_cost(offers, steps) <= budget.value() {
+        not @allows(steps, share)
+      }
+    }
+  }
+
+  (price, amount) = (nat(offers[best].cost), @gains[best])
+  corner = List.filled_by(offers.size, at => {
+    is_ahead =
+      low[at] != high[at] and price.mul(@gains[at]).compare(amount.mul(nat(offers[at].cost))) > 0
+    if is_ahead { high[at] } else { low[at] }
+  })
+
+  (worth, needed, outlay) = (@worth(corner), @worth_needed(share), cost_of(offers, corner))
+  most = price.mul(worth).add(amount.mul(budget))
+  if most.compare(price.mul(needed).add(amount.mul(outlay))) >= 0 { return false }
+  prove every steps: List<Int> {
+    if is_between(low, steps, high) and total_cost(offers, steps) <= budget.value() {
+      @worth_with(steps) < needed.value()
+    }
+  } by {
+    corner_is_furthest_ahead(
+      values_of(@gains),
+      offers.map(offer => offer.cost),
+      steps,
+      corner,
+      price.value(),
+      amount.value(),
+      offers.size,
+    )
+    shortfall_follows(
+      price.value(),
+      amount.value(),
+      @base.value(),
+      weighted(values_of(@gains), steps, offers.size),
+      total_cost(offers, steps),
+      weighted(values_of(@gains), corner, offers.size),
+      outlay.value(),
+      budget.value(),
+      needed.value(),
+    )
+  }
+
+  true
+}
+
+proof fn shortfall_follows(
+  price: Int,
+  amount: Int,
+  base: Int,
+  gained: Int,
+  spent: Int,
+  corner_gained: Int,
+  corner_spent: Int,
+  budget: Int,
+  needed: Int,
+) {
+  require price >= 0, amount >= 0, spent <= budget
+  require price * gained - amount * spent <= price * corner_gained - amount * corner_spent
+  require price * (base + corner_gained) + amount * budget < price * needed + amount * corner_spent
+  claim base + gained < needed
+}
+
+proof fn corner_is_furthest_ahead(
+  gains: [Int],
+  costs: [Int],
+  steps: [Int],
+  corner: [Int],
+  price: Int,
+  amount: Int,
+  count: Int,
+) {
+  require 0 <= count <= steps.size, corner.size == steps.size
+  require gains.size == steps.size, costs.size == steps.size
+  require every at in 0..steps.size {
+    if price * gains[at] > amount * costs[at] {
+      steps[at] <= corner[at]
+    } else {
+      steps[at] >= corner[at]
+    }
+  }
+
+  claim price * weighted(gains, steps, count) - amount * weighted(costs, steps, count)
+    <= price * weighted(gains, corner, count) - amount * weighted(costs, corner, count)
+
+  if count > 0 {
+    last = count - 1
+    corner_is_furthest_ahead(gains, costs, steps, corner, price, amount, last)
+    weighted_adds_one(gains, steps, last)
+    weighted_adds_one(gains, corner, last)
+    weighted_adds_one(costs, steps, last)
+    weighted_adds_one(costs, corner, last)
+    prove (price * gains[last] - amount * costs[last]) * (steps[last] - corner[last]) <= 0
+  }
 }
 
 // The least cost, rounded up, at which split steps would allow this share. If nothing would, this

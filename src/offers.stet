@@ -221,6 +221,18 @@ pub spec fn is_one_fewer(steps: [Int], at: Int, fewer: [Int]) -> Bool {
   }
 }
 
+// Each offer has from `low` to `high` steps.
+pub spec fn is_between(low: [Int], steps: [Int], high: [Int]) -> Bool {
+  steps.size == low.size
+    and steps.size == high.size
+    and every at in 0..steps.size { low[at] <= steps[at] <= high[at] }
+}
+
+// No offer has more steps than in `high`.
+pub spec fn is_within(steps: [Int], high: [Int]) -> Bool {
+  steps.size == high.size and every at in 0..steps.size { steps[at] <= high[at] }
+}
+
 pub fn enlarged(network: Network, offers: [Offer], steps: [Int]) -> Network {
   require steps.size == offers.size
   claim is_enlarged(network, offers, steps, result)
@@ -249,7 +261,7 @@ pub fn cost_of(offers: [Offer], steps: [Int]) -> Nat {
     invariant cost.value() == weighted(offers.map(each_offer => each_offer.cost), steps, at)
 
     if not (0 <= steps[at] <= offer.limit) { panic("a purchase is within the limits") }
-    cost = cost.add(nat(i128(offer.cost) * steps[at]))
+    if steps[at] != 0 { cost = cost.add(nat(i128(offer.cost) * steps[at])) }
   }
 
   cost
@@ -304,6 +316,32 @@ pub proof fn weighted_adds_one(weights: [Int], steps: [Int], count: Int) {
   require count >= 0
   claim weighted(weights, steps, count + 1)
     == weighted(weights, steps, count) + (weights.get(count) else 0) * (steps.get(count) else 0)
+}
+
+pub proof fn fewer_weigh_no_more(weights: [Int], steps: [Int], high: [Int], count: Int) {
+  require is_within(steps, high), count >= 0, every weight in weights { weight >= 0 }
+  claim weighted(weights, steps, count) <= weighted(weights, high, count)
+
+  if count > 0 {
+    fewer_weigh_no_more(weights, steps, high, count - 1)
+    weighted_adds_one(weights, steps, count - 1)
+    weighted_adds_one(weights, high, count - 1)
+  }
+}
+
+pub proof fn each_adds_its_weight(weights: [Int], low: [Int], steps: [Int], at: Int, count: Int) {
+  require is_within(low, steps), 0 <= at < count <= steps.size, weights.size == steps.size
+  require every weight in weights { weight >= 0 }
+  claim weighted(weights, low, count) + weights[at] * (steps[at] - low[at])
+    <= weighted(weights, steps, count)
+
+  weighted_adds_one(weights, low, count - 1)
+  weighted_adds_one(weights, steps, count - 1)
+  if at < count - 1 {
+    each_adds_its_weight(weights, low, steps, at, count - 1)
+  } else {
+    fewer_weigh_no_more(weights, low, steps, count - 1)
+  }
 }
 
 pub proof fn one_fewer_weighs_less(

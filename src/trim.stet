@@ -129,7 +129,7 @@ fn Trimmer.shrink_to_flow(edit self, market: Market, target: Fraction) {
   @worths = @cuts.map(cut => cut.worth(@order.steps))
 }
 
-pub fn shows_no_waste(market: Market, cuts: [Cut], steps: [Int], share: Fraction) -> Bool {
+fn shows_no_waste(market: Market, cuts: [Cut], steps: [Int], share: Fraction) -> Bool {
   proved require are_right(market, cuts)
   claim if result {
     wastes_nothing(market.network, market.demands, market.offers, steps, share)

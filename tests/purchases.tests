@@ -106,9 +106,9 @@ fn Problem.padded(take self) -> Problem {
 }
 
 // The same problem with more than 100,000 purchases. The new ones are of no use.
-fn Problem.with_useless_offer(take self) -> Problem {
+fn Problem.with_useless_offer(take self, cost: Int) -> Problem {
   @network.links.push(Link { from: 0, to: 0, capacity: 0 })
-  @offers.push(Offer { link: @network.links.size - 1, step: 1, cost: 0, limit: 100_000 })
+  @offers.push(Offer { link: @network.links.size - 1, step: 1, cost, limit: 100_000 })
   self
 }
 
@@ -181,8 +181,11 @@ test "an exact problem with many purchases wastes nothing, and has a true floor"
   is_huge: Bool,
 ) {
   set_time_limit(120s)
-  problem = problem_of(drawn, if is_huge { (1 << 56) + 1 } else { 1 })
-  posed = (if is_large { problem.padded() } else { problem }).with_useless_offer()
+
+  // With a cost of 1, all of the useless purchases are cheaper than any other that has a cost.
+  var problem = problem_of(drawn, if is_huge { (1 << 56) + 1 } else { 1 })
+  for edit offer in problem.offers { offer.cost *= 1_000_000 }
+  posed = (if is_large { problem.padded() } else { problem }).with_useless_offer(each(0, 1))
   options = Options { exact_prices: is_large, tolerance: if is_large { 0.01 } else { 0.000001 } }
   purchase = posed.audit(options, problem.target) else return
   expect problem.least_cost(problem.target) is some(least) and whole(purchase.floor) <= least
