@@ -1,6 +1,7 @@
 // Choosing among 16 links should take seconds, even where each cut rules out few of the choices.
 
 import manyflows { Demand, Link, Network, Offer, buy }
+import random
 import ./timing { Report, timed }
 
 const limit = 30s
@@ -55,8 +56,47 @@ fn check_known(edit report: Report) {
   Problem { sites, amount: 900, is_two_way: true }.check(edit report, "unequal sites", 530)
 }
 
+// With no side traffic, each site carries what its narrower link does. This tries every choice.
+fn Problem.least_cost(self) -> Int? {
+  var choices: List<(Int, Int)> = [(0, 0)]
+  for site in @sites {
+    choices = choices.flat_map(
+      ((carried, cost)) => [
+        (carried + min(site.capacity, site.onward), cost),
+        (carried + min(site.capacity + 400, site.onward), cost + site.cost),
+      ].list()
+    )
+  }
+
+  choices.filter(choice => choice.0 >= @amount).map(choice => choice.1).min()
+}
+
+// About half of the sites are needed, and the less they differ, the more choices come close.
+fn check_drawn(edit report: Report, seed: u64) {
+  var rng = random.new(seed)
+  spread = [2, 10, 50][Int(seed % 3)]
+  sites = List.filled_by(16, _ => {
+    Site { capacity: rng.below(2), onward: 100 + rng.below(spread), cost: 100 + rng.below(spread) }
+  })
+
+  has_side_traffic = seed % 2 == 1
+  problem = Problem {
+    sites,
+    amount: 750 + rng.below(200),
+    is_two_way: has_side_traffic or rng.below(2) == 0,
+    has_side_traffic,
+  }
+
+  problem.check(
+    edit report,
+    "seed {seed}",
+    if has_side_traffic { none } else { problem.least_cost() },
+  )
+}
+
 fn main() -> u8 {
   var report = Report()
   check_known(edit report)
+  for seed in 0..6 { check_drawn(edit report, u64(seed)) }
   report.exit_code()
 }
