@@ -220,11 +220,21 @@ order could save. It can be a lot where steps are large beside the traffic. It c
 target × m is out of reach on a network of over 32 links, since the order may then start from routes
 that ignore costs. Leaving out offers that you'd never buy may bring a problem within rule 2.
 
+The search for a cheapest order may have to rule out its rivals almost one by one. For 16 offers on 32
+links, that takes up to a few seconds. It's slower in three cases:
+- With `exact_prices` and more than 512 links and sources together, each rival can take a search of
+  its own. So choosing among 16 like links can take minutes there.
+- A rival that's too close for floats to tell, such as one that falls short by a billionth, is checked
+  exactly, which takes some 50 times as long.
+- Rivals that cost the same are all ruled out together, which can be far more than 100,000. With
+  3,200 offers at one cost on 32 unbuilt links, it takes 20 s.
+
 On one core, at 1%, with capacities of up to 1,000:
 
-| Network, with an offer on each link | Links | Demands | Step | Time | Cost over floor |
+| Network, with an offer on each link or each unbuilt one | Links | Demands | Step | Time | Cost over floor |
 |-|-:|-:|-:|-:|-:|
-| 12 nodes, unbuilt, with 65,536 purchases | 16 | 132 | 1,000,000 | 3 s | 0 |
+| 12 nodes, unbuilt, with 65,536 purchases | 16 | 132 | 1,000,000 | 0.1 s | 0 |
+| 18 nodes, with 16 like links to choose from | 32 | 121 | 400 | 3 s | 0 |
 | 16 nodes, random | 32 | 240 | 100 | 0.6 s | 8% |
 | 16 nodes, random, with limits of 10^12 | 32 | 240 | 1 | 5 s | 0 |
 | 100 nodes, random | 300 | 9,900 | 1 | 8 s | 1.4% |

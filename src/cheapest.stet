@@ -41,7 +41,7 @@ pub fn cheapest_order(market: Market, target: Fraction) -> (Nat, Order?) {
   }
 
   limit = horizon(market.offers)
-  var hunt = Hunt { judge: Judge(), ceiling: nat(limit else beyond_any_few) }
+  var hunt = Hunt { judge: Judge(market, target), ceiling: nat(limit else beyond_any_few) }
   hunt.search(market, target, market.offers.map(_ => 0), market.everything())
 
   steps = hunt.best else {
@@ -97,7 +97,7 @@ fn Hunt.search(edit self, market: Market, target: Fraction, low: [Int], most: [I
       continue
     }
 
-    (at, split) = split_of(market.offers, low, high)
+    (at, split) = split_of(market.offers, low, high, @judge.pressing_offer(market, low, high))
     var upper = low.list()
     upper[at] = split
 
@@ -152,7 +152,8 @@ fn undecided_offer(offers: [Offer], low: [Int], high: [Int]) -> Size? {
 
 // Returns an offer, and the fewest steps of it in the upper part of the range. Free steps are never
 // split, since having them all can't hurt.
-fn split_of(offers: [Offer], low: [Int], high: [Int]) -> (Size, Int) {
+fn split_of(offers: [Offer], low: [Int], high: [Int], pressing: Size?) -> (Size, Int) {
+  if pressing is some(at) and low[at] == 0 { return (at, 1) }
   if undecided_offer(offers, low, high) is some(at) { return (at, 1) }
   at = dearest_where(offers, other => low[other] < high[other])
     else panic("the high steps cost more than the low ones")

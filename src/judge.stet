@@ -1,10 +1,12 @@
 // Tells exactly whether purchases reach a target. It keeps the latest flow and the cuts that were
-// last of use, which answer most questions without a probe.
+// last of use, which answer most questions. An estimate answers nearly all the rest, so a
+// probe is only needed where the best share is too near the target for floats to tell.
 //
 // Floats only pick out the cut that's likely to answer, and the cut itself then decides.
 
 import big { Nat }
 import ./cut { Cut, values_of }
+import ./estimate { Estimator, Guess }
 import ./fraction { Fraction }
 import ./market { Market }
 import ./offers { fewer_weigh_no_more, is_between, is_within, reaches, total_cost }
@@ -20,7 +22,7 @@ const slack = 1e-9
 // A cut, and what part of the missing worth one step of each offer supplies.
 data Kept { cut: Cut, parts: List<F64>, last_used: Int }
 
-pub type Judge { kept: List<Kept> = [], uses: Int = 0, flow: Flow? = none }
+pub type Judge { kept: List<Kept> = [], uses: Int = 0, flow: Flow? = none, estimator: Estimator? }
 
 pub spec fn Judge.is_right(self, market: Market) -> Bool {
   every kept in @kept {
@@ -28,10 +30,10 @@ pub spec fn Judge.is_right(self, market: Market) -> Bool {
   }
 }
 
-pub fn Judge.new() -> Judge {
-  claim every market: Market { result.is_right(market) }
+pub fn Judge.new(market: Market, target: Fraction) -> Judge {
+  claim result.is_right(market)
 
-  Judge {}
+  Judge { estimator: Estimator.of(market.outline_layout, market.outline.links.size, target) }
 }
 
 // Whether the purchase reaches the target.
@@ -46,6 +48,21 @@ pub fn Judge.is_enough(edit self, market: Market, target: Fraction, high: [Int])
 
     if dot(@kept[at].parts, counts) < 1.0 + slack and denies(@kept[at].cut, market, target, high) {
       @mark_used(at)
+      return false
+    }
+  }
+
+  guess = if edit @estimator is some(estimator) {
+    estimator.guess(market.capacities(high))
+  } else {
+    Guess.unsure
+  }
+
+  if guess is :fits { return true }
+  if guess is :short(prices) {
+    likely = market.cut_from(prices)
+    if denies(likely, market, target, high) {
+      @keep(market, likely, target)
       return false
     }
   }
@@ -126,6 +143,16 @@ pub fn Judge.rules_out(
   }
 
   false
+}
+
+// An offer that would help with the cut that the range has the fewest ways to meet. Without the few
+// that would, the rest of the range is ruled out.
+pub fn Judge.pressing_offer(self, market: Market, low: [Int], high: [Int]) -> Size? {
+  range = Range(market, low, high)
+  unmet = @kept
+    .map(kept => range.outlook(kept.parts))
+    .filter(outlook => outlook.least < 1.0 - slack and outlook.rate > 0.0)
+  unmet.min_by(outlook => outlook.most)?.best
 }
 
 // A range of purchases in floats: the steps that all of it has or that are free, and the others.

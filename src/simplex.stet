@@ -147,7 +147,11 @@ fn Row.entry(self, resource: Size) -> Integer {
 
 fn Row.times(self, column: [Integer]) -> Integer {
   var total = Integer.from_int(0)
-  for entry in @entries { total = total.add(entry.value.mul(column[entry.resource])) }
+  for entry in @entries {
+    amount = column[entry.resource]
+    if not amount.is_zero() { total = total.add(entry.value.mul(amount)) }
+  }
+
   total
 }
 

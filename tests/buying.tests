@@ -1,7 +1,7 @@
 // Purchases whose answers are known.
 
 import big { Nat }
-import manyflows { Demand, Fraction, Network, Offer, Options, Outcome, Plan, Purchase, buy }
+import manyflows { Demand, Fraction, Link, Network, Offer, Options, Outcome, Plan, Purchase, buy }
 import ../src/samples { demands_of, fabric, offers_of, one_way, row, six_cities }
 
 const across = demands_of([(0, 2, 30)])
@@ -161,6 +161,58 @@ test "a target may be of any size, and a cost may be too large for an Int" {
   expect buy(row(), across, offers, Fraction.from_nats(huge, one)) is :out_of_reach(_)
   unbuilt = one_way(3, [(0, 1, 0), (1, 2, 0)])
   expect reached(buy(unbuilt, across, offers, Fraction.from_nats(one, huge))).steps == [1, 1]
+}
+
+// The estimate in floats once ended at prices that left every demand a free path.
+test "sizes that are too far apart for floats still get a cheapest order" {
+  links = [
+    (0, 1, 4266105115770880, false),
+    (1, 2, 66428094503714816, true),
+    (2, 3, 1934, true),
+    (3, 4, 518969488310272, false),
+    (4, 5, 37717646879227904, true),
+    (5, 6, 406847488, true),
+    (6, 7, 271579372060672, false),
+    (7, 8, 20478404067328, false),
+    (8, 0, 5523946417946624, false),
+    (1, 6, 4749890231992320, false),
+    (0, 0, 1424, true),
+    (0, 3, 0, true),
+    (7, 1, 130560, true),
+    (1, 5, 30015488, false),
+    (3, 7, 0, true),
+    (0, 4, 0, true),
+    (5, 3, 1864771720708096, false),
+    (5, 1, 0, false),
+    (4, 2, 872, true),
+    (0, 7, 64225280, true),
+  ]
+  network = Network {
+    node_count: 9,
+    links: links.list()
+      .map(((from, to, capacity, is_two_way)) => Link { from, to, capacity, is_two_way }),
+  }
+
+  demands = demands_of([
+    (1, 0, 419),
+    (0, 4, 964),
+    (0, 8, 43430709297152),
+    (5, 0, 1931264),
+    (0, 6, 1112396529664),
+    (4, 0, 32960),
+    (0, 3, 9361686528),
+    (4, 0, 54656),
+  ])
+  offers = offers_of([
+    (2, 764411904, 0, 3),
+    (7, 114487721984, 58720256, 2),
+    (17, 9519104, 1610612736, 3),
+    (11, 9596567552, 2199023255552, 3),
+    (15, 9271082045407232, 105553116266496, 1),
+    (12, 4240, 134217728, 2),
+  ])
+  purchase = reached(buy(network, demands, offers, Fraction(77_141, 161_792)))
+  expect purchase.cost.to_u64() == 2_199_140_696_064 and purchase.floor == purchase.cost
 }
 
 test "with three places, six cities need the same three steps" {

@@ -1,0 +1,38 @@
+import ./bound { bound_at }
+import ./problem { Link }
+import ./samples { SmallLink, SmallNode, demands_of, small_network, small_node_count }
+import ../manyflows { solve }
+
+type FewLinks = List<SmallLink> where it.size <= 8
+type FewDemands = List<(SmallNode, SmallNode, u8)> where it.size <= 6
+type FewChanges = List<(u8, u8)> where it.size <= 8
+
+test "as the capacities change, each guess agrees with the best share" (
+  links: FewLinks,
+  wanted: FewDemands,
+  changes: FewChanges,
+) {
+  var network = small_network(links)
+  for from in 0..small_node_count {
+    network.links.push(Link { from, to: (from + 1) % small_node_count, capacity: 20 })
+  }
+
+  demands =
+    demands_of([(0, 3, 7)] + wanted.map(((from, to, amount)) => (Int(from), Int(to), Int(amount))))
+  layout = Layout(network, demands)
+  target = Fraction(1, 2)
+  var estimator = Estimator.of(layout, network.links.size, target) else panic("it's small")
+  for (link, capacity) in changes {
+    network.links[link % network.links.size].capacity = capacity
+    best = solve(network, demands).bound
+    match estimator.guess(network.links.map(each_link => i128(each_link.capacity))) {
+      :fits => expect best.compare(target) > 0
+      :short(prices) => {
+        expect best.compare(target) <= 0
+        bound = bound_at(network, demands, layout, prices).value
+        expect best == target or bound.compare(target) < 0
+      }
+      :unsure => panic("these numbers are easy for floats")
+    }
+  }
+}
