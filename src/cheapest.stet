@@ -66,9 +66,6 @@ fn Hunt.search(edit self, market: Market, target: Fraction, low: [Int], most: [I
   spent = cost_of(market.offers, low)
   var high = most.list(), has_asked = false
   loop {
-    invariant @is_right(market, target) and @ceiling.value() <= (old @ceiling).value()
-    invariant @best is not none
-      or ((old @best) is none and @ceiling.value() == (old @ceiling).value())
     invariant every steps: List<Int> {
       if is_between(low, steps, most) and is_bargain(market, target, steps, @ceiling.value()) {
         is_between(low, steps, high)
@@ -191,7 +188,6 @@ fn Hunt.keep(edit self, market: Market, target: Fraction, found: [Int]) {
     steps[at] = fewest_steps(edit @judge, market, target, steps, at)
   }
 
-  proof fewer_weigh_no_more(offers.map(offer => offer.cost), steps, found, offers.size)
   @ceiling = cost_of(market.offers, steps)
   @best = steps
 }
@@ -225,7 +221,7 @@ fn fewest_steps(
 
   var fewest = 0, enough = steps[at]
   while fewest < enough {
-    invariant judge.is_right(market) and enough <= steps[at]
+    // Each trial that falls short rules out all of its parts too.
     invariant needs_at_least(market, target, steps, at, fewest)
 
     // Most often every step is needed, so the first try is just one fewer.

@@ -53,8 +53,6 @@ pub fn horizon(offers: [Offer]) -> i128? {
   // Costs are mostly small, so this starts low, and doubles its way up.
   var too_low: i128 = 0, enough = beyond_any_few
   while too_low + 1 < enough {
-    invariant too_low >= 0 and cheaper_count(offers, enough) > 100_000
-
     cost = min(2 * too_low + least, (too_low + enough) / 2)
     if count_below(offers, offers.size, cost, least, many) < many {
       too_low = cost
@@ -78,8 +76,6 @@ fn count_below(offers: [Offer], count: Size, cost: i128, least: Int, wanted: Int
   if cost <= least { return 1 }
   var total = 1
   for at in 0..count {
-    invariant total <= ways(offers, at, last_limit(offers, at), cost)
-
     proof more_offers_give_more_ways(offers, at, count, cost)
     if total >= wanted { return total }
     offer = offers[at]

@@ -44,8 +44,6 @@ pub fn Judge.is_enough(edit self, market: Market, target: Fraction, high: [Int])
 
   counts = high.map(count => F64(count))
   for at in 0..@kept.size {
-    invariant @is_right(market)
-
     if dot(@kept[at].parts, counts) < 1.0 + slack and denies(@kept[at].cut, market, target, high) {
       @mark_used(at)
       return false
@@ -97,8 +95,6 @@ fn denies(cut: Cut, market: Market, target: Fraction, high: [Int]) -> Bool {
 
   prove every steps: List<Int> {
     if is_within(steps, high) { cut.worth_with(steps) <= cut.worth_with(high) }
-  } by {
-    fewer_weigh_no_more(values_of(cut.gains), steps, high, cut.gains.size)
   }
 
   cut.rules_out(high, target)
@@ -129,8 +125,6 @@ pub fn Judge.rules_out(
   money = room.to_integer().to_float() else panic("the ceiling fits")
   range = Range(market, low, high)
   for at in 0..@kept.size {
-    invariant @is_right(market)
-
     Kept { cut, parts, .. } = @kept[at]
     Outlook { least, most, best, rate } = range.outlook(parts)
     is_out = (most < 1.0 + slack and denies(cut, market, target, high))

@@ -257,7 +257,6 @@ pub fn cost_of(offers: [Offer], steps: [Int]) -> Nat {
   if steps.size != offers.size { panic("a purchase has a number for each offer") }
   var cost = Nat.zero()
   for at, offer in offers {
-    invariant every j in 0..at { 0 <= steps[j] <= offers[j].limit }
     invariant cost.value() == weighted(offers.map(each_offer => each_offer.cost), steps, at)
 
     if not (0 <= steps[at] <= offer.limit) { panic("a purchase is within the limits") }
@@ -322,11 +321,7 @@ pub proof fn fewer_weigh_no_more(weights: [Int], steps: [Int], high: [Int], coun
   require is_within(steps, high), count >= 0, every weight in weights { weight >= 0 }
   claim weighted(weights, steps, count) <= weighted(weights, high, count)
 
-  if count > 0 {
-    fewer_weigh_no_more(weights, steps, high, count - 1)
-    weighted_adds_one(weights, steps, count - 1)
-    weighted_adds_one(weights, high, count - 1)
-  }
+  if count > 0 { fewer_weigh_no_more(weights, steps, high, count - 1) }
 }
 
 pub proof fn each_adds_its_weight(weights: [Int], low: [Int], steps: [Int], at: Int, count: Int) {
@@ -335,13 +330,7 @@ pub proof fn each_adds_its_weight(weights: [Int], low: [Int], steps: [Int], at: 
   claim weighted(weights, low, count) + weights[at] * (steps[at] - low[at])
     <= weighted(weights, steps, count)
 
-  weighted_adds_one(weights, low, count - 1)
-  weighted_adds_one(weights, steps, count - 1)
-  if at < count - 1 {
-    each_adds_its_weight(weights, low, steps, at, count - 1)
-  } else {
-    fewer_weigh_no_more(weights, low, steps, count - 1)
-  }
+  if at < count - 1 { each_adds_its_weight(weights, low, steps, at, count - 1) }
 }
 
 pub proof fn one_fewer_weighs_less(

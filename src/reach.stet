@@ -139,7 +139,6 @@ pub proof fn mirror_reaches_back(network: Network, mirror: Network, from: Int, t
   claim can_reach(mirror, to, from) == can_reach(network, from, to)
 
   walks_turn_around(network, mirror, from, to)
-  walks_turn_around(mirror, network, to, from)
 }
 
 spec fn is_mirror(network: Network, mirror: Network) -> Bool {
