@@ -24,7 +24,7 @@ type Trimmer {
   misses: Int = 0,
 }
 
-pub spec fn are_right(market: Market, cuts: [Cut]) -> Bool {
+spec fn are_right(market: Market, cuts: [Cut]) -> Bool {
   every cut in cuts { cut.is_right(market.network, market.demands, market.offers) }
 }
 

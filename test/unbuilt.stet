@@ -49,9 +49,17 @@ fn check_backbone(edit report: Report) {
     Offer { link: 300 + 500 * at, step: 400, cost: 10 + 37 * 500 * at % 91, limit: 1 }
   })
 
+  // The twin only lists the unbuilt links that are on offer.
+  listed = Network {
+    ..network,
+    links: backbone().links + offers.map(offer => network.links[offer.link]),
+  }
+
+  twin_offers = List.filled_by(10, at => Offer { ..offers[at], link: 300 + at })
+  (_, twin_buy_time) = timed(() => buy(listed, traffic(50), twin_offers))
   (outcome, buy_time) = timed(() => buy(network, traffic(50), offers))
   is_right = outcome is :out_of_reach(utmost) and brackets(utmost, Fraction(8, 9))
-  report.check("a target that's out of reach", is_right, buy_time, about(twin_time * 2))
+  report.check("a target that's out of reach", is_right, buy_time, about(twin_buy_time))
 }
 
 // A ring, and twice as many links across it, of which some are one-way.
