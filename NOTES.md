@@ -43,6 +43,8 @@
   built yet. If a demand is cut off, only such links have prices, and not one that the demand can
   get around. They all have the same price, except that if building one link would end the outage,
   such a link is first, with twice the price if it needs that.
+- Links of capacity 0 don't change the routes that the search finds. They still count toward the 32
+  links of an exact problem.
 - A tolerance has six decimal places and is above 0. `max_rounds` is at least 1.
 - `share_places`, from 0 to 6, rounds the finished plan's share down, and scales its routes' amounts
   and its loads to match. It leaves the plan as it is if that would put the bound outside the

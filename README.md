@@ -107,7 +107,7 @@ order of such prices.
 **Use `exact_prices` when you'll act on the order of the links,** and a plan without it has
 `has_exact_prices` false. Leave it off if you only need the share or the routes, which still come
 from the search. Nothing limits its time, not even `max_rounds`. Where a few links are the
-bottleneck and the rest have 5% or more to spare, it takes about as long as one to three searches
+bottleneck and the rest have 5% or more to spare, it usually takes as long as one to three searches
 at 1%, however many paths the traffic needs. It's slow where hundreds of links are full or nearly so,
 which can be true of a random network or a grid. On one core, at 1%:
 
@@ -120,7 +120,7 @@ which can be true of a random network or a grid. On one core, at 1%:
 | 1,000 nodes, random | 3,000 | 10,000 | 22 s | 44 s |
 | 100 nodes, a grid | 180 | 100 | 0.1 s | 0.2 s |
 | 196 nodes, a grid | 364 | 200 | 1.5 s | 3 s |
-| 400 nodes, a grid | 760 | 1,000 | 12 s | 14 s |
+| 400 nodes, a grid | 760 | 1,000 | 7 s | 14 s |
 | 100 nodes, random, with most links full | 300 | 9,900 | 0.3 s | stopped after 400 s |
 
 A price is a ceiling on the gain, since another link may become the bottleneck, so solve again to see
@@ -136,11 +136,12 @@ as traffic out of it, which is under a second for 10,000 sites. That doesn't hel
 passes through a hub, from each site to a different one: its time grows with the square of the sites.
 
 Links of capacity 0 are left out of the search, and only priced at the end. So listing all 4,650
-links that a backbone of 100 nodes could have adds under a second, to `solve` or to `buy`, and
-`solve` gives the same routes. **Don't use a tiny capacity for a link that isn't built.** Such a link
+links that a backbone of 100 nodes could have adds little to the time of `solve` or `buy`, and
+`solve` gives the same share. **Don't use a tiny capacity for a link that isn't built.** Such a link
 is real, and filling it costs a search in every round. With capacities of 1 between all other nodes,
 a backbone takes 1 s for 30 nodes, 20 s for 50 and five minutes for 100. So keep such links to a few
-hundred.
+hundred. To `buy`, an unbuilt link that has an offer is real too, and with offers on all 4,650 it takes
+from 40 s to several minutes.
 
 A tolerance of 1% usually takes from a hundred to a few thousand rounds, and one that's ten times
 finer takes ten or more times as many, and now and then over 100,000. From round 4,096, a network of
@@ -253,7 +254,7 @@ network was stopped after 400 s. A fine tolerance is slow above 32 links too, as
 0.000001 took 13 s with 45.
 
 ## What's proved
-The search and the simplex method only suggest routes and prices, and aren't proved. The code that
+The search and the simplex methods only suggest routes and prices, and aren't proved. The code that
 makes a plan from them is. For every plan that `solve` returns, with or without `share_places`:
 - The total on a link never exceeds its capacity, and `loads` has those totals.
 - Each demand's routes add up to exactly `share` times its amount.
@@ -323,7 +324,11 @@ tests its own answer. If the test failed, it would search on, give up or panic.
 - That no route visits a node twice, and that the largest is first.
 - That `buy` returns and doesn't panic, and that the floor and the cost keep the limits in rule 3 of
   "Buying capacity". The tests also compare drawn problems with a model that tries every purchase.
+- That links of capacity 0 don't change the share, and that among many of them, one demand's exact
+  prices list a link that helps first.
+- The times for hubs, unbuilt links, a narrow bottleneck and a choice among 16 links, by the scripts
+  in test/. No time is proved.
 - That a `Fraction` is in lowest terms, and its printing and `to_float`.
 
 The tests also audit plans for generated networks, with sizes from 0 to 2^63 - 1.
-`stet build slow/ladder.stet` makes a test of prices that need over 128 bits, which takes 90 s.
+`stet build slow/ladder.stet` makes a test of prices that need over 128 bits, which takes a minute.
