@@ -1,9 +1,7 @@
 # Notes
 
 ## Open questions
-- Which order does rule 16 count from: the one I'm told to buy, or a cheapest one? It keeps the
-  stricter reading, which covers both. I get a cheapest order whenever at most 100,000 purchases cost
-  less than a cheapest one.
+None.
 
 ## Rules that must always hold
 1. No link is given more than its capacity, by even the smallest fraction.
@@ -27,9 +25,10 @@
 14. `share_places` never raises the share, and never changes a route's path, a price or what I'm
     told to buy.
 15. `share_places` changes no answer that doesn't ask for it, and makes none slower.
-16. In an exact problem, I'm told to buy a cheapest order, and the floor equals its cost, unless more
-    than 100,000 purchases cost less than it. Every purchase within the limits counts, whether or not
-    it reaches the target.
+16. In an exact problem, I'm told to buy a cheapest order, and the floor equals its cost, whenever at
+    most 100,000 purchases cost less than a cheapest one. Every purchase within the limits counts,
+    whether or not it reaches the target.
+17. Listing unbuilt links, few or many, adds little to the time that exact prices take.
 
 ## Other rules
 - The same input always gives the same plan.
