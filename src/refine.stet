@@ -118,8 +118,11 @@ pub data Optimum { prices: List<Integer>, witness: Witness }
 
 // Solves the whole problem, however long that takes. Each bundle is solved for as one link.
 //
-// If many aren't built, they're left out and priced afterward. One that then comes first may only
-// be in some of the bottlenecks that tie, so it's put back in, and the new prices are added.
+// Those that aren't built are left out and priced afterward. The simplex can't take any of a column
+// that uses one, so with even a few, it could go through thousands with a total of 0.
+//
+// One that then comes first may only be in some of the bottlenecks that tie, so it's put back in,
+// and the new prices are added.
 pub fn optimum(
   network: Network,
   demands: [Demand],
@@ -129,9 +132,6 @@ pub fn optimum(
   price_bits: Size = short_bits,
 ) -> Optimum {
   var is_kept = network.links.map(link => link.capacity > 0)
-  unbuilt_count = bundles.members.count(links => not links.any(link => is_kept[link]))
-  if unbuilt_count <= small_network { is_kept = network.links.map(_ => true) }
-
   var sums = network.links.map(_ => Integer.from_int(0)), highest = Integer.from_int(0)
   loop {
     decreases is_kept.count(is_so => not is_so)
