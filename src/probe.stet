@@ -66,8 +66,9 @@ pub fn probe(market: Market, question: Question, precision: Precision) -> Answer
     if not must_solve and not (is_shortcut and capacities.size <= most_links) { continue }
     guide = pieces.guide(market, search)
     rounds: Int? = if must_solve { none } else { search.rounds }
-    best = optimum_with(capacities, shop, market.demands, market.outline_layout, guide, rounds)
-      else continue
+    best = optimum_with(
+      market.outline, capacities, shop, market.demands, market.outline_layout, guide, rounds,
+    ) else continue
 
     flow = best.witness.to_flow(market.outline, market.demands)
     if question.is_met_by(market, flow) { return :flow(flow) }

@@ -195,6 +195,7 @@ fn as_short(rough: [Integer]) -> List<i128> {
 // Like `optimum`, but for links that are already bundled, and with a shop if there is one. Ties are
 // left as they fall. Returns none if it takes more work than `rounds` rounds of a search would.
 pub fn optimum_with(
+  outline: Network,
   capacities: [i128],
   shop: Shop?,
   demands: [Demand],
@@ -204,9 +205,12 @@ pub fn optimum_with(
 ) -> Optimum? {
   unit = common_factor(demands)
   reduced = demands.map(demand => Demand { ..demand, amount: demand.amount / unit })
-  links = List<Size>.filled_by(capacities.size, link => link)
 
-  var refiner = Refiner(capacities, reduced, layout, as_short(guide.prices))
+  // A shop sells capacity on every link that has none.
+  is_open = capacities.map(capacity => capacity > 0 or shop is not none)
+  links = List<Size>.filled_by(capacities.size, link => link).filter(link => is_open[link])
+  open_layout = layout.keeping(link => is_open[link])
+  var refiner = Refiner(capacities, reduced, open_layout, as_short(guide.prices))
   refiner.shop = shop
   (simplex, mix) = if rounds is some(count) {
     try refiner.solve_within(links, count)
@@ -214,8 +218,13 @@ pub fn optimum_with(
     refiner.solve_in_full(links, guide)
   }
 
+  var known = List<Integer?>.filled(capacities.size, none)
+  for link, price in refiner.whole_prices(links, simplex) {
+    if is_open[link] { known[link] = price }
+  }
+
   Optimum {
-    prices: refiner.whole_prices(links, simplex),
+    prices: complete_prices(outline, layout, known),
     witness: mix.witness(demands, simplex.scale.mul_int(unit).magnitude),
   }
 }

@@ -52,7 +52,7 @@ fn share_for(budget: Int) -> Fraction {
   shop = Shop { budget: nat(budget), by_link }
   layout = Layout(row(), demands)
   guide = Guide { prices: integers([1, 1, 1]), paths: [], rounds: 0, is_near: false }
-  best = optimum_with([10, 10, 0], shop, demands, layout, guide, none)
+  best = optimum_with(row(), [10, 10, 0], shop, demands, layout, guide, none)
     else panic("nothing limits the work")
   Fraction.from_nats(best.witness.parts, best.witness.scale)
 }
@@ -62,4 +62,13 @@ test "a budget buys the cheaper offer first, and nothing beyond the limits" {
   expect share_for(4) == Fraction(1, 2)
   expect share_for(32 + 23) == Fraction(2)
   expect share_for(1_000) == Fraction(8, 3)
+}
+
+test "with no shop, a link that has no capacity gets the price of the path that it would replace" {
+  demands = demands_of([(0, 2, 30)])
+  guide = Guide { prices: integers([1, 1, 2]), paths: [], rounds: 0, is_near: false }
+  best = optimum_with(row(), [10, 20, 0], none, demands, Layout(row(), demands), guide, none)
+    else panic("nothing limits the work")
+  expect to_whole(best.prices) == integers([1, 0, 1])
+  expect Fraction.from_nats(best.witness.parts, best.witness.scale) == Fraction(1, 3)
 }
