@@ -88,16 +88,32 @@ pub fn Estimator.guess(edit self, capacities: [i128]) -> Guess {
   rooms =
     capacities.map(capacity => if capacity == 0 { 0.0 } else { min(F64(capacity) / @traffic, 2.0) })
 
+  shunned = @links_to_shun(rooms)
+
   // Rounding errors build up, so if it gets lost, it tries once more from the start.
   for _ in 0..2 {
-    if @solve(rooms) is some(guess) { return guess }
+    if @solve(rooms, shunned) is some(guess) { return guess }
     @restart()
   }
 
   :unsure
 }
 
-fn Estimator.solve(edit self, rooms: [F64]) -> Guess? {
+// A tree that uses a link with no room adds nothing to the share, and there can be thousands of
+// those. So new trees keep off such links, unless some demand can't.
+fn Estimator.links_to_shun(edit self, rooms: [F64]) -> List<Size> {
+  closed = List<Size>.filled_by(rooms.size, link => link).filter(link => rooms[link] == 0.0)
+  if closed.is_empty() or @has_bill(shunning(rooms.map(_ => 0.0), closed)) { [] } else { closed }
+}
+
+// Makes these links dearer than any path.
+fn shunning(take prices: List<F64>, links: [Size]) -> List<F64> {
+  dear = prices.sum() + 1.0
+  for link in links { prices[link] = dear }
+  prices
+}
+
+fn Estimator.solve(edit self, rooms: [F64], shunned: [Size]) -> Guess? {
   rows = @basis.size
   @amounts = List.filled(rows + 1, 0.0)
   for link, room in rooms { add_multiple(edit @amounts, @columns[link].entries, room) }
@@ -112,12 +128,12 @@ fn Estimator.solve(edit self, rooms: [F64]) -> Guess? {
       @pivot(try @first_to_run_out(column), column)
     } else {
       prices = @columns[..@link_count].map(column => max(column.entries[rows], 0.0))
-      (bill, has_added) = @add_trees(prices)
+      (bill, has_added) = @add_trees(shunning(prices, shunned))
 
       // The bound is the share over the bill. As in a probe, it will do once it's nearer to the
       // share than to the target.
       is_clear = @amounts[rows] + noise < bill * bill
-      if is_clear or not has_added { return :short(try @whole_prices(prices)) }
+      if is_clear or not has_added { return :short(try @whole_prices(prices, shunned)) }
     }
   }
 
@@ -252,20 +268,24 @@ fn Estimator.carries_target(self, rooms: [F64]) -> Bool {
 }
 
 // Returns none if every demand would have a free path, since such prices give no bound.
-fn Estimator.whole_prices(edit self, prices: [F64]) -> List<Integer>? {
+fn Estimator.whole_prices(edit self, prices: [F64], shunned: [Size]) -> List<Integer>? {
   highest = try prices.max()
   if not (0.0 < highest < F64.infinity()) { return none }
-  rounded = prices.map(price => (price / highest * price_scale).round())
+  rounded = shunning(prices.map(price => (price / highest * price_scale).round()), shunned)
+  if not @has_bill(rounded) { return none }
+  var whole = List<Integer>()
+  for price in rounded { whole.push(try Integer.from_float(price)) }
+  whole
+}
+
+// Whether some demand has no free path.
+fn Estimator.has_bill(edit self, prices: [F64]) -> Bool {
   for source in @layout.sources {
-    @tree.grow(@layout, source, rounded)
-    if source.sinks.any(sink => @tree.costs[sink.node] > 0.0) {
-      var whole = List<Integer>()
-      for price in rounded { whole.push(try Integer.from_float(price)) }
-      return whole
-    }
+    @tree.grow(@layout, source, prices)
+    if source.sinks.any(sink => @tree.costs[sink.node] > 0.0) { return true }
   }
 
-  none
+  false
 }
 
 fn add_multiple(edit sums: [F64], terms: [F64], factor: F64) {
