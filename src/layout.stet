@@ -56,6 +56,12 @@ pub fn Layout.keeping(self, is_kept: fn(Size) -> Bool) -> Layout {
   Layout { node_count: @node_count, arcs, first_arc, sources: @sources }
 }
 
+// Whether all the demands that need links have the same start and the same end.
+pub fn Layout.has_one_pair(self) -> Bool {
+  [source] = @sources else return false
+  source.sinks.all(sink => sink.node == source.sinks[0].node)
+}
+
 // The arcs that a search from this source can cross.
 pub fn Layout.arcs_for(self, source: Source) -> [Arc] {
   middle = @first_arc[@node_count]

@@ -17,6 +17,7 @@ import ./bundles { Bundles }
 import ./layout { Layout }
 import ./mix { Mix }
 import ./problem { Demand, Network }
+import ./residual { outermost_prices }
 import ./routing { Proposal, renumbered }
 import ./search { Search }
 import ./shop { Shop }
@@ -121,8 +122,8 @@ pub data Optimum { prices: List<Integer>, witness: Witness }
 // Those that aren't built are left out and priced afterward. The simplex can't take any of a column
 // that uses one, so with even a few, it could go through thousands with a total of 0.
 //
-// One that then comes first may only be in some of the bottlenecks that tie, so it's put back in,
-// and the new prices are added.
+// One that then comes first may only be in some of the bottlenecks that tie, so unless the paths
+// can tell, it's put back in, and the new prices are added.
 pub fn optimum(
   network: Network,
   demands: [Demand],
@@ -144,8 +145,13 @@ pub fn optimum(
 
     // A link that's in every bottleneck would have had the highest price each time.
     first = dearest(sums)
+    witness = kept.spread(network, best.witness)
     if is_kept[first] or sums[first].compare(highest) < 0 {
-      return Optimum { prices: sums, witness: kept.spread(network, best.witness) }
+      return Optimum { prices: sums, witness }
+    }
+
+    if layout.has_one_pair() {
+      return Optimum { prices: outermost_prices(network, demands, layout, witness), witness }
     }
 
     is_kept[first] = true
