@@ -121,9 +121,6 @@ pub data Optimum { prices: List<Integer>, witness: Witness }
 //
 // Those that aren't built are left out and priced afterward. The simplex can't take any of a column
 // that uses one, so with even a few, it could go through thousands with a total of 0.
-//
-// One that then comes first may only be in some of the bottlenecks that tie, so unless the paths
-// can tell, it's put back in, and the new prices are added.
 pub fn optimum(
   network: Network,
   demands: [Demand],
@@ -132,30 +129,74 @@ pub fn optimum(
   guide: Guide,
   price_bits: Size = short_bits,
 ) -> Optimum {
-  var is_kept = network.links.map(link => link.capacity > 0)
-  var sums = network.links.map(_ => Integer.from_int(0)), highest = Integer.from_int(0)
-  loop {
-    decreases is_kept.count(is_so => not is_so)
+  // A factor that all the amounts share would lengthen the simplex's numbers with each column.
+  unit = common_factor(demands)
+  reduced = demands.map(demand => Demand { ..demand, amount: demand.amount / unit })
 
-    kept = bundles.keeping(link => is_kept[link])
-    best = bundled_optimum(network, demands, kept, guide, price_bits)
-    prices = complete_prices(network, layout, kept.link_prices(best.prices))
-    for link, price in prices { sums[link] = sums[link].add(price) }
-    highest = highest.add(prices[dearest(prices)])
+  built = bundles.keeping(link => network.links[link].capacity > 0)
+  built_layout = Layout(built.outline(network), reduced)
+  rough = built.cheapest(guide.prices)
+  var refiner = Refiner(built.capacities(network), reduced, built_layout, as_short(rough))
+  refiner.price_bits = price_bits
+  numbers = built.numbers_by_link()
+  paths = renumbered(guide.paths, link => numbers[link] else panic("a path's links have capacity"))
+  links = refiner.dearest_first().reversed()
+  (simplex, mix) = refiner.solve_in_full(links, Guide { ..guide, prices: rough, paths })
+  witness = built.spread(network, mix.witness(demands, simplex.scale.mul_int(unit).magnitude))
+  prices = complete_prices(network, layout, built.link_prices(refiner.settle_ties(links, simplex)))
+  if numbers[dearest(prices)] is not none { return Optimum { prices, witness } }
+
+  // An unbuilt link has come first, but it may only be in some of the bottlenecks that tie.
+  if layout.has_one_pair() {
+    return Optimum { prices: outermost_prices(network, demands, layout, witness), witness }
+  }
+
+  solved = Solved { bundles: built, links, simplex }
+  Optimum { prices: solved.challenge_unbuilt(network, reduced, layout, guide, prices), witness }
+}
+
+// The simplex at its end, and the bundles that are its resources, in the order of `links`.
+data Solved { bundles: Bundles, links: List<Size>, simplex: Simplex }
+
+// While an unbuilt link comes first, this looks for best prices that leave it free, and adds them
+// in. The simplex goes on from its end, with just that link added. Even so it can take far longer
+// than it took to get there, so there's a budget.
+fn Solved.challenge_unbuilt(
+  self,
+  network: Network,
+  demands: [Demand],
+  layout: Layout,
+  guide: Guide,
+  take sums: List<Integer>,
+) -> List<Integer> {
+  numbers = @bundles.numbers_by_link()
+  links = [@links.size] + @links
+  var highest = sums[dearest(sums)]
+  var budget = side_budget(guide.rounds, layout.keeping(link => numbers[link] is not none))
+  while budget > 0 {
+    decreases budget
 
     // A link that's in every bottleneck would have had the highest price each time.
     first = dearest(sums)
-    witness = kept.spread(network, best.witness)
-    if is_kept[first] or sums[first].compare(highest) < 0 {
-      return Optimum { prices: sums, witness }
-    }
+    if numbers[first] is not none or sums[first].compare(highest) < 0 { break }
 
-    if layout.has_one_pair() {
-      return Optimum { prices: outermost_prices(network, demands, layout, witness), witness }
-    }
+    var wider = copy @bundles
+    wider.members.push([first])
+    wider_layout = Layout(wider.outline(network), demands)
+    rough = as_short(wider.cheapest(guide.prices))
+    var refiner = Refiner(wider.capacities(network), demands, wider_layout, rough)
+    refiner.budget = budget
+    simplex = refiner.solve_from(links, @simplex.with_empty_resource()) else break
+    if not simplex.prices()[0].is_zero() { break }
 
-    is_kept[first] = true
+    prices =
+      complete_prices(network, layout, wider.link_prices(refiner.whole_prices(links, simplex)))
+    for link, price in prices { sums[link] = sums[link].add(price) }
+    highest = highest.add(prices[dearest(prices)])
+    budget -= max(budget - refiner.budget + round_work(layout), 1)
   }
+
+  sums
 }
 
 // Of several links with the highest price, this is the first.
@@ -166,32 +207,6 @@ fn dearest(prices: [Integer]) -> Size {
   }
 
   first
-}
-
-// The prices and the paths are for the bundles.
-fn bundled_optimum(
-  network: Network,
-  demands: [Demand],
-  bundles: Bundles,
-  guide: Guide,
-  price_bits: Size,
-) -> Optimum {
-  // A factor that all the amounts share would lengthen the simplex's numbers with each column.
-  unit = common_factor(demands)
-  reduced = demands.map(demand => Demand { ..demand, amount: demand.amount / unit })
-
-  layout = Layout(bundles.outline(network), reduced)
-  rough = bundles.cheapest(guide.prices)
-  var refiner = Refiner(bundles.capacities(network), reduced, layout, as_short(rough))
-  refiner.price_bits = price_bits
-  numbers = bundles.numbers_by_link()
-  paths = renumbered(guide.paths, link => numbers[link] else panic("a path's links have capacity"))
-  links = refiner.dearest_first().reversed()
-  (simplex, mix) = refiner.solve_in_full(links, Guide { ..guide, prices: rough, paths })
-  Optimum {
-    prices: refiner.settle_ties(links, simplex),
-    witness: mix.witness(demands, simplex.scale.mul_int(unit).magnitude),
-  }
 }
 
 fn as_short(rough: [Integer]) -> List<i128> {
@@ -306,7 +321,7 @@ fn Refiner.limited(network: Network, demands: [Demand], layout: Layout, search: 
   refiner.budget = if network.links.size <= small_network {
     small_network_budget
   } else {
-    least_budget + search.rounds * round_work(layout) / 4
+    side_budget(search.rounds, layout)
   }
 
   refiner
@@ -358,7 +373,10 @@ fn Refiner.settle_ties(edit self, take links: List<Size>, first: Simplex) -> Lis
 // Runs the simplex method to its end, unless it passes one of its limits.
 fn Refiner.solve(edit self, links: [Size]) -> Simplex? {
   for_shop = @shop.map(shop => shop.resources()) else []
-  var simplex = Simplex(links.map(link => Integer.from_i128(@capacities[link])) + for_shop)
+  @solve_from(links, Simplex(links.map(link => Integer.from_i128(@capacities[link])) + for_shop))
+}
+
+fn Refiner.solve_from(edit self, links: [Size], take simplex: Simplex) -> Simplex? {
   var misses = 0
   while @budget > 0 and simplex.total() <= @ceiling {
     decreases @budget
@@ -385,7 +403,7 @@ fn Refiner.solve(edit self, links: [Size]) -> Simplex? {
       @budget -= round_work(@layout)
       if links.all(link => loads[link] == 0) { return none }
       var uses = links.map(link => Integer.from_i128(loads[link]))
-      uses.grow_by(for_shop.size, Integer.from_int(0))
+      uses.grow_to(simplex.resource_count(), Integer.from_int(0))
       is_taken = simplex.offer(uses, if @blender is none { 1 } else { blend_parts })
       if is_taken and edit @column_prices is some(kept) {
         kept[simplex.column_count - 1] = prices
@@ -478,10 +496,9 @@ fn Refiner.solve_by_blends(edit self, links: [Size], take guide: Guide) -> (Simp
   }
 
   if solution is none and not @is_crowded {
-    // The guide's prices for unbuilt links could be far above all the others.
+    // The guide's prices for links that are left out could be far above all the others.
     prices = as_short(guide.prices)
-    highest = links.filter(link => @capacities[link] > 0).map(link => prices[link]).max()
-      else panic("some link has capacity")
+    highest = links.map(link => prices[link]).max() else panic("some link has capacity")
     with_reserve = @search_again(link => F64(prices[link]) < slight_price * F64(highest))
     @blender = Blender(@demands, with_reserve.paths)
     solution = @solve_with_paths(links)
@@ -501,10 +518,9 @@ fn Refiner.search_again(self, has_reserve: fn(Size) -> Bool) -> Guide {
     F64(@capacities[link]) * if has_reserve(link) { 1.0 - reserve } else { 1.0 }
   })
 
-  layout = @layout.keeping(link => @capacities[link] > 0)
-  var search = Search.with_budget(capacities, [], layout, guide_aim)
-  search.settle(layout, guide_aim, first_shortcut)
-  Guide(search, search.long_prices(), search.spread_paths(layout, @demands))
+  var search = Search.with_budget(capacities, [], @layout, guide_aim)
+  search.settle(@layout, guide_aim, first_shortcut)
+  Guide(search, search.long_prices(), search.spread_paths(@layout, @demands))
 }
 
 // Gives up once it has taken more work than this many rounds of a search would.
@@ -539,6 +555,11 @@ fn Refiner.by_link(self, links: [Size], prices: [Integer]) -> List<Integer> {
   var all = List.filled(@capacities.size, Integer.from_int(0))
   for at, link in links { all[link] = prices[at] }
   all
+}
+
+// A quarter of what a search of this many rounds took, and a few milliseconds more.
+fn side_budget(rounds: Int, layout: Layout) -> Int {
+  least_budget + rounds * round_work(layout) / 4
 }
 
 fn round_work(layout: Layout) -> Int { layout.sources.sum(source => layout.arcs_for(source).size) }

@@ -42,7 +42,7 @@ pub fn outermost_prices(
 
 // The links that have room, and a link back along each step of the paths.
 fn residual_network(network: Network, demands: [Demand], witness: Witness) -> Network {
-  flow = witness.to_flow(network, demands)
+  flow = (copy witness).to_flow(network, demands)
   var links = List<Link>(), steps = Set<(Size, Size)>()
   for at, link in network.links {
     if flow.sizes[at].compare(nat(link.capacity).mul(witness.scale)) < 0 { links.push(link) }

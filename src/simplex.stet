@@ -45,6 +45,21 @@ pub fn Simplex.new(capacities: [Integer]) -> Simplex {
   }
 }
 
+// The same mix, with a new first resource that has no capacity. Going on from there gives it the
+// lowest price that it can have.
+pub fn Simplex.with_empty_resource(take self) -> Simplex {
+  for edit entry in @objective.entries { entry.resource += 1 }
+  for edit row in @rows {
+    for edit entry in row.entries { entry.resource += 1 }
+  }
+
+  @rows.insert(0, Row { value: zero, entries: [Entry { resource: 0, value: @scale }] })
+  @columns.insert(0, none)
+  self
+}
+
+pub fn Simplex.resource_count(self) -> Size { @rows.size }
+
 pub fn Simplex.total(self) -> F64 { @to_float(@objective.value) }
 
 // Each resource's price, times `scale`. They're the best if none is negative, and no column at all

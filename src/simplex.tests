@@ -2,7 +2,10 @@ type Amount = Int where 0 <= it <= 4
 
 // Returns the simplex at its end, and the columns that it took, in order.
 fn pack(capacities: [Int], columns: [List<Int>]) -> (Simplex, List<List<Int>>) {
-  var simplex = Simplex(capacities.map(capacity => Integer.from_int(capacity)))
+  pack_from(Simplex(capacities.map(capacity => Integer.from_int(capacity))), columns)
+}
+
+fn pack_from(take simplex: Simplex, columns: [List<Int>]) -> (Simplex, List<List<Int>>) {
   var taken = List<List<Int>>()
   for _ in 0..100 {
     if simplex.mend_price() { continue }
@@ -66,4 +69,17 @@ test "the mix and the prices are the best" (capacities: [Amount; 4], drawn: List
   expect mix.all(part => part.amount > 0.0)
   expect (mix.sum(part => part.amount) - worth).abs() < 1e-9
   expect (simplex.total() - worth).abs() < 1e-9
+}
+
+test "an empty resource that's added at the end gets the price that it would have from the start" (
+  capacities: [Amount; 3],
+  drawn: List<[Amount; 4]>,
+) {
+  columns = drawn.map(column => column.map(n => Int(n))).filter(column => column.sum() > 0)
+  others = capacities.map(n => Int(n))
+  (without, _) =
+    pack(others, columns.filter(column => column[0] == 0).map(column => column[1..].list()))
+  (resumed, _) = pack_from(without.with_empty_resource(), columns)
+  (afresh, _) = pack([0] + others, columns)
+  expect resumed.total() == afresh.total() and float_prices(resumed) == float_prices(afresh)
 }

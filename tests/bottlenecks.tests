@@ -116,6 +116,25 @@ test "an unbuilt link to a dead end has no price, and a direct one comes before 
   expect Set.of(plan.links_by_price().first_items(2)) == Set.of([0, 121])
 }
 
+test "with traffic into a hub, an unbuilt link around all of the bottlenecks that tie is first" (
+  seed: u64,
+) {
+  // Two senders meet at node 6, and fill each link from there to the hub. Any nodes could be
+  // joined.
+  var links = List.filled_by(6, to => Link { from: to + 1, to, capacity: 100 })
+  for from in [7, 8] { links.push(Link { from, to: 6, capacity: 100 }) }
+  for from in 0..9 {
+    for to in 0..from { links.push(Link { from, to, capacity: 0, is_two_way: true }) }
+  }
+
+  var rng = random.new(seed)
+  rng.shuffle(edit links)
+  demands = [Demand { from: 7, to: 0, amount: 10 }, Demand { from: 8, to: 0, amount: 10 }]
+  plan = solve(Network { node_count: 9, links }, demands, Options { exact_prices: true })
+  first = links[plan.links_by_price()[0]]
+  expect plan.bound == Fraction(5) and first.from >= 6 and first.to == 0
+}
+
 type Width = Int where 2 <= it <= 30
 
 // One of the parallel links that a link was split into.
