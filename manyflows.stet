@@ -363,13 +363,14 @@ fn best_bound(
   claim if needs_exact_prices(network, options) { result.is_exact }
 
   bundles = Bundles(network)
-  rough_prices = built.all_prices(network, layout, search.long_prices())
   if options.exact_prices or bundles.members.size <= small_network {
     paths = built.renumbered(search.spread_paths(built.layout, demands))
-    best = optimum(network, demands, layout, bundles, Guide(search, rough_prices, paths))
+    guide = Guide(search, built.guide_prices(network, search.long_prices()), paths)
+    best = optimum(network, demands, layout, bundles, guide)
     return bound_at(network, demands, layout, best.prices).confirmed(network, demands, best.witness)
   }
 
+  rough_prices = built.all_prices(network, layout, search.long_prices())
   rough = bound_at(network, demands, layout, rough_prices)
   prices = refined_prices(built.network, demands, built.layout, search) else return rough
   refined = bound_at(network, demands, layout, built.all_prices(network, layout, prices))

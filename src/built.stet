@@ -31,6 +31,15 @@ pub fn Built.all_prices(self, whole: Network, layout: Layout, prices: [Integer])
   complete_prices(whole, layout, by_link)
 }
 
+// The built links keep these prices, and each of the others costs as much as all of them.
+pub fn Built.guide_prices(self, whole: Network, prices: [Integer]) -> List<Integer> {
+  var total = Integer.from_int(0)
+  for price in prices { total = total.add(price) }
+  var by_link = List.filled(whole.links.size, total)
+  for at, link in @numbers { by_link[link] = prices[at] }
+  by_link
+}
+
 // Gives each link that has no price one that's high enough to make no demand's path cheaper, and
 // may scale them all. Every demand has to have a path of links that have prices.
 pub fn complete_prices(network: Network, layout: Layout, prices: [Integer?]) -> List<Integer> {

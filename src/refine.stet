@@ -152,7 +152,10 @@ pub fn optimum(
   }
 
   solved = Solved { bundles: built, links, simplex }
-  Optimum { prices: solved.challenge_unbuilt(network, reduced, layout, guide, prices), witness }
+  Optimum {
+    prices: solved.challenge_unbuilt(network, reduced, layout, guide.rounds, prices),
+    witness,
+  }
 }
 
 // The simplex at its end, and the bundles that are its resources, in the order of `links`.
@@ -160,19 +163,19 @@ data Solved { bundles: Bundles, links: List<Size>, simplex: Simplex }
 
 // While an unbuilt link comes first, this looks for best prices that leave it free, and adds them
 // in. The simplex goes on from its end, with just that link added. Even so it can take far longer
-// than it took to get there, so there's a budget.
+// than it took to get there, so it has a budget, by the search's `rounds`.
 fn Solved.challenge_unbuilt(
   self,
   network: Network,
   demands: [Demand],
   layout: Layout,
-  guide: Guide,
+  rounds: Int,
   take sums: List<Integer>,
 ) -> List<Integer> {
   numbers = @bundles.numbers_by_link()
   links = [@links.size] + @links
   var highest = sums[dearest(sums)]
-  var budget = side_budget(guide.rounds, layout.keeping(link => numbers[link] is not none))
+  var budget = side_budget(rounds, layout.keeping(link => numbers[link] is not none))
   while budget > 0 {
     decreases budget
 
@@ -183,7 +186,7 @@ fn Solved.challenge_unbuilt(
     var wider = copy @bundles
     wider.members.push([first])
     wider_layout = Layout(wider.outline(network), demands)
-    rough = as_short(wider.cheapest(guide.prices))
+    rough = as_short(wider.cheapest(sums))
     var refiner = Refiner(wider.capacities(network), demands, wider_layout, rough)
     refiner.budget = budget
     simplex = refiner.solve_from(links, @simplex.with_empty_resource()) else break

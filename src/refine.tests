@@ -38,7 +38,7 @@ test "the best paths reach the bound, however coarsely prices are rounded on the
   var search = Search(built.network, built.layout, 0.01)
   search.run_round(built.layout)
 
-  rough = built.all_prices(network, layout, search.long_prices())
+  rough = built.guide_prices(network, search.long_prices())
   guide = Guide(search, rough, built.renumbered(search.spread_paths(built.layout, demands)))
   best = optimum(network, demands, layout, Bundles(network), guide, price_bits)
   bound = bound_from(network, demands, layout, best.prices)
