@@ -28,7 +28,8 @@ None.
 16. In an exact problem, I'm told to buy a cheapest order, and the floor equals its cost, whenever at
     most 100,000 purchases cost less than a cheapest one. Every purchase within the limits counts,
     whether or not it reaches the target.
-17. Listing unbuilt links, few or many, adds little to the time that exact prices take.
+17. Listing unbuilt links, few or many, adds little to the time that exact prices take. To `buy`,
+    one that has an offer counts as a real link.
 
 ## Other rules
 - The same input always gives the same plan.

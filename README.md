@@ -88,7 +88,8 @@ Check `has_exact_prices` before you order capacity. If it's true, the bound is t
 and a link has a price only if it holds the share back: taking any capacity from it would lower the
 best share. Where bottlenecks tie, a link that's in all of them is preferred, and some of the others
 may have no price. With several demands that link isn't always first, since one that only helps along
-with another can be as dear or dearer.
+with another can be as dear or dearer. And only limited work then goes into checking an unbuilt link
+that comes first, so where many bottlenecks tie, it may be in just some of them.
 
 It's always true with `Options { exact_prices: true }`, in an outage, and on a network of up to 32
 links, where parallel links count as one. Links are parallel if they're one-way with the same start
@@ -135,13 +136,14 @@ Demands that share a destination count as one source too. So traffic into a hub 
 as traffic out of it, which is under a second for 10,000 sites. That doesn't help traffic that only
 passes through a hub, from each site to a different one: its time grows with the square of the sites.
 
-Links of capacity 0 are left out of the search, and only priced at the end. So listing all 4,650
-links that a backbone of 100 nodes could have adds little to the time of `solve` or `buy`, and
-`solve` gives the same share. **Don't use a tiny capacity for a link that isn't built.** Such a link
-is real, and filling it costs a search in every round. With capacities of 1 between all other nodes,
-a backbone takes 1 s for 30 nodes, 20 s for 50 and five minutes for 100. So keep such links to a few
-hundred. To `buy`, an unbuilt link that has an offer is real too, and with offers on all 4,650 it takes
-from 40 s to several minutes.
+Links of capacity 0 are left out of the search and the simplex method, and only priced at the end.
+So listing a few, or all 4,650 that a backbone of 100 nodes could have, adds little to the time of
+`solve` or `buy`, with or without `exact_prices`, and `solve` gives the same share. **Don't use a
+tiny capacity for a link that isn't built.** Such a link is real, and filling it costs a search in
+every round. With capacities of 1 between all other nodes, a backbone takes 1 s for 30 nodes, 20 s
+for 50 and five minutes for 100. So keep such links to a few hundred. To `buy`, an unbuilt link that
+has an offer is real too, and with offers on all 4,650 it takes from 40 s to several minutes. With
+`exact_prices`, "Buying capacity" gives a much lower limit.
 
 A tolerance of 1% usually takes from a hundred to a few thousand rounds, and one that's ten times
 finer takes ten or more times as many, and now and then over 100,000. From round 4,096, a network of
@@ -228,7 +230,7 @@ links, that takes up to a few seconds. It's slower in three cases:
 - A rival that's too close for floats to tell, such as one that falls short by a billionth, is checked
   exactly, which takes some 50 times as long.
 - Rivals that cost the same are all ruled out together, which can be far more than 100,000. With
-  3,200 offers at one cost on 32 unbuilt links, it takes 20 s.
+  3,200 offers at one cost on 32 unbuilt links, it takes from 5 s to over 20.
 
 On one core, at 1%, with capacities of up to 1,000:
 
@@ -250,8 +252,11 @@ On one core, at 1%, with capacities of up to 1,000:
 
 **Leave `exact_prices` off for a large backbone.** A good purchase leaves most links nearly full,
 which is where exact prices are slowest. With 300 links, even one exact `solve` of the enlarged
-network was stopped after 400 s. A fine tolerance is slow above 32 links too, as it is for `solve`:
-0.000001 took 13 s with 45.
+network was stopped after 400 s. **Count the unbuilt links that have offers,** since `buy` also
+solves the network with all of them built. With traffic between all nodes, 40 built links and offers
+on 32 others took 7 s, 48 and 48 took 19 s, and 76 built links with offers on those and on 60 others
+was stopped after a minute. So from about 90 links in all, it can take minutes. A fine tolerance is
+slow above 32 links too, as it is for `solve`: 0.000001 took 13 s with 45.
 
 ## What's proved
 The search and the simplex methods only suggest routes and prices, and aren't proved. The code that
@@ -324,8 +329,8 @@ tests its own answer. If the test failed, it would search on, give up or panic.
 - That no route visits a node twice, and that the largest is first.
 - That `buy` returns and doesn't panic, and that the floor and the cost keep the limits in rule 3 of
   "Buying capacity". The tests also compare drawn problems with a model that tries every purchase.
-- That links of capacity 0 don't change the share, and that among many of them, one demand's exact
-  prices list a link that helps first.
+- That links of capacity 0 don't change the share, and that among few or many of them, one demand's
+  exact prices list a link that helps first. With several demands, that's tested for one hub.
 - The times for hubs, unbuilt links, a narrow bottleneck and a choice among 16 links, by the scripts
   in test/. No time is proved.
 - That a `Fraction` is in lowest terms, and its printing and `to_float`.
