@@ -105,6 +105,14 @@ test "a link that would only help along with another isn't first" {
   expect solve(network, demands_of([(0, 2, 5)])).links_by_price()[0] == 4
 }
 
+test "an unbuilt link around a whole row is first, however the traffic is written" {
+  network = two_way(4, [(1, 0, 5), (2, 1, 5), (3, 2, 5), (2, 0, 0), (3, 1, 0), (3, 0, 0)])
+  wanted: List<List<(Int, Int, Int)>> = [[(0, 3, 10)], [(3, 0, 10)], [(0, 3, 4), (0, 3, 6)]]
+  plan = solve(network, demands_of(wanted[each(0..3)]))
+  expect plan.bound == Fraction(1, 2)
+  expect plan.links_by_price()[0] == 5 and plan.prices[5] == Fraction(1, 10)
+}
+
 test "a search that runs out of patience fails, unless it was given its own limit" {
   network = one_way(3, [(0, 2, 10), (0, 1, 30), (1, 2, 90)])
   demands = demands_of([(0, 2, 80)])

@@ -1,10 +1,13 @@
 // Purchases whose answers are known.
 
 import big { Nat }
-import manyflows { Demand, Fraction, Link, Network, Offer, Options, Outcome, Plan, Purchase, buy }
+import manyflows {
+  Demand, Fraction, Link, Network, Offer, Options, Outcome, Plan, Purchase, Route, buy,
+}
 import ../src/samples { demands_of, fabric, offers_of, one_way, row, six_cities }
 
 const across = demands_of([(0, 2, 30)])
+const usual_offers = offers_of([(0, 10, 3, 5), (1, 10, 5, 5), (2, 25, 15, 1)])
 const largest = Int.max_value()
 const three_places = Options { share_places: 3 }
 
@@ -60,7 +63,7 @@ test "six cities get a cheapest order with limits of 1,000" {
 }
 
 test "a new link is built if it's cheaper than enlarging a row" {
-  purchase = reached(buy(row(), across, offers_of([(0, 10, 3, 5), (1, 10, 5, 5), (2, 25, 15, 1)])))
+  purchase = reached(buy(row(), across, usual_offers))
   expect_cheapest(purchase, [0, 0, 1], 15)
   expect purchase.plan.bound == Fraction(7, 6)
   expect purchase.network == one_way(3, [(0, 1, 10), (1, 2, 10), (0, 2, 25)])
@@ -77,8 +80,32 @@ test "a free step isn't taken unless it's needed" {
   expect_cheapest(purchase, [2, 2, 0], 10)
 }
 
+test "a free offer with a limit of 0 is of no use" {
+  purchase = reached(buy(row(), across, offers_of([(0, 10, 3, 5), (1, 10, 5, 5), (2, 25, 0, 0)])))
+  expect_cheapest(purchase, [2, 2, 0], 16)
+  expect purchase.plan.share == Fraction(1)
+}
+
+test "demands that need no links don't change the order" {
+  purchase = reached(buy(row(), demands_of([(0, 2, 30), (1, 1, 7), (2, 0, 0)]), usual_offers))
+  expect_cheapest(purchase, [0, 0, 1], 15)
+  Plan { share, bound, routes, cut_off, .. } = purchase.plan
+  expect bound == Fraction(7, 6) and cut_off.is_empty()
+  expect routes[1] == [Route { nodes: [1], links: [], amount: share.mul(Fraction(7)) }]
+  expect routes[2].is_empty()
+}
+
+test "a parallel link can be built, and a link from a node to itself isn't enlarged" {
+  network = one_way(2, [(0, 1, 10), (0, 1, 0), (0, 0, 5)])
+  offers = offers_of([(0, 10, 4, 5), (1, 15, 7, 1), (2, 10, 0, 3)])
+  purchase = reached(buy(network, demands_of([(0, 1, 25)]), offers))
+  expect_cheapest(purchase, [0, 1, 0], 7)
+  expect purchase.plan.loads == [Fraction(10), Fraction(15), Fraction(0)]
+  expect purchase.plan.prices == [Fraction(1, 25), Fraction(1, 25), Fraction(0)]
+}
+
 test "a network that already reaches the target buys nothing" {
-  offers = offers_of([(0, 10, 3, 5), (1, 10, 5, 5), (2, 25, 15, 1)]).first_items(each(3, 0)).list()
+  offers = usual_offers.first_items(each(3, 0)).list()
   purchase = reached(buy(row(), across, offers, Fraction(1, 3)))
   expect_cheapest(purchase, offers.map(_ => 0), 0)
   expect purchase.plan.share == Fraction(1, 3)
@@ -96,6 +123,12 @@ test "a target that's out of reach gives the plan with everything bought" {
   network = one_way(3, [(0, 1, 10), (1, 2, 10)])
   plan = out_of_reach(buy(network, across, offers_of([(0, 10, 3, 5), (1, 10, 5, 1)])))
   expect plan.bound == Fraction(2, 3) and plan.links_by_price() == [1]
+}
+
+test "a demand that no link could serve puts the target out of reach" {
+  plan = out_of_reach(buy(row(), demands_of([(0, 2, 30), (2, 0, 5)]), usual_offers))
+  expect plan.cut_off == [1] and plan.share.is_zero() and plan.bound.is_zero()
+  expect plan.has_exact_prices and plan.links_by_price().is_empty()
 }
 
 test "a billion steps are counted exactly" {
@@ -117,8 +150,12 @@ test "a fabric gets both links of four paths in each hop" {
   expect purchase.plan.share.compare(Fraction(29, 50)) >= 0
 }
 
-fn buy_with(second: (Int, Int, Int, Int), demands: [Demand] = across) -> Outcome {
-  buy(row(), demands, offers_of([(0, 10, 3, 5), second]))
+fn buy_with(
+  second: (Int, Int, Int, Int),
+  demands: [Demand] = across,
+  target: Fraction = Fraction(1),
+) -> Outcome {
+  buy(row(), demands, offers_of([(0, 10, 3, 5), second]), target)
 }
 
 test "the first offer at fault is named" {
@@ -130,15 +167,20 @@ test "the first offer at fault is named" {
   expect buy_with((0, largest - 60, 1, 1)) is :out_of_reach(_)
 }
 
+test "an offer with several faults is refused for the first, even if the target is 0" {
+  expect buy_with((3, 0, -1, -1), target: Fraction(0)) fails :offer_link_unknown(1)
+  expect buy_with((1, 0, -1, -1), target: Fraction(0)) fails :step_below_one(1)
+  expect buy_with((1, 10, -1, -1), target: Fraction(0)) fails :negative_cost(1)
+}
+
 test "the demands are checked before the offers, and the target after them" {
   expect buy_with((3, 10, 1, 1), demands_of([(0, 2, -1)])) fails :negative_amount(0)
   expect buy(row(), across, offers_of([(0, 10, 3, 5)]), Fraction(0)) fails :zero_target
 }
 
 test "a limit on rounds doesn't apply" {
-  offers = offers_of([(0, 10, 3, 5), (1, 10, 5, 5), (2, 25, 15, 1)])
-  expect buy(row(), across, offers, options: Options { max_rounds: 1 })
-    == buy(row(), across, offers)
+  expect buy(row(), across, usual_offers, options: Options { max_rounds: 1 })
+    == buy(row(), across, usual_offers)
 }
 
 test "a target that a large network can only just reach doesn't buy everything" {
@@ -222,7 +264,7 @@ test "with three places, six cities need the same three steps" {
 }
 
 test "a purchase's share is rounded down, and one that's exactly the target stays" {
-  var offers = offers_of([(0, 10, 3, 5), (1, 10, 5, 5), (2, 25, 15, 1)])
+  var offers = copy usual_offers
   built = reached(buy(row(), across, offers, options: three_places))
   expect_cheapest(built, [0, 0, 1], 15)
   expect built.plan.share == Fraction(233, 200) and built.plan.bound == Fraction(7, 6)

@@ -3,7 +3,7 @@
 import big { Nat }
 import manyflows { Demand, Fraction, Link, Network, Options, Plan, SharePlaces, solve }
 import ../src/samples {
-  SmallLink, SmallNode, demands_of, one_way, six_cities, small_network, small_node_count,
+  SmallLink, SmallNode, demands_of, one_way, six_cities, small_network, small_node_count, two_way,
 }
 import ./audit { audit_prices, audit_routes }
 
@@ -71,6 +71,19 @@ test "six cities get 66.5% by the same paths" {
 
   finer = solve(network, demands, Options { share_places: 6 })
   expect_scaled(finer, plain, Fraction(133_143, 200_000))
+}
+
+test "a ring with unbuilt links has the same exact prices when its share is rounded" {
+  links = [(1, 100), (3, 0), (7, 0)].flat_map(((distance, capacity)) => {
+    List.filled_by(20, from => (Int(from), (from + distance) % 20, capacity))
+  })
+
+  network = two_way(20, links[..52])
+  demands = List.filled_by(19, at => Demand { from: at + 1, to: 0, amount: 10 })
+  plan = solve(network, demands, Options { exact_prices: true, share_places: 3 })
+  expect plan.share == Fraction(263, 250) and plan.bound == Fraction(20, 19)
+  expect plan.prices == solve(network, demands, Options { exact_prices: true }).prices
+  expect plan.loads[20..].all(load => load.is_zero())
 }
 
 test "a share that needs no more places stays as it is" {
