@@ -24,7 +24,7 @@ import ./src/offers as offering {
 import ./src/outage { cut_off_demands, outage_bound }
 import ./src/probe { Question, probe }
 import ./src/problem { check_input, is_first_fault, is_well_formed }
-import ./src/refine { Guide, best_paths, first_shortcut, optimum, refined_prices, small_network }
+import ./src/refine { Guide, best_paths, first_shortcut, optimum, refined_prices }
 import ./src/relax { rounded_order }
 import ./src/routing { Flow, Proposal, Routing, empty_routing, fill }
 import ./src/rules {
@@ -272,6 +272,12 @@ pub spec fn Plan.is_scaled_from(self, plain: Plan) -> Bool {
     })
 }
 
+// Exact prices are promised for up to 32 bundles of parallel links, and for more if they're asked
+// for. Every other threshold in the package only tunes its speed.
+fn is_exact_problem(bundle_total: Size, options: Options) -> Bool {
+  options.exact_prices or bundle_total <= 32
+}
+
 spec fn needs_exact_prices(network: Network, options: Options) -> Bool {
   options.exact_prices or bundle_count(network.links) <= 32
 }
@@ -363,7 +369,7 @@ fn best_bound(
   claim if needs_exact_prices(network, options) { result.is_exact }
 
   bundles = Bundles(network)
-  if options.exact_prices or bundles.members.size <= small_network {
+  if is_exact_problem(bundles.members.size, options) {
     paths = built.renumbered(search.spread_paths(built.layout, demands))
     guide = Guide(search, built.guide_prices(network, search.long_prices()), paths)
     best = optimum(network, demands, layout, bundles, guide)
@@ -546,7 +552,7 @@ fn goal_for(market: Market, target: Fraction, options: Options) -> Goal {
 
   units = i128(options.tolerance.units) + tolerance_scale
   margin = Fraction.from_nats(fraction.nat(units), fraction.nat(tolerance_scale))
-  is_exact = options.exact_prices or market.bundle_count <= small_network
+  is_exact = is_exact_problem(market.bundle_count, options)
   Goal(target, margin, if is_exact { :exact } else { :within(F64(options.tolerance)) })
 }
 

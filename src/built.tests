@@ -1,5 +1,5 @@
 import ./samples {
-  SmallLink, SmallNode, demands_of, one_way, plain_costs, small_network, small_node_count,
+  SmallLink, SmallNode, demands_of, one_way, plain_costs, drawn_network, small_node_count,
 }
 import ./problem { Link }
 
@@ -19,7 +19,7 @@ test "the unbuilt links make no path cheaper, and no built link dearer" (
   ends: List<(SmallNode, SmallNode)>,
 ) {
   // A built link's price is its capacity, and the even ones aren't built.
-  var network = small_network(links)
+  var network = drawn_network(links)
   for edit link in network.links { link.capacity *= link.capacity % 2 }
   for from in 0..small_node_count {
     network.links.push(Link { from, to: (from + 1) % small_node_count, capacity: 99 })

@@ -1,6 +1,6 @@
 import ./bound { bound_at }
 import ./problem { Link, Network }
-import ./samples { SmallLink, SmallNode, demands_of, small_network, small_node_count }
+import ./samples { SmallLink, SmallNode, demands_of, drawn_network, small_node_count }
 import ../manyflows { solve }
 
 type FewLinks = List<SmallLink> where it.size <= 8
@@ -12,7 +12,7 @@ test "as the capacities change, each guess agrees with the best share" (
   wanted: FewDemands,
   changes: FewChanges,
 ) {
-  var network = small_network(links)
+  var network = drawn_network(links)
   for from in 0..small_node_count {
     network.links.push(Link { from, to: (from + 1) % small_node_count, capacity: 20 })
   }

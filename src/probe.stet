@@ -7,7 +7,7 @@ import ./fraction { Fraction, nat }
 import ./layout { Layout }
 import ./market { Market }
 import ./pieces { Pieces }
-import ./refine { first_shortcut, most_links, optimum_with, small_network }
+import ./refine { first_shortcut, most_links, optimum_with }
 import ./routing { Flow }
 import ./search { Search }
 import ./shop { Shop }
@@ -17,7 +17,9 @@ import ./tree { Tree }
 // where many links are full.
 const exact_aim = 0.0005
 
-// On a small network, the search only has to give the simplex method a rough guide.
+// With up to this many bundles the simplex method is quick, and the search only has to give it a
+// rough guide.
+const few_bundles = 32
 const guide_rounds = 64
 
 // `steps` are already bought. A budget above 0 can be spent on split steps of any offer that has a
@@ -31,6 +33,10 @@ pub type Answer = flow(Flow) | cut(Cut)
 
 // With `exact`, any question gets an answer, by the simplex method if the search can't tell.
 pub type Precision = exact | within(F64)
+
+// Whether every question about this market is answered by the simplex method, whatever the
+// precision, so that it needs no gap between `enough` and `too_much`.
+pub fn is_quick_to_solve(market: Market) -> Bool { market.outline.links.size <= few_bundles }
 
 pub fn probe(market: Market, question: Question, precision: Precision) -> Answer {
   claim if result is :cut(cut) { cut.is_right(market.network, market.demands, market.offers) }
@@ -47,17 +53,17 @@ pub fn probe(market: Market, question: Question, precision: Precision) -> Answer
   }
 
   pieces = Pieces(market, capacities, shop)
-  is_small = capacities.size <= small_network
+  is_quick = is_quick_to_solve(market)
   var search = pieces.start_search(aim), next_shortcut = first_shortcut
   loop {
     search.run_round(pieces.layout)
-    if not is_small and question.answer_from(market, pieces, search, aim) is some(answer) {
+    if not is_quick and question.answer_from(market, pieces, search, aim) is some(answer) {
       return answer
     }
 
     is_shortcut = search.rounds == next_shortcut
     if is_shortcut { next_shortcut *= 4 }
-    must_solve = if is_small {
+    must_solve = if is_quick {
       search.rounds == guide_rounds
     } else {
       precision is :exact and (is_shortcut or search.has_reached(aim))

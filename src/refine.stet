@@ -26,23 +26,21 @@ import ./tree { PathCost, Tree }
 import ./whole { bit_length, short_bits, to_short }
 import ./witness { Witness }
 
-// A network with up to this many bundles of parallel links always gets the best prices.
-pub const small_network = 32
-
-// A larger one is solved for its dearest links, as if the others had no limit, and then for more of
-// them while the budget lasts and any that's left out could be a bottleneck.
+// A large network is solved for its dearest links, as if the others had no limit, and then for more
+// of them while the budget lasts and any that's left out could be a bottleneck.
 pub const most_links = 128
-const link_counts = [8, small_network, most_links]
+const link_counts = [8, 32, most_links]
 
 // The search's last digits come slowly. After this many rounds, and again after each four times as
 // many, it's worth trying to solve for the paths exactly.
 pub const first_shortcut = 4_096
 
 // Work is counted in links that a cheapest-path search looks at. A large network gets a quarter of
-// what the search took, and a few milliseconds more. A small one gets all that its paths should
-// ever need.
+// what the search took, and a few milliseconds more. One with few links gets all that its paths
+// should ever need.
 const least_budget = 300_000
-const small_network_budget = 2_000_000_000
+const few_links = 32
+const ample_budget = 2_000_000_000
 const work_per_entry = 10
 
 // The simplex's prices are tried in these ways, in turn, until one gives a column that it takes.
@@ -60,6 +58,9 @@ const attempts = [
 
 // A blend has its own guide, and needs the paths' prices to tie exactly.
 const blend_attempt = Attempt { guide_weight: 0, may_round: false }
+
+// With fewer links than this, plain columns are soon done.
+const least_to_blend = 33
 
 // Blends have longer numbers, which only pays while at most one link in this many has a price.
 const crowding = 3
@@ -321,8 +322,8 @@ fn Refiner.limited(network: Network, demands: [Demand], layout: Layout, search: 
   capacities = network.links.map(link => i128(link.capacity))
   var refiner = Refiner(capacities, demands, layout, search.whole_prices())
   refiner.ceiling = search.bound * (1.0 + 1e-6)
-  refiner.budget = if network.links.size <= small_network {
-    small_network_budget
+  refiner.budget = if network.links.size <= few_links {
+    ample_budget
   } else {
     side_budget(search.rounds, layout)
   }
@@ -480,7 +481,7 @@ fn loads_at<Cost: PathCost>(
 // Solves for all the links, however long that takes.
 fn Refiner.solve_in_full(edit self, links: [Size], guide: Guide) -> (Simplex, Mix) {
   // Whatever a shop sells is full, so blends would be crowded out.
-  if links.size > small_network and @shop is none {
+  if links.size >= least_to_blend and @shop is none {
     if @solve_by_blends(links, guide) is some(solution) { return solution }
     @blender = none
   }

@@ -26,7 +26,7 @@ test "the best paths reach the bound, however coarsely prices are rounded on the
   wanted: FewDemands,
   price_bits: FewBits,
 ) {
-  var network = samples.small_network(links)
+  var network = samples.drawn_network(links)
   for from in 0..small_node_count {
     network.links.push(Link { from, to: (from + 1) % small_node_count, capacity: 20 })
   }

@@ -9,8 +9,7 @@ import ./fraction { Fraction }
 import ./goal { Goal, Order }
 import ./market { Market }
 import ./offers { is_floor }
-import ./probe { Precision, Question, probe }
-import ./refine { small_network }
+import ./probe { Precision, Question, is_quick_to_solve, probe }
 import ./routing { Flow }
 
 // The flow is none if the share is out of reach.
@@ -24,7 +23,7 @@ pub fn rounded_order(market: Market, goal: Goal) -> (Nat, Order?) {
   claim is_floor(market.network, market.demands, market.offers, goal.target, result.0.value())
 
   Goal { target, margin, precision, .. } = goal
-  if market.outline.links.size <= small_network {
+  if is_quick_to_solve(market) {
     best = relax(market, Nat.zero(), target, target, precision)
     return (best.floor, rounded(market, best.flow, target))
   }

@@ -60,7 +60,7 @@ pub type SmallNode = Int where 0 <= it < small_node_count
 
 pub data SmallLink { from: SmallNode, to: SmallNode, capacity: u8, is_two_way: Bool }
 
-pub fn small_network(links: [SmallLink]) -> Network {
+pub fn drawn_network(links: [SmallLink]) -> Network {
   Network {
     node_count: small_node_count,
     links: links.map(link => {

@@ -1,4 +1,4 @@
-import ./samples { SmallLink, SmallNode, demands_of, one_way, plain_costs, small_network }
+import ./samples { SmallLink, SmallNode, demands_of, one_way, plain_costs, drawn_network }
 
 test "a tree takes a cheap detour, and stops at its last sink" {
   network = one_way(4, [(0, 2, 1), (0, 1, 1), (1, 2, 1), (2, 3, 1)])
@@ -14,7 +14,7 @@ test "a tree that's reused finds the cheapest paths" (
   links: List<SmallLink>,
   ends: List<(SmallNode, SmallNode)>,
 ) {
-  network = small_network(links)
+  network = drawn_network(links)
   prices = links.map(link => Int(link.capacity))
   layout = Layout(network, demands_of(ends.map(((from, to)) => (Int(from), Int(to), 1))))
   var tree = Tree<i128>.new(network.node_count)

@@ -3,7 +3,7 @@
 import big { Nat }
 import manyflows { Demand, Fraction, Link, Network, Options, Plan, SharePlaces, solve }
 import ../src/samples {
-  SmallLink, SmallNode, demands_of, one_way, six_cities, small_network, small_node_count, two_way,
+  SmallLink, SmallNode, demands_of, one_way, six_cities, drawn_network, small_node_count, two_way,
 }
 import ./audit { audit_prices, audit_routes }
 
@@ -141,7 +141,7 @@ test "any plan is the plain one rounded down, unless that's outside the toleranc
   places: SharePlaces,
   is_cut_short: Bool,
 ) {
-  var network = small_network(links)
+  var network = drawn_network(links)
   for from in 0..small_node_count {
     network.links.push(Link { from, to: (from + 1) % small_node_count, capacity: ring })
   }
