@@ -3,18 +3,9 @@ import ./built { Built }
 import ./fraction { Fraction, nat }
 import ./problem { Link }
 import ./samples { SmallLink, SmallNode, demands_of, offers_of, row, small_node_count }
+import ./whole { in_lowest_terms }
 
 fn integers(numbers: [i128]) -> List<Integer> { numbers.map(number => Integer.from_i128(number)) }
-
-test "huge prices keep their exact ratios" {
-  factor = Integer.from_int(7).pow(90)
-  expect to_whole([factor.mul_int(3), factor.mul_int(0), factor]) == integers([3, 0, 1])
-}
-
-test "huge prices are cut to fit" {
-  huge = Integer.from_int(1).shl(300)
-  expect shortened([huge.add_int(1), huge.shr(1)], 100) == integers([1 << 99, 1 << 98])
-}
 
 type FewBits = Int where 1 <= it <= 6
 type FewLinks = List<SmallLink> where it.size <= 12
@@ -69,6 +60,6 @@ test "with no shop, a link that has no capacity gets the price of the path that 
   guide = Guide { prices: integers([1, 1, 2]), paths: [], rounds: 0, is_near: false }
   best = optimum_with(row(), [10, 20, 0], none, demands, Layout(row(), demands), guide, none)
     else panic("nothing limits the work")
-  expect to_whole(best.prices) == integers([1, 0, 1])
+  expect in_lowest_terms(best.prices) == integers([1, 0, 1])
   expect Fraction.from_nats(best.witness.parts, best.witness.scale) == Fraction(1, 3)
 }

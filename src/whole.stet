@@ -47,3 +47,23 @@ Integer is Whole {
     if @negative { panic("it isn't negative") } else { @magnitude }
   }
 }
+
+// The same prices, or nearly the same ratios if some price is too long.
+pub fn as_short(rough: [Integer]) -> List<i128> {
+  to_short(rough) else (to_short(shortened(rough, short_bits)) else panic("it's short enough"))
+}
+
+// Whole numbers in the same ratios, in lowest terms. The best prices are then usually short.
+pub fn in_lowest_terms(prices: [Integer]) -> List<Integer> {
+  var common = Nat.zero()
+  for price in prices { common = common.gcd(price.magnitude) }
+  if common.is_zero() { return prices }
+  divisor = common.to_integer()
+  prices.map(price => (price.div_rem_floor(divisor) else panic("it isn't 0")).quotient)
+}
+
+// Rounds prices that are longer than this down to nearly the same ratios.
+pub fn shortened(prices: [Integer], bits: Size) -> List<Integer> {
+  excess = bit_length(prices) - bits
+  prices.map(price => price.shr(excess))
+}
