@@ -15,16 +15,18 @@ import ./src/cheapest { cheapest_order }
 import ./src/count { cheaper_count, purchase_count }
 import ./src/fraction
 import ./src/goal { Goal, Order }
+import ./src/guide { Guide }
 import ./src/layout { Layout }
 import ./src/market { Market }
 import ./src/offers as offering {
   check_request, cost_of, enlarged, is_enlarged, is_first_offer_fault, is_floor, is_good_request,
   is_out_of_reach, is_purchase, total_cost, wastes_nothing,
 }
+import ./src/optimum { optimum }
 import ./src/outage { cut_off_demands, outage_bound }
 import ./src/probe { Question, probe }
 import ./src/problem { check_input, is_first_fault, is_well_formed }
-import ./src/refine { Guide, best_paths, first_shortcut, optimum, refined_prices }
+import ./src/refine { best_paths, first_shortcut, refined_prices }
 import ./src/relax { rounded_order }
 import ./src/routing { Flow, Proposal, Routing, empty_routing, fill }
 import ./src/rules {

@@ -3,10 +3,10 @@
 
 import big { Integer, Nat }
 import ./fraction { Fraction, nat }
+import ./guide { Guide }
 import ./layout { Layout }
 import ./market { Market }
 import ./problem { Network }
-import ./refine { Guide }
 import ./routing { Flow, Proposal, split_all }
 import ./search { Search }
 import ./shop { Shop }

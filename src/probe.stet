@@ -6,8 +6,9 @@ import ./cut { Cut }
 import ./fraction { Fraction, nat }
 import ./layout { Layout }
 import ./market { Market }
+import ./optimum { optimum_with }
 import ./pieces { Pieces }
-import ./refine { first_shortcut, most_links, optimum_with }
+import ./refine { first_shortcut, most_links }
 import ./routing { Flow }
 import ./search { Search }
 import ./shop { Shop }

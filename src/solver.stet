@@ -118,13 +118,13 @@ pub fn Solver.solve(
   edit self,
   links: [Size],
   take columns: Columns,
-  take allowance: Allowance,
+  allowance: Allowance,
   gives_up: fn(Simplex) -> Bool,
 ) -> Solution? {
   // A column's paths are found again from the prices that it came from.
-  var column_prices = Map<Size, List<Integer>>()
+  var column_prices = Map<Size, List<Integer>>(), left = allowance
   start = @start(links, columns)
-  simplex = try @run(links, columns, start, edit allowance, gives_up, (so_far, prices) => {
+  simplex = try @run(links, columns, start, edit left, gives_up, (so_far, prices) => {
     column_prices[so_far.column_count - 1] = prices
     column_prices.retain((column, _) => so_far.has_column(column))
   })

@@ -3,6 +3,7 @@ import ./built { Built }
 import ./fraction { Fraction, nat }
 import ./problem { Link }
 import ./samples { SmallLink, SmallNode, demands_of, offers_of, row, small_node_count }
+import ./search { Search }
 import ./whole { in_lowest_terms }
 
 fn integers(numbers: [i128]) -> List<Integer> { numbers.map(number => Integer.from_i128(number)) }

@@ -1,0 +1,108 @@
+// Solves a whole problem exactly, for the best prices and for paths that show that they're the
+// best.
+
+import big { Integer }
+import ./allowance { Allowance }
+import ./built { complete_prices }
+import ./bundles { Bundles }
+import ./challenge { Solved, dearest }
+import ./guide { Guide }
+import ./layout { Layout }
+import ./problem { Demand, Network }
+import ./residual { outermost_prices }
+import ./routing { renumbered }
+import ./shop { Shop }
+import ./solver { Columns, Solution, Solver }
+import ./ties { settle_ties }
+import ./trial { solve_in_full }
+import ./whole { as_short, short_bits }
+import ./witness { Witness }
+
+// The best prices, and paths that carry the share which those prices give as their bound.
+pub data Optimum { prices: List<Integer>, witness: Witness }
+
+// Solves the whole problem, however long that takes. Each bundle is solved for as one link.
+//
+// Those that aren't built are left out and priced afterward. The simplex can't take any of a column
+// that uses one, so with even a few, it could go through thousands with a total of 0.
+pub fn optimum(
+  network: Network,
+  demands: [Demand],
+  layout: Layout,
+  bundles: Bundles,
+  guide: Guide,
+  price_bits: Size = short_bits,
+) -> Optimum {
+  // A factor that all the amounts share would lengthen the simplex's numbers with each column.
+  unit = common_factor(demands)
+  reduced = demands.map(demand => Demand { ..demand, amount: demand.amount / unit })
+
+  built = bundles.keeping(link => network.links[link].capacity > 0)
+  built_layout = Layout(built.outline(network), reduced)
+  rough = built.cheapest(guide.prices)
+  var solver = Solver(built.capacities(network), reduced, built_layout, as_short(rough), price_bits)
+  numbers = built.numbers_by_link()
+  paths = renumbered(guide.paths, link => numbers[link] else panic("a path's links have capacity"))
+  links = solver.dearest_first().reversed()
+  Solution { simplex, columns, mix } =
+    solve_in_full(edit solver, links, :paths, Guide { ..guide, prices: rough, paths })
+  witness = built.spread(network, mix.witness(demands, simplex.scale.mul_int(unit).magnitude))
+  var unlimited = Allowance {}
+  settled = settle_ties(edit solver, links, columns, simplex, edit unlimited)
+  prices = complete_prices(network, layout, built.link_prices(settled))
+  if numbers[dearest(prices)] is not none { return Optimum { prices, witness } }
+
+  // An unbuilt link has come first, but it may only be in some of the bottlenecks that tie.
+  if layout.has_one_pair() {
+    return Optimum { prices: outermost_prices(network, demands, layout, witness), witness }
+  }
+
+  solved = Solved { bundles: built, links, simplex }
+  Optimum {
+    prices: solved.challenge_unbuilt(network, reduced, layout, guide.rounds, prices),
+    witness,
+  }
+}
+
+// Like `optimum`, but for links that are already bundled, and with a shop if there is one. Ties are
+// left as they fall. Returns none if it takes more work than `rounds` rounds of a search would.
+pub fn optimum_with(
+  outline: Network,
+  capacities: [i128],
+  shop: Shop?,
+  demands: [Demand],
+  layout: Layout,
+  guide: Guide,
+  rounds: Int?,
+) -> Optimum? {
+  unit = common_factor(demands)
+  reduced = demands.map(demand => Demand { ..demand, amount: demand.amount / unit })
+
+  // A shop sells capacity on every link that has none.
+  is_open = capacities.map(capacity => capacity > 0 or shop is not none)
+  links = List<Size>.filled_by(capacities.size, link => link).filter(link => is_open[link])
+  open_layout = layout.keeping(link => is_open[link])
+  var solver = Solver(capacities, reduced, open_layout, as_short(guide.prices))
+  columns: Columns = if shop is some(offers) { :paths_and_trades(offers) } else { :paths }
+  Solution { simplex, mix, .. } = if rounds is some(count) {
+    try solver.solve(links, columns, Allowance.of_search(count, open_layout), _ => false)
+  } else {
+    solve_in_full(edit solver, links, columns, guide)
+  }
+
+  var known = List<Integer?>.filled(capacities.size, none)
+  for link, price in solver.link_prices(links, simplex) {
+    if is_open[link] { known[link] = price }
+  }
+
+  Optimum {
+    prices: complete_prices(outline, layout, known),
+    witness: mix.witness(demands, simplex.scale.mul_int(unit).magnitude),
+  }
+}
+
+fn common_factor(demands: [Demand]) -> Int {
+  var factor = 0
+  for demand in demands { factor = factor.gcd(demand.amount) }
+  factor
+}
