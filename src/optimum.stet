@@ -33,22 +33,19 @@ pub fn optimum(
   guide: Guide,
   price_bits: Size = short_bits,
 ) -> Optimum {
-  // A factor that all the amounts share would lengthen the simplex's numbers with each column.
-  unit = common_factor(demands)
-  reduced = demands.map(demand => Demand { ..demand, amount: demand.amount / unit })
-
+  reduced = Reduced(demands)
   built = bundles.keeping(link => network.links[link].capacity > 0)
-  built_layout = Layout(built.outline(network), reduced)
-  rough = built.cheapest(guide.prices)
-  var solver = Solver(built.capacities(network), reduced, built_layout, as_short(rough), price_bits)
   numbers = built.numbers_by_link()
   paths = renumbered(guide.paths, link => numbers[link] else panic("a path's links have capacity"))
+  bundled = Guide { ..guide, prices: built.cheapest(guide.prices), paths }
+  built_layout = Layout(built.outline(network), reduced.demands)
+  var solver = reduced.solver(built.capacities(network), built_layout, bundled, price_bits)
   links = solver.dearest_first().reversed()
-  Solution { simplex, columns, mix } =
-    solve_in_full(edit solver, links, :paths, Guide { ..guide, prices: rough, paths })
-  witness = built.spread(network, mix.witness(demands, simplex.scale.mul_int(unit).magnitude))
+  solution = solve_in_full(edit solver, links, :paths, bundled)
+  witness = built.spread(network, reduced.witness(solution))
+
   var unlimited = Allowance {}
-  settled = settle_ties(edit solver, links, columns, simplex, edit unlimited)
+  settled = settle_ties(edit solver, links, solution.columns, solution.simplex, edit unlimited)
   prices = complete_prices(network, layout, built.link_prices(settled))
   if numbers[dearest(prices)] is not none { return Optimum { prices, witness } }
 
@@ -57,9 +54,9 @@ pub fn optimum(
     return Optimum { prices: outermost_prices(network, demands, layout, witness), witness }
   }
 
-  solved = Solved { bundles: built, links, simplex }
+  solved = Solved { bundles: built, links, simplex: solution.simplex }
   Optimum {
-    prices: solved.challenge_unbuilt(network, reduced, layout, guide.rounds, prices),
+    prices: solved.challenge_unbuilt(network, reduced.demands, layout, guide.rounds, prices),
     witness,
   }
 }
@@ -75,34 +72,50 @@ pub fn optimum_with(
   guide: Guide,
   rounds: Int?,
 ) -> Optimum? {
-  unit = common_factor(demands)
-  reduced = demands.map(demand => Demand { ..demand, amount: demand.amount / unit })
+  reduced = Reduced(demands)
 
   // A shop sells capacity on every link that has none.
   is_open = capacities.map(capacity => capacity > 0 or shop is not none)
   links = List<Size>.filled_by(capacities.size, link => link).filter(link => is_open[link])
   open_layout = layout.keeping(link => is_open[link])
-  var solver = Solver(capacities, reduced, open_layout, as_short(guide.prices))
+  var solver = reduced.solver(capacities, open_layout, guide)
   columns: Columns = if shop is some(offers) { :paths_and_trades(offers) } else { :paths }
-  Solution { simplex, mix, .. } = if rounds is some(count) {
+  solution = if rounds is some(count) {
     try solver.solve(links, columns, Allowance.of_search(count, open_layout), _ => false)
   } else {
     solve_in_full(edit solver, links, columns, guide)
   }
 
   var known = List<Integer?>.filled(capacities.size, none)
-  for link, price in solver.link_prices(links, simplex) {
+  for link, price in solver.link_prices(links, solution.simplex) {
     if is_open[link] { known[link] = price }
   }
 
-  Optimum {
-    prices: complete_prices(outline, layout, known),
-    witness: mix.witness(demands, simplex.scale.mul_int(unit).magnitude),
-  }
+  Optimum { prices: complete_prices(outline, layout, known), witness: reduced.witness(solution) }
 }
 
-fn common_factor(demands: [Demand]) -> Int {
-  var factor = 0
-  for demand in demands { factor = factor.gcd(demand.amount) }
-  factor
+// The `given` demands, with their amounts divided by `unit`. A factor that they all share would
+// lengthen the simplex's numbers with each column.
+type Reduced { given: [Demand], demands: List<Demand>, unit: Int }
+
+fn Reduced.new(given: [Demand]) -> Reduced {
+  var unit = 0
+  for demand in given { unit = unit.gcd(demand.amount) }
+  demands = given.map(demand => Demand { ..demand, amount: demand.amount / unit })
+  Reduced { given, demands, unit }
+}
+
+fn Reduced.solver(
+  self,
+  take capacities: List<i128>,
+  layout: Layout,
+  guide: Guide,
+  price_bits: Size = short_bits,
+) -> Solver {
+  Solver(capacities, @demands, layout, as_short(guide.prices), price_bits)
+}
+
+// The solution's paths, with amounts for the given demands.
+fn Reduced.witness(self, solution: Solution) -> Witness {
+  solution.mix.witness(@given, solution.simplex.scale.mul_int(@unit).magnitude)
 }
