@@ -15,7 +15,6 @@ import ./src/cheapest { cheapest_order }
 import ./src/count { cheaper_count, purchase_count }
 import ./src/fraction
 import ./src/goal { Goal, Order }
-import ./src/guide { Guide }
 import ./src/layout { Layout }
 import ./src/market { Market }
 import ./src/offers as offering {
@@ -372,9 +371,7 @@ fn best_bound(
 
   bundles = Bundles(network)
   if is_exact_problem(bundles.members.size, options) {
-    paths = built.renumbered(search.spread_paths(built.layout, demands))
-    guide = Guide(search, built.guide_prices(network, search.long_prices()), paths)
-    best = optimum(network, demands, layout, bundles, guide)
+    best = optimum(network, demands, layout, bundles, built, search)
     return bound_at(network, demands, layout, best.prices).confirmed(network, demands, best.witness)
   }
 

@@ -3,6 +3,7 @@
 
 import big { Integer }
 import ./bound { heights_in, raise_to_climbs }
+import ./bundles { Bundles }
 import ./layout { Layout }
 import ./problem { Demand, Network }
 import ./routing { Proposal }
@@ -24,20 +25,23 @@ pub fn Built.renumbered(self, take proposals: List<List<Proposal>>) -> List<List
   routing.renumbered(proposals, link => @numbers[link])
 }
 
-// Prices for the whole network, given those of the built links.
-pub fn Built.all_prices(self, whole: Network, layout: Layout, prices: [Integer]) -> List<Integer> {
+// The built links' prices by their numbers in the whole network, and none for the other links.
+pub fn Built.known_prices(self, whole: Network, prices: [Integer]) -> List<Integer?> {
   var by_link = List<Integer?>.filled(whole.links.size, none)
   for at, link in @numbers { by_link[link] = prices[at] }
-  complete_prices(whole, layout, by_link)
+  by_link
 }
 
-// The built links keep these prices, and each of the others costs as much as all of them.
-pub fn Built.guide_prices(self, whole: Network, prices: [Integer]) -> List<Integer> {
-  var total = Integer.from_int(0)
-  for price in prices { total = total.add(price) }
-  var by_link = List.filled(whole.links.size, total)
-  for at, link in @numbers { by_link[link] = prices[at] }
-  by_link
+// Prices for the whole network, given those of the built links.
+pub fn Built.all_prices(self, whole: Network, layout: Layout, prices: [Integer]) -> List<Integer> {
+  complete_prices(whole, layout, @known_prices(whole, prices))
+}
+
+// Those of the whole network's bundles that have a built link. They keep their order, and their
+// unbuilt links too, which share their price.
+pub fn Built.bundles_among(self, all: Bundles) -> Bundles {
+  is_built = Set.of(@numbers)
+  all.keeping(link => is_built.has(link))
 }
 
 // Gives each link that has no price one that's high enough to make no demand's path cheaper, and

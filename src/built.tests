@@ -38,10 +38,3 @@ test "the unbuilt links make no path cheaper, and no built link dearer" (
       == plain_costs(built.network, before, demand.from)[demand.to].map(cost => 2 * cost)
   }
 }
-
-test "a guide has the search's own prices, and no path is dearer than an unbuilt link" {
-  network = one_way(3, [(0, 1, 5), (0, 2, 0), (1, 2, 50), (0, 1, 5)])
-  prices = [7, 1, 9].map(price => Integer.from_int(price))
-  expect Built(network, demands_of([(0, 2, 5)])).guide_prices(network, prices)
-    == [7, 17, 1, 9].map(price => Integer.from_int(price))
-}

@@ -67,12 +67,13 @@ pub fn Bundles.numbers_by_link(self) -> List<Size?> {
   numbers
 }
 
-// What it costs to cross each bundle, by its cheapest link.
-pub fn Bundles.cheapest(self, link_prices: [Integer]) -> List<Integer> {
+// What it costs to cross each bundle, by the cheapest of its links that have a price.
+pub fn Bundles.cheapest(self, price_of: fn(Size) -> Integer?) -> List<Integer> {
   @members.map(links => {
-    var least = link_prices[links[0]]
-    for link in links {
-      if link_prices[link].compare(least) < 0 { least = link_prices[link] }
+    prices = links.filter_map(price_of)
+    var least = prices[0]
+    for price in prices {
+      if price.compare(least) < 0 { least = price }
     }
 
     least

@@ -40,7 +40,7 @@ pub fn Solved.challenge_unbuilt(
     var wider = copy @bundles
     wider.members.push([first])
     wider_layout = Layout(wider.outline(network), demands)
-    rough = whole.as_short(wider.cheapest(sums))
+    rough = whole.as_short(wider.cheapest(link => sums[link]))
     var solver = Solver(wider.capacities(network), demands, wider_layout, rough)
     start = @simplex.with_empty_resource()
     simplex = solver.finish(links, :paths, start, edit allowance) else break

@@ -3,7 +3,7 @@
 
 import big { Integer }
 import ./allowance { Allowance }
-import ./built { complete_prices }
+import ./built { Built, complete_prices }
 import ./bundles { Bundles }
 import ./challenge { Solved, dearest }
 import ./guide { Guide }
@@ -11,6 +11,7 @@ import ./layout { Layout }
 import ./problem { Demand, Network }
 import ./residual { outermost_prices }
 import ./routing { renumbered }
+import ./search { Search }
 import ./shop { Shop }
 import ./solver { Columns, Solution, Solver }
 import ./ties { settle_ties }
@@ -21,44 +22,59 @@ import ./witness { Witness }
 // The best prices, and paths that carry the share which those prices give as their bound.
 pub data Optimum { prices: List<Integer>, witness: Witness }
 
-// Solves the whole problem, however long that takes. Each bundle is solved for as one link.
-//
-// Those that aren't built are left out and priced afterward. The simplex can't take any of a column
-// that uses one, so with even a few, it could go through thousands with a total of 0.
+// Solves the whole problem, however long that takes, given a search of its built links. Each bundle
+// is solved for as one link.
 pub fn optimum(
   network: Network,
   demands: [Demand],
   layout: Layout,
-  bundles: Bundles,
-  guide: Guide,
+  all_bundles: Bundles,
+  built: Built,
+  search: Search,
   price_bits: Size = short_bits,
 ) -> Optimum {
   reduced = Reduced(demands)
-  built = bundles.keeping(link => network.links[link].capacity > 0)
-  numbers = built.numbers_by_link()
-  paths = renumbered(guide.paths, link => numbers[link] else panic("a path's links have capacity"))
-  bundled = Guide { ..guide, prices: built.cheapest(guide.prices), paths }
-  built_layout = Layout(built.outline(network), reduced.demands)
-  var solver = reduced.solver(built.capacities(network), built_layout, bundled, price_bits)
+  bundles = built.bundles_among(all_bundles)
+  guide = guide_along(bundles, network, demands, built, search)
+  outline_layout = Layout(bundles.outline(network), reduced.demands)
+  var solver = reduced.solver(bundles.capacities(network), outline_layout, guide, price_bits)
   links = solver.dearest_first().reversed()
-  solution = solve_in_full(edit solver, links, :paths, bundled)
-  witness = built.spread(network, reduced.witness(solution))
+  solution = solve_in_full(edit solver, links, :paths, guide)
+  witness = bundles.spread(network, reduced.witness(solution))
 
   var unlimited = Allowance {}
   settled = settle_ties(edit solver, links, solution.columns, solution.simplex, edit unlimited)
-  prices = complete_prices(network, layout, built.link_prices(settled))
-  if numbers[dearest(prices)] is not none { return Optimum { prices, witness } }
+  known = bundles.link_prices(settled)
+  prices = complete_prices(network, layout, known)
+  if known[dearest(prices)] is not none { return Optimum { prices, witness } }
 
   // An unbuilt link has come first, but it may only be in some of the bottlenecks that tie.
   if layout.has_one_pair() {
     return Optimum { prices: outermost_prices(network, demands, layout, witness), witness }
   }
 
-  solved = Solved { bundles: built, links, simplex: solution.simplex }
+  solved = Solved { bundles, links, simplex: solution.simplex }
   Optimum {
-    prices: solved.challenge_unbuilt(network, reduced.demands, layout, guide.rounds, prices),
+    prices: solved.challenge_unbuilt(network, reduced.demands, layout, search.rounds, prices),
     witness,
   }
+}
+
+// What a search of the built links has found, along their bundles.
+fn guide_along(
+  bundles: Bundles,
+  network: Network,
+  demands: [Demand],
+  built: Built,
+  search: Search,
+) -> Guide {
+  prices = built.known_prices(network, search.long_prices())
+  bundle_of = bundles.numbers_by_link()
+  paths = renumbered(search.spread_paths(built.layout, demands), link => {
+    bundle_of[built.numbers[link]] else panic("a built link is in one of the bundles")
+  })
+
+  Guide(search, bundles.cheapest(link => prices[link]), paths)
 }
 
 // Like `optimum`, but for links that are already bundled, and with a shop if there is one. Ties are

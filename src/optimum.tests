@@ -1,9 +1,7 @@
 import ./bound { bound_from }
-import ./built { Built }
 import ./fraction { Fraction, nat }
 import ./problem { Link }
-import ./samples { SmallLink, SmallNode, demands_of, offers_of, row, small_node_count }
-import ./search { Search }
+import ./samples { SmallLink, SmallNode, demands_of, offers_of, one_way, row, small_node_count }
 import ./whole { in_lowest_terms }
 
 fn integers(numbers: [i128]) -> List<Integer> { numbers.map(number => Integer.from_i128(number)) }
@@ -30,11 +28,23 @@ test "the best paths reach the bound, however coarsely prices are rounded on the
   var search = Search(built.network, built.layout, 0.01)
   search.run_round(built.layout)
 
-  rough = built.guide_prices(network, search.long_prices())
-  guide = Guide(search, rough, built.renumbered(search.spread_paths(built.layout, demands)))
-  best = optimum(network, demands, layout, Bundles(network), guide, price_bits)
+  best = optimum(network, demands, layout, Bundles(network), built, search, price_bits)
   bound = bound_from(network, demands, layout, best.prices)
   expect best.witness.attains(network, demands, bound.value)
+}
+
+test "a guide has the search's own prices, and each bundle has that of its cheapest built link" {
+  network = one_way(3, [(1, 2, 0), (0, 1, 5), (0, 2, 0), (1, 2, 50), (0, 1, 9)])
+  demands = demands_of([(0, 2, 5)])
+  built = Built(network, demands)
+  var search = Search(built.network, built.layout, 0.01)
+  search.run_round(built.layout)
+  [narrow, onward, wide] = search.long_prices() else panic("three links are built")
+
+  bundles = built.bundles_among(Bundles(network))
+  expect bundles.members == [[0, 3], [1, 4]] and wide.compare(narrow) < 0
+  guide = guide_along(bundles, network, demands, built, search)
+  expect guide.prices == [onward, wide] and guide.paths[0].all(path => path.links == [1, 0])
 }
 
 // The best share of 30 across the row, with split steps that cost no more than this.
