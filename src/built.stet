@@ -1,23 +1,23 @@
-// The links that have capacity, as a network of their own. The others carry nothing, so the search
-// leaves them out, and they only get their prices at the end.
+// The built links as a network of their own, for `solve` to search, and the prices that the other
+// links get at the end. usable.stet says which links each job leaves out.
 
 import big { Integer }
 import ./bound { heights_in, raise_to_climbs }
-import ./bundles { Bundles }
 import ./layout { Layout }
 import ./problem { Demand, Network }
 import ./routing { Proposal }
 import ./tree { Tree }
+import ./usable { Usable }
 import ./whole { Whole, to_short }
 
 // `numbers` has each link's number in the whole network.
-pub data Built { network: Network, layout: Layout, numbers: List<Size> }
+pub data Built { network: Network, layout: Layout, usable: Usable, numbers: List<Size> }
 
 pub fn Built.new(whole: Network, demands: [Demand]) -> Built {
-  var numbers = List<Size>.filled_by(whole.links.size, link => link)
-  numbers.retain(link => whole.links[link].capacity > 0)
+  usable = Usable.built(whole)
+  numbers = usable.links()
   network = Network { node_count: whole.node_count, links: numbers.map(link => whole.links[link]) }
-  Built { layout: Layout(network, demands), network, numbers }
+  Built { layout: Layout(network, demands), network, usable, numbers }
 }
 
 // The same paths, in the whole network.
@@ -25,23 +25,9 @@ pub fn Built.renumbered(self, take proposals: List<List<Proposal>>) -> List<List
   routing.renumbered(proposals, link => @numbers[link])
 }
 
-// The built links' prices by their numbers in the whole network, and none for the other links.
-pub fn Built.known_prices(self, whole: Network, prices: [Integer]) -> List<Integer?> {
-  var by_link = List<Integer?>.filled(whole.links.size, none)
-  for at, link in @numbers { by_link[link] = prices[at] }
-  by_link
-}
-
 // Prices for the whole network, given those of the built links.
 pub fn Built.all_prices(self, whole: Network, layout: Layout, prices: [Integer]) -> List<Integer> {
-  complete_prices(whole, layout, @known_prices(whole, prices))
-}
-
-// Those of the whole network's bundles that have a built link. They keep their order, and their
-// unbuilt links too, which share their price.
-pub fn Built.bundles_among(self, all: Bundles) -> Bundles {
-  is_built = Set.of(@numbers)
-  all.keeping(link => is_built.has(link))
+  complete_prices(whole, layout, @usable.known_prices(prices))
 }
 
 // Gives each link that has no price one that's high enough to make no demand's path cheaper, and
@@ -49,7 +35,7 @@ pub fn Built.bundles_among(self, all: Bundles) -> Bundles {
 pub fn complete_prices(network: Network, layout: Layout, prices: [Integer?]) -> List<Integer> {
   known = prices.map(price => price else Integer.from_int(0))
   if prices.all(price => price is not none) { return known }
-  priced = layout.keeping(link => prices[link] is not none)
+  priced = Usable.priced(prices).layout_from(layout)
   short = to_short(known) else return prices_from_heights(network, layout, priced, known)
   prices_from_heights(network, layout, priced, short).map(price => Integer.from_i128(price))
 }

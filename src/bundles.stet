@@ -42,11 +42,6 @@ fn ends_of(link: Link) -> Ends {
   }
 }
 
-// Leaves out the bundles that have none of these links.
-pub fn Bundles.keeping(self, is_kept: fn(Size) -> Bool) -> Bundles {
-  Bundles { members: @members.filter(links => links.any(is_kept)), link_count: @link_count }
-}
-
 // The network with just the first link of each bundle. It has the same paths, but not the same
 // capacities, since a bundle's may be too large for a Link.
 pub fn Bundles.outline(self, network: Network) -> Network {

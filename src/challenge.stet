@@ -9,10 +9,12 @@ import ./layout { Layout }
 import ./problem { Demand, Network }
 import ./simplex { Simplex }
 import ./solver { Solver }
+import ./usable { Usable }
 import ./whole { as_short }
 
-// The simplex at its end, and the bundles that are its resources, in the order of `links`.
-pub data Solved { bundles: Bundles, links: List<Size>, simplex: Simplex }
+// The simplex at its end, and the bundles that are its resources, in the order of `links`. `usable`
+// has those bundles' links.
+pub data Solved { usable: Usable, bundles: Bundles, links: List<Size>, simplex: Simplex }
 
 // While an unbuilt link comes first, this looks for best prices that leave it free, and adds them
 // in. The simplex goes on from its end, with just that link added. Even so it can take far longer
@@ -25,17 +27,15 @@ pub fn Solved.challenge_unbuilt(
   rounds: Int,
   take sums: List<Integer>,
 ) -> List<Integer> {
-  numbers = @bundles.numbers_by_link()
   links = [@links.size] + @links
   var highest = sums[dearest(sums)]
-  built_layout = layout.keeping(link => numbers[link] is not none)
-  var allowance = Allowance.quarter_of_search(rounds, built_layout)
+  var allowance = Allowance.quarter_of_search(rounds, @usable.layout_from(layout))
   while allowance.work > 0 {
     decreases allowance.work
 
     // A link that's in every bottleneck would have had the highest price each time.
     first = dearest(sums)
-    if numbers[first] is not none or sums[first].compare(highest) < 0 { break }
+    if @usable.has(first) or sums[first].compare(highest) < 0 { break }
 
     var wider = copy @bundles
     wider.members.push([first])

@@ -11,6 +11,7 @@ import big { Integer }
 import ./fraction { Fraction }
 import ./layout { Layout }
 import ./tree { Tree }
+import ./usable { Usable }
 
 // Beyond this, the table is too large to be quick.
 const most_rows = 512
@@ -88,32 +89,32 @@ pub fn Estimator.guess(edit self, capacities: [i128]) -> Guess {
   rooms =
     capacities.map(capacity => if capacity == 0 { 0.0 } else { min(F64(capacity) / @traffic, 2.0) })
 
-  shunned = @links_to_shun(rooms)
+  left_out = @links_to_leave_out(capacities)
 
   // Rounding errors build up, so if it gets lost, it tries once more from the start.
   for _ in 0..2 {
-    if @solve(rooms, shunned) is some(guess) { return guess }
+    if @solve(rooms, left_out) is some(guess) { return guess }
     @restart()
   }
 
   :unsure
 }
 
-// A tree that uses a link with no room adds nothing to the share, and there can be thousands of
-// those. So new trees keep off such links, unless some demand can't.
-fn Estimator.links_to_shun(edit self, rooms: [F64]) -> List<Size> {
-  closed = List<Size>.filled_by(rooms.size, link => link).filter(link => rooms[link] == 0.0)
-  if closed.is_empty() or @has_bill(shunning(rooms.map(_ => 0.0), closed)) { [] } else { closed }
+// New trees keep off the links that aren't usable, unless some demand can't.
+fn Estimator.links_to_leave_out(edit self, capacities: [i128]) -> List<Size> {
+  unbuilt = Usable.with_capacity(capacities).left_out()
+  free = List.filled(capacities.size, 0.0)
+  if unbuilt.is_empty() or @has_bill(priced_out(free, unbuilt)) { [] } else { unbuilt }
 }
 
 // Makes these links dearer than any path.
-fn shunning(take prices: List<F64>, links: [Size]) -> List<F64> {
+fn priced_out(take prices: List<F64>, links: [Size]) -> List<F64> {
   dear = prices.sum() + 1.0
   for link in links { prices[link] = dear }
   prices
 }
 
-fn Estimator.solve(edit self, rooms: [F64], shunned: [Size]) -> Guess? {
+fn Estimator.solve(edit self, rooms: [F64], left_out: [Size]) -> Guess? {
   rows = @basis.size
   @amounts = List.filled(rows + 1, 0.0)
   for link, room in rooms { add_multiple(edit @amounts, @columns[link].entries, room) }
@@ -128,12 +129,12 @@ fn Estimator.solve(edit self, rooms: [F64], shunned: [Size]) -> Guess? {
       @pivot(try @first_to_run_out(column), column)
     } else {
       prices = @columns[..@link_count].map(column => max(column.entries[rows], 0.0))
-      (bill, has_added) = @add_trees(shunning(prices, shunned))
+      (bill, has_added) = @add_trees(priced_out(prices, left_out))
 
       // The bound is the share over the bill. As in a probe, it will do once it's nearer to the
       // share than to the target.
       is_clear = @amounts[rows] + noise < bill * bill
-      if is_clear or not has_added { return :short(try @whole_prices(prices, shunned)) }
+      if is_clear or not has_added { return :short(try @whole_prices(prices, left_out)) }
     }
   }
 
@@ -268,10 +269,10 @@ fn Estimator.carries_target(self, rooms: [F64]) -> Bool {
 }
 
 // Returns none if every demand would have a free path, since such prices give no bound.
-fn Estimator.whole_prices(edit self, prices: [F64], shunned: [Size]) -> List<Integer>? {
+fn Estimator.whole_prices(edit self, prices: [F64], left_out: [Size]) -> List<Integer>? {
   highest = try prices.max()
   if not (0.0 < highest < F64.infinity()) { return none }
-  rounded = shunning(prices.map(price => (price / highest * price_scale).round()), shunned)
+  rounded = priced_out(prices.map(price => (price / highest * price_scale).round()), left_out)
   if not @has_bill(rounded) { return none }
   var whole = List<Integer>()
   for price in rounded { whole.push(try Integer.from_float(price)) }

@@ -42,20 +42,6 @@ pub fn Layout.new(network: Network, demands: [Demand]) -> Layout {
   }
 }
 
-// The same layout, with only the arcs of these links.
-pub fn Layout.keeping(self, is_kept: fn(Size) -> Bool) -> Layout {
-  var arcs = List<Arc>(), first_arc: List<Size> = [0]
-  for end in 1..@first_arc.size {
-    for arc in @arcs[@first_arc[end - 1]..@first_arc[end]] {
-      if is_kept(arc.link) { arcs.push(arc) }
-    }
-
-    first_arc.push(arcs.size)
-  }
-
-  Layout { node_count: @node_count, arcs, first_arc, sources: @sources }
-}
-
 // Whether all the demands that need links have the same start and the same end.
 pub fn Layout.has_one_pair(self) -> Bool {
   [source] = @sources else return false

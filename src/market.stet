@@ -11,6 +11,7 @@ import ./offers { Offer }
 import ./problem { Demand, Network }
 import ./routing { Flow, Portion, Routing, scale_to_fit }
 import ./rules { Route, bundle_count }
+import ./usable { Usable }
 import ./witness { Witness }
 
 pub data Market {
@@ -34,20 +35,16 @@ pub fn Market.new(network: Network, demands: [Demand], offers: [Offer]) -> Marke
   claim identical(result.network, network) and result.demands == demands and result.offers == offers
   claim result.bundle_count == bundle_count(network.links)
 
-  var is_usable = network.links.map(link => link.capacity > 0)
-  for offer in offers {
-    if offer.limit > 0 { is_usable[offer.link] = true }
-  }
-
+  usable = Usable.built_or_offered(network, offers)
   all_bundles = Bundles(network)
-  bundles = all_bundles.keeping(link => is_usable[link])
+  bundles = usable.bundles_from(all_bundles)
   outline = bundles.outline(network)
   Market {
     network,
     demands,
     offers,
     bundle_count: all_bundles.members.size,
-    layout: Layout(network, demands).keeping(link => is_usable[link]),
+    layout: usable.layout_from(Layout(network, demands)),
     outline_layout: Layout(outline, demands),
     outline,
     base_capacities: bundles.capacities(network),

@@ -16,6 +16,7 @@ import ./shop { Shop }
 import ./solver { Columns, Solution, Solver }
 import ./ties { settle_ties }
 import ./trial { solve_in_full }
+import ./usable { Usable }
 import ./whole { as_short, short_bits }
 import ./witness { Witness }
 
@@ -34,8 +35,8 @@ pub fn optimum(
   price_bits: Size = short_bits,
 ) -> Optimum {
   reduced = Reduced(demands)
-  bundles = built.bundles_among(all_bundles)
-  guide = guide_along(bundles, network, demands, built, search)
+  bundles = built.usable.bundles_from(all_bundles)
+  guide = guide_along(bundles, demands, built, search)
   outline_layout = Layout(bundles.outline(network), reduced.demands)
   var solver = reduced.solver(bundles.capacities(network), outline_layout, guide, price_bits)
   links = solver.dearest_first().reversed()
@@ -46,14 +47,15 @@ pub fn optimum(
   settled = settle_ties(edit solver, links, solution.columns, solution.simplex, edit unlimited)
   known = bundles.link_prices(settled)
   prices = complete_prices(network, layout, known)
-  if known[dearest(prices)] is not none { return Optimum { prices, witness } }
+  usable = Usable.priced(known)
+  if usable.has(dearest(prices)) { return Optimum { prices, witness } }
 
   // An unbuilt link has come first, but it may only be in some of the bottlenecks that tie.
   if layout.has_one_pair() {
     return Optimum { prices: outermost_prices(network, demands, layout, witness), witness }
   }
 
-  solved = Solved { bundles, links, simplex: solution.simplex }
+  solved = Solved { usable, bundles, links, simplex: solution.simplex }
   Optimum {
     prices: solved.challenge_unbuilt(network, reduced.demands, layout, search.rounds, prices),
     witness,
@@ -61,14 +63,8 @@ pub fn optimum(
 }
 
 // What a search of the built links has found, along their bundles.
-fn guide_along(
-  bundles: Bundles,
-  network: Network,
-  demands: [Demand],
-  built: Built,
-  search: Search,
-) -> Guide {
-  prices = built.known_prices(network, search.long_prices())
+fn guide_along(bundles: Bundles, demands: [Demand], built: Built, search: Search) -> Guide {
+  prices = built.usable.known_prices(search.long_prices())
   bundle_of = bundles.numbers_by_link()
   paths = renumbered(search.spread_paths(built.layout, demands), link => {
     bundle_of[built.numbers[link]] else panic("a built link is in one of the bundles")
@@ -89,24 +85,18 @@ pub fn optimum_with(
   rounds: Int?,
 ) -> Optimum? {
   reduced = Reduced(demands)
-
-  // A shop sells capacity on every link that has none.
-  is_open = capacities.map(capacity => capacity > 0 or shop is not none)
-  links = List<Size>.filled_by(capacities.size, link => link).filter(link => is_open[link])
-  open_layout = layout.keeping(link => is_open[link])
-  var solver = reduced.solver(capacities, open_layout, guide)
+  usable = if shop is none { Usable.with_capacity(capacities) } else { Usable.all(capacities.size) }
+  (links, usable_layout) = (usable.links(), usable.layout_from(layout))
+  var solver = reduced.solver(capacities, usable_layout, guide)
   columns: Columns = if shop is some(offers) { :paths_and_trades(offers) } else { :paths }
   solution = if rounds is some(count) {
-    try solver.solve(links, columns, Allowance.of_search(count, open_layout), _ => false)
+    try solver.solve(links, columns, Allowance.of_search(count, usable_layout), _ => false)
   } else {
     solve_in_full(edit solver, links, columns, guide)
   }
 
-  var known = List<Integer?>.filled(capacities.size, none)
-  for link, price in solver.link_prices(links, solution.simplex) {
-    if is_open[link] { known[link] = price }
-  }
-
+  prices = solver.link_prices(links, solution.simplex)
+  known = usable.known_prices(links.map(link => prices[link]))
   Optimum { prices: complete_prices(outline, layout, known), witness: reduced.witness(solution) }
 }
 

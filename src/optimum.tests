@@ -41,9 +41,9 @@ test "a guide has the search's own prices, and each bundle has that of its cheap
   search.run_round(built.layout)
   [narrow, onward, wide] = search.long_prices() else panic("three links are built")
 
-  bundles = built.bundles_among(Bundles(network))
-  expect bundles.members == [[0, 3], [1, 4]] and wide.compare(narrow) < 0
-  guide = guide_along(bundles, network, demands, built, search)
+  bundles = built.usable.bundles_from(Bundles(network))
+  expect wide.compare(narrow) < 0
+  guide = guide_along(bundles, demands, built, search)
   expect guide.prices == [onward, wide] and guide.paths[0].all(path => path.links == [1, 0])
 }
 

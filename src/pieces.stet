@@ -10,15 +10,17 @@ import ./problem { Network }
 import ./routing { Flow, Proposal, split_all }
 import ./search { Search }
 import ./shop { Shop }
+import ./usable { Usable }
 
 data Piece { bundle: Size, capacity: F64, fare: F64 }
 
 pub type Pieces { all: List<Piece>, pub readonly layout: Layout }
 
 pub fn Pieces.new(market: Market, capacities: [i128], shop: Shop?) -> Pieces {
+  usable = Usable.with_capacity(capacities)
   var all = List<Piece>()
   for bundle, capacity in capacities {
-    if capacity > 0 {
+    if usable.has(bundle) {
       all.push(Piece { bundle, capacity: F64(capacity), fare: 0.0 })
     }
 

@@ -12,6 +12,7 @@ import ./fraction { nat }
 import ./layout { Layout }
 import ./problem { Demand, Link, Network }
 import ./tree { Tree }
+import ./usable { Usable }
 import ./witness { Witness }
 
 // Prices the first bottleneck and the last, so a link that's in all of them is the dearest. The
@@ -33,11 +34,9 @@ pub fn outermost_prices(
 
   var climbs = List<i128>.filled(network.links.size, 0)
   raise_to_climbs(edit climbs, network.links, heights)
-  built_prices = List<Integer?>.filled_by(climbs.size, link => {
-    if network.links[link].capacity > 0 { Integer.from_i128(climbs[link]) } else { none }
-  })
-
-  complete_prices(network, layout, built_prices)
+  built = Usable.built(network)
+  known = built.known_prices(built.links().map(link => Integer.from_i128(climbs[link])))
+  complete_prices(network, layout, known)
 }
 
 // The links that have room, and a link back along each step of the paths.
