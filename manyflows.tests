@@ -130,7 +130,7 @@ test "a search that runs out of patience fails, unless it was given its own limi
   expect search_for_plan(network, demands, layout, unlimited, 3).is_within(0.01)
 }
 
-test "in an outage, a closed link that an open path gets around has no price" {
+test "in an outage, an unbuilt link that a built path gets around has no price" {
   network = one_way(6, [(0, 1, 0), (1, 2, 9), (0, 3, 9), (3, 4, 9), (4, 2, 9), (2, 5, 0)])
   network_reversed = Network { ..network, links: network.links.reversed() }
   expect solve(network, demands_of([(0, 5, 1)])).links_by_price() == [5]

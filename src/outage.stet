@@ -1,5 +1,4 @@
-// Demands that the network can't carry any of, and the prices that show it. A link is *closed* if
-// its capacity is 0.
+// Demands that the network can't carry any of, and the prices that show it.
 
 import ./bound { Bound, bound_from }
 import ./layout { Arc, Layout }
@@ -9,7 +8,7 @@ import ./rules { are_cut_off, can_reach }
 import ./tree { Tree }
 import ./witness { Witness }
 
-// Returns the positions of the demands that have no path of open links, in order.
+// Returns the positions of the demands that have no path of built links, in order.
 pub fn cut_off_demands(network: Network, demands: [Demand], layout: Layout) -> List<Size> {
   proved require is_well_formed(network, demands)
   claim are_cut_off(network, demands, result)
@@ -43,7 +42,7 @@ pub fn cut_off_demands(network: Network, demands: [Demand], layout: Layout) -> L
   cut_off
 }
 
-// Returns whether a path of open links leads from the first node of each pair to the second.
+// Returns whether a path of built links leads from the first node of each pair to the second.
 fn find_paths(network: Network, pairs: [(Size, Size)]) -> List<Bool> {
   proved require every link in network.links { 0 <= link.to < network.node_count }
   claim result.size == pairs.size
@@ -79,13 +78,13 @@ fn find_paths(network: Network, pairs: [(Size, Size)]) -> List<Bool> {
   has_path
 }
 
-// The bound of 0, with one price for all the closed links that are in the way. If one of them would
-// end the outage by itself, and the tie wouldn't list it first, it gets twice that price.
+// The bound of 0, with one price for all the unbuilt links that are in the way. If one of them
+// would end the outage by itself, and the tie wouldn't list it first, it gets twice that price.
 pub fn outage_bound(network: Network, demands: [Demand], layout: Layout, cut_off: [Size]) -> Bound {
   proved require is_well_formed(network, demands)
   claim result.is_right(network, demands) and result.is_exact
 
-  var prices = outage_prices(network, layout, cut_off)
+  var prices = prices_in_the_way(network, layout, cut_off)
   priced = List<Size>.filled_by(prices.size, link => link).filter(link => prices[link] > 0)
   cure = find_cure(network, demands, layout, priced)
   if cure is some(link) and link != priced[0] { prices[link] *= 2 }
@@ -93,7 +92,7 @@ pub fn outage_bound(network: Network, demands: [Demand], layout: Layout, cut_off
     .confirmed(network, demands, Witness.empty(demands))
 }
 
-// Returns the first of these closed links that would give every demand a path if it were opened.
+// Returns the first of these unbuilt links that would give every demand a path if it were built.
 fn find_cure(
   network: Network,
   demands: [Demand],
@@ -107,9 +106,9 @@ fn find_cure(
     decreases suspects.size
 
     suspect = suspects.remove(0)
-    var opened = copy network
-    opened.links[suspect].capacity = 1
-    demand = demands[cut_off_demands(opened, demands, layout).first() else return suspect]
+    var mended = copy network
+    mended.links[suspect].capacity = 1
+    demand = demands[cut_off_demands(mended, demands, layout).first() else return suspect]
 
     // This demand is still cut off. It rules out all the links that wouldn't give it a path.
     before = reached_from(network, Exits(network), demand.from)
@@ -124,9 +123,9 @@ fn find_cure(
   none
 }
 
-// Prices closed links until no demand that's cut off has a free path. Only a link that's on some
-// such path gets a price, since opening any other wouldn't help.
-fn outage_prices(network: Network, layout: Layout, cut_off: [Size]) -> List<i128> {
+// Prices unbuilt links until no demand that's cut off has a free path. Only a link that's on some
+// such path gets a price, since building any other wouldn't help.
+fn prices_in_the_way(network: Network, layout: Layout, cut_off: [Size]) -> List<i128> {
   proved require every link in network.links {
     0 <= link.from < network.node_count and 0 <= link.to < network.node_count
   }
@@ -160,7 +159,7 @@ fn outage_prices(network: Network, layout: Layout, cut_off: [Size]) -> List<i128
   prices
 }
 
-// The link by which a path leaves the reached nodes for good. Open links get around any before it.
+// The link by which a path leaves the reached nodes for good. Built links get around any before it.
 fn last_way_out(path: [Arc], reached: [Bool]) -> Size {
   (path.last_where(arc => reached[arc.from]) else panic("a path starts at its source")).link
 }

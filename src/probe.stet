@@ -13,6 +13,7 @@ import ./routing { Flow }
 import ./search { Search }
 import ./shop { Shop }
 import ./tree { Tree }
+import ./usable { Usable }
 
 // How near the search gets before an exact question goes to the simplex method, which is far slower
 // where many links are full.
@@ -44,7 +45,7 @@ pub fn probe(market: Market, question: Question, precision: Precision) -> Answer
 
   capacities = market.capacities(question.steps)
   shop = question.shop(market)
-  if shop is none and outage_prices(market.outline_layout, capacities) is some(prices) {
+  if shop is none and price_ways_out(market.outline_layout, capacities) is some(prices) {
     return :cut(market.cut_from(prices))
   }
 
@@ -130,11 +131,13 @@ fn Question.shop(self, market: Market) -> Shop? {
 
 // If some demand is cut off, prices just the ways out of what its source can reach. That rules out
 // more purchases than a plan's prices would, since they take in every demand that's cut off.
-fn outage_prices(layout: Layout, capacities: [i128]) -> List<Integer>? {
-  closed: List<i128> = capacities.map(capacity => if capacity == 0 { i128(1) } else { i128(0) })
+fn price_ways_out(layout: Layout, capacities: [i128]) -> List<Integer>? {
+  usable = Usable.with_capacity(capacities)
+  one_if_unbuilt =
+    List<i128>.filled_by(capacities.size, link => if usable.has(link) { 0 } else { 1 })
   var tree = Tree<i128>.new(layout.node_count)
   for source in layout.sources {
-    tree.grow(layout, source, closed)
+    tree.grow(layout, source, one_if_unbuilt)
     if source.sinks.all(sink => is_free(tree, sink.node)) { continue }
 
     var prices = List.filled(capacities.size, Integer.from_int(0))

@@ -2,7 +2,7 @@
 // capacity.
 
 import ./problem { Link, Network }
-import ./rules { Walk, can_reach, is_open_walk, joins }
+import ./rules { Walk, can_reach, is_built_walk, joins }
 
 // For each node, the numbers of the links that leave it.
 pub data Exits { by_node: List<List<Size>> }
@@ -116,7 +116,7 @@ spec fn has_grown(
 
 spec fn is_marked(reached: [Bool], node: Int) -> Bool { 0 <= node < reached.size and reached[node] }
 
-// If this link is open and leaves the node, then its far end is marked.
+// If this link is built and leaves the node, then its far end is marked.
 spec fn is_followed(network: Network, reached: [Bool], node: Int, number: Int) -> Bool {
   link = network.links.get(number) else return true
   link.capacity <= 0
@@ -131,7 +131,7 @@ spec fn is_explored(network: Network, reached: [Bool], node: Int) -> Bool {
 pub proof fn reaches_itself(network: Network, node: Size) {
   claim can_reach(network, node, node)
 
-  prove is_open_walk(network, node, node, Walk { nodes: [node], links: [] })
+  prove is_built_walk(network, node, node, Walk { nodes: [node], links: [] })
 }
 
 pub proof fn mirror_reaches_back(network: Network, mirror: Network, from: Int, to: Int) {
@@ -155,10 +155,10 @@ proof fn walks_turn_around(network: Network, mirror: Network, from: Int, to: Int
   claim if can_reach(network, from, to) { can_reach(mirror, to, from) }
 
   prove every walk: Walk {
-    if is_open_walk(network, from, to, walk) { can_reach(mirror, to, from) }
+    if is_built_walk(network, from, to, walk) { can_reach(mirror, to, from) }
   } by {
     back = Walk { nodes: walk.nodes.reversed(), links: walk.links.reversed() }
-    prove is_open_walk(mirror, to, from, back)
+    prove is_built_walk(mirror, to, from, back)
   }
 }
 
@@ -168,10 +168,10 @@ proof fn reaches_one_more(network: Network, source: Int, node: Int, link: Size, 
   claim can_reach(network, source, next)
 
   prove every walk: Walk {
-    if is_open_walk(network, source, node, walk) { can_reach(network, source, next) }
+    if is_built_walk(network, source, node, walk) { can_reach(network, source, next) }
   } by {
     longer = Walk { nodes: walk.nodes + [next], links: walk.links + [link] }
-    prove is_open_walk(network, source, next, longer)
+    prove is_built_walk(network, source, next, longer)
   }
 }
 
@@ -184,7 +184,7 @@ proof fn no_walk_gets_out(network: Network, reached: [Bool], source: Int, to: In
   claim is_marked(reached, to)
 
   prove every walk: Walk {
-    if is_open_walk(network, source, to, walk) { is_marked(reached, to) }
+    if is_built_walk(network, source, to, walk) { is_marked(reached, to) }
   } by {
     prefix_stays_in(network, reached, source, to, walk, walk.links.size)
   }
@@ -198,7 +198,7 @@ proof fn prefix_stays_in(
   walk: Walk,
   steps: Int,
 ) {
-  require is_marked(reached, source), is_open_walk(network, source, to, walk)
+  require is_marked(reached, source), is_built_walk(network, source, to, walk)
   require every n in 0..reached.size {
     if reached[n] { is_explored(network, reached, n) }
   }

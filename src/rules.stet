@@ -28,14 +28,14 @@ pub spec fn is_path(network: Network, demand: Demand, nodes: [Size], links: [Siz
 // A path of any length.
 pub spec data Walk { nodes: List<Size>, links: List<Size> }
 
-pub spec fn is_open_walk(network: Network, from: Int, to: Int, walk: Walk) -> Bool {
+pub spec fn is_built_walk(network: Network, from: Int, to: Int, walk: Walk) -> Bool {
   connects(network, from, to, walk.nodes, walk.links)
     and every i in 0..walk.links.size { network.links[walk.links[i]].capacity > 0 }
 }
 
 // Some path between the two nodes has capacity on every link.
 pub spec fn can_reach(network: Network, from: Int, to: Int) -> Bool {
-  any walk: Walk { is_open_walk(network, from, to, walk) }
+  any walk: Walk { is_built_walk(network, from, to, walk) }
 }
 
 // These are the positions, in order, of all the demands that ask for something and have no way to

@@ -199,12 +199,12 @@ test "links that aren't built change neither the share, nor the loads, nor the r
   wanted: FewPairs,
 ) {
   built = with_ring(network_of(links.filter(link => link.size > 0), false), 20)
-  closed = network_of(unbuilt, false).links.map(link => Link { ..link, capacity: 0 })
-  network = Network { node_count, links: closed + built.links }
+  listed = network_of(unbuilt, false).links.map(link => Link { ..link, capacity: 0 })
+  network = Network { node_count, links: listed + built.links }
   demands = demands_of(wanted, false)
   (plan, plain) = (solve(network, demands), solve(built, demands))
   expect plan.share == plain.share and plan.rounds == plain.rounds
-  expect plan.loads[closed.size..] == plain.loads
+  expect plan.loads[listed.size..] == plain.loads
   audit_routes(network, demands, plan)
   audit_prices(network, demands, plan)
 }

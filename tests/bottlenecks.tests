@@ -231,7 +231,7 @@ test "where two demands compete for a detour, enlarging the dearest link helps" 
 }
 
 test "an outage's prices are on a cut that has no link to spare" (drawn: DrawnLinks) {
-  // Only the largest links stay open, and the last node's are all closed.
+  // Only the largest links are built, and none of the last node's.
   var network = near_ties(drawn, [0; 5])
   for edit link in network.links {
     if link.capacity < 800 or max(link.from, link.to) == node_count - 1 { link.capacity = 0 }
@@ -254,7 +254,7 @@ test "if building any one link ends an outage, building the dearest does" (
   ends: [(Node, Node); 2],
   others: Extra,
 ) {
-  // Only the largest links stay open.
+  // Only the largest links are built.
   var network = near_ties(drawn, [0; 5])
   for edit link in network.links {
     if link.capacity < 800 { link.capacity = 0 }
@@ -313,9 +313,9 @@ test "on a one-way ring, only the fullest links have prices" (
 // Four demands just fit, and several cuts tie, so the best share is exactly 1.
 fn plan_with_tied_cuts(amounts: [Int; 4]) -> Plan {
   [a, b, c, d] = amounts
-  open = [(0, 4, a + b), (4, 3, a), (4, 2, b), (1, 5, c), (0, 2, d), (2, 3, d), (3, 4, d)]
-  closed = [(0, 1, 0), (5, 3, 0), (5, 4, 0), (1, 2, 0), (1, 5, 0), (4, 5, 0)]
-  var links = (open[..] + closed[..]).map(((from, to, capacity)) => Link { from, to, capacity })
+  built = [(0, 4, a + b), (4, 3, a), (4, 2, b), (1, 5, c), (0, 2, d), (2, 3, d), (3, 4, d)]
+  unbuilt = [(0, 1, 0), (5, 3, 0), (5, 4, 0), (1, 2, 0), (1, 5, 0), (4, 5, 0)]
+  var links = (built[..] + unbuilt[..]).map(((from, to, capacity)) => Link { from, to, capacity })
   links[0].is_two_way = true
   links[6].is_two_way = true
 

@@ -71,7 +71,7 @@ const side_nodes = 6
 type Node = Int where 0 <= it < side_nodes
 type Magnitude = Int where 0 <= it <= 4
 
-// Its capacity is `magnitude` to the fourth power, so it may be closed, tiny or large.
+// Its capacity is `magnitude` to the fourth power, so it may be unbuilt, tiny or large.
 data DrawnLink { from: Node, to: Node, magnitude: Magnitude, is_two_way: Bool }
 
 type DrawnLinks = List<DrawnLink> where it.size <= 12
