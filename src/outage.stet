@@ -18,52 +18,45 @@ pub fn cut_off_demands(network: Network, demands: [Demand], layout: Layout) -> L
     for sink in source.sinks { is_backward[sink.demand] = source.is_backward }
   }
 
-  // Each demand is looked for from one end. Its other pair stays at node 0, which needs no search.
-  forward = find_paths(network, List.filled_by(demands.size, at => {
-    if is_backward[at] or demands[at].amount == 0 {
-      (0, 0)
-    } else {
-      (demands[at].from, demands[at].to)
-    }
-  }))
-
-  mirror = network.mirrored()
-  backward = find_paths(mirror, List.filled_by(demands.size, at => {
-    if is_backward[at] { (demands[at].to, demands[at].from) } else { (0, 0) }
-  }))
+  // Each demand is looked for from the end that the layout starts at.
+  wanted = List<Size>.filled_by(demands.size, at => at).filter(at => demands[at].amount > 0)
+  forward = without_paths(network, demands, wanted.filter(at => not is_backward[at]))
+  (mirror, turned) = (network.mirrored(), demands.map(Demand.turned))
+  backward = without_paths(mirror, turned, wanted.filter(at => is_backward[at]))
 
   var cut_off = List<Size>()
   for at, demand in demands {
     proof reach.mirror_reaches_back(network, mirror, demand.from, demand.to)
-    has_path = if is_backward[at] { backward[at] } else { forward[at] }
-    if demand.amount > 0 and not has_path { cut_off.push(at) }
+    if forward.has(at) or backward.has(at) { cut_off.push(at) }
   }
 
   cut_off
 }
 
-// Returns whether a path of built links leads from the first node of each pair to the second.
-fn find_paths(network: Network, pairs: [(Size, Size)]) -> List<Bool> {
+// Returns those of these positions whose demands have no path of built links.
+fn without_paths(network: Network, demands: [Demand], take positions: List<Size>) -> Set<Size> {
   proved require every link in network.links { 0 <= link.to < network.node_count }
-  claim result.size == pairs.size
-  claim every j in 0..pairs.size { result[j] == can_reach(network, pairs[j].0, pairs[j].1) }
+  proved require every demand in demands { 0 <= demand.from < network.node_count }
+  claim every j in 0..demands.size {
+    result.has(j)
+      == ((old positions).has(j) and not can_reach(network, demands[j].from, demands[j].to))
+  }
 
-  // In this order, one search serves all the pairs that start at a node.
-  var order = List<Size>.filled_by(pairs.size, at => at)
-  order.sort_by_int(at => pairs[at].0)
+  // In this order, one search serves all the demands that start at a node.
+  positions.sort_by_int(at => demands[at].from)
 
   exits = Exits(network)
-  var has_path = List.filled(pairs.size, false), source = -1, reached = List<Bool>()
-  for done, at in order {
+  var stranded = Set<Size>(), source = -1, reached = List<Bool>()
+  for done, at in positions {
     invariant every n in 0..reached.size { reached[n] == can_reach(network, source, n) }
-    invariant every j in order[..done] {
-      j < pairs.size and has_path[j] == can_reach(network, pairs[j].0, pairs[j].1)
+    invariant every j in 0..demands.size {
+      stranded.has(j)
+        == (positions[..done].has(j) and not can_reach(network, demands[j].from, demands[j].to))
     }
 
-    (from, to) = pairs[at]
+    Demand { from, to, .. } = demands[at]
     if from == to {
       proof reach.reaches_itself(network, from)
-      has_path[at] = true
       continue
     }
 
@@ -72,10 +65,10 @@ fn find_paths(network: Network, pairs: [(Size, Size)]) -> List<Bool> {
       reached = reached_from(network, exits, source)
     }
 
-    has_path[at] = reached[to]
+    if not reached[to] { _ = stranded.add(at) }
   }
 
-  has_path
+  stranded
 }
 
 // The bound of 0, with one price for all the unbuilt links that are in the way. If one of them
