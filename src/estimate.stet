@@ -220,13 +220,14 @@ fn Estimator.add_trees(edit self, prices: [F64]) -> (F64, Bool) {
 
 fn Estimator.tree_loads(edit self, source: Size) -> List<F64> {
   var loads = List.filled(@link_count, 0.0)
-  for node in @tree.order { @inflows[node] = 0.0 }
-  for sink in @layout.sources[source].sinks { @inflows[sink.node] += sink.amount / @totals[source] }
-  for node in reverse @tree.order[1..] {
-    arc = @layout.arcs[@tree.last_arcs[node]]
-    @inflows[arc.from] += @inflows[node]
-    loads[arc.link] += @inflows[node]
-  }
+  (sender, total) = (@layout.sources[source], @totals[source])
+  @tree.carry(
+    @layout,
+    sender,
+    edit @inflows,
+    sink => sink.amount / total,
+    (link, load) => { loads[link] += load },
+  )
 
   loads
 }

@@ -174,16 +174,14 @@ fn Search.send(edit self, layout: Layout, source: Size, wanted: F64) -> F64 {
     @tree.grow(layout, layout.sources[source], with_tolls(@prices, @tolls))
   }
 
-  for node in @tree.order { @inflows[node] = 0.0 }
-  for sink in layout.sources[source].sinks { @inflows[sink.node] += sink.amount }
-
   var share = wanted
-  for node in reverse @tree.order[1..] {
-    if @inflows[node] == 0.0 { continue }
-    arc = layout.arcs[@tree.last_arcs[node]]
-    @inflows[arc.from] += @inflows[node]
-    share = min(share, @capacities[arc.link] / @inflows[node])
-  }
+  @tree.carry(
+    layout,
+    layout.sources[source],
+    edit @inflows,
+    sink => sink.amount,
+    (link, load) => { share = min(share, @capacities[link] / load) },
+  )
 
   if not @tolls.is_empty() { share = @pay_tolls(layout, share) }
 

@@ -216,31 +216,29 @@ fn loads_at<Cost: PathCost>(
   demands: [Demand],
   blender: read Blender? = none,
 ) -> List<i128> {
-  parts = if blender is none { 1 } else { blend_parts }
   var loads = List<i128>.filled(prices.size, 0), inflows = List<i128>.filled(layout.node_count, 0)
+  var on_strands = List<i128>.filled(prices.size, 0)
   for source in layout.sources {
     tree.grow(layout, source, prices)
-    for node in tree.order { inflows[node] = 0 }
-    for sink in source.sinks {
-      amount = i128(demands[sink.demand].amount)
-      strands = if blender is some(known) {
-        known.strands(source, sink.node, tree, prices)
-      } else {
-        []
-      }
 
-      if strands.is_empty() { inflows[sink.node] += amount * parts }
-      for strand in strands {
-        for link in strand.path.links { loads[link] += amount * strand.parts }
-      }
-    }
+    // The tree only carries the demands that have no strands.
+    tree.carry(
+      layout,
+      source,
+      edit inflows,
+      sink => {
+        amount = i128(demands[sink.demand].amount)
+        strands = (blender else return amount).strands(source, sink.node, tree, prices)
+        for strand in strands {
+          for link in strand.path.links { on_strands[link] += amount * strand.parts }
+        }
 
-    for node in reverse tree.order[1..] {
-      arc = layout.arcs[tree.last_arcs[node]]
-      inflows[arc.from] += inflows[node]
-      loads[arc.link] += inflows[node]
-    }
+        if strands.is_empty() { amount * blend_parts } else { 0 }
+      },
+      (link, load) => { loads[link] += load },
+    )
   }
 
+  for link, load in on_strands { loads[link] += load }
   loads
 }

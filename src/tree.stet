@@ -2,7 +2,7 @@
 // floats, and the simplex method and the bound with whole numbers.
 
 import big { Integer }
-import ./layout { Arc, Layout, Source }
+import ./layout { Arc, Layout, Sink, Source }
 
 // A number that prices can be added up in.
 pub trait PathCost: Copy + Owned {
@@ -134,6 +134,29 @@ pub fn Tree.path_to(self, layout: Layout, to: Size) -> List<Arc> {
   }
 
   panic("a path visits no node twice")
+}
+
+// Sends an amount to each of the source's sinks along the tree, and calls `visit` with each link
+// that carries any and its load. Afterward, `inflows` has the load into each of the tree's nodes.
+pub fn Tree.carry<Cost: PathCost, Amount: PathCost>(
+  self,
+  layout: Layout,
+  source: Source,
+  edit inflows: [Amount],
+  amount_for: fn(Sink) -> Amount,
+  visit: fn(Size, Amount),
+) {
+  for node in @order { inflows[node] = Amount.zero() }
+  for sink in source.sinks {
+    inflows[sink.node] = inflows[sink.node].plus(amount_for(sink))
+  }
+
+  for node in reverse @order[1..] {
+    if not Amount.zero().is_below(inflows[node]) { continue }
+    arc = layout.arcs[@last_arcs[node]]
+    inflows[arc.from] = inflows[arc.from].plus(inflows[node])
+    visit(arc.link, inflows[node])
+  }
 }
 
 fn Tree.clear(edit self) {

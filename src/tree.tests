@@ -10,6 +10,22 @@ test "a tree takes a cheap detour, and stops at its last sink" {
   expect not tree.reaches(3)
 }
 
+test "a link's load is the total for the sinks beyond it" {
+  network = one_way(4, [(0, 1, 1), (1, 2, 1), (0, 3, 1)])
+  layout = Layout(network, demands_of([(0, 2, 4), (0, 1, 30), (0, 2, 5)]))
+  var tree = Tree<i128>.new(4), inflows = List.filled(4, 7.0), loads = List<(Size, F64)>()
+  tree.grow(layout, layout.sources[0], [1, 1, 1])
+  tree.carry(
+    layout,
+    layout.sources[0],
+    edit inflows,
+    sink => sink.amount,
+    (link, load) => { loads.push((link, load)) },
+  )
+
+  expect loads == [(1, 9.0), (0, 39.0)] and inflows == [39.0, 39.0, 9.0, 0.0]
+}
+
 test "a tree that's reused finds the cheapest paths" (
   links: List<SmallLink>,
   ends: List<(SmallNode, SmallNode)>,
