@@ -32,7 +32,7 @@ import ./src/rules {
   are_cut_off, bundle_count, is_attainable, is_feasible, is_upper_bound, prices_give_bound,
   total_load,
 }
-import ./src/search { Search }
+import ./src/search { Search, aim_for }
 import ./src/shrink { are_in_proportion, shrink }
 import ./src/trim { trim }
 
@@ -174,8 +174,7 @@ fn search_for_plan(
 
   claim if succeeds and needs_exact_prices(network, options) { result.has_exact_prices }
 
-  // The search aims a little closer than it's asked to, since the exact plan leaves out slivers.
-  aim = 0.9 * min(F64(options.tolerance), 0.5)
+  aim = aim_for(F64(options.tolerance))
   built = Built(network, demands)
   var search = Search(built.network, built.layout, aim), next_shortcut = first_shortcut
   for done in 0..(options.max_rounds else patience) {
@@ -619,7 +618,7 @@ fn purchase_of(
 
   is_undecided = plan.share.compare(goal.target) < 0 and plan.bound.compare(goal.target) >= 0
   if is_exact and (is_undecided or not plan.is_within(options.tolerance)) {
-    question = Question { steps, budget: Nat.zero(), enough: plan.bound, too_much: plan.bound }
+    question = Question.of_purchase(steps, plan.bound, plan.bound)
     :flow(flow) = probe(market, question, :exact) else panic("some routes reach an exact bound")
     plan = plan.rerouted(network, market.demands, market.routing(network, flow, plan.bound))
   }

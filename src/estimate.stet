@@ -12,6 +12,7 @@ import ./fraction { Fraction }
 import ./layout { Layout }
 import ./tree { Tree }
 import ./usable { Usable }
+import ./vector { add_multiple }
 
 // Beyond this, the table is too large to be quick.
 const most_rows = 512
@@ -134,7 +135,7 @@ fn Estimator.solve(edit self, rooms: [F64], left_out: [Size]) -> Guess? {
       // The bound is the share over the bill. As in a probe, it will do once it's nearer to the
       // share than to the target.
       is_clear = @amounts[rows] + noise < bill * bill
-      if is_clear or not has_added { return :short(try @whole_prices(prices, left_out)) }
+      if is_clear or not has_added { return :short(try @rounded_prices(prices, left_out)) }
     }
   }
 
@@ -270,7 +271,7 @@ fn Estimator.carries_target(self, rooms: [F64]) -> Bool {
 }
 
 // Returns none if every demand would have a free path, since such prices give no bound.
-fn Estimator.whole_prices(edit self, prices: [F64], left_out: [Size]) -> List<Integer>? {
+fn Estimator.rounded_prices(edit self, prices: [F64], left_out: [Size]) -> List<Integer>? {
   highest = try prices.max()
   if not (0.0 < highest < F64.infinity()) { return none }
   rounded = priced_out(prices.map(price => (price / highest * price_scale).round()), left_out)
@@ -288,10 +289,4 @@ fn Estimator.has_bill(edit self, prices: [F64]) -> Bool {
   }
 
   false
-}
-
-fn add_multiple(edit sums: [F64], terms: [F64], factor: F64) {
-  require sums.size == terms.size
-
-  for at, edit sum in sums { sum += factor * terms[at] }
 }

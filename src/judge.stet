@@ -12,6 +12,7 @@ import ./market { Market }
 import ./offers { fewer_weigh_no_more, is_between, is_within, reaches, total_cost }
 import ./probe { Question, probe }
 import ./routing { Flow }
+import ./vector { dot }
 
 // Each question may look at every cut, and the search seldom comes back to an old one.
 const most_cuts = 256
@@ -66,7 +67,7 @@ pub fn Judge.is_enough(edit self, market: Market, target: Fraction, high: [Int])
   }
 
   if @known_flow(market, target, high) is not none { return true }
-  question = Question { steps: high, budget: Nat.zero(), enough: target, too_much: target }
+  question = Question.of_purchase(high, target, target)
   match probe(market, question, :exact) {
     :flow(flow) => {
       @flow = flow
@@ -190,7 +191,7 @@ fn Range.outlook(self, parts: [F64]) -> Outlook {
 // The purchase has to reach the target.
 pub fn Judge.flow_for(self, market: Market, target: Fraction, steps: [Int]) -> Flow {
   if @known_flow(market, target, steps) is some(flow) { return flow }
-  question = Question { steps, budget: Nat.zero(), enough: target, too_much: target }
+  question = Question.of_purchase(steps, target, target)
   :flow(flow) = probe(market, question, :exact) else panic("the purchase reaches the target")
   flow
 }
@@ -219,10 +220,4 @@ fn Judge.keep(edit self, market: Market, take cut: Cut, target: Fraction) {
 fn Judge.mark_used(edit self, at: Size) {
   @uses += 1
   @kept[at].last_used = @uses
-}
-
-fn dot(parts: [F64], counts: [F64]) -> F64 {
-  var total = 0.0
-  for at, part in parts { total += part * counts[at] }
-  total
 }

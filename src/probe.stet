@@ -10,7 +10,7 @@ import ./optimum { optimum_with }
 import ./pieces { Pieces }
 import ./refine { first_shortcut, most_links }
 import ./routing { Flow }
-import ./search { Search }
+import ./search { Search, aim_for }
 import ./shop { Shop }
 import ./tree { Tree }
 import ./usable { Usable }
@@ -30,6 +30,13 @@ const guide_rounds = 64
 // A flow has to carry `enough`, and a cut has to rule out `too_much`. Between those, either answer
 // will do, and the search can only give one if they're at least the tolerance apart.
 pub data Question { steps: [Int], budget: read Nat, enough: read Fraction, too_much: read Fraction }
+
+const no_budget = Nat.zero()
+
+// Whether just these steps are enough, with nothing more to spend.
+pub fn Question.of_purchase(steps: [Int], enough: Fraction, too_much: Fraction) -> Question {
+  Question { steps, budget: no_budget, enough, too_much }
+}
 
 pub type Answer = flow(Flow) | cut(Cut)
 
@@ -51,7 +58,7 @@ pub fn probe(market: Market, question: Question, precision: Precision) -> Answer
 
   aim = match precision {
     :exact => exact_aim
-    :within(tolerance) => 0.9 * min(tolerance, 0.5)
+    :within(tolerance) => aim_for(tolerance)
   }
 
   pieces = Pieces(market, capacities, shop)

@@ -66,7 +66,7 @@ pub fn best_paths(
 }
 
 fn solver_for(network: Network, demands: [Demand], layout: Layout, search: Search) -> Solver {
-  Solver(network.links.map(link => i128(link.capacity)), demands, layout, search.whole_prices())
+  Solver(network.links.map(link => i128(link.capacity)), demands, layout, search.short_prices())
 }
 
 // It doesn't go past the bound that the search's prices give.

@@ -15,6 +15,7 @@ import ./layout { Layout }
 import ./problem { Demand, Network }
 import ./routing { Proposal, linkless_proposals }
 import ./tree { Tree }
+import ./vector { dot }
 
 // All prices start equal, and a link with room only falls behind as the bottlenecks' prices rise.
 // A close bound doesn't show that it has, since a tiny link's price hardly counts there. So the
@@ -52,6 +53,9 @@ pub type Search {
   tree: Tree<F64>,
   inflows: List<F64>,
 }
+
+// A search aims a little closer than it's asked to, since the exact answer leaves out slivers.
+pub fn aim_for(tolerance: F64) -> F64 { 0.9 * min(tolerance, 0.5) }
 
 // Every link has to have capacity, and every demand a path. The tolerance is below 1.
 pub fn Search.new(network: Network, layout: Layout, tolerance: F64) -> Search {
@@ -293,8 +297,8 @@ pub fn Search.long_prices(self) -> List<big.Integer> {
   })
 }
 
-// The same, for a search with no budget.
-pub fn Search.whole_prices(self) -> List<i128> {
+// The same as i128s, for a search with no budget.
+pub fn Search.short_prices(self) -> List<i128> {
   @long_prices().map(price => {
     price.to_i128() else panic("a price is at most a few times the network's worth")
   })
@@ -315,10 +319,4 @@ fn cheapest_bill(edit tree: Tree<F64>, layout: Layout, prices: [F64]) -> F64 {
   }
 
   bill
-}
-
-fn dot(amounts: [F64], prices: [F64]) -> F64 {
-  var total = 0.0
-  for link, price in prices { total += amounts[link] * price }
-  total
 }

@@ -29,7 +29,7 @@ test "a small bottleneck is found among large links that are nearly as full" {
     demands.push((node, node + 1, 1_000_000_000))
   }
 
-  prices = settle(one_way(51, links), demands, 1_000.0, 2_500).whole_prices()
+  prices = settle(one_way(51, links), demands, 1_000.0, 2_500).short_prices()
   expect prices.find_max_by(price => price) == 0
 }
 
@@ -48,7 +48,7 @@ test "another round never makes the share worse, or the bound once the search is
 test "a small link with room to spare is cheaper than a large bottleneck" {
   network = one_way(2, [(0, 1, 400_000), (1, 0, 1_000)])
   demands = [(0, 1, 400_000), (1, 0, 1_000), (0, 1, 100_000), (0, 1, 100_000), (0, 1, 1_000)]
-  prices = settle(network, demands, 400.0 / 601.0, 500).whole_prices()
+  prices = settle(network, demands, 400.0 / 601.0, 500).short_prices()
   expect prices[0] > prices[1]
 }
 

@@ -86,13 +86,7 @@ fn Trimmer.trim_offer(edit self, market: Market, goal: Goal, at: Size) {
     var steps = copy @order.steps
     steps[at] -= count
 
-    question = Question {
-      steps,
-      budget: Nat.zero(),
-      enough: goal.target,
-      too_much: goal.safe_share,
-    }
-
+    question = Question.of_purchase(steps, goal.target, goal.safe_share)
     match probe(market, question, goal.precision) {
       :flow(flow) => {
         if is_optional { stride = count.checked_add(count) else count }

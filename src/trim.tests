@@ -5,7 +5,7 @@ import ./samples { demands_of, fabric, offers_of, one_way, row }
 // Buys everything, and then trims that.
 fn trimmed(market: Market, target: Fraction, precision: Precision) -> List<Int> {
   steps = market.everything()
-  question = Question { steps, budget: Nat.zero(), enough: target, too_much: target }
+  question = Question.of_purchase(steps, target, target)
   :flow(flow) = probe(market, question, :exact) else panic("everything is enough")
   trim(market, Goal(target, Fraction(101, 100), precision), Order { steps, flow }).steps
 }
