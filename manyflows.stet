@@ -7,34 +7,26 @@
 
 pub module
 
+part src/solving, src/buying
+
 import big { Nat }
-import ./src/bound { Bound, bound_at }
-import ./src/built { Built }
-import ./src/bundles { Bundles }
-import ./src/cheapest { cheapest_order }
 import ./src/count { cheaper_count, purchase_count }
 import ./src/fraction
-import ./src/goal { Goal, Order }
 import ./src/layout { Layout }
 import ./src/market { Market }
 import ./src/offers as offering {
   check_request, cost_of, enlarged, is_enlarged, is_first_offer_fault, is_floor, is_good_request,
   is_out_of_reach, is_purchase, total_cost, wastes_nothing,
 }
-import ./src/optimum { optimum }
 import ./src/outage { cut_off_demands, outage_bound }
-import ./src/probe { Question, probe }
 import ./src/problem { check_input, is_first_fault, is_well_formed }
-import ./src/refine { best_paths, first_shortcut, refined_prices }
-import ./src/relax { rounded_order }
 import ./src/routing { Flow, Proposal, Routing, empty_routing, fill }
 import ./src/rules {
   are_cut_off, bundle_count, is_attainable, is_feasible, is_upper_bound, prices_give_bound,
   total_load,
 }
 import ./src/search { Search, aim_for }
-import ./src/shrink { are_in_proportion, shrink }
-import ./src/trim { trim }
+import ./src/shrink { are_in_proportion }
 
 pub type Network = problem.Network
 pub type Link = problem.Link
@@ -154,96 +146,6 @@ pub fn solve(network: Network, demands: [Demand], options: Options = Options {})
   plan
 }
 
-// Gives up after `patience` rounds, unless the options have their own limit.
-fn search_for_plan(
-  network: Network,
-  demands: [Demand],
-  layout: Layout,
-  options: Options,
-  patience: RoundLimit,
-) -> Plan fails InputError {
-  claim if fails { fails :tolerance_out_of_reach and options.max_rounds is none }
-  claim if fails { Search.run_round.calls.size == patience }
-  claim if succeeds {
-    result.is_sound(network, demands) and result.cut_off.is_empty()
-  }
-
-  claim if succeeds {
-    result.is_within(options.tolerance) or result.rounds == options.max_rounds
-  }
-
-  claim if succeeds and needs_exact_prices(network, options) { result.has_exact_prices }
-
-  aim = aim_for(F64(options.tolerance))
-  built = Built(network, demands)
-  var search = Search(built.network, built.layout, aim), next_shortcut = first_shortcut
-  for done in 0..(options.max_rounds else patience) {
-    invariant done != options.max_rounds and Search.run_round.calls.size == done
-
-    round = done + 1
-    search.run_round(built.layout)
-    var proposals: List<List<Proposal>>? = none
-    if round == next_shortcut {
-      next_shortcut *= 4
-      proposals = best_paths(built.network, demands, built.layout, search)
-    }
-
-    is_last = round == options.max_rounds
-    if proposals is none and (is_last or search.has_reached(aim)) {
-      proposals = search.proposals(built.layout, demands)
-    }
-
-    routing = fill(network, demands, built.renumbered(proposals else continue))
-    plan = plan_of(routing, best_bound(network, demands, layout, built, search, options), round)
-    if is_last or plan.is_within(options.tolerance) { return plan }
-  }
-
-  fail :tolerance_out_of_reach
-}
-
-// Rounds the share down as the options ask, unless that would take it too far from the bound, or
-// below the target if there is one.
-fn Plan.rounded(
-  take self,
-  network: Network,
-  demands: [Demand],
-  options: Options,
-  target: Fraction? = none,
-) -> Plan {
-  proved require @is_sound(network, demands)
-  claim result.is_sound(network, demands) and result.is_scaled_from(old self)
-  claim result.is_rounded_from(old self, options, target)
-  claim if (old self).keeps_rules(network, demands, options) and options.max_rounds is none {
-    result.keeps_rules(network, demands, options)
-  }
-
-  claim if target is some(least) and least.is_at_most((old self).share) {
-    least.is_at_most(result.share)
-  }
-
-  claim if (old self).is_within(options.tolerance) and (old self).rounds != options.max_rounds {
-    result.is_within(options.tolerance)
-  }
-
-  places = options.share_places else return self
-  share = fraction.round_down(@share, places)
-  proof fraction.ratio_compares_alike(
-    share,
-    @share.units(big.power(10, places)),
-    big.power(10, places),
-    @bound.numerator.value() * 1_000_000,
-    @bound.denominator.value() * (1_000_000 + options.tolerance.units),
-  )
-
-  is_near_enough = is_near(share, @bound, options.tolerance) or @rounds == options.max_rounds
-  is_short = target is some(least) and share.compare(least) < 0
-  if share.compare(@share) == 0 or is_short or not is_near_enough { return self }
-
-  full = Routing { share: @share, routes: @routes, loads: @loads, scale: @common_denominator }
-  Routing { routes, loads, scale, .. } = shrink(network, demands, full, share)
-  Plan { ..self, share, routes, loads, common_denominator: scale }
-}
-
 // The share is the plain one rounded down. But it's the plain plan itself if no places were asked
 // for, or if that share would be too far from the bound, or below the target.
 pub spec fn Plan.is_rounded_from(self, plain: Plan, options: Options, target: Fraction?) -> Bool {
@@ -270,12 +172,6 @@ pub spec fn Plan.is_scaled_from(self, plain: Plan) -> Bool {
       loads: @loads,
       common_denominator: @common_denominator,
     })
-}
-
-// Exact prices are promised for up to 32 bundles of parallel links, and for more if they're asked
-// for. Every other threshold in the package only tunes its speed.
-fn is_exact_problem(bundle_total: Size, options: Options) -> Bool {
-  options.exact_prices or bundle_total <= 32
 }
 
 spec fn needs_exact_prices(network: Network, options: Options) -> Bool {
@@ -355,47 +251,6 @@ spec fn is_listed_before(prices: [Fraction], first: Size, second: Size) -> Bool 
     and (first < second or not prices[first].is_at_most(prices[second]))
 }
 
-// The bound from exact prices, if they're asked for or the network is small. Otherwise it's from
-// the refined prices, or from the search's own if that's lower.
-fn best_bound(
-  network: Network,
-  demands: [Demand],
-  layout: Layout,
-  built: Built,
-  search: Search,
-  options: Options,
-) -> Bound {
-  claim result.is_right(network, demands)
-  claim if needs_exact_prices(network, options) { result.is_exact }
-
-  bundles = Bundles(network)
-  if is_exact_problem(bundles.members.size, options) {
-    best = optimum(network, demands, layout, bundles, built, search)
-    return bound_at(network, demands, layout, best.prices).confirmed(network, demands, best.witness)
-  }
-
-  rough_prices = built.all_prices(network, layout, search.long_prices())
-  rough = bound_at(network, demands, layout, rough_prices)
-  prices = refined_prices(built.network, demands, built.layout, search) else return rough
-  refined = bound_at(network, demands, layout, built.all_prices(network, layout, prices))
-  if refined.value.compare(rough.value) <= 0 { refined } else { rough }
-}
-
-fn plan_of(take routing: Routing, take bound: Bound, rounds: Int) -> Plan {
-  Plan {
-    share: routing.share,
-    bound: bound.value,
-    routes: routing.routes,
-    loads: routing.loads,
-    prices: bound.prices,
-    has_exact_prices: bound.is_exact,
-    cut_off: [],
-    common_denominator: routing.scale,
-    price_denominator: bound.scale,
-    rounds,
-  }
-}
-
 // Chooses steps from the offers so that the network carries the target share, at little cost.
 // There's no limit on its rounds, so it ignores `max_rounds`, and only fails on bad input.
 pub fn buy(
@@ -471,37 +326,6 @@ pub fn buy(
   :reached(Purchase { ..purchase, plan: purchase.plan.rounded(larger, demands, unlimited, target) })
 }
 
-// Returns a purchase that reaches the target, or if that's out of reach, one of everything.
-fn purchase_for(market: Market, target: Fraction, options: Options) -> Purchase {
-  spec network = market.network
-  spec demands = market.demands
-  spec offers = market.offers
-
-  proved require market.bundle_count == bundle_count(network.links)
-  proved require is_good_request(network, offers, target)
-
-  goal = goal_for(market, target, options)
-  today = purchase_of(market, goal, options, market.offers.map(_ => 0), Nat.zero(), none)
-  if today.plan.share.compare(target) >= 0 {
-    proof offering.nothing_is_least(network, demands, offers, today.steps, target, goal.safe_share)
-    return today
-  }
-
-  utmost = purchase_of(market, goal, options, market.everything(), Nat.zero(), none)
-  if utmost.plan.share.compare(target) < 0 {
-    if utmost.plan.bound.compare(goal.safe_share) >= 0 { panic("a short plan has a short bound") }
-    proof offering.everything_is_most(
-      network, demands, offers, utmost.steps, utmost.network, utmost.plan.bound, goal.safe_share,
-    )
-    return utmost
-  }
-
-  (floor, order) = choose(market, goal, utmost)
-  purchase = purchase_of(market, goal, options, order.steps, floor, order.flow)
-  if purchase.plan.share.compare(target) < 0 { panic("an order's flow carries the target") }
-  purchase
-}
-
 // The steps are within the offers, the cost and the network are theirs, and the plan is for that
 // network.
 pub spec fn Purchase.is_sound(
@@ -539,105 +363,4 @@ spec fn is_safe_share(
     target.numerator.value() * (1_000_000 + margin),
     target.denominator.value() * 1_000_000,
   )
-}
-
-fn goal_for(market: Market, target: Fraction, options: Options) -> Goal {
-  proved require market.bundle_count == bundle_count(market.network.links)
-  claim identical(result.target, target)
-  claim (result.precision is :exact) == needs_exact_prices(market.network, options)
-  claim is_safe_share(result.safe_share, market.network, target, options)
-  claim if result.precision is :exact { identical(result.safe_share, target) }
-
-  units = i128(options.tolerance.units) + tolerance_scale
-  margin = Fraction.from_nats(fraction.nat(units), fraction.nat(tolerance_scale))
-  is_exact = is_exact_problem(market.bundle_count, options)
-  Goal(target, margin, if is_exact { :exact } else { :within(F64(options.tolerance)) })
-}
-
-// Returns a floor and an order, given that buying everything reaches the target.
-fn choose(market: Market, goal: Goal, utmost: Purchase) -> (Nat, Order) {
-  proved require every offer in market.offers { offer.cost >= 0 }
-  proved require goal.precision is not :exact or identical(goal.safe_share, goal.target)
-  claim is_floor(market.network, market.demands, market.offers, goal.target, result.0.value())
-  claim wastes_nothing(
-    market.network, market.demands, market.offers, result.1.steps, goal.safe_share,
-  )
-  claim if goal.precision is :exact {
-    result.0.value() == total_cost(market.offers, result.1.steps)
-      or cheaper_count(market.offers, result.0.value()) > 100_000
-  }
-
-  (searched, cheapest) = if goal.precision is :exact {
-    cheapest_order(market, goal.target)
-  } else {
-    (Nat.zero(), none)
-  }
-
-  if cheapest is some(order) { return (searched, order) }
-
-  (relaxed, rounded) = rounded_order(market, goal)
-  floor = if relaxed.compare(searched) > 0 { relaxed } else { searched }
-  proof count.more_are_below_a_higher_cost(market.offers, searched.value(), floor.value())
-  start = rounded else order_from(market, goal, utmost.plan)
-  (floor, trim(market, goal, start))
-}
-
-// What's needed to carry the target by the routes of the plan with everything bought.
-fn order_from(market: Market, goal: Goal, plan: Plan) -> Order {
-  flow = market.flow_of(plan.routes, plan.share, plan.common_denominator)
-  steps = market.cover(flow, goal.target, market.everything()) else panic("it reaches the target")
-  Order { steps, flow }
-}
-
-// Enlarges the network and plans for it. The plan reaches the target if there's a flow that's known
-// to, or if the goal is exact and any routes do.
-fn purchase_of(
-  market: Market,
-  goal: Goal,
-  options: Options,
-  steps: [Int],
-  floor: Nat,
-  known: Flow?,
-) -> Purchase {
-  claim result.is_sound(market.network, market.demands, market.offers, options)
-  claim result.steps == steps and result.floor.value() == floor.value()
-
-  cost = cost_of(market.offers, steps)
-  network = enlarged(market.network, market.offers, steps)
-
-  // With exact prices, a search that's slow to finish can be left for exact routes.
-  is_exact = goal.precision is :exact
-  max_rounds = if is_exact { first_shortcut } else { Int.max_value() }
-  var plan = solve(network, market.demands, Options { ..options, max_rounds }) catch _ {
-    panic("the input was checked, and the search has its own limit")
-  }
-
-  if plan.share.compare(goal.target) < 0 and known is some(flow) {
-    plan = plan.rerouted(network, market.demands, market.routing(network, flow, goal.target))
-  }
-
-  is_undecided = plan.share.compare(goal.target) < 0 and plan.bound.compare(goal.target) >= 0
-  if is_exact and (is_undecided or not plan.is_within(options.tolerance)) {
-    question = Question.of_purchase(steps, plan.bound, plan.bound)
-    :flow(flow) = probe(market, question, :exact) else panic("some routes reach an exact bound")
-    plan = plan.rerouted(network, market.demands, market.routing(network, flow, plan.bound))
-  }
-
-  if not plan.is_within(options.tolerance) { panic("the search went on until it was near enough") }
-  Purchase { steps, cost, floor, network, plan }
-}
-
-// The same bound and prices, with other routes.
-fn Plan.rerouted(take self, network: Network, demands: [Demand], take routing: Routing) -> Plan {
-  proved require @is_sound(network, demands), routing.is_right(network, demands)
-  claim result.is_sound(network, demands)
-
-  if not @cut_off.is_empty() { panic("there are no routes in an outage") }
-  Plan {
-    ..self,
-    share: routing.share,
-    routes: routing.routes,
-    loads: routing.loads,
-    common_denominator: routing.scale,
-  }
 }
