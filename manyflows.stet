@@ -312,18 +312,19 @@ pub fn buy(
   check_input(network, demands)
   check_request(network, offers, target)
   market = Market(network, demands, offers)
-  purchase = purchase_for(market, target, options.unrounded())
-  proof count.cheaper_are_among_all(offers, purchase.floor.value())
-
-  larger = purchase.network
   unlimited = Options { ..options, max_rounds: none }
-  if purchase.plan.share.compare(target) < 0 {
-    plan = purchase.plan.rounded(larger, demands, unlimited)
-    prove plan.keeps_rules(larger, demands, options)
-    return :out_of_reach(plan)
+  match take decide(market, target, options.unrounded()) {
+    :reached(purchase) => {
+      proof count.cheaper_are_among_all(offers, purchase.floor.value())
+      plan = purchase.plan.rounded(purchase.network, demands, unlimited, target)
+      :reached(Purchase { ..purchase, plan })
+    }
+    :out_of_reach(larger, plain) => {
+      plan = plain.rounded(larger, demands, unlimited)
+      prove plan.keeps_rules(larger, demands, options)
+      :out_of_reach(plan)
+    }
   }
-
-  :reached(Purchase { ..purchase, plan: purchase.plan.rounded(larger, demands, unlimited, target) })
 }
 
 // The steps are within the offers, the cost and the network are theirs, and the plan is for that

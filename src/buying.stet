@@ -8,8 +8,11 @@ import ./probe { Question, probe }
 import ./relax { rounded_order }
 import ./trim { trim }
 
-// Returns a purchase that reaches the target, or if that's out of reach, one of everything.
-fn purchase_for(market: Market, target: Fraction, options: Options) -> Purchase {
+// An Outcome that isn't rounded yet. If the target is out of reach, it also has the network with
+// everything bought, which the rounding needs.
+type Decision = reached(Purchase) | out_of_reach(Network, Plan)
+
+fn decide(market: Market, target: Fraction, options: Options) -> Decision {
   spec network = market.network
   spec demands = market.demands
   spec offers = market.offers
@@ -21,7 +24,7 @@ fn purchase_for(market: Market, target: Fraction, options: Options) -> Purchase 
   today = purchase_of(market, goal, options, market.offers.map(_ => 0), Nat.zero(), none)
   if today.plan.share.compare(target) >= 0 {
     proof offering.nothing_is_least(network, demands, offers, today.steps, target, goal.safe_share)
-    return today
+    return :reached(today)
   }
 
   utmost = purchase_of(market, goal, options, market.everything(), Nat.zero(), none)
@@ -30,13 +33,13 @@ fn purchase_for(market: Market, target: Fraction, options: Options) -> Purchase 
     proof offering.everything_is_most(
       network, demands, offers, utmost.steps, utmost.network, utmost.plan.bound, goal.safe_share,
     )
-    return utmost
+    return :out_of_reach(utmost.network, utmost.plan)
   }
 
   (floor, order) = choose(market, goal, utmost)
   purchase = purchase_of(market, goal, options, order.steps, floor, order.flow)
   if purchase.plan.share.compare(target) < 0 { panic("an order's flow carries the target") }
-  purchase
+  :reached(purchase)
 }
 
 fn goal_for(market: Market, target: Fraction, options: Options) -> Goal {
