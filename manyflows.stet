@@ -10,7 +10,7 @@ pub module
 part src/solving, src/buying
 
 import big { Nat }
-import ./src/count { cheaper_count, purchase_count }
+import ./src/count { cheaper_count }
 import ./src/fraction
 import ./src/layout { Layout }
 import ./src/market { Market }
@@ -283,12 +283,6 @@ pub fn buy(
   }
 
   claim if succeeds and result is :reached(purchase) {
-    if needs_exact_prices(network, options) and purchase_count(offers, offers.size) <= 100_000 {
-      purchase.floor.value() == purchase.cost.value()
-    }
-  }
-
-  claim if succeeds and result is :reached(purchase) {
     if needs_exact_prices(network, options) {
       purchase.floor.value() == purchase.cost.value()
         or cheaper_count(offers, purchase.floor.value()) > 100_000
@@ -315,7 +309,6 @@ pub fn buy(
   unlimited = Options { ..options, max_rounds: none }
   match take decide(market, target, options.unrounded()) {
     :reached(purchase) => {
-      proof count.cheaper_are_among_all(offers, purchase.floor.value())
       plan = purchase.plan.rounded(purchase.network, demands, unlimited, target)
       :reached(Purchase { ..purchase, plan })
     }

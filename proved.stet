@@ -3,7 +3,9 @@
 
 import big { Nat }
 import ./manyflows { Demand, Fraction, Network, Offer, Options, Plan, Purchase, Route, buy, solve }
-import ./src/count { cheaper_count, more_are_below_a_higher_cost }
+import ./src/count {
+  cheaper_are_among_all, cheaper_count, more_are_below_a_higher_cost, purchase_count,
+}
 import ./src/duality
 import ./src/fraction
 import ./src/offers as offering { is_enlarged, is_floor, is_purchase, reaches, total_cost }
@@ -230,6 +232,26 @@ pub proof fn no_rival_among_the_cheapest_costs_less(
     }
   } by {
     more_are_below_a_higher_cost(offers, floor.value(), total_cost(offers, rival))
+  }
+}
+
+// An exact problem with no more than 100,000 purchases in all gets a cheapest one. This counts them
+// in another way than `buy`'s claim does, so it checks that `cheaper_count` doesn't overcount.
+pub proof fn few_purchases_give_a_cheapest(
+  network: Network,
+  demands: [Demand],
+  offers: [Offer],
+  target: Fraction,
+  options: Options,
+) {
+  require options.exact_prices or bundle_count(network.links) <= 32
+  require purchase_count(offers, offers.size) <= 100_000
+  claim if buy(network, demands, offers, target, options) returns outcome {
+    if outcome is :reached(purchase) { purchase.floor.value() == purchase.cost.value() }
+  }
+
+  prove every floor: Nat { cheaper_count(offers, floor.value()) <= 100_000 } by {
+    cheaper_are_among_all(offers, floor.value())
   }
 }
 
