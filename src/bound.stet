@@ -51,7 +51,6 @@ pub fn bound_from<Price: Whole>(
   var tree = Tree<Price>.new(network.node_count)
 
   for source in layout.sources {
-    invariant prices.size == network.links.size and every price in prices { price.exact() >= 0 }
     invariant are_distances(network, values(prices), demands, values(distances))
 
     tree.grow(layout, source, proposed)

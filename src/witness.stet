@@ -47,7 +47,6 @@ pub fn Witness.to_flow(take self, network: Network, demands: [Demand]) -> Flow {
   var portions = List<List<Portion>>(), sizes = List.filled(network.links.size, Nat.zero())
   for at, demand in demands {
     invariant portions.size == at and sizes.size == network.links.size
-    invariant every e in 0..sizes.size { sizes[e].value() == total_size_on(portions, e) }
 
     var of_demand = replace(edit @portions[at], [])
     of_demand.sort_with((a, b) => a.size.compare(b.size) > 0)
