@@ -1,5 +1,5 @@
 import ./samples {
-  SmallLink, SmallNode, demands_of, one_way, plain_costs, drawn_network, small_node_count,
+  SmallLink, SmallNode, demands_of, drawn_network, one_way, plain_costs, with_ring,
 }
 import ./problem { Link }
 
@@ -21,10 +21,7 @@ test "the unbuilt links make no path cheaper, and no built link dearer" (
   // A built link's price is its capacity, and the even ones aren't built.
   var network = drawn_network(links)
   for edit link in network.links { link.capacity *= link.capacity % 2 }
-  for from in 0..small_node_count {
-    network.links.push(Link { from, to: (from + 1) % small_node_count, capacity: 99 })
-  }
-
+  network = with_ring(network, 99)
   network.links.push(Link { from: 0, to: 2, capacity: 0 })
   demands = demands_of(ends.map(((from, to)) => (Int(from), Int(to), 1)))
   built = Built(network, demands)

@@ -1,10 +1,10 @@
 import ./bound { bound_at }
 import ./problem { Link, Network }
-import ./samples { SmallLink, SmallNode, demands_of, drawn_network, small_node_count }
+import ./samples { SmallDemand, SmallLink, demands_of, drawn_demands, drawn_network, with_ring }
 import ../manyflows { solve }
 
 type FewLinks = List<SmallLink> where it.size <= 8
-type FewDemands = List<(SmallNode, SmallNode, u8)> where it.size <= 6
+type FewDemands = List<SmallDemand> where it.size <= 6
 type FewChanges = List<(u8, u8)> where it.size <= 8
 
 test "as the capacities change, each guess agrees with the best share" (
@@ -12,13 +12,8 @@ test "as the capacities change, each guess agrees with the best share" (
   wanted: FewDemands,
   changes: FewChanges,
 ) {
-  var network = drawn_network(links)
-  for from in 0..small_node_count {
-    network.links.push(Link { from, to: (from + 1) % small_node_count, capacity: 20 })
-  }
-
-  demands =
-    demands_of([(0, 3, 7)] + wanted.map(((from, to, amount)) => (Int(from), Int(to), Int(amount))))
+  var network = with_ring(drawn_network(links), 20)
+  demands = drawn_demands(wanted)
   layout = Layout(network, demands)
   target = Fraction(1, 2)
   var estimator = Estimator.of(layout, network.links.size, target) else panic("it's small")

@@ -1,14 +1,16 @@
 import ./bound { bound_from }
 import ./fraction { Fraction, nat }
-import ./problem { Link }
-import ./samples { SmallLink, SmallNode, demands_of, offers_of, one_way, row, small_node_count }
+import ./samples {
+  SmallDemand, SmallLink, demands_of, drawn_demands, drawn_network, offers_of, one_way, row,
+  with_ring,
+}
 import ./whole { in_lowest_terms }
 
 fn integers(numbers: [i128]) -> List<Integer> { numbers.map(number => Integer.from_i128(number)) }
 
 type FewBits = Int where 1 <= it <= 6
 type FewLinks = List<SmallLink> where it.size <= 12
-type FewDemands = List<(SmallNode, SmallNode, u8)> where it.size <= 6
+type FewDemands = List<SmallDemand> where it.size <= 6
 
 // With so few bits, a small network meets the rounding that a large one does at 100.
 test "the best paths reach the bound, however coarsely prices are rounded on the way" (
@@ -16,13 +18,8 @@ test "the best paths reach the bound, however coarsely prices are rounded on the
   wanted: FewDemands,
   price_bits: FewBits,
 ) {
-  var network = samples.drawn_network(links)
-  for from in 0..small_node_count {
-    network.links.push(Link { from, to: (from + 1) % small_node_count, capacity: 20 })
-  }
-
-  demands =
-    demands_of([(0, 3, 7)] + wanted.map(((from, to, amount)) => (Int(from), Int(to), Int(amount))))
+  network = with_ring(drawn_network(links), 20)
+  demands = drawn_demands(wanted)
   layout = Layout(network, demands)
   built = Built(network, demands)
   var search = Search(built.network, built.layout, 0.01)

@@ -24,6 +24,19 @@ pub fn offers_of(offers: [(Int, Int, Int, Int)]) -> List<Offer> {
   offers.map(((link, step, cost, limit)) => Offer { link, step, cost, limit })
 }
 
+// A one-way link from each node to the next, with these capacities, and from the last to the first.
+pub fn ring_of(capacities: [Int]) -> List<Link> {
+  List.filled_by(capacities.size, from => {
+    Link { from, to: (from + 1) % capacities.size, capacity: capacities[from] }
+  })
+}
+
+// Without this, most generated networks would leave some demand cut off.
+pub fn with_ring(take network: Network, capacity: Int) -> Network {
+  network.links.append(ring_of(List.filled(network.node_count, capacity)))
+  network
+}
+
 // Two links in a row, and one around them that isn't built.
 pub fn row() -> Network { one_way(3, [(0, 1, 10), (1, 2, 10), (0, 2, 0)]) }
 
@@ -54,11 +67,13 @@ pub fn fabric(width: Size) -> Network {
 }
 
 // Generated tests take these. With so few nodes, links and demands often overlap.
-pub const small_node_count = 5
+const small_node_count = 5
 
 pub type SmallNode = Int where 0 <= it < small_node_count
 
 pub data SmallLink { from: SmallNode, to: SmallNode, capacity: u8, is_two_way: Bool }
+
+pub type SmallDemand = (SmallNode, SmallNode, u8)
 
 pub fn drawn_network(links: [SmallLink]) -> Network {
   Network {
@@ -67,6 +82,11 @@ pub fn drawn_network(links: [SmallLink]) -> Network {
       Link { from: link.from, to: link.to, capacity: link.capacity, is_two_way: link.is_two_way }
     }),
   }
+}
+
+// The first demand is always one that needs the network.
+pub fn drawn_demands(wanted: [SmallDemand]) -> List<Demand> {
+  demands_of([(0, 3, 7)]) + wanted.map(((from, to, amount)) => Demand { from, to, amount })
 }
 
 // The cost of the cheapest path to each node, if it has one, by Bellman and Ford's method.

@@ -1,4 +1,4 @@
-import ./samples { SmallLink, SmallNode, demands_of, one_way, plain_costs, drawn_network }
+import ./samples { SmallLink, SmallNode, demands_of, drawn_network, one_way, plain_costs }
 
 test "a tree takes a cheap detour, and stops at its last sink" {
   network = one_way(4, [(0, 2, 1), (0, 1, 1), (1, 2, 1), (2, 3, 1)])

@@ -4,6 +4,7 @@
 import graph
 import manyflows { Demand, Fraction, Link, Network, Options, Plan, solve }
 import random
+import ../src/samples { ring_of }
 
 const node_count = 6
 
@@ -293,10 +294,7 @@ test "on a one-way ring, only the fullest links have prices" (
     }
   }
 
-  links = List.filled_by(node_count, from => {
-    Link { from, to: (from + 1) % node_count, capacity: needs[from] + spares[from] }
-  })
-
+  links = ring_of(List.filled_by(node_count, from => needs[from] + spares[from]))
   plan = solve(Network { node_count, links }, demands)
   for at, link in links {
     if needs[at] > 0 {

@@ -1,30 +1,18 @@
 // Networks of more than 32 links whose best share is known, and nearly ties with other cuts.
 
 import manyflows { Demand, Fraction, Link, Network, Options, Plan, solve }
+import ../src/samples { fabric }
 
 const across: List<Demand> = [Demand { from: 0, to: 3, amount: 16_000 }]
 
 // It goes around the last two of three equal hops, so only the first hop holds the share back.
+// A fabric's first link is the same.
 const bypass = Link { from: 1, to: 3, capacity: 1 }
 
 // Each hop is 30 parallel links.
 fn bundles() -> Network {
   hops = List.filled_by(90, at => Link { from: at / 30, to: at / 30 + 1, capacity: 400 })
   Network { node_count: 4, links: [bypass] + hops }
-}
-
-// Each hop is `width` paths of two links, so no links are parallel.
-fn fabric(width: Size) -> Network {
-  var network = Network { node_count: 4, links: [bypass] }
-  for hop in 0..3 {
-    for _ in 0..width {
-      network.links.push(Link { from: hop, to: network.node_count, capacity: 400 })
-      network.links.push(Link { from: network.node_count, to: hop + 1, capacity: 400 })
-      network.node_count += 1
-    }
-  }
-
-  network
 }
 
 // The links that are listed are just these, in order, and they all have this price.

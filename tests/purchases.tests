@@ -4,8 +4,8 @@ import big { Nat }
 import manyflows {
   Demand, Fraction, Link, Network, Offer, Options, Plan, Purchase, SharePlaces, buy, solve,
 }
-import ./audit { audit_prices, audit_routes }
-import ./quoting { cut_to, expect_scaled }
+import ../src/samples { ring_of }
+import ./checks { audit_prices, audit_routes, cut_to, expect_scaled }
 
 const node_count = 4
 
@@ -33,11 +33,7 @@ data Problem { network: Network, demands: List<Demand>, offers: List<Offer>, tar
 
 // Capacities, amounts and steps are multiplied by the unit.
 fn problem_of(drawn: Drawn, unit: Int = 1) -> Problem {
-  ring = List.filled_by(node_count, from => {
-    Link { from, to: (from + 1) % node_count, capacity: drawn.ring[from] * unit }
-  })
-
-  links = ring + drawn.links.map(link => {
+  links = ring_of(drawn.ring.map(capacity => capacity * unit)) + drawn.links.map(link => {
     Link {
       from: link.from,
       to: link.to,

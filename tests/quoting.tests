@@ -1,11 +1,11 @@
 // Shares that are rounded down by `share_places`.
 
-import big { Nat }
-import manyflows { Demand, Fraction, Link, Network, Options, Plan, SharePlaces, solve }
+import manyflows { Demand, Fraction, Options, Plan, SharePlaces, solve }
 import ../src/samples {
-  SmallLink, SmallNode, demands_of, one_way, six_cities, drawn_network, small_node_count, two_way,
+  SmallDemand, SmallLink, demands_of, drawn_demands, drawn_network, one_way, six_cities, two_way,
+  with_ring,
 }
-import ./audit { audit_prices, audit_routes }
+import ./checks { audit_prices, audit_routes, cut_to, expect_scaled }
 
 const largest = Int.max_value()
 const three_places = Options { share_places: 3 }
@@ -16,37 +16,6 @@ fn amounts(plan: Plan) -> List<List<Fraction>> {
 
 fn one_link(capacity: Int, amount: Int, options: Options) -> Plan {
   solve(one_way(2, [(0, 1, capacity)]), demands_of([(0, 1, amount)]), options)
-}
-
-// Finds the largest share with this many places that isn't above the given one, a bit at a time.
-pub fn cut_to(share: Fraction, places: SharePlaces) -> Fraction {
-  var units = 0
-  for bit in reverse 0..62 {
-    if Fraction(units + (1 << bit), 10.pow(places)).compare(share) <= 0 { units += 1 << bit }
-  }
-
-  Fraction(units, 10.pow(places))
-}
-
-// The plan is the plain one with this share, and with all of its amounts and loads in proportion.
-pub fn expect_scaled(plan: Plan, plain: Plan, share: Fraction) {
-  if share == plain.share {
-    expect plan == plain
-    return
-  }
-
-  factor = share.mul(Fraction.from_nats(plain.share.denominator, plain.share.numerator))
-  var expected = Plan { ..plain, share, common_denominator: plan.common_denominator }
-  expected.loads = plain.loads.map(load => load.mul(factor))
-  for edit routes in expected.routes {
-    for edit route in routes { route.amount = route.amount.mul(factor) }
-  }
-
-  expect plan == expected
-  scale = Fraction.from_nats(plan.common_denominator, Nat.from_u64(1))
-  for number in [share] + plan.loads + amounts(plan).flat_map(of_demand => of_demand) {
-    expect number.mul(scale).denominator == Nat.from_u64(1)
-  }
 }
 
 test "the routes and the loads match the rounded share exactly" {
@@ -136,18 +105,12 @@ test "a plan that ran all of its rounds is always rounded, and one that finished
 
 test "any plan is the plain one rounded down, unless that's outside the tolerance" (
   links: List<SmallLink>,
-  wanted: List<(SmallNode, SmallNode, u8)>,
+  wanted: List<SmallDemand>,
   ring: u16,
   places: SharePlaces,
   is_cut_short: Bool,
 ) {
-  var network = drawn_network(links)
-  for from in 0..small_node_count {
-    network.links.push(Link { from, to: (from + 1) % small_node_count, capacity: ring })
-  }
-
-  demands =
-    demands_of([(0, 3, 7)]) + wanted.map(((from, to, amount)) => Demand { from, to, amount })
+  (network, demands) = (with_ring(drawn_network(links), ring), drawn_demands(wanted))
   options = Options { tolerance: 0.05, max_rounds: if is_cut_short { 2 } else { none } }
   plain = solve(network, demands, options)
   plan = solve(network, demands, Options { ..options, share_places: places })
