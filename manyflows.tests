@@ -1,8 +1,5 @@
 import ./src/samples { demands_of, one_way, two_way }
-
-fn brackets(plan: Plan, best: Fraction) -> Bool {
-  plan.share.compare(best) <= 0 and best.compare(plan.bound) <= 0
-}
+import ./test/shares { brackets }
 
 test "demands that meet on one link each get a third" {
   plan = solve(one_way(3, [(0, 1, 100), (1, 2, 10)]), demands_of([(0, 2, 20), (1, 2, 10)]))

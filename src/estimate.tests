@@ -1,7 +1,7 @@
 import ./bound { bound_at }
-import ./problem { Link, Network }
 import ./samples { SmallDemand, SmallLink, demands_of, drawn_demands, drawn_network, with_ring }
 import ../manyflows { solve }
+import ../test/networks { ring }
 
 type FewLinks = List<SmallLink> where it.size <= 8
 type FewDemands = List<SmallDemand> where it.size <= 6
@@ -34,21 +34,12 @@ test "as the capacities change, each guess agrees with the best share" (
 
 test "many links with no capacity don't leave it unsure" {
   // Every node of a ring sends 1 to every other, so the best share is 25/16.
-  links = [1, 3, 7].flat_map(distance => List.filled_by(16, from => {
-    Link {
-      from,
-      to: (from + distance) % 16,
-      capacity: if distance == 1 { 100 } else { 0 },
-      is_two_way: true,
-    }
-  }))
-
-  network = Network { node_count: 16, links }
+  network = ring(16, 32)
   demands = demands_of(List.filled_by(16 * 16, at => (at / 16, at % 16, 1)))
   layout = Layout(network, demands)
   (target, fits) = each((Fraction(3, 2), true), (Fraction(8, 5), false))
-  var estimator = Estimator.of(layout, links.size, target) else panic("it's small")
-  match estimator.guess(links.map(link => i128(link.capacity))) {
+  var estimator = Estimator.of(layout, network.links.size, target) else panic("it's small")
+  match estimator.guess(network.links.map(link => i128(link.capacity))) {
     :fits => expect fits
     :short(prices) =>
       expect not fits and bound_at(network, demands, layout, prices).value.compare(target) < 0

@@ -1,30 +1,25 @@
 // Buys for a backbone of 100 nodes and 300 links, with an offer on each link and 9,900 demands.
 
-import manyflows { Demand, Fraction, Link, Network, Offer, buy }
+import manyflows { Demand, Fraction, Offer, buy }
 import random
+import ./networks { draw_backbone, draw_usual_capacity }
 
 const node_count = 100
 
 fn main() -> u8 {
-  var rng = random.new(1), links = List<Link>(), demands = List<Demand>()
-  for at in 0..3 * node_count {
-    // The first hundred make a ring.
-    from = at % node_count
-    to = (from + 1 + if at < node_count { 0 } else { rng.below(node_count - 1) }) % node_count
-    links.push(Link { from, to, capacity: 100 + rng.below(901), is_two_way: true })
-  }
-
+  var rng = random.new(1), demands = List<Demand>()
+  network = draw_backbone(edit rng, node_count, draw_usual_capacity)
   for from in 0..node_count {
     for to in 0..node_count {
       if from != to { demands.push(Demand { from, to, amount: 1 + rng.below(20) }) }
     }
   }
 
-  offers = List.filled_by(links.size, link => {
+  offers = List.filled_by(network.links.size, link => {
     Offer { link, step: 100, cost: 10 + rng.below(91), limit: 1_000 }
   })
 
-  :reached(purchase) = buy(Network { node_count, links }, demands, offers) else return 1
+  :reached(purchase) = buy(network, demands, offers) else return 1
   Console.print(
     "{purchase.steps.sum()} steps cost {purchase.cost}, over a floor of {purchase.floor}"
   )

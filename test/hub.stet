@@ -2,6 +2,7 @@
 
 import manyflows { Demand, Fraction, Link, Network, Offer, buy, solve }
 import random
+import ./shares { brackets }
 import ./timing { Report, about, timed }
 
 fn turned(demands: [Demand]) -> List<Demand> {
@@ -23,11 +24,8 @@ fn check_star(edit report: Report) {
 
   (_, outward_time) = timed(() => solve(network, turned(demands)))
   (plan, time) = timed(() => solve(network, demands))
-  best = Fraction(10)
-  var is_right = plan.share.compare(best) <= 0
-    and best.compare(plan.bound) <= 0
-    and plan.is_within(0.01)
-    and plan.links_by_price()[0] == 8_108
+  var is_right =
+    brackets(plan, Fraction(10)) and plan.is_within(0.01) and plan.links_by_price()[0] == 8_108
   for at, routes in plan.routes {
     if routes.size != 1 or routes[0].nodes != [at + 1, 0] { is_right = false }
   }

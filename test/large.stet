@@ -1,6 +1,7 @@
 // Solves a grid of 400 nodes with 10,000 demands, at a size that the other tests don't reach.
 
 import manyflows { Demand, Fraction, Link, Network, Options, solve }
+import ./shares { brackets }
 
 const side = 20
 
@@ -31,8 +32,7 @@ fn main() -> u8 {
     "{plan.share.to_float()} to {plan.bound.to_float()}, with {route_count} routes, in {plan.rounds} rounds"
   )
 
-  is_right =
-    plan.share.compare(best) <= 0 and best.compare(plan.bound) <= 0 and plan.is_within(0.01)
+  is_right = brackets(plan, best) and plan.is_within(0.01)
 
   // The bottlenecks are the downward links between the top five rows and the bottom five.
   dearest = plan.links_by_price().first_items(side).map(at => links[at])

@@ -1,24 +1,21 @@
 // Rounds a plan for 100,000 demands, with capacities and amounts that are too large for a float.
 
-import manyflows { Demand, Fraction, Link, Network, Options, solve }
+import manyflows { Demand, Fraction, Options, solve }
 import random
+import ./networks { draw_backbone }
 
 const node_count = 100
 
-fn main() -> u8 {
-  var rng = random.new(1), links = List<Link>()
-  for at in 0..3 * node_count {
-    // The first hundred make a ring.
-    from = at % node_count
-    to = (from + 1 + if at < node_count { 0 } else { rng.below(node_count - 1) }) % node_count
-    links.push(Link { from, to, capacity: Int.max_value() - rng.below(1 << 62), is_two_way: true })
-  }
+fn draw_huge_capacity(edit rng: random.Rng) -> Int { Int.max_value() - rng.below(1 << 62) }
 
+fn main() -> u8 {
+  var rng = random.new(1)
+  network = draw_backbone(edit rng, node_count, draw_huge_capacity)
   demands = List.filled_by(100_000, _ => {
     Demand { from: rng.below(node_count), to: rng.below(node_count), amount: rng.below(1 << 54) }
   })
 
-  plan = solve(Network { node_count, links }, demands, Options { share_places: 6 })
+  plan = solve(network, demands, Options { share_places: 6 })
   Console.print("{plan.share}, by {plan.routes.sum(routes => routes.size)} routes")
 
   for at, demand in demands {

@@ -4,6 +4,7 @@ import graph
 import manyflows { Demand, Fraction, Link, Network, Options, solve }
 import random
 import ../src/samples { with_ring }
+import ../test/shares { brackets }
 import ./checks { audit_prices, audit_routes }
 
 const node_count = 6
@@ -189,7 +190,7 @@ test "one demand's best share is its maximum flow" (links: List<Pair>) {
   reference = graph.Network.from_edges(node_count, arcs) else panic("the nodes exist")
   best = Fraction(reference.max_flow(0, 3, capacities).total, 7)
   plan = solve(network, demands_from([], false), Options { tolerance: 0.05 })
-  expect plan.share.compare(best) <= 0 and best.compare(plan.bound) <= 0
+  expect brackets(plan, best)
 }
 
 test "the dearest link is the one narrow bridge, and enlarging it helps" (

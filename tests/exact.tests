@@ -2,6 +2,7 @@
 
 import manyflows { Demand, Fraction, Link, Network, Options, Plan, solve }
 import ../src/samples { fabric }
+import ../test/shares { brackets }
 
 const across: List<Demand> = [Demand { from: 0, to: 3, amount: 16_000 }]
 
@@ -88,7 +89,7 @@ test "a search that needs tens of thousands of rounds isn't given up" {
   set_time_limit(120s)
   plan = solve(fabric(12), across, Options { tolerance: 0.0001 })
   expect plan.is_within(0.0001)
-  expect plan.share.compare(Fraction(3, 10)) <= 0 and Fraction(3, 10).compare(plan.bound) <= 0
+  expect brackets(plan, Fraction(3, 10))
 }
 
 test "exact prices find the one narrow link among 20,000" {

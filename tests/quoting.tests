@@ -2,9 +2,9 @@
 
 import manyflows { Demand, Fraction, Options, Plan, SharePlaces, solve }
 import ../src/samples {
-  SmallDemand, SmallLink, demands_of, drawn_demands, drawn_network, one_way, six_cities, two_way,
-  with_ring,
+  SmallDemand, SmallLink, demands_of, drawn_demands, drawn_network, one_way, six_cities, with_ring,
 }
+import ../test/networks { into_hub, ring }
 import ./checks { audit_prices, audit_routes, cut_to, expect_scaled }
 
 const largest = Int.max_value()
@@ -43,12 +43,7 @@ test "six cities get 66.5% by the same paths" {
 }
 
 test "a ring with unbuilt links has the same exact prices when its share is rounded" {
-  links = [(1, 100), (3, 0), (7, 0)].flat_map(((distance, capacity)) => {
-    List.filled_by(20, from => (Int(from), (from + distance) % 20, capacity))
-  })
-
-  network = two_way(20, links[..52])
-  demands = List.filled_by(19, at => Demand { from: at + 1, to: 0, amount: 10 })
+  (network, demands) = (ring(20, 32), into_hub(20))
   plan = solve(network, demands, Options { exact_prices: true, share_places: 3 })
   expect plan.share == Fraction(263, 250) and plan.bound == Fraction(20, 19)
   expect plan.prices == solve(network, demands, Options { exact_prices: true }).prices
@@ -106,11 +101,11 @@ test "a plan that ran all of its rounds is always rounded, and one that finished
 test "any plan is the plain one rounded down, unless that's outside the tolerance" (
   links: List<SmallLink>,
   wanted: List<SmallDemand>,
-  ring: u16,
+  ring_capacity: u16,
   places: SharePlaces,
   is_cut_short: Bool,
 ) {
-  (network, demands) = (with_ring(drawn_network(links), ring), drawn_demands(wanted))
+  (network, demands) = (with_ring(drawn_network(links), ring_capacity), drawn_demands(wanted))
   options = Options { tolerance: 0.05, max_rounds: if is_cut_short { 2 } else { none } }
   plain = solve(network, demands, options)
   plan = solve(network, demands, Options { ..options, share_places: places })

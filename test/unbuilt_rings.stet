@@ -1,36 +1,15 @@
-// A backbone's exact prices should come at once, whichever links are listed that might be built.
+// Unbuilt links on rings whose exact prices and cheapest orders are known. Those should come at
+// once, whichever links are listed that might be built.
 
-import manyflows { Demand, Fraction, Link, Network, Offer, Options, Plan, buy, solve }
+import manyflows { Demand, Fraction, Network, Offer, Options, Plan, buy, solve }
+import ./networks { Traffic, into_hub, offers_on, ring, spans }
 import ./timing { Report, timed }
 
 const limit = 5s
 const exact = Options { exact_prices: true }
 
-// For each distance in turn, a two-way link from each node to the one that far along.
-fn spans(node_count: Size, distances: [Int], capacity: Int) -> List<Link> {
-  distances.flat_map(distance => List.filled_by(node_count, from => {
-    Link { from, to: (from + distance) % node_count, capacity, is_two_way: true }
-  }))
-}
-
-fn ring(node_count: Size, unbuilt_count: Size, distances: [Int] = [1]) -> Network {
-  unbuilt = spans(node_count, [3, 7], 0)
-  Network { node_count, links: spans(node_count, distances, 100) + unbuilt[..unbuilt_count] }
-}
-
-fn into_hub(node_count: Size) -> List<Demand> {
-  List.filled_by(node_count - 1, at => Demand { from: at + 1, to: 0, amount: 10 })
-}
-
-fn between_all(node_count: Size) -> List<Demand> {
-  var demands = List<Demand>()
-  for from in 0..node_count {
-    for to in 0..from {
-      demands.push(Demand { from, to, amount: 1 + (from + to) % 3 })
-    }
-  }
-
-  demands
+fn uneven(traffic: Traffic, node_count: Size) -> List<Demand> {
+  traffic.demands(node_count, 0, (from, to) => 1 + (from + to) % 3)
 }
 
 fn is_exactly(plan: Plan, bound: Fraction) -> Bool { plan.has_exact_prices and plan.bound == bound }
@@ -57,13 +36,13 @@ fn check_plans(edit report: Report) {
     )
   }
 
-  outward = List.filled_by(29, at => Demand { from: 0, to: at + 1, amount: 1 + (at + 1) % 3 })
+  outward = uneven(:out_of_hub, 30)
   (double, double_time) = timed(() => solve(ring(30, 30, [1, 2]), outward, exact))
   is_double_right =
     is_exactly(double, Fraction(400, 59)) and has_prices_on(double, 60, [0, 29, 30, 58])
   report.check("out of a hub", is_double_right, double_time, limit)
 
-  (mesh, mesh_time) = timed(() => solve(ring(16, 30), between_all(16), exact))
+  (mesh, mesh_time) = timed(() => solve(ring(16, 30), uneven(:between_all, 16), exact))
   report.check("between all nodes", is_exactly(mesh, Fraction(20, 13)), mesh_time, limit)
 
   (long, long_time) = timed(() => solve(ring(60, 25), into_hub(60), exact))
@@ -74,16 +53,14 @@ fn check_plans(edit report: Report) {
 // It has 32 links, so it gets exact prices without asking.
 fn check_small(edit report: Report) {
   network = Network { node_count: 9, links: spans(9, [1], 100) + spans(9, [2, 3, 4], 0)[..23] }
-  (plan, time) = timed(() => solve(network, between_all(9)))
-  best = solve(ring(9, 0), between_all(9)).bound
+  (plan, time) = timed(() => solve(network, uneven(:between_all, 9)))
+  best = solve(ring(9, 0), uneven(:between_all, 9)).bound
   report.check("a small network", is_exactly(plan, best), time, limit)
 }
 
 // One step on each link that isn't built.
 fn new_links(network: Network) -> List<Offer> {
-  List
-    .filled_by(network.links.size, link => Offer { link, step: 100, cost: 10 + link % 7, limit: 1 })
-    .filter(offer => network.links[offer.link].capacity == 0)
+  offers_on(network, link => link.capacity == 0, shift: network.node_count)
 }
 
 fn check_purchase(edit report: Report, name: Str, offers: [Offer], target: Fraction, cost: u64) {
@@ -96,7 +73,7 @@ fn check_purchase(edit report: Report, name: Str, offers: [Offer], target: Fract
 
 // Hundreds of rivals have to be ruled out, and each leaves most of the links unbuilt.
 fn check_rivals(edit report: Report) {
-  (network, demands) = (ring(40, 40), between_all(40))
+  (network, demands) = (ring(40, 40), uneven(:between_all, 40))
   (outcome, time) = timed(() => buy(network, demands, new_links(network), Fraction(17, 62), exact))
   report.check("many rivals", outcome is :reached(_), time, limit * 4)
 }

@@ -1,17 +1,17 @@
-// Listing unbuilt links, few or many, should add little to the time that exact prices take. These
-// backbones are drawn in round figures, so they're full of ties.
+// Unbuilt links on drawn networks in round figures, which are full of ties. Listing them, few or
+// many, should add little to the time that exact prices take.
 
-import manyflows { Demand, Fraction, Link, Network, Offer, Options, Outcome, buy, solve }
+import manyflows { Demand, Fraction, Link, Network, Options, Outcome, buy, solve }
 import random
+import ./networks { Traffic, missing_links, offers_on }
 import ./timing { Report, about, timed }
 
 const exact = Options { exact_prices: true }
 const buying_limit = 20s
 
 type Shape = ring | chords | grid
-type Traffic = into_hub | out_of_hub | between_all | across
 
-fn draw_backbone(edit rng: random.Rng, shape: Shape, node_count: Size) -> Network {
+fn draw_shape(edit rng: random.Rng, shape: Shape, node_count: Size) -> Network {
   var ends = List<(Int, Int)>()
   width = node_count.isqrt()
   for node in 0..node_count {
@@ -33,36 +33,12 @@ fn draw_backbone(edit rng: random.Rng, shape: Shape, node_count: Size) -> Networ
 
 fn draw_demands(edit rng: random.Rng, traffic: Traffic, node_count: Size) -> List<Demand> {
   (hub, spread) = (rng.below(node_count), 1 + 2 * rng.below(2))
-  var demands = List<Demand>()
-  for from in 0..node_count {
-    for to in 0..node_count {
-      is_wanted = match traffic {
-        :into_hub => to == hub and from != hub
-        :out_of_hub => from == hub and to != hub
-        :between_all => to < from
-        :across => from == hub and to == (hub + node_count / 2) % node_count
-      }
-
-      if is_wanted {
-        demands.push(Demand { from, to, amount: 10 + 10 * rng.below(spread) })
-      }
-    }
-  }
-
-  demands
+  traffic.demands(node_count, hub, (_, _) => 10 + 10 * rng.below(spread))
 }
 
 // Adds up to this many unbuilt links between nodes that aren't joined, before or among the others.
-fn with_unbuilt(edit rng: random.Rng, backbone: Network, count: Size) -> Network {
-  var unbuilt = List<Link>()
-  for from in 0..backbone.node_count {
-    for to in 0..from {
-      if not backbone.links.any(link => link.leads(from, to)) {
-        unbuilt.push(Link { from, to, capacity: 0, is_two_way: true })
-      }
-    }
-  }
-
+fn with_some_unbuilt(edit rng: random.Rng, backbone: Network, count: Size) -> Network {
+  var unbuilt = missing_links(backbone)
   rng.shuffle(edit unbuilt)
   var links = unbuilt.first_items(count) + backbone.links[..]
   if rng.below(2) == 0 { rng.shuffle(edit links) }
@@ -79,8 +55,8 @@ fn check_plans(edit report: Report, node_count: Size, unbuilt_count: Size, optio
   var total = Duration.from_ms(0), twin_total = Duration.from_ms(0)
   for shape in Shape.all {
     for traffic in Traffic.all {
-      backbone = draw_backbone(edit rng, shape, node_count)
-      network = with_unbuilt(edit rng, backbone, unbuilt_count)
+      backbone = draw_shape(edit rng, shape, node_count)
+      network = with_some_unbuilt(edit rng, backbone, unbuilt_count)
       demands = draw_demands(edit rng, traffic, node_count)
       (twin, twin_time) = timed(() => solve(without_unbuilt(network), demands, options))
       (plan, time) = timed(() => solve(network, demands, options))
@@ -92,17 +68,6 @@ fn check_plans(edit report: Report, node_count: Size, unbuilt_count: Size, optio
   report.check("{node_count} nodes, {unbuilt_count} unbuilt", is_right, total, about(twin_total))
 }
 
-fn offers_on(network: Network, is_offered: fn(Link) -> Bool) -> List<Offer> {
-  var offers = List<Offer>()
-  for at, link in network.links {
-    if is_offered(link) {
-      offers.push(Offer { link: at, step: 100, cost: 10 + offers.size % 7, limit: 1 })
-    }
-  }
-
-  offers
-}
-
 fn floor_of(outcome: Outcome) -> u64? {
   if outcome is :reached(purchase) { purchase.floor.to_u64() } else { none }
 }
@@ -110,8 +75,8 @@ fn floor_of(outcome: Outcome) -> u64? {
 // A ring has to carry half as much again, by enlarging its links, and then by building others.
 fn check_purchases(edit report: Report, node_count: Size, unbuilt_count: Size, traffic: Traffic) {
   var rng = random.new(u64(node_count * unbuilt_count))
-  backbone = draw_backbone(edit rng, :ring, node_count)
-  network = with_unbuilt(edit rng, backbone, unbuilt_count)
+  backbone = draw_shape(edit rng, :ring, node_count)
+  network = with_some_unbuilt(edit rng, backbone, unbuilt_count)
   demands = draw_demands(edit rng, traffic, node_count)
   built = without_unbuilt(network)
   target = solve(built, demands, exact).bound.mul(Fraction(3, 2))
