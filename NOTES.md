@@ -19,9 +19,9 @@ None.
 8. What I'm told to buy is within the offers, costs what I'm told, and carries the target without
    overloading any link. Its plan keeps rules 1 to 6.
 9. No purchase that reaches the target, however it was found, costs less than the floor.
-10. In an exact problem, I'm told to buy a cheapest order, and the floor equals its cost, whenever at
-    most 100,000 purchases cost less than a cheapest one. Every purchase within the limits counts,
-    whether or not it reaches the target.
+10. In an exact problem, I'm told to buy a cheapest order, and the floor equals its cost, whenever
+    at most 100,000 purchases cost less than a cheapest one. Every purchase within the limits
+    counts, whether or not it reaches the target.
 11. `share_places` never raises the share, and never changes a route's path, a price or what I'm
     told to buy.
 12. Listing unbuilt links, few or many, adds little to the time that exact prices take. To `buy`,
@@ -35,9 +35,9 @@ None.
   on one route with no links, and doesn't limit the share.
 - Parallel links, links from a node to itself and repeated demands are all accepted.
 - Unbuilt links don't change the routes that the search finds.
-- If a demand is cut off, only unbuilt links have prices, and not one that the demand can get around.
-  They all have the same price, except that if building one link would end the outage, such a link
-  is first, with twice the price if it needs that.
+- If a demand is cut off, only unbuilt links have prices, and not one that the demand can get
+  around. They all have the same price, except that if building one link would end the outage, such
+  a link is first, with twice the price if it needs that.
 - If `solve` already carries the target, nothing is bought, and if it does with everything bought,
   the target is never called out of reach.
 - With the default options, `buy` takes minutes at most for a backbone of 100 nodes.
