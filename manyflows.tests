@@ -1,4 +1,5 @@
 import ./src/samples { demands_of, one_way, two_way }
+import ./test/networks { all_pairs, row_with_ways_back }
 import ./test/shares { brackets }
 
 test "demands that meet on one link each get a third" {
@@ -143,6 +144,13 @@ test "in an outage, a link that would serve both demands comes before those that
   var network = one_way(2, [(0, 1, 0), (1, 0, 0), (0, 1, 0)])
   network.links[2].is_two_way = true
   expect solve(network, demands_of([(0, 1, 1), (1, 0, 2)])).links_by_price() == [2, 0, 1]
+}
+
+test "in a row's outage, the way back from its far end is first, at twice the others' price" {
+  plan = solve(row_with_ways_back(4), all_pairs(4))
+  expect plan.share.is_zero() and plan.bound.is_zero() and plan.has_exact_prices
+  expect plan.cut_off == [3, 6, 7, 9, 10, 11] and plan.links_by_price() == [5, 3, 4]
+  expect plan.prices == [0, 0, 0, 1, 1, 2].map(ninths => Fraction(ninths, 9))
 }
 
 test "with two demands, a link that's in every tied bottleneck comes first" {

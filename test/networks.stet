@@ -17,6 +17,13 @@ pub fn ring(node_count: Size, unbuilt_count: Size, distances: [Int] = [1]) -> Ne
   Network { node_count, links: spans(node_count, distances, 100) + unbuilt[..unbuilt_count] }
 }
 
+// A row of one-way links of 100, and then an unbuilt link from each later node back to node 0.
+pub fn row_with_ways_back(node_count: Size) -> Network {
+  onward = List.filled_by(node_count - 1, from => Link { from, to: from + 1, capacity: 100 })
+  back = onward.map(link => Link { from: link.to, to: 0, capacity: 0 })
+  Network { node_count, links: onward + back }
+}
+
 // A two-way ring, and twice as many links across it, of which some may be one-way.
 pub fn draw_backbone(
   edit rng: random.Rng,
@@ -78,6 +85,15 @@ pub fn Traffic.demands(
 // Each other node sends 10 to node 0.
 pub fn into_hub(node_count: Size) -> List<Demand> {
   Traffic.into_hub.demands(node_count, 0, (_, _) => 10)
+}
+
+// Each node sends 1 to each other node, in order of source and then of destination.
+pub fn all_pairs(node_count: Size) -> List<Demand> {
+  List
+    .filled_by(node_count * node_count, at => {
+      Demand { from: at / node_count, to: at % node_count, amount: 1 }
+    })
+    .filter(Demand.needs_links)
 }
 
 // One step of 100 on each of these links. The costs go round from 10 to 16, and `shift` says how

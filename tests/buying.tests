@@ -5,6 +5,7 @@ import manyflows {
   Demand, Fraction, Link, Network, Offer, Options, Outcome, Plan, Purchase, Route, buy,
 }
 import ../src/samples { demands_of, fabric, offers_of, one_way, row, six_cities }
+import ../test/networks { all_pairs, row_with_ways_back }
 
 const across = demands_of([(0, 2, 30)])
 const usual_offers = offers_of([(0, 10, 3, 5), (1, 10, 5, 5), (2, 25, 15, 1)])
@@ -117,6 +118,13 @@ test "buying can end an outage" {
   expect_cheapest(purchase, [1, 1], 35)
   expect purchase.plan.cut_off.is_empty() and purchase.plan.share == Fraction(1)
   expect out_of_reach(buy(network, demands, [])).cut_off == [0]
+}
+
+test "only the way back from a row's far end is bought, though the others are cheaper" {
+  offers = offers_of([(3, 10, 1, 1), (4, 10, 2, 1), (5, 10, 9, 1)])
+  purchase = reached(buy(row_with_ways_back(4), all_pairs(4), offers))
+  expect_cheapest(purchase, [0, 0, 1], 9)
+  expect purchase.plan.bound == Fraction(5, 3) and purchase.plan.cut_off.is_empty()
 }
 
 test "a target that's out of reach gives the plan with everything bought" {
