@@ -2,6 +2,7 @@
 // find the link that would end them.
 
 import manyflows { Demand, Fraction, Link, Network, solve }
+import random
 import ./networks { all_pairs, row_with_ways_back, spans }
 import ./timing { Report, timed }
 
@@ -59,6 +60,30 @@ fn race(edit report: Report, name: Str, network: Network, demands: [Demand]) {
   }
 
   report.check(name, is_right, best, plain_best * 4)
+}
+
+// Which demands there are decides whether `solve` searches from their sources, their destinations
+// or some of each.
+type Spread = everywhere | from_some | to_some | from_or_to_some
+
+// The first demands go back to node 0 from further and further along the row. Each way back serves
+// just one more of them, so none can be ruled out without trying it.
+fn race_drawn(edit report: Report, edit rng: random.Rng, spread: Spread, is_shuffled: Bool) {
+  node_count = 150 + rng.below(50)
+  is_busy = List.filled_by(node_count, _ => rng.below(3) == 0)
+  pairs = all_pairs(node_count)
+  var others = pairs.filter(demand => match spread {
+    :everywhere => true
+    :from_some => is_busy[demand.from]
+    :to_some => is_busy[demand.to]
+    :from_or_to_some => is_busy[demand.from] or is_busy[demand.to]
+  })
+
+  for edit demand in others { demand.amount = rng.below(100) }
+  if is_shuffled { rng.shuffle(edit others) }
+  name = "{spread.name}, {if is_shuffled { "shuffled" } else { "in order" }}"
+  demands = pairs.filter(demand => demand.to == 0) + others
+  race(edit report, name, row_with_ways_back(node_count), demands)
 }
 
 // Solves an outage whose cut-off demands and prices are known.
@@ -134,5 +159,10 @@ fn main() -> u8 {
     row_with_ways_back(300),
     all_pairs(300),
   )
+  var rng = random.new(1)
+  for spread in Spread.all {
+    for is_shuffled in [false, true] { race_drawn(edit report, edit rng, spread, is_shuffled) }
+  }
+
   report.exit_code()
 }
