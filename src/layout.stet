@@ -17,7 +17,33 @@ pub data Source { node: Size, sinks: List<Sink>, is_backward: Bool = false }
 // `arcs[first_arc[n]..first_arc[n + 1]]`, where `n` is offset by `node_count` for backward ones.
 pub data Layout { node_count: Size, arcs: List<Arc>, first_arc: List<Size>, sources: List<Source> }
 
+// The sinks are just the demands that need links, each under a source at its other end.
+pub spec fn are_grouped(demands: [Demand], sources: [Source]) -> Bool {
+  (every source in sources { source.is_true_to(demands) })
+    and (every j in 0..demands.size {
+      if demands[j].needs_links() {
+        any source in sources { source.has_demand(j) }
+      }
+    })
+}
+
+// Each sink names a demand that needs links, and whose ends are the source's node and the sink's.
+spec fn Source.is_true_to(self, demands: [Demand]) -> Bool {
+  every sink in @sinks {
+    demands.get(sink.demand) is some(demand)
+      and demand.needs_links()
+      and demand.from == (if @is_backward { sink.node } else { @node })
+      and demand.to == (if @is_backward { @node } else { sink.node })
+  }
+}
+
+spec fn Source.has_demand(self, demand: Int) -> Bool {
+  any sink in @sinks { sink.demand == demand }
+}
+
 pub fn Layout.new(network: Network, demands: [Demand]) -> Layout {
+  claim are_grouped(demands, result.sources)
+
   var forward = List<Arc>()
   for at, link in network.links {
     forward.push(Arc { from: link.from, to: link.to, link: at })
@@ -79,8 +105,20 @@ fn sources_of(node_count: Size, demands: [Demand]) -> List<Source> {
 }
 
 fn group(demands: [Demand], goes_backward: fn(Demand) -> Bool) -> List<Source> {
+  claim are_grouped(demands, result)
+
   var sources = Map<(Size, Bool), Source>()
   for at, demand in demands {
+    invariant every key, source in sources {
+      key == (source.node, source.is_backward) and source.is_true_to(demands)
+    }
+
+    invariant every j in 0..at {
+      if demands[j].needs_links() {
+        any _, source in sources { source.has_demand(j) }
+      }
+    }
+
     if not demand.needs_links() { continue }
     is_backward = goes_backward(demand)
     (node, far_end) = if is_backward { (demand.to, demand.from) } else { (demand.from, demand.to) }

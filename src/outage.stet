@@ -1,80 +1,67 @@
 // Demands that the network can't carry any of, and the prices that show it.
 
 import ./bound { Bound, bound_from }
-import ./layout { Arc, Layout }
+import ./layout { Arc, Layout, are_grouped }
 import ./problem { Demand, Link, Network, is_well_formed }
 import ./reach { Exits, reached_from }
 import ./rules { are_cut_off, can_reach }
 import ./tree { Tree }
 import ./witness { Witness }
 
-// Returns the positions of the demands that have no path of built links, in order.
+// Returns the positions of the demands that have no path of built links, in order. `find_cure` may
+// call this for every unbuilt link, so it does as little as it can for each demand.
 pub fn cut_off_demands(network: Network, demands: [Demand], layout: Layout) -> List<Size> {
-  proved require is_well_formed(network, demands)
+  proved require is_well_formed(network, demands), are_grouped(demands, layout.sources)
   claim are_cut_off(network, demands, result)
 
-  var is_backward = List.filled(demands.size, false)
-  for source in layout.sources {
-    for sink in source.sinks { is_backward[sink.demand] = source.is_backward }
+  mirror = network.mirrored()
+  (exits, entrances) = (Exits(network), Exits(mirror))
+  var is_cut_off = List.filled(demands.size, false)
+  for done, source in layout.sources {
+    invariant every j in 0..demands.size {
+      if is_cut_off[j] { lacks_path(network, demands[j]) }
+    }
+
+    invariant every earlier in layout.sources[..done] {
+      every sink in earlier.sinks {
+        if lacks_path(network, demands[sink.demand]) { is_cut_off[sink.demand] }
+      }
+    }
+
+    reached = if source.is_backward {
+      reached_from(mirror, entrances, source.node)
+    } else {
+      reached_from(network, exits, source.node)
+    }
+
+    prove every sink in source.sinks {
+      sink.node < reached.size and reached[sink.node] != lacks_path(network, demands[sink.demand])
+    } by {
+      reach.mirror_reaches_back(network, mirror, sink.node, source.node)
+    }
+
+    for sink in source.sinks {
+      if not reached[sink.node] { is_cut_off[sink.demand] = true }
+    }
   }
 
-  // Each demand is looked for from the end that the layout starts at.
-  wanted = List<Size>.filled_by(demands.size, at => at).filter(at => demands[at].amount > 0)
-  forward = without_paths(network, demands, wanted.filter(at => not is_backward[at]))
-  (mirror, turned) = (network.mirrored(), demands.map(Demand.turned))
-  backward = without_paths(mirror, turned, wanted.filter(at => is_backward[at]))
-
   var cut_off = List<Size>()
-  for at, demand in demands {
-    proof reach.mirror_reaches_back(network, mirror, demand.from, demand.to)
-    if forward.has(at) or backward.has(at) { cut_off.push(at) }
+  for at in 0..demands.size {
+    proof reach.reaches_itself(network, demands[at].from)
+    if is_cut_off[at] { cut_off.push(at) }
   }
 
   cut_off
 }
 
-// Returns those of these positions whose demands have no path of built links.
-fn without_paths(network: Network, demands: [Demand], take positions: List<Size>) -> Set<Size> {
-  proved require every link in network.links { 0 <= link.to < network.node_count }
-  proved require every demand in demands { 0 <= demand.from < network.node_count }
-  claim every j in 0..demands.size {
-    result.has(j)
-      == ((old positions).has(j) and not can_reach(network, demands[j].from, demands[j].to))
-  }
-
-  // In this order, one search serves all the demands that start at a node.
-  positions.sort_by_int(at => demands[at].from)
-
-  exits = Exits(network)
-  var stranded = Set<Size>(), source = -1, reached = List<Bool>()
-  for done, at in positions {
-    invariant every n in 0..reached.size { reached[n] == can_reach(network, source, n) }
-    invariant every j in 0..demands.size {
-      stranded.has(j)
-        == (positions[..done].has(j) and not can_reach(network, demands[j].from, demands[j].to))
-    }
-
-    Demand { from, to, .. } = demands[at]
-    if from == to {
-      proof reach.reaches_itself(network, from)
-      continue
-    }
-
-    if from != source {
-      source = from
-      reached = reached_from(network, exits, source)
-    }
-
-    if not reached[to] { _ = stranded.add(at) }
-  }
-
-  stranded
+spec fn lacks_path(network: Network, demand: Demand) -> Bool {
+  demand.amount > 0 and not can_reach(network, demand.from, demand.to)
 }
 
 // The bound of 0, with one price for all the unbuilt links that are in the way. If one of them
 // would end the outage by itself, and the tie wouldn't list it first, it gets twice that price.
 pub fn outage_bound(network: Network, demands: [Demand], layout: Layout, cut_off: [Size]) -> Bound {
-  proved require is_well_formed(network, demands)
+  proved require is_well_formed(network, demands), are_grouped(demands, layout.sources)
   claim result.is_right(network, demands) and result.is_exact
 
   var prices = prices_in_the_way(network, layout, cut_off)
@@ -92,7 +79,7 @@ fn find_cure(
   layout: Layout,
   take suspects: List<Size>,
 ) -> Size? {
-  proved require is_well_formed(network, demands)
+  proved require is_well_formed(network, demands), are_grouped(demands, layout.sources)
 
   backward = network.mirrored()
   while not suspects.is_empty() {

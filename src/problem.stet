@@ -44,9 +44,6 @@ pub fn Link.leads(self, from: Int, to: Int) -> Bool {
   (@from == from and @to == to) or (@is_two_way and @from == to and @to == from)
 }
 
-// The same demand, going the other way.
-internal fn Demand.turned(self) -> Demand { Demand { ..self, from: @to, to: @from } }
-
 pub fn Demand.needs_links(self) -> Bool { @amount > 0 and @from != @to }
 
 pub spec fn is_well_formed(network: Network, demands: [Demand]) -> Bool {
