@@ -251,6 +251,7 @@ These times are from one core, at the default tolerance. To repeat one, build it
 | quoted | `solve` for 100 nodes, 300 links and 100,000 demands | 0.7 s |
 | large | `solve` for a grid of 400 nodes and 10,000 demands | 8 s |
 | hub | `solve` for 10,000 sites that send to one hub | 0.2 s |
+| outage | `solve` for 2,000 nodes and 1,000,000 demands that are all cut off | 0.4 s |
 | bottleneck | Exact prices for 1,801 links, of which one is the bottleneck | 0.2 s |
 | choice | `buy` choosing among 16 like links, for each of nine networks | up to 3 s |
 | backbone | `buy` for 100 nodes, with offers on all 300 links and 9,900 demands | 11 s |
@@ -272,6 +273,9 @@ bottleneck and the rest have 5% or more to spare, they usually take as long as o
 searches. They're slow where hundreds of links are full or nearly so, and a network of 300 such
 links was stopped after 400 s. A good purchase leaves most links that full, so **leave
 `exact_prices` off when you buy for a large backbone.** It can take minutes from about 90 links.
+
+**Outages.** To find a link that would end an outage, `solve` may try each unbuilt link that's in the
+way, and each try looks at every demand. Trying 599 links for 359,400 demands takes under 2 s.
 
 **Unbuilt links.** Listing even thousands adds little time. But to `buy`, one that has an offer is
 real, and counts toward those 90. Even without `exact_prices`, offers on all that 100 nodes could
